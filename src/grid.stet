@@ -1,0 +1,27 @@
+// Places on the sheet, which is a grid of whole metres. x grows to the east, and y to the south.
+
+pub const max_coordinate = 9999
+
+pub type Coordinate = Int where -max_coordinate <= it <= max_coordinate
+
+pub data Point { x: Coordinate, y: Coordinate }
+
+pub table Direction | dx: Int | dy: Int {
+  north             | 0       | -1
+  east              | 1       | 0
+  south             | 0       | 1
+  west              | -1      | 0
+}
+
+// Returns the point a metre away, or none at the edge of the sheet.
+pub fn Point.step(self, direction: Direction) -> Point? {
+  Point { x: try Coordinate.of(@x + direction.dx), y: try Coordinate.of(@y + direction.dy) }
+}
+
+// A place in centimetres, for things that lie between the grid's points.
+pub data Place { x: Int, y: Int }
+
+pub fn Point.place(self) -> Place { Place { x: @x * 100, y: @y * 100 } }
+
+expect Point { x: 2, y: 3 }.step(:north) == Point { x: 2, y: 2 }
+expect Point { x: max_coordinate, y: 0 }.step(:east) is none

@@ -1,0 +1,42 @@
+// What each key does.
+import extra/term_ui as ui
+import extra/tui { Key, Mods }
+import ./app { App }
+import ./grid { Direction }
+
+const stride_metres = 5
+
+pub fn handle(edit app: App) {
+  ui.on_event(event => {
+    :key(key, mods) = event else return false
+    if mods is not :plain | :shift { return false }
+    app.notice.clear()
+    press(edit app, key, mods)
+    true
+  })
+}
+
+table arrow(key: Key) -> Direction? {
+  :up    => :north
+  :right => :east
+  :down  => :south
+  :left  => :west
+  else   => none
+}
+
+fn press(edit app: App, key: Key, mods: Mods) {
+  if arrow(key) is some(direction) {
+    return app.move(direction, if mods.has_shift { stride_metres } else { 1 })
+  }
+
+  match key {
+    :char('+' | '=') => app.camera.zoom_out(-1, app.cursor)
+    :char('-') => app.camera.zoom_out(1, app.cursor)
+    :char('b') => app.add_corner()
+    :delete | :backspace => app.delete_mark()
+    :char('u') => app.undo()
+    :char('U') => app.redo()
+    :char('q') => ui.quit()
+    else => {}
+  }
+}
