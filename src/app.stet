@@ -1,6 +1,7 @@
 // The state of the editor, and what the agent can do to it. There are no ports here.
 import ./camera { Camera }
 import ./design { Design }
+import ./form { Form, Topic }
 import ./grid { Direction, Point }
 
 pub type App {
@@ -8,6 +9,7 @@ pub type App {
   pub readonly design: Frozen<Design>,
   pub readonly cursor: Point = Point { x: 0, y: 0 },
   pub camera: Camera = Camera {},
+  pub form: Form? = none,
   // What the last key did, or why it was refused.
   pub notice: Text = "",
   undo_stack: List<Frozen<Design>> = [],
@@ -29,12 +31,28 @@ pub fn App.add_corner(edit self) {
 
 pub fn App.delete_mark(edit self) {
   var changed = copy @design.value
-  if changed.plot.corners.find(@cursor) is some(at) {
+  if changed.survey.has(@cursor) {
+    changed.survey.retain((point, _) => point != @cursor)
+  } else if changed.plot.corners.find(@cursor) is some(at) {
     _ = changed.plot.corners.remove(at)
   } else {
-    return @tell("There's no corner here.")
+    return @tell("There's no height or corner here.")
   }
 
+  @commit(changed)
+}
+
+pub fn App.open_form(edit self, topic: Topic) { @form = Form(topic, @design.value, @cursor) }
+
+// The form stays open if an answer is refused.
+pub fn App.submit_form(edit self) {
+  edit open = @form else return
+  changed = open.apply(@design.value, @cursor) catch invalid {
+    open.problem = invalid.message
+    return
+  }
+
+  @form = none
   @commit(changed)
 }
 

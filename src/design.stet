@@ -1,4 +1,5 @@
 // Everything that the agent has drawn or entered.
+import ./ground { Survey }
 import ./plot { Plot }
 
-pub data Design { plot: Plot = Plot {} }
+pub data Design { plot: Plot = Plot {}, survey: Survey = Map() }

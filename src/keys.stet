@@ -33,6 +33,7 @@ fn press(edit app: App, key: Key, mods: Mods) {
     :char('+' | '=') => app.camera.zoom_out(-1, app.cursor)
     :char('-') => app.camera.zoom_out(1, app.cursor)
     :char('b') => app.add_corner()
+    :char('h') => app.open_form(:height)
     :delete | :backspace => app.delete_mark()
     :char('u') => app.undo()
     :char('U') => app.redo()

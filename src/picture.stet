@@ -2,13 +2,18 @@
 import extra/tui { Color, Frame, Style }
 import ./camera { Camera, Cell }
 import ./design { Design }
-import ./grid { Place, Point }
+import ./grid { Point }
+import ./ground { Ground }
 
 // The map has a background of its own, so its colors read the same on light and dark terminals.
 const paper: Color = :numbered(232)
-const soil: Color = :numbered(236)
-const faint: Color = :numbered(240)
+const faint: Color = :numbered(243)
+const survey_ink: Color = :numbered(180)
 const fence: Color = :numbered(137)
+
+// Higher ground is lighter, in this many shades of grey.
+const lowest_soil = 234
+const soil_shades = 6
 
 const grid_cm = 500
 
@@ -24,6 +29,9 @@ pub fn Picture.draw_design(edit self, design: Design) {
   @draw_ground(design)
   for (from, to) in design.plot.sides() { @draw_side(from, to) }
   for corner in design.plot.corners { @put(@cell(corner), '+', fence) }
+  for point, height in design.survey {
+    @write(@cell(point), "▲{height.text().without_trailing_zeros()}", survey_ink)
+  }
 }
 
 pub fn Picture.draw_cursor(edit self, cursor: Point) {
@@ -53,11 +61,23 @@ fn Picture.put(edit self, cell: Cell, glyph: Char, color: Color) {
   tile = Tile { glyph, style: Style { color, background: tile.style.background } }
 }
 
+fn Picture.write(edit self, cell: Cell, text: Str, color: Color) {
+  for offset, glyph in text.char_list() { @put((cell.0 + offset, cell.1), glyph, color) }
+}
+
 fn Picture.draw_ground(edit self, design: Design) {
+  terrain = Ground(design.survey)
+  heights =
+    (design.plot.corners + design.survey.keys()).map(point => terrain.height_mm(point.place()))
+  (lowest, highest) = (heights.min() else 0, heights.max() else 0)
   for at in 0..@tiles.size {
     cell = (at % @columns, at / @columns)
     place = @camera.place(cell)
-    if design.plot.contains(place) { @tiles[at].style.background = soil }
+    if design.plot.contains(place) {
+      shade = (terrain.height_mm(place) - lowest) * soil_shades / (highest - lowest + 1)
+      @tiles[at].style.background = :numbered(u8(lowest_soil + shade.clamp(0, soil_shades - 1)))
+    }
+
     if place.x % grid_cm == 0 and place.y % grid_cm == 0 { @put(cell, '·', faint) }
   }
 }

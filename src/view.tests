@@ -1,6 +1,7 @@
 // A Session runs the view with no terminal.
 import ./design { Design }
 
+const escape = "\x1b"
 const delete = "\x1b[3~"
 
 fn north(metres: Size) -> Text { "\x1b[A".repeat(metres) }
@@ -55,4 +56,20 @@ test "the map scrolls after the cursor, and stays put when it turns back" {
 test "a screen of any size can be drawn" (columns: u8, rows: u8) {
   var editor = Editor((Int(columns % 100), Int(rows % 30)))
   _ = editor.press("b{east(1)}b")
+}
+
+test "heights are marked, and the ground between them is estimated" {
+  screen = screen_after("h2.5\r{east(10)}h-1\r{west(4)}")
+  expect screen.contains("▲2.5") and screen.contains("▲-1") and screen.contains("ground 0.40 m")
+}
+
+test "a height that isn't one is refused, and the form stays open" {
+  expect screen_after("h{each("", "q", "1.234")}\r").contains("must be a number")
+  expect screen_after("h10000\r").contains("must be -9999 to 9999")
+  expect not screen_after("h7{escape}").contains("▲")
+}
+
+test "an empty answer keeps the height, and Delete removes it before a corner" {
+  expect screen_after("h7\rh\r").contains("▲7")
+  expect screen_after("{outline()}h7\r{delete}") == screen_after(outline())
 }
