@@ -13,9 +13,23 @@ pub table Direction | dx: Int | dy: Int {
   west              | -1      | 0
 }
 
+pub table Direction.opposite(self) -> Direction {
+  :north => :south
+  :east  => :west
+  :south => :north
+  :west  => :east
+}
+
 // Returns the point a metre away, or none at the edge of the sheet.
 pub fn Point.step(self, direction: Direction) -> Point? {
   Point { x: try Coordinate.of(@x + direction.dx), y: try Coordinate.of(@y + direction.dy) }
+}
+
+// A metre of the grid, from a point to its neighbor.
+pub data Link { from: Point, direction: Direction } where from.step(direction) is not none
+
+pub fn Link.to(self) -> Point {
+  @from.step(@direction) else panic("a link ends on the sheet")
 }
 
 // A place in centimetres, for things that lie between the grid's points.
