@@ -1,25 +1,89 @@
 // The state of the editor, and what the agent can do to it. There are no ports here.
 import ./camera { Camera }
+import ./catalog { Catalog, Role, TubeId }
 import ./design { Design }
 import ./form { Form, Topic }
-import ./grid { Direction, Point }
+import ./grid { Direction, Link, Point }
+import ./pen { Pen }
 
 pub type App {
   // The state is copied for every key, so anything large is Frozen.
+  pub readonly catalog: Frozen<Catalog>,
   pub readonly design: Frozen<Design>,
   pub readonly cursor: Point = Point { x: 0, y: 0 },
   pub camera: Camera = Camera {},
+  pub readonly pen: Pen? = none,
   pub form: Form? = none,
   // What the last key did, or why it was refused.
   pub notice: Text = "",
+  // The tube that was last chosen for each role.
+  chosen: Map<Role, TubeId> = Map(),
+  last_laid: Pen? = none,
   undo_stack: List<Frozen<Design>> = [],
   redo_stack: List<Frozen<Design>> = [],
 }
 
-pub fn App.new(take design: Design) -> App { App { design: Frozen.of(design) } }
+pub fn App.new(take design: Design, take catalog: Catalog) -> App {
+  App { catalog: Frozen.of(catalog), design: Frozen.of(design) }
+}
 
 pub fn App.move(edit self, direction: Direction, metres: Size) {
-  for _ in 0..metres { @cursor = @cursor.step(direction) else return }
+  for _ in 0..metres {
+    next = @cursor.step(direction) else return
+    if edit @pen is some(pen) { pen.trace(Link { from: @cursor, direction }) }
+    @cursor = next
+  }
+}
+
+pub fn App.start_tube(edit self, role: Role) {
+  @pen = Pen { tool: :tube(@chosen.get(role) else @catalog.with_role(role)[0]) }
+}
+
+pub fn App.start_erasing(edit self) { @pen = Pen { tool: :eraser } }
+
+// Changes the pen's tube to the next one of the same role.
+pub fn App.next_tube(edit self) {
+  edit pen = @pen else return
+  :tube(current) = pen.tool else return
+  role = @catalog.role(current)
+  choices = @catalog.with_role(role)
+  next = choices.first_where(id => id > current) else choices[0]
+  pen.tool = :tube(next)
+  @chosen[role] = next
+}
+
+// If the path is refused, the pen stays down so that it can be mended.
+pub fn App.finish_pen(edit self) {
+  pen = copy @pen else return
+  if not @draw(pen) { return }
+  @pen = none
+  if pen.tool is :tube(_) and not pen.links.is_empty() { @last_laid = pen }
+}
+
+pub fn App.cancel_pen(edit self) { @pen = none }
+
+// Lays the last tube again from the cursor, which makes a field of rows quick to draw.
+pub fn App.repeat(edit self) {
+  last = @last_laid else return @tell("Draw a pipe or a drip line first.")
+  _ = @draw(last.moved_to(@cursor) else return @tell("That would leave the sheet."))
+}
+
+// Returns false if it's refused.
+fn App.draw(edit self, pen: Pen) -> Bool {
+  var changed = copy @design.value
+  pen.apply(edit changed.pipework) catch refusal {
+    @tell(refusal.message)
+    return false
+  }
+
+  @commit(changed)
+  true
+}
+
+pub fn App.add_valve(edit self) {
+  var changed = copy @design.value
+  changed.pipework.add_valve(@cursor) catch refusal { return @tell(refusal.message) }
+  @commit(changed)
 }
 
 pub fn App.add_corner(edit self) {
@@ -31,12 +95,14 @@ pub fn App.add_corner(edit self) {
 
 pub fn App.delete_mark(edit self) {
   var changed = copy @design.value
-  if changed.survey.has(@cursor) {
+  if changed.pipework.has_valve(@cursor) {
+    changed.pipework.remove_valve(@cursor)
+  } else if changed.survey.has(@cursor) {
     changed.survey.retain((point, _) => point != @cursor)
   } else if changed.plot.corners.find(@cursor) is some(at) {
     _ = changed.plot.corners.remove(at)
   } else {
-    return @tell("There's no height or corner here.")
+    return @tell("There's no valve, height or corner here. Use x to erase a tube.")
   }
 
   @commit(changed)

@@ -32,6 +32,26 @@ fn press(edit app: App, key: Key, mods: Mods) {
   match key {
     :char('+' | '=') => app.camera.zoom_out(-1, app.cursor)
     :char('-') => app.camera.zoom_out(1, app.cursor)
+    else => if app.pen is none { command(edit app, key) } else { pen_command(edit app, key) }
+  }
+}
+
+fn pen_command(edit app: App, key: Key) {
+  match key {
+    :enter => app.finish_pen()
+    :escape => app.cancel_pen()
+    :tab => app.next_tube()
+    else => app.notice = "Finish with Enter, or cancel with Esc."
+  }
+}
+
+fn command(edit app: App, key: Key) {
+  match key {
+    :char('p') => app.start_tube(:main)
+    :char('d') => app.start_tube(:drip)
+    :char('x') => app.start_erasing()
+    :char('r') => app.repeat()
+    :char('v') => app.add_valve()
     :char('b') => app.add_corner()
     :char('h') => app.open_form(:height)
     :delete | :backspace => app.delete_mark()

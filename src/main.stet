@@ -7,6 +7,7 @@ import screen_io { ScreenIo }
 import terminal
 import extra/term_ui as ui
 import ./app { App }
+import ./catalog { Catalog }
 import ./design { Design }
 import ./view
 
@@ -32,7 +33,7 @@ fn run_on_screen(edit app: App) -> ui.Ending {
 
 fn main() -> u8 {
   _ = cli.read<Options>("dripkit") catch e { return cli.report(e) }
-  var app = App(Design {})
+  var app = App(Design {}, Catalog.sample())
   ending = run_on_screen(edit app) catch e {
     return io.report(1, "dripkit: can't use the terminal: {e}")
   }

@@ -1,15 +1,23 @@
 // Draws the design as characters, one layer over another.
 import extra/tui { Color, Frame, Style }
 import ./camera { Camera, Cell }
+import ./catalog { Catalog, Role }
 import ./design { Design }
-import ./grid { Point }
+import ./grid { Direction, Link, Point }
 import ./ground { Ground }
+import ./pen { Pen }
+import ./pipework { Pipework, valve_name }
 
 // The map has a background of its own, so its colors read the same on light and dark terminals.
 const paper: Color = :numbered(232)
 const faint: Color = :numbered(243)
 const survey_ink: Color = :numbered(180)
 const fence: Color = :numbered(137)
+const main_ink: Color = :numbered(75)
+const drip_ink: Color = :numbered(250)
+const valve_ink: Color = :numbered(219)
+const pen_ink: Color = :numbered(226)
+const eraser_ink: Color = :numbered(203)
 
 // Higher ground is lighter, in this many shades of grey.
 const lowest_soil = 234
@@ -17,7 +25,11 @@ const soil_shades = 6
 
 const grid_cm = 500
 
-data Tile { glyph: Char = ' ', style: Style = Style { background: paper } }
+// Indexed by the directions in which a line leaves a cell: north is 1, east 2, south 4 and west 8.
+const heavy_lines = " ╹╺┗╻┃┏┣╸┛━┻┓┫┳╋".char_list()
+const light_lines = " ╵╶└╷│┌├╴┘─┴┐┤┬┼".char_list()
+
+data Tile { glyph: Char = ' ', style: Style = Style { background: paper }, arms: u8 = 0 }
 
 pub type Picture { camera: Camera, columns: Size, rows: Size, tiles: List<Tile> }
 
@@ -25,12 +37,32 @@ pub fn Picture.new(camera: Camera, columns: Size, rows: Size) -> Picture {
   Picture { camera, columns, rows, tiles: List.filled(columns * rows, Tile {}) }
 }
 
-pub fn Picture.draw_design(edit self, design: Design) {
+pub fn Picture.draw_design(edit self, design: Design, catalog: Catalog) {
   @draw_ground(design)
   for (from, to) in design.plot.sides() { @draw_side(from, to) }
   for corner in design.plot.corners { @put(@cell(corner), '+', fence) }
   for point, height in design.survey {
     @write(@cell(point), "▲{height.text().without_trailing_zeros()}", survey_ink)
+  }
+
+  // Where the two meet, the main pipe's look wins.
+  for role in [Role.drip, Role.main] { @draw_tubes(design.pipework, catalog, role) }
+}
+
+pub fn Picture.draw_valves(edit self, work: Pipework) {
+  for index, valve in work.valves() {
+    @badge(@cell(valve), valve_name(index), Style {
+      color: valve_ink,
+      background: paper,
+      reverse: true,
+      bold: true,
+    })
+  }
+}
+
+pub fn Picture.draw_pen(edit self, pen: Pen) {
+  for link in pen.links {
+    @draw_link(link, heavy_lines, if pen.tool is :eraser { eraser_ink } else { pen_ink })
   }
 }
 
@@ -58,7 +90,14 @@ fn Picture.index(self, cell: Cell) -> Int? {
 // Keeps the ground's color behind the glyph.
 fn Picture.put(edit self, cell: Cell, glyph: Char, color: Color) {
   edit tile = @tiles[@index(cell) else return]
-  tile = Tile { glyph, style: Style { color, background: tile.style.background } }
+  tile.glyph = glyph
+  tile.style = Style { color, background: tile.style.background }
+}
+
+fn Picture.badge(edit self, cell: Cell, text: Str, style: Style) {
+  for offset, glyph in text.char_list() {
+    if @index((cell.0 + offset, cell.1)) is some(at) { @tiles[at] = Tile { glyph, style } }
+  }
 }
 
 fn Picture.write(edit self, cell: Cell, text: Str, color: Color) {
@@ -80,6 +119,36 @@ fn Picture.draw_ground(edit self, design: Design) {
 
     if place.x % grid_cm == 0 and place.y % grid_cm == 0 { @put(cell, '·', faint) }
   }
+}
+
+fn Picture.draw_tubes(edit self, work: Pipework, catalog: Catalog, role: Role) {
+  for from, node in work.nodes {
+    for direction in [Direction.east, Direction.south] {
+      if node.arm(direction) is some(tube) and catalog.role(tube) == role {
+        link = Link { from, direction }
+        match role {
+          :main => @draw_link(link, heavy_lines, main_ink)
+          :drip => @draw_link(link, light_lines, drip_ink)
+        }
+      }
+    }
+  }
+}
+
+fn Picture.draw_link(edit self, link: Link, lines: [Char], color: Color) {
+  var cell = @cell(link.from)
+  end = @cell(link.to())
+  while cell != end {
+    @add_arm(cell, link.direction, lines, color)
+    cell = (cell.0 + link.direction.dx, cell.1 + link.direction.dy)
+    @add_arm(cell, link.direction.opposite(), lines, color)
+  }
+}
+
+fn Picture.add_arm(edit self, cell: Cell, direction: Direction, lines: [Char], color: Color) {
+  at = @index(cell) else return
+  @tiles[at].arms |= u8(1 << Int(direction))
+  @put(cell, lines[@tiles[at].arms], color)
 }
 
 fn Picture.draw_side(edit self, from: Point, to: Point) {

@@ -12,10 +12,7 @@ pub fn show(edit app: App) {
   ui.label(title(app), style: Style { reverse: true })
   map(edit app)
   status_line(app)
-  ui.label("arrows move  b corner  h height  Del remove  u undo  +/- zoom  q quit", style: Style {
-    dim: true,
-  })
-
+  for line in hints(app) { ui.label(line, style: Style { dim: true }) }
   keys.handle(edit app)
   form_dialog(edit app)
 }
@@ -29,13 +26,29 @@ fn title(app: App) -> Text {
   }
 }
 
+fn hints(app: App) -> [Text; 2] {
+  pen = app.pen else return [
+    "b corner  h height  p pipe  d drip  r repeat  v valve  x erase",
+    "Del remove  u undo  +/- zoom  q quit",
+  ]
+  match pen.tool {
+    :tube(id) => [
+      "Laying {pen.links.size} m of {app.catalog.tubes[id].name}",
+      "arrows trace (Shift 5 m)  Tab change tube  Enter lay  Esc cancel",
+    ]
+    :eraser => ["Erasing {pen.links.size} m", "arrows trace (Shift 5 m)  Enter erase  Esc cancel"]
+  }
+}
+
 fn map(edit app: App) {
   ui.with_size((columns, rows) => {
     // Following the cursor a second time changes nothing, so it's safe outside a handler.
     app.camera.follow(app.cursor, (columns, rows))
     ui.canvas((edit frame) => {
       var picture = Picture(app.camera, frame.columns, frame.rows)
-      picture.draw_design(app.design.value)
+      picture.draw_design(app.design.value, app.catalog.value)
+      picture.draw_valves(app.design.pipework)
+      if app.pen is some(pen) { picture.draw_pen(pen) }
       picture.draw_cursor(app.cursor)
       frame = picture.frame()
     })

@@ -1,4 +1,5 @@
 // A Session runs the view with no terminal.
+import ./catalog { Catalog }
 import ./design { Design }
 
 const escape = "\x1b"
@@ -12,7 +13,7 @@ fn west(metres: Size) -> Text { "\x1b[D".repeat(metres) }
 type Editor { app: App, session: ui.Session }
 
 fn Editor.new(size: (Int, Int) = (80, 24)) -> Editor {
-  Editor { app: App(Design {}), session: ui.Session.new(size) }
+  Editor { app: App(Design {}, Catalog.sample()), session: ui.Session.new(size) }
 }
 
 // Returns the text on the screen after these keys are typed.
@@ -72,4 +73,36 @@ test "a height that isn't one is refused, and the form stays open" {
 test "an empty answer keeps the height, and Delete removes it before a corner" {
   expect screen_after("h7\rh\r").contains("▲7")
   expect screen_after("{outline()}h7\r{delete}") == screen_after(outline())
+}
+
+test "a pipe follows the cursor, and stepping back shortens it" {
+  expect screen_after("p{east(5)}{west(2)}").contains("Laying 3 m of 25mm pipe")
+  expect screen_after("p{east(3)}{south(1)}\r").contains("╺━━━━━┓")
+  expect not screen_after("p{east(3)}{escape}").contains("━")
+}
+
+test "Tab goes through the tubes of one role, and the choice is remembered" {
+  expect screen_after("p\t\rd\rp").contains("32mm pipe")
+  expect screen_after("d\t\t\t").contains("16mm drip/30")
+}
+
+test "a refused path stays under the pen" {
+  ring = "p{east(2)}{south(2)}{west(2)}{north(2)}\r"
+  expect screen_after(ring).contains("close a loop") and screen_after(ring).contains("Laying 8 m")
+  expect not screen_after("{ring}{south(1)}\r").contains("Laying")
+}
+
+test "r lays the last tube again, and x erases" {
+  var editor = Editor()
+  _ = editor.press("d{east(3)}\r{west(3)}{south(1)}r{south(1)}r")
+  expect editor.app.design.pipework.nodes.size == 12
+  _ = editor.press("x{east(9)}\r")
+  expect editor.app.design.pipework.nodes.size == 8
+}
+
+test "valves are lettered in reading order" {
+  piped = "p{east(4)}\r{west(1)}v{west(2)}v"
+  expect screen_after(piped).contains("╺━A━━━B━╸")
+  expect screen_after("{piped}{delete}").contains("╺━━━━━A━╸")
+  expect screen_after("v").contains("has to be on a pipe")
 }
