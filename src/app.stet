@@ -82,8 +82,15 @@ fn App.draw(edit self, pen: Pen) -> Bool {
 
 pub fn App.add_valve(edit self) {
   var changed = copy @design.value
-  changed.pipework.add_valve(@cursor) catch refusal { return @tell(refusal.message) }
+  changed.add_valve(@cursor) catch refusal { return @tell(refusal.message) }
   @commit(changed)
+}
+
+pub fn App.place_tank(edit self) {
+  var changed = copy @design.value
+  changed.place_tank(@cursor) catch refusal { return @tell(refusal.message) }
+  @commit(changed)
+  @tell("The tank is on a {@design.settings.stand} m stand. Press s to change that.")
 }
 
 pub fn App.add_corner(edit self) {

@@ -1,6 +1,58 @@
 // Everything that the agent has drawn or entered.
-import ./ground { Survey }
-import ./pipework { Pipework }
+import ./grid { Point }
+import ./ground { Ground, Metres, Survey }
+import ./pipework { Pipework, Refusal }
 import ./plot { Plot }
 
-pub data Design { plot: Plot = Plot {}, survey: Survey = Map(), pipework: Pipework = Pipework() }
+pub type Rise = Metres where 0 <= it <= 100
+pub type Capacity = Int where 1 <= it <= 1_000_000
+pub type Percent = Int where 1 <= it <= 100
+pub type Litres = Decimal(2)
+pub type Dose = Litres where 0 < it <= 1000
+
+pub data Settings {
+  // From the ground to the bottom of the tank.
+  stand: Rise = 1.5,
+  // From the bottom of the tank to the surface of the water.
+  water_depth: Rise = 0.5,
+  tank_litres: Capacity = 1000,
+  // The share of a group's strongest outlet that its weakest has to reach.
+  share: Percent = 80,
+  // What each outlet has to deliver in a day.
+  daily_litres: Dose = 0.5,
+}
+
+pub data Design {
+  plot: Plot = Plot {},
+  survey: Survey = Map(),
+  pipework: Pipework = Pipework(),
+  tank: Point? = none,
+  settings: Settings = Settings {},
+}
+
+// The tank has a tap of its own, so it can't share a point with a valve.
+pub fn Design.place_tank(edit self, at: Point) {
+  if @pipework.has_valve(at) { fail Refusal.valve_at_tank }
+  @tank = at
+}
+
+pub fn Design.add_valve(edit self, at: Point) {
+  if @tank == at { fail Refusal.valve_at_tank }
+  @pipework.add_valve(at)
+}
+
+// Returns the height of the water's surface, on the survey's datum.
+pub fn Design.water_level_mm(self) -> Int? {
+  base = Ground(@survey).height_mm((try @tank).place())
+  base + (@settings.stand.units + @settings.water_depth.units) * 10
+}
+
+test "the water level is the ground at the tank, plus the stand and the water's depth" {
+  var design = Design {
+    survey: Map.of_pairs([(Point { x: 0, y: 0 }, 10.0), (Point { x: 10, y: 0 }, 9.0)]),
+  }
+
+  expect design.water_level_mm() is none
+  design.place_tank(Point { x: 5, y: 0 })
+  expect design.water_level_mm() == 11_500
+}

@@ -1,10 +1,11 @@
 // The forms in which the agent types numbers.
-import ./design { Design }
+import ./design { Capacity, Design, Dose, Litres, Percent, Rise, Settings }
 import ./grid { Point }
 import ./ground { Height, Metres }
 
 pub table Topic | title: Str {
   height        | "Ground height"
+  settings      | "Tank and watering"
 }
 
 // A field that's left empty keeps its current value.
@@ -15,9 +16,17 @@ pub data Form { topic: Topic, fields: List<Field>, problem: Text = "" }
 pub data Invalid { message: Text }
 
 pub fn Form.new(topic: Topic, design: Design, at: Point) -> Form {
+  settings = design.settings
   fields: List<Field> = match topic {
     :height => [
       Field { label: "Height (m)", current: design.survey.get(at).map(h => "{h}") else "" },
+    ]
+    :settings => [
+      Field { label: "Tank stand (m)", current: "{settings.stand}" },
+      Field { label: "Depth of water in the tank (m)", current: "{settings.water_depth}" },
+      Field { label: "Tank size (L)", current: "{settings.tank_litres}" },
+      Field { label: "Weakest outlet's share (%)", current: "{settings.share}" },
+      Field { label: "Water per outlet per day (L)", current: "{settings.daily_litres}" },
     ]
   }
 
@@ -26,20 +35,30 @@ pub fn Form.new(topic: Topic, design: Design, at: Point) -> Form {
 
 // Returns the design with the form's answers in it.
 pub fn Form.apply(self, take design: Design, at: Point) -> Design {
-  match @topic {
-    :height =>
-      design.survey[at] = Height.of(@fields[0].decimal()) else @fields[0].refuse("-9999 to 9999")
+  match (@topic, @fields[..]) {
+    (:height, [height]) =>
+      design.survey[at] = Height.of(height.decimal<Metres>()) else height.refuse("-9999 to 9999")
+    (:settings, [stand, depth, size, share, daily]) => design.settings = Settings {
+      stand: Rise.of(stand.decimal<Metres>()) else stand.refuse("0 to 100"),
+      water_depth: Rise.of(depth.decimal<Metres>()) else depth.refuse("0 to 100"),
+      tank_litres: Capacity.of(size.whole()) else size.refuse("1 to 1000000"),
+      share: Percent.of(share.whole()) else share.refuse("1 to 100"),
+      daily_litres: Dose.of(daily.decimal<Litres>()) else daily.refuse("0.01 to 1000"),
+    }
+    else => panic("a form keeps the fields that it was made with")
   }
 
   design
 }
 
+fn Field.whole(self) -> Int { @answer().to_int() else @refuse("a whole number") }
+
 fn Field.answer(self) -> Str {
   if @typed.is_blank() { @current } else { @typed.trim() }
 }
 
-fn Field.decimal(self) -> Metres {
-  Metres.read(@answer()) else @refuse("a number with at most two decimals")
+fn Field.decimal<D: Decimal>(self) -> D {
+  D.read(@answer()) else @refuse("a number with at most two decimals")
 }
 
 fn Field.refuse(self, wanted: Str) -> never {

@@ -51,6 +51,8 @@ fn command(edit app: App, key: Key) {
     :char('d') => app.start_tube(:drip)
     :char('x') => app.start_erasing()
     :char('r') => app.repeat()
+    :char('t') => app.place_tank()
+    :char('s') => app.open_form(:settings)
     :char('v') => app.add_valve()
     :char('b') => app.add_corner()
     :char('h') => app.open_form(:height)

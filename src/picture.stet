@@ -16,6 +16,7 @@ const fence: Color = :numbered(137)
 const main_ink: Color = :numbered(75)
 const drip_ink: Color = :numbered(250)
 const valve_ink: Color = :numbered(219)
+const tank_ink: Color = :numbered(51)
 const pen_ink: Color = :numbered(226)
 const eraser_ink: Color = :numbered(203)
 
@@ -49,14 +50,18 @@ pub fn Picture.draw_design(edit self, design: Design, catalog: Catalog) {
   for role in [Role.drip, Role.main] { @draw_tubes(design.pipework, catalog, role) }
 }
 
-pub fn Picture.draw_valves(edit self, work: Pipework) {
-  for index, valve in work.valves() {
+pub fn Picture.draw_controls(edit self, design: Design) {
+  for index, valve in design.pipework.valves() {
     @badge(@cell(valve), valve_name(index), Style {
       color: valve_ink,
       background: paper,
       reverse: true,
       bold: true,
     })
+  }
+
+  if design.tank is some(tank) {
+    @badge(@cell(tank), "■", Style { color: tank_ink, background: paper, bold: true })
   }
 }
 

@@ -42,6 +42,7 @@ pub table Refusal | message: Str {
   closes_loop     | "That would close a loop. Tubes join wherever they meet."
   valve_at_branch | "A valve can't be where pipes branch."
   valve_off_pipe  | "A valve has to be on a pipe."
+  valve_at_tank   | "A valve can't be under the tank, which has its own tap."
 }
 
 pub fn Pipework.new() -> Pipework { Pipework {} }

@@ -28,8 +28,8 @@ fn title(app: App) -> Text {
 
 fn hints(app: App) -> [Text; 2] {
   pen = app.pen else return [
-    "b corner  h height  p pipe  d drip  r repeat  v valve  x erase",
-    "Del remove  u undo  +/- zoom  q quit",
+    "b corner  h height  t tank  p pipe  d drip  r repeat  v valve  x erase",
+    "s settings  Del remove  u undo  +/- zoom  q quit",
   ]
   match pen.tool {
     :tube(id) => [
@@ -47,7 +47,7 @@ fn map(edit app: App) {
     ui.canvas((edit frame) => {
       var picture = Picture(app.camera, frame.columns, frame.rows)
       picture.draw_design(app.design.value, app.catalog.value)
-      picture.draw_valves(app.design.pipework)
+      picture.draw_controls(app.design)
       if app.pen is some(pen) { picture.draw_pen(pen) }
       picture.draw_cursor(app.cursor)
       frame = picture.frame()
@@ -58,7 +58,13 @@ fn map(edit app: App) {
 fn status_line(app: App) {
   if not app.notice.is_empty() { return ui.label(app.notice, style: Style { bold: true }) }
   height = Ground(app.design.survey).height_mm(app.cursor.place())
-  ui.label("({app.cursor.x}, {app.cursor.y})  ground {units.metres(height)}")
+  var status = "({app.cursor.x}, {app.cursor.y})  ground {units.metres(height)}"
+  if app.design.water_level_mm() is some(level) {
+    side = if height <= level { "below" } else { "above" }
+    status.add(", {units.metres((level - height).abs())} {side} the water")
+  }
+
+  ui.label(status)
 }
 
 fn form_dialog(edit app: App) {

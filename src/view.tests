@@ -1,6 +1,6 @@
 // A Session runs the view with no terminal.
 import ./catalog { Catalog }
-import ./design { Design }
+import ./design { Design, Settings }
 
 const escape = "\x1b"
 const delete = "\x1b[3~"
@@ -105,4 +105,24 @@ test "valves are lettered in reading order" {
   expect screen_after(piped).contains("╺━A━━━B━╸")
   expect screen_after("{piped}{delete}").contains("╺━━━━━A━╸")
   expect screen_after("v").contains("has to be on a pipe")
+}
+
+test "the cursor's place is compared with the water level" {
+  hill = "h0\rt{east(10)}h3\r"
+  expect screen_after("{hill}{west(5)}").contains("0.50 m below the water")
+  expect screen_after(hill).contains("1.00 m above the water")
+  expect screen_after("{hill}s2.75\r").contains("0.25 m below the water")
+}
+
+test "the settings change together or not at all" {
+  var editor = Editor()
+  expect editor.press("s2\t0.3\t500\t101\t1.25\r").contains("share (%) must be 1 to 100")
+  expect editor.app.design.settings == Settings {}
+  _ = editor.press("\x1b[Z\x1590\r")
+  expect editor.app.design.settings
+    == Settings { stand: 2, water_depth: 0.3, tank_litres: 500, share: 90, daily_litres: 1.25 }
+}
+
+test "the tank and a valve can't share a point" {
+  expect screen_after("p{east(1)}\r{each("tv", "vt")}").contains("can't be under the tank")
 }
