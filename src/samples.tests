@@ -1,6 +1,8 @@
 // Drawings for the other tests to use.
 import ./catalog { TubeId }
+import ./design { Design, Percent, Settings }
 import ./grid { Direction, Link, Point }
+import ./ground { Height, Metres }
 import ./pipework { Pipework }
 
 // Tubes in the sample tables.
@@ -49,4 +51,56 @@ pub fn apply(edit work: Pipework, step: Step) -> Bool {
   }
 
   true
+}
+
+// A tank at (0, 0), with one row that runs east from it. The ground rises evenly to the row's end.
+pub fn one_row(metres: Size, rise: Height, tube: TubeId = drip) -> Design {
+  var design = Design {
+    tank: at(0, 0),
+    survey: Map.of_pairs([(at(0, 0), 0), (at(metres, 0), rise)]),
+  }
+
+  lay(edit design.pipework, at(0, 0), :east, metres, tube)
+  design
+}
+
+// A main runs south from a tank at (0, 0). Every 2 m, a valve at x = 1 feeds a row that runs east.
+pub fn terraces(count: Size, metres: Size, drop_each: Height) -> Design {
+  var design = Design {
+    tank: at(0, 0),
+    survey: Map.of_pairs([(at(0, 0), 0), (at(0, 2), -drop_each)]),
+  }
+
+  lay(edit design.pipework, at(0, 0), :south, 2 * count, pipe)
+  for terrace in 1..=count {
+    lay(edit design.pipework, at(0, 2 * terrace), :east, 1, pipe)
+    lay(edit design.pipework, at(1, 2 * terrace), :east, metres, drip)
+    design.add_valve(at(1, 2 * terrace))
+  }
+
+  design
+}
+
+pub type Bump = Metres where -3 <= it <= 3
+
+// A generated design: some terraces on rough ground, with further steps drawn over them.
+pub data Doodle {
+  count: Near,
+  steps: List<Step>,
+  heights: List<(Near, Near, Bump)>,
+  tank: (Near, Near),
+  stand: Near,
+  share: Percent,
+}
+
+pub fn Doodle.design(self) -> Design {
+  var design = terraces(@count, 6, 0)
+  for step in @steps { _ = apply(edit design.pipework, step) }
+  design.survey = Map.of(@heights, ((x, y, height)) => (at(x, y), height))
+
+  // The tank stays on the main, so that most outlets are joined to it.
+  design.tank = at(@tank.0 / 5, @tank.1)
+  design.pipework.remove_valve(at(@tank.0 / 5, @tank.1))
+  design.settings = Settings { stand: Metres.units(@stand * 50), share: @share }
+  design
 }

@@ -1,0 +1,195 @@
+// Follows the pipework from the tank, to find the rows, their outlets, and what feeds each one.
+import ./catalog { Catalog, TubeId }
+import ./design { Design }
+import ./grid { Direction, Link, Place, Point }
+import ./ground { Ground }
+import ./pipework { valve_name }
+
+// A position in `Network.valves`. The tank's own tap counts as the first valve.
+pub type ValveId = Size
+pub const tap: ValveId = 0
+
+// `upstream` is the valve before this one. The tap has none, and nor has a valve that isn't joined
+// to the tank.
+pub data Valve { name: Text, at: Point?, upstream: ValveId? = none }
+
+pub data Outlet {
+  place: Place,
+  ground_mm: Int,
+  // The last valve on the way here, or none if the outlet isn't joined to the tank.
+  valve: ValveId?,
+  // Whether the tube rises to the water level on the way here. Siphons aren't counted on.
+  is_behind_rise: Bool,
+}
+
+// A stretch of drip line with no branch. Its outlets are `first..end` of `Network.outlets`.
+pub data Row { start: Link, last: Link, tube: TubeId, metres: Int, first: Size, end: Size }
+
+// A piece of tube that water can reach, which ends at a point of the grid or at an outlet. It comes
+// after its `parent`, which is none if it starts at the tank.
+pub data Span { parent: Size?, tube: TubeId, length_cm: Int, valve: ValveId, outlet: Size? }
+
+pub data Network {
+  water_level_mm: Int?,
+  valves: List<Valve>,
+  outlets: List<Outlet> = [],
+  // In reading order, which gives them their numbers.
+  rows: List<Row> = [],
+  spans: List<Span> = [],
+}
+
+// Where a walk has got to, and what it has passed.
+data Front {
+  at: Point,
+  came_by: Direction? = none,
+  valve: ValveId? = none,
+  span: Size? = none,
+  is_behind_rise: Bool = false,
+  // The row that ends here, if one does.
+  row: Size? = none,
+}
+
+type Walk {
+  design: read Design,
+  catalog: read Catalog,
+  ground: Ground,
+  network: Network,
+  seen: Set<Point>,
+}
+
+pub fn Network.new(design: Design, catalog: Catalog) -> Network {
+  var valves: List<Valve> = [Valve { name: "tap", at: design.tank }]
+  for index, at in design.pipework.valves() { valves.push(Valve { name: valve_name(index), at }) }
+  network = Network { water_level_mm: design.water_level_mm(), valves }
+  var walk = Walk { design, catalog, ground: Ground(design.survey), network, seen: Set() }
+  if design.tank is some(at) and design.pipework.nodes.has(at) {
+    walk.spread(Front { at, valve: tap })
+  }
+
+  // Lines that aren't joined to the tank have outlets too, which will stay dry.
+  ends = design.pipework.nodes.filter_map((at, node) => if node.directions().size == 1 {
+    at
+  } else {
+    none
+  })
+
+  for at in ends.sorted_by(at => (at.y, at.x)) {
+    if not walk.seen.has(at) { walk.spread(Front { at }) }
+  }
+
+  walk.network.rows.sort_by(row => (row.start.to().y, row.start.to().x))
+  take walk.network
+}
+
+// Returns the valve and all those between it and the tank.
+pub fn Network.route(self, valve: ValveId) -> List<ValveId> {
+  var route: List<ValveId> = [valve], current = valve
+  while @valves[current].upstream is some(before) {
+    route.push(before)
+    current = before
+  }
+
+  route
+}
+
+// Goes depth first, which keeps each row's outlets together.
+fn Walk.spread(edit self, start: Front) {
+  var pending = @leave(start)
+  while pending.pop() is some((from, direction)) { pending.append(@leave(@cross(from, direction))) }
+}
+
+// Returns the ways on from a point.
+fn Walk.leave(edit self, arrival: Front) -> List<(Front, Direction)> {
+  @seen.add(arrival.at)
+  node = @design.pipework.nodes[arrival.at]
+  var front = arrival
+  if node.has_valve and front.valve is not none {
+    id = @network.valves.find_where(valve => valve.at == front.at)
+      else panic("all valves are listed")
+    @network.valves[id].upstream = front.valve
+    front.valve = id
+  }
+
+  ways = node.directions().filter(direction => direction.opposite() != front.came_by)
+  if ways.size > 1 { front.row = none }
+  ways.map(direction => (front, direction))
+}
+
+// Follows a metre of tube, past any outlets on it.
+fn Walk.cross(edit self, from: Front, direction: Direction) -> Front {
+  link = Link { from: from.at, direction }
+  tube = @design.pipework.nodes[from.at].arm(direction) else panic("it's one of the node's arms")
+  var front = Front { ..from, at: link.to(), came_by: direction, row: none }, done_cm = 0
+  if @catalog.tubes[tube].outlets is some(outlets) {
+    index = @row_for(from, link, tube)
+    for offset in outlet_offsets(@network.rows[index].metres, outlets.spacing_cm) {
+      @advance(edit front, link, tube, (done_cm, offset), has_outlet: true)
+      done_cm = offset
+    }
+
+    edit row = @network.rows[index]
+    row = Row { ..row, last: link, metres: row.metres + 1, end: @network.outlets.size }
+    front.row = index
+  }
+
+  if done_cm < 100 {
+    @advance(edit front, link, tube, (done_cm, 100), has_outlet: false)
+  }
+
+  front
+}
+
+fn Walk.row_for(edit self, from: Front, link: Link, tube: TubeId) -> Size {
+  if from.row is some(index) and @network.rows[index].tube == tube { return index }
+  first = @network.outlets.size
+  @network.rows.push(Row { start: link, last: link, tube, metres: 0, first, end: first })
+  @network.rows.size - 1
+}
+
+// Returns how far into this metre of a row its outlets are, from 1 to 100 cm. A row's first outlet
+// is half a spacing from its start.
+fn outlet_offsets(metre: Int, spacing_cm: Int) -> List<Int> {
+  first = (spacing_cm.ceil_div(2) - metre * 100 - 1).floor_mod(spacing_cm) + 1
+  var offsets = List<Int>()
+  for offset in first..=100 by spacing_cm { offsets.push(offset) }
+  offsets
+}
+
+fn Walk.advance(
+  edit self,
+  edit front: Front,
+  link: Link,
+  tube: TubeId,
+  stretch_cm: (Int, Int),
+  has_outlet: Bool,
+) {
+  (from_cm, to_cm) = stretch_cm
+  place = Place {
+    x: link.from.x * 100 + link.direction.dx * to_cm,
+    y: link.from.y * 100 + link.direction.dy * to_cm,
+  }
+
+  ground_mm = @ground.height_mm(place)
+  outlet: Size? = if has_outlet { @network.outlets.size } else { none }
+  if has_outlet {
+    @network.outlets.push(Outlet {
+      place,
+      ground_mm,
+      valve: front.valve,
+      is_behind_rise: front.is_behind_rise,
+    })
+  }
+
+  if @network.water_level_mm is some(level) and ground_mm >= level { front.is_behind_rise = true }
+  if front.valve is some(valve) and not front.is_behind_rise {
+    @network.spans.push(Span {
+      parent: front.span,
+      tube,
+      length_cm: to_cm - from_cm,
+      valve,
+      outlet,
+    })
+
+    front.span = @network.spans.size - 1
+  }
+}
