@@ -10,7 +10,7 @@ import ./catalog { Catalog, Tube, TubeId }
 import ./curve { Tangent }
 import ./network { Network }
 
-// A few dozen are enough in practice.
+// Real tables need a few dozen at most. One whose slope jumps a millionfold may never settle.
 const max_corrections = 1000
 
 // `flows` has an entry for each of the network's outlets.
@@ -26,12 +26,13 @@ data State { loss: F64, total_loss: F64, carried: Tangent, emitted: Tangent, sho
 
 const nothing = Tangent { value: 0.0, slope: 0.0 }
 
-// `is_supplied` says, for each valve, whether it and all those before it are open.
-pub fn solve(network: Network, catalog: Catalog, is_supplied: [Bool]) -> Solution {
+// `is_supplied` says, for each valve, whether it and all those before it are open. Returns none
+// if the flows don't settle.
+pub fn solve(network: Network, catalog: Catalog, is_supplied: [Bool]) -> Solution? {
   pieces = filled_pieces(network, is_supplied)
   var states = evaluate(pieces, catalog, _ => 0.0), corrections = 0
   while not is_balanced(states) {
-    if corrections == max_corrections { panic("the flows didn't settle") }
+    if corrections == max_corrections { return none }
     states = corrected(pieces, catalog, states)
     corrections += 1
   }

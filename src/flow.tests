@@ -1,12 +1,12 @@
 import ./design { Design }
 import ./ground
-import ./samples { Doodle, one_row, terraces, thin_drip }
+import ./samples { Doodle, absurd, one_row, terraces, thin_drip }
 
 fn all_open(network: Network) -> List<Bool> { List.filled(network.valves.size, true) }
 
 fn solved(design: Design, catalog: Catalog = Catalog.sample()) -> Solution {
   network = Network(design, catalog)
-  solve(network, catalog, all_open(network))
+  solve(network, catalog, all_open(network)) else panic("the flows didn't settle")
 }
 
 fn tables(friction: Str, outlets: Str) -> Catalog {
@@ -71,7 +71,8 @@ test "flow falls along a level row, and grows down a slope" {
 
 test "closing a valve stops its row, and gives the others more" {
   (design, catalog) = (terraces(2, 30, 0), Catalog.sample())
-  flows = solve(Network(design, catalog), catalog, [true, false, true]).flows
+  flows =
+    solve(Network(design, catalog), catalog, [true, false, true])?.flows else panic("unsettled")
   network = Network(design, catalog)
   both = solved(design).flows
   for at, outlet in network.outlets {
@@ -117,4 +118,17 @@ test "the flows agree with tables of any shape" (
     one_row(30, ground.Metres.units(Int(rise) * 3), 1),
     tables(friction_rows, outlet_rows),
   )
+}
+
+test "a pressure-compensating outlet settles on a long row" {
+  catalog = tables(
+    "pipe,1,1\ndrip,50,0.17\ndrip,200,2.3\ndrip,1000,38",
+    "drip,30,0.5,0\ndrip,30,0.6,2\ndrip,30,10,2",
+  )
+  expect_consistent(one_row(200, each(-2, 0, 1), 1), catalog)
+}
+
+test "it gives up on tables that no tube could have" {
+  (design, catalog) = absurd()
+  expect solve(Network(design, catalog), catalog, [true]) is none
 }

@@ -1,5 +1,5 @@
 // Drawings for the other tests to use.
-import ./catalog { TubeId }
+import ./catalog { Catalog, TubeId }
 import ./design { Design, Percent, Settings }
 import ./grid { Direction, Link, Point }
 import ./ground { Height, Metres }
@@ -79,6 +79,30 @@ pub fn terraces(count: Size, metres: Size, drop_each: Height) -> Design {
   }
 
   design
+}
+
+// A random search found that the flows don't settle with these tables, on this cliff.
+pub fn absurd() -> (Design, Catalog) {
+  friction = """
+    tube,flow_lph,loss_m_per_100m
+    pipe,0.00115,0.000132
+    pipe,0.0811,838.72047
+    pipe,100000,838.72053
+    pipe,100000.9,4621.385
+    drip,100000,0.0000016
+    drip,103664,7.78
+    """
+  outlets = "tube,spacing_cm,head_m,flow_lph\ndrip,30,0.000043,174.7\ndrip,30,82045,194.8"
+  var design = Design { tank: at(0, 0) }
+  design.survey = Map.of_pairs([
+    (at(13, 0), -3759.06),
+    (at(14, 0), -4115.71),
+    (at(9, 0), -4524.53),
+    (at(0, 0), 0),
+  ])
+  lay(edit design.pipework, at(0, 0), :south, 1, 0)
+  lay(edit design.pipework, at(0, 1), :east, 16, 1)
+  (design, Catalog.parse(friction, outlets))
 }
 
 pub type Bump = Metres where -3 <= it <= 3
