@@ -1,0 +1,162 @@
+// What each outlet gives while a group of valves is open, and whether that's even enough.
+import ./catalog { Catalog }
+import ./design { Percent }
+import ./flow
+import ./network { Network, Outlet, ValveId }
+
+// Millilitres per hour. The limit is a thousand times the most that a table can list.
+pub type Flow = Int where 0 <= it <= 1_000_000_000_000
+
+// How an outlet is shown, from worst to best. `off` is behind a closed valve.
+pub table Shade | is_short: Bool {
+  dry           | true
+  very_low      | true
+  low           | true
+  enough        | false
+  full          | false
+  off           | false
+}
+
+pub table Caveat | message: Str {
+  beyond_tables  | "Some heads or flows are beyond the tables, so they're a guess."
+  unsolved       | "The flows can't be worked out from these tables, so outlets are shown dry."
+}
+
+// The lists have an entry for each of the network's outlets. A flow is none if the outlet isn't in
+// the group.
+pub type Estimate {
+  pub readonly flows: List<Flow?>,
+  pub readonly shades: List<Shade>,
+  pub readonly weakest: Flow,
+  pub readonly strongest: Flow,
+  pub readonly passes: Bool,
+  pub readonly caveat: Caveat?,
+}
+
+spec fn is_above_water(outlet: Outlet, network: Network) -> Bool {
+  network.water_level_mm is some(level) and outlet.ground_mm > level
+}
+
+// Some outlet runs, and every outlet gives water, and at least the share of every other.
+pub spec fn is_even(flows: [Flow?], share: Percent) -> Bool {
+  (any flow in flows { flow is not none }) and every one in flows {
+    every other in flows {
+      if one is some(weak) and other is some(strong) { weak > 0 and weak * 100 >= strong * share }
+    }
+  }
+}
+
+// `is_open` has an entry for each of the network's valves.
+pub fn Estimate.new(
+  network: Network,
+  catalog: Catalog,
+  is_open: [Bool],
+  share: Percent,
+) -> Estimate {
+  is_supplied =
+    List.filled_by(network.valves.size, valve => network.route(valve).all(id => is_open[id]))
+  (solved, caveat) = solve(network, catalog, is_supplied)
+  judge(network, is_supplied, solved, share, caveat)
+}
+
+fn solve(network: Network, catalog: Catalog, is_supplied: [Bool]) -> (List<Flow>, Caveat?) {
+  if flow.solve(network, catalog, is_supplied) is some(solution) {
+    rounded = solution.flows.filter_map(litres => Flow.of(try (litres * 1000.0).round().to_int()))
+    if rounded.size == solution.flows.size {
+      return (rounded, if solution.is_beyond_tables { :beyond_tables } else { none })
+    }
+  }
+
+  (List.filled(network.outlets.size, 0), :unsolved)
+}
+
+// The rules are applied here, so they hold whatever the solver answers.
+fn judge(
+  network: Network,
+  is_supplied: [Bool],
+  solved: [Flow],
+  share: Percent,
+  caveat: Caveat?,
+) -> Estimate {
+  claim result.flows.size == network.outlets.size and result.shades.size == network.outlets.size
+
+  // An outlet above the water is shown dry, whether its valve is open or closed.
+  claim every i, outlet in network.outlets {
+    if is_above_water(outlet, network) {
+      result.shades[i] == :dry and (result.flows[i] else 0) == 0
+    }
+  }
+
+  // No outlet that the open valves lead to is left out of the group, and no other is put in.
+  claim every i, outlet in network.outlets {
+    (result.flows[i] is not none) == (outlet.valve is some(valve) and is_supplied[valve])
+  }
+
+  claim result.passes == is_even(result.flows, share)
+
+  // In a group that passes, no outlet is above the water or is shown as getting too little.
+  claim if result.passes {
+    every i, outlet in network.outlets {
+      if result.flows[i] is not none {
+        not is_above_water(outlet, network) and not result.shades[i].is_short
+      }
+    }
+  }
+
+  var flows = List<Flow?>()
+  for i, outlet in network.outlets {
+    is_running = outlet.valve is some(valve) and is_supplied[valve]
+    flows.push(
+      if not is_running { none } else if can_get_water(outlet, network) { solved[i] } else { 0 }
+    )
+  }
+
+  (weakest, strongest) = range(flows)
+  shades = List.filled_by(flows.size, i => {
+    if can_get_water(network.outlets[i], network) {
+      shade(flows[i], strongest, share)
+    } else {
+      Shade.dry
+    }
+  })
+
+  Estimate {
+    flows,
+    shades,
+    weakest,
+    strongest,
+    passes: weakest > 0 and reaches(weakest, strongest, share),
+    caveat,
+  }
+}
+
+fn can_get_water(outlet: Outlet, network: Network) -> Bool {
+  level = network.water_level_mm else return false
+  outlet.ground_mm < level and outlet.valve is not none and not outlet.is_behind_rise
+}
+
+// Returns the weakest and the strongest flow, which are 0 if there's none.
+fn range(flows: [Flow?]) -> (Flow, Flow) {
+  running = flows.filter_map(flow => flow)
+  (running.min() else 0, running.max() else 0)
+}
+
+fn reaches(flow: Flow, strongest: Flow, share: Percent) -> Bool { flow * 100 >= strongest * share }
+
+// `very_low` is under three quarters of what's enough, and `full` is the upper half of what is.
+fn shade(flow: Flow?, strongest: Flow, share: Percent) -> Shade {
+  running = flow else return :off
+  if running == 0 { return :dry }
+  if reaches(running, strongest, share) {
+    if running * 200 >= strongest * (100 + share) { :full } else { :enough }
+  } else {
+    if running * 400 >= strongest * share * 3 { :low } else { :very_low }
+  }
+}
+
+// Rounds down, so a group that fails never seems to have reached its share.
+pub fn Estimate.percent(self) -> Int {
+  if @strongest == 0 { 0 } else { @weakest * 100 / @strongest }
+}
+
+pub fn Estimate.total_flow(self) -> Int { @flows.sum(flow => Int(flow else 0)) }

@@ -1,0 +1,77 @@
+import ./design { Design }
+import ./ground { Ground }
+import ./samples { Doodle, absurd, at, one_row, terraces }
+
+fn estimated(
+  design: Design,
+  closed: [ValveId] = [],
+  catalog: Catalog = Catalog.sample(),
+) -> Estimate {
+  network = Network(design, catalog)
+  is_open = List.filled_by(network.valves.size, valve => not closed.has(valve))
+  Estimate(network, catalog, is_open, design.settings.share)
+}
+
+fn judged(solved: [Flow], share: Percent) -> Estimate {
+  judge(Network(one_row(1, 0), Catalog.sample()), [true], solved, share, none)
+}
+
+test "a group passes at exactly its share, and not a millilitre below" {
+  expect judged([1000, 800, 900], 80).passes and judged([700, 700, 700], 100).passes
+  just_under = judged([1000, 799, 900], 80)
+  expect not just_under.passes and just_under.percent() == 79 and just_under.total_flow() == 2699
+}
+
+test "a group with no water doesn't pass, though its outlets are all alike" {
+  expect not judged([0, 0, 0], 1).passes
+  expect not estimated(Design {}).passes
+}
+
+test "the shades divide the flows at 60, 80 and 90 percent" {
+  shades = [0, 1, 599, 600, 799, 800, 899, 900].map(flow => shade(flow, 1000, 80))
+  expect shades == [:dry, :very_low, :very_low, :low, :low, :enough, :enough, :full]
+}
+
+test "a row that climbs above the water is dry from there, even with its tap closed" {
+  // The water is 2 m up, which the ground reaches halfway along the 33 outlets.
+  open = estimated(one_row(10, 4))
+  expect open.shades.find(:dry) == 17
+    and open.shades[17..].all(shade => shade == :dry)
+    and not open.passes
+  closed = estimated(one_row(10, 4), [0])
+  expect closed.shades[..17].all(shade => shade == :off)
+    and closed.shades[17..] == open.shades[17..]
+}
+
+test "terraces that fail together pass one at a time" {
+  // Heads of 4.5 m and 7 m give flows that differ by a fifth.
+  var design = terraces(2, 10, 2.5)
+  design.settings.share = 90
+  expect not estimated(design).passes and estimated(design, [each(1, 2)]).passes
+}
+
+test "a valve gives nothing if one before it is closed" {
+  var design = terraces(2, 3, 0)
+  design.add_valve(at(0, 3))
+  expect estimated(design, [2]).shades.count(shade => shade == :off) == 10
+}
+
+test "flows that don't settle are reported, and don't pass" {
+  (design, catalog) = absurd()
+  estimate = estimated(design, [], catalog)
+  expect estimate.caveat == :unsolved and not estimate.passes
+}
+
+test "whatever is drawn, an outlet on ground above the water is dry" (
+  doodle: Doodle,
+  closed: List<samples.Near>,
+) {
+  design = doodle.design()
+  estimate = estimated(design, closed.map(valve => Size(valve)))
+  (ground, level) = (Ground(design.survey), design.water_level_mm() else panic("it has a tank"))
+  for i, outlet in Network(design, Catalog.sample()).outlets {
+    if ground.height_mm(outlet.place) > level { expect estimate.shades[i] == :dry }
+  }
+
+  expect estimate.caveat != :unsolved
+}
