@@ -2,14 +2,20 @@
 import ./camera { Camera }
 import ./catalog { Catalog, Role, TubeId }
 import ./design { Design }
+import ./estimate { Estimate }
 import ./form { Form, Topic }
 import ./grid { Direction, Link, Point }
+import ./network { Network, ValveId, tap }
 import ./pen { Pen }
 
 pub type App {
   // The state is copied for every key, so anything large is Frozen.
   pub readonly catalog: Frozen<Catalog>,
   pub readonly design: Frozen<Design>,
+  // These two follow from the design and the closed valves.
+  pub readonly network: Frozen<Network>,
+  pub readonly estimate: Frozen<Estimate>,
+  pub readonly closed: Set<Point> = Set(),
   pub readonly cursor: Point = Point { x: 0, y: 0 },
   pub camera: Camera = Camera {},
   pub readonly pen: Pen? = none,
@@ -24,7 +30,42 @@ pub type App {
 }
 
 pub fn App.new(take design: Design, take catalog: Catalog) -> App {
-  App { catalog: Frozen.of(catalog), design: Frozen.of(design) }
+  network = Network(design, catalog)
+  estimate = Estimate(network, catalog, open_valves(network, Set()), design.settings.share)
+  App {
+    catalog: Frozen.of(catalog),
+    design: Frozen.of(design),
+    network: Frozen.of(network),
+    estimate: Frozen.of(estimate),
+  }
+}
+
+fn open_valves(network: Network, closed: Set<Point>) -> List<Bool> {
+  network.valves.map(valve => not (valve.at is some(at) and closed.has(at)))
+}
+
+// Returns the drawn valves that are open.
+pub fn App.running_valves(self) -> List<ValveId> {
+  var running = List<ValveId>()
+  for id, is_open in open_valves(@network, @closed) {
+    if is_open and id != tap { running.push(id) }
+  }
+
+  running
+}
+
+pub fn App.turn_valve(edit self) {
+  if not @design.pipework.has_valve(@cursor) {
+    return @tell("Move to a valve to open or close it.")
+  }
+
+  if @closed.has(@cursor) { _ = @closed.swap_remove(@cursor) } else { @closed.add(@cursor) }
+  @estimate_again()
+}
+
+pub fn App.open_all(edit self) {
+  @closed.clear()
+  @estimate_again()
 }
 
 pub fn App.move(edit self, direction: Direction, metres: Size) {
@@ -151,4 +192,14 @@ fn App.commit(edit self, take changed: Design) {
   @show(Frozen.of(changed))
 }
 
-fn App.show(edit self, take design: Frozen<Design>) { @design = design }
+fn App.show(edit self, take design: Frozen<Design>) {
+  @design = design
+  @network = Frozen.of(Network(@design, @catalog))
+  @closed.retain(point => @design.pipework.has_valve(point))
+  @estimate_again()
+}
+
+fn App.estimate_again(edit self) {
+  @estimate =
+    Frozen.of(Estimate(@network, @catalog, open_valves(@network, @closed), @design.settings.share))
+}

@@ -125,7 +125,7 @@ fn judge(
     shades,
     weakest,
     strongest,
-    passes: weakest > 0 and reaches(weakest, strongest, share),
+    passes: weakest > 0 and weakest * 100 >= strongest * share,
     caveat,
   }
 }
@@ -141,17 +141,27 @@ fn range(flows: [Flow?]) -> (Flow, Flow) {
   (running.min() else 0, running.max() else 0)
 }
 
-fn reaches(flow: Flow, strongest: Flow, share: Percent) -> Bool { flow * 100 >= strongest * share }
+// `full` is the upper half of what's enough, and `low` is down to three quarters of enough.
+fn least_flow(shade: Shade, strongest: Flow, share: Percent) -> Int {
+  match shade {
+    :full => (strongest * (100 + share)).ceil_div(200)
+    :enough => (strongest * share).ceil_div(100)
+    :low => (strongest * share * 3).ceil_div(400)
+    :very_low => 1
+    :dry | :off => 0
+  }
+}
 
-// `very_low` is under three quarters of what's enough, and `full` is the upper half of what is.
 fn shade(flow: Flow?, strongest: Flow, share: Percent) -> Shade {
   running = flow else return :off
   if running == 0 { return :dry }
-  if reaches(running, strongest, share) {
-    if running * 200 >= strongest * (100 + share) { :full } else { :enough }
-  } else {
-    if running * 400 >= strongest * share * 3 { :low } else { :very_low }
-  }
+  if running >= least_flow(:full, strongest, share) { return :full }
+  if running >= least_flow(:enough, strongest, share) { return :enough }
+  if running >= least_flow(:low, strongest, share) { :low } else { :very_low }
+}
+
+pub fn Estimate.least_flow(self, shade: Shade, share: Percent) -> Int {
+  least_flow(shade, @strongest, share)
 }
 
 // Rounds down, so a group that fails never seems to have reached its share.

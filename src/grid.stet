@@ -35,6 +35,9 @@ pub fn Link.to(self) -> Point {
 // A place in centimetres, for things that lie between the grid's points.
 pub data Place { x: Int, y: Int }
 
+// Returns the distance in centimetres, going along the grid.
+pub fn Place.steps_to(self, other: Place) -> Int { (@x - other.x).abs() + (@y - other.y).abs() }
+
 pub fn Point.place(self) -> Place { Place { x: @x * 100, y: @y * 100 } }
 
 expect Point { x: 2, y: 3 }.step(:north) == Point { x: 2, y: 2 }

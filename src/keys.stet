@@ -54,6 +54,8 @@ fn command(edit app: App, key: Key) {
     :char('t') => app.place_tank()
     :char('s') => app.open_form(:settings)
     :char('v') => app.add_valve()
+    :char('o') => app.turn_valve()
+    :char('a') => app.open_all()
     :char('b') => app.add_corner()
     :char('h') => app.open_form(:height)
     :delete | :backspace => app.delete_mark()

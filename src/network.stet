@@ -92,6 +92,21 @@ pub fn Network.route(self, valve: ValveId) -> List<ValveId> {
   route
 }
 
+// Returns the positions of the rows that have such an outlet.
+pub fn Network.rows_where(self, is_wanted: fn(Size) -> Bool) -> List<Size> {
+  var found = List<Size>()
+  for index, row in @rows {
+    for outlet in row.first..row.end {
+      if is_wanted(outlet) {
+        found.push(index)
+        break
+      }
+    }
+  }
+
+  found
+}
+
 // Goes depth first, which keeps each row's outlets together.
 fn Walk.spread(edit self, start: Front) {
   var pending = @leave(start)

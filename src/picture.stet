@@ -3,8 +3,10 @@ import extra/tui { Color, Frame, Style }
 import ./camera { Camera, Cell }
 import ./catalog { Catalog, Role }
 import ./design { Design }
+import ./estimate { Shade }
 import ./grid { Direction, Link, Point }
 import ./ground { Ground }
+import ./network { Network }
 import ./pen { Pen }
 import ./pipework { Pipework, valve_name }
 
@@ -30,7 +32,22 @@ const grid_cm = 500
 const heavy_lines = " ╹╺┗╻┃┏┣╸┛━┻┓┫┳╋".char_list()
 const light_lines = " ╵╶└╷│┌├╴┘─┴┐┤┬┼".char_list()
 
-data Tile { glyph: Char = ' ', style: Style = Style { background: paper }, arms: u8 = 0 }
+data Tile {
+  glyph: Char = ' ',
+  style: Style = Style { background: paper },
+  arms: u8 = 0,
+  shade: Shade? = none,
+}
+
+// The glyphs differ too, for a screen with no color or in bright sun.
+pub table look(shade: Shade) -> (Char, Color) {
+  :dry      => ('×', :numbered(196))
+  :very_low => ('○', :numbered(208))
+  :low      => ('◐', :numbered(220))
+  :enough   => ('◉', :numbered(112))
+  :full     => ('●', :numbered(42))
+  :off      => ('∘', faint)
+}
 
 pub type Picture { camera: Camera, columns: Size, rows: Size, tiles: List<Tile> }
 
@@ -42,18 +59,64 @@ pub fn Picture.draw_design(edit self, design: Design, catalog: Catalog) {
   @draw_ground(design)
   for (from, to) in design.plot.sides() { @draw_side(from, to) }
   for corner in design.plot.corners { @put(@cell(corner), '+', fence) }
-  for point, height in design.survey {
-    @write(@cell(point), "▲{height.text().without_trailing_zeros()}", survey_ink)
-  }
 
   // Where the two meet, the main pipe's look wins.
   for role in [Role.drip, Role.main] { @draw_tubes(design.pipework, catalog, role) }
 }
 
-pub fn Picture.draw_controls(edit self, design: Design) {
+// Where a character covers several outlets it shows the worst, so zooming out hides no dry one.
+pub fn Picture.draw_outlets(edit self, network: Network, shades: [Shade]) {
+  for i, outlet in network.outlets {
+    cell = @camera.cell(outlet.place)
+    at = @index(cell) else continue
+    if @tiles[at].shade is some(shown) and Int(shown) <= Int(shades[i]) { continue }
+    (glyph, color) = look(shades[i])
+    @put(cell, glyph, color)
+    @tiles[at].shade = shades[i]
+  }
+}
+
+// Labels never cover the drawing, so one that has no room is left out.
+pub fn Picture.draw_labels(edit self, design: Design, network: Network) {
+  for index, row in network.rows {
+    number = "{index + 1}"
+    (column, line) = @cell(row.last.to())
+    start = match row.last.direction {
+      :east => (column + 2, line)
+      :west => (column - 1 - number.size, line)
+      :north | :south => (column, line + row.last.direction.dy)
+    }
+
+    if @is_clear((start.0 - 1, start.1), number.size + 2) { @write(start, number, drip_ink) }
+  }
+
+  for point, height in design.survey {
+    label = "▲{height.text().without_trailing_zeros()}"
+    (column, line) = @cell(point)
+    starts = [(column, line), (column + 1, line), (column, line - 1), (column, line + 1)]
+    if starts.first_where(start => @is_clear(start, label.char_count())) is some(start) {
+      @write(start, label, survey_ink)
+    }
+  }
+}
+
+fn Picture.is_clear(self, cell: Cell, columns: Int) -> Bool {
+  for offset in 0..columns {
+    if @index((cell.0 + offset, cell.1)) is some(at)
+        and @tiles[at].glyph is not ' ' | '·' | '.' | '+' {
+      return false
+    }
+  }
+
+  true
+}
+
+// A closed valve is grey.
+pub fn Picture.draw_controls(edit self, design: Design, closed: Set<Point>) {
   for index, valve in design.pipework.valves() {
+    color = if closed.has(valve) { faint } else { valve_ink }
     @badge(@cell(valve), valve_name(index), Style {
-      color: valve_ink,
+      color,
       background: paper,
       reverse: true,
       bold: true,

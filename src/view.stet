@@ -4,13 +4,18 @@ import extra/tui { Style }
 import ./app { App }
 import ./ground { Ground }
 import ./keys
+import ./panel
 import ./picture { Picture }
 import ./units
 
 // This runs again after every key, so change the design only inside a handler.
 pub fn show(edit app: App) {
   ui.label(title(app), style: Style { reverse: true })
-  map(edit app)
+  ui.row(height: :fill, () => {
+    map(edit app)
+    panel.show(app)
+  })
+
   status_line(app)
   for line in hints(app) { ui.label(line, style: Style { dim: true }) }
   keys.handle(edit app)
@@ -29,7 +34,7 @@ fn title(app: App) -> Text {
 fn hints(app: App) -> [Text; 2] {
   pen = app.pen else return [
     "b corner  h height  t tank  p pipe  d drip  r repeat  v valve  x erase",
-    "s settings  Del remove  u undo  +/- zoom  q quit",
+    "o open/close  a open all  s settings  Del remove  u undo  +/- zoom  q quit",
   ]
   match pen.tool {
     :tube(id) => [
@@ -47,7 +52,9 @@ fn map(edit app: App) {
     ui.canvas((edit frame) => {
       var picture = Picture(app.camera, frame.columns, frame.rows)
       picture.draw_design(app.design.value, app.catalog.value)
-      picture.draw_controls(app.design)
+      picture.draw_outlets(app.network, app.estimate.shades)
+      picture.draw_controls(app.design, app.closed)
+      picture.draw_labels(app.design, app.network)
       if app.pen is some(pen) { picture.draw_pen(pen) }
       picture.draw_cursor(app.cursor)
       frame = picture.frame()
@@ -64,7 +71,24 @@ fn status_line(app: App) {
     status.add(", {units.metres((level - height).abs())} {side} the water")
   }
 
-  ui.label(status)
+  ui.label(status + (nearest_outlet(app) else ""))
+}
+
+// Describes the outlet that's closest to the cursor, if one is within half a metre.
+fn nearest_outlet(app: App) -> Text? {
+  here = app.cursor.place()
+  outlets = app.network.outlets
+  nearest = try outlets.find_min_by(outlet => outlet.place.steps_to(here))
+  if outlets[nearest].place.steps_to(here) > 50 { return none }
+  row = app.network.rows.find_where(row => row.first <= nearest < row.end)
+    else panic("every outlet is in a row")
+  reading = if app.estimate.shades[nearest] == :dry {
+    "dry"
+  } else {
+    app.estimate.flows[nearest].map(flow => units.flow(flow)) else "off"
+  }
+
+  "  row {row + 1}: {reading}"
 }
 
 fn form_dialog(edit app: App) {

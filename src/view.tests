@@ -126,3 +126,38 @@ test "the settings change together or not at all" {
 test "the tank and a valve can't share a point" {
   expect screen_after("p{east(1)}\r{each("tv", "vt")}").contains("can't be under the tank")
 }
+
+// Two rows of 10 m, behind valves A and B. The second is 3 m lower, and the cursor ends on B.
+fn two_terraces() -> Text {
+  row = "p{east(1)}\rvd{east(10)}\r{west(11)}"
+  "h0\rtp{south(2)}\r{row}p{south(2)}\rh-6\r{row}{east(1)}"
+}
+
+test "the panel says what to do next, until there are outlets" {
+  expect screen_after("").contains("press b") and screen_after(outline()).contains("Press h")
+  expect screen_after("t").contains("press p")
+}
+
+test "a row that climbs fades and then is dry, at every zoom" {
+  climb = "h0\rtd{east(10)}\rh4\r"
+  screen = screen_after(climb)
+  expect screen.contains("■●◉◉◐◐◐○○○○×××××××××× 1") and screen.contains("FAILS at 0%, needs 80%")
+  expect screen.contains("Too little: row 1") and screen.contains("row 1: dry")
+  expect screen_after("{climb}---").contains("■××")
+}
+
+test "at the closest zoom, each outlet has a character of its own" {
+  expect screen_after("td{east(2)}\r{west(2)}++").contains("●──●──●──●──●──●──●")
+}
+
+test "closing a valve judges the others by themselves" {
+  expect screen_after(two_terraces()).contains("FAILS")
+  closed = screen_after("{two_terraces()}o")
+  expect closed.contains("Open: A\n")
+  expect closed.contains("PASSES at 99%") and closed.contains("B∘∘∘")
+  expect screen_after("{two_terraces()}o{each("o", "a")}") == screen_after(two_terraces())
+}
+
+test "a new valve is open, though the one that it replaces was closed" {
+  expect screen_after("{two_terraces()}o{delete}v") == screen_after(two_terraces())
+}

@@ -1,0 +1,89 @@
+// The panel beside the map: the verdict on the open valves, and what the colors mean.
+import extra/term_ui as ui
+import extra/tui { Run, Style }
+import ./app { App }
+import ./estimate { Shade }
+import ./picture
+import ./units
+import ./wording
+
+const good = Style { color: :green, bold: true }
+const bad = Style { color: :red, bold: true }
+const warning = Style { color: :yellow }
+
+pub fn show(app: App) {
+  ui.column(width: :fixed(30), gap: 1, padding: (1, 0), () => {
+    if next_step(app) is some(advice) { return ui.text(advice) }
+    ui.column(() => verdict(app))
+    ui.column(() => legend(app))
+    if app.estimate.caveat is some(caveat) { ui.text(caveat.message, style: warning) }
+  })
+}
+
+// Guides the agent until there's something to estimate.
+fn next_step(app: App) -> Str? {
+  design = app.design
+  if design.tank is not none and not app.network.outlets.is_empty() { return none }
+  if not design.plot.is_enclosed() and design.tank is none {
+    "Move with the arrows, and press b at each corner of the plot in turn. The dots are 5 m apart."
+  } else if design.survey.size < 3 and design.tank is none {
+    "Press h to enter the ground's height at three or more places."
+  } else if design.tank is none {
+    "Press t to place the tank, on high ground."
+  } else {
+    "From the tank, press p to trace a main pipe. From the pipe, press d to trace a drip line."
+  }
+}
+
+fn verdict(app: App) {
+  (estimate, share) = (app.estimate, app.design.settings.share)
+  ui.label(
+    if app.closed.is_empty() {
+      "All valves open"
+    } else {
+      "Open: {wording.valves(app.network, app.running_valves())}"
+    },
+    style: Style { bold: true },
+  )
+  if estimate.flows.all(flow => flow is none) {
+    ui.label("No outlet is running", style: warning)
+  } else {
+    ui.label(
+      "{wording.verdict(estimate)}, needs {share}%",
+      style: if estimate.passes { good } else { bad },
+    )
+    ui.label("{units.flow_range(estimate.weakest, estimate.strongest)} each")
+    ui.label("{units.litres(estimate.total_flow())}/h in all")
+  }
+
+  short = app.network.rows_where(outlet => estimate.shades[outlet].is_short)
+  if not short.is_empty() { ui.text("Too little: {wording.rows(short)}", style: warning) }
+}
+
+fn legend(app: App) {
+  for shade in Shade.all.reversed() {
+    count = app.estimate.shades.count(each => each == shade)
+    if shade == :off and count == 0 { continue }
+    (glyph, color) = picture.look(shade)
+    meaning = meaning(shade, app.estimate.least_flow(shade, app.design.settings.share))
+    ui.styled_text(
+      [
+        Run { text: "{glyph} ", style: Style { color } },
+        Run { text: meaning.pad_end(19) + count.with_commas().pad_start(7) },
+      ],
+      wraps: false,
+    )
+  }
+}
+
+fn meaning(shade: Shade, least: Int) -> Text {
+  from = if least > 0 { "≥ {units.flow(least)}" } else { "" }
+  match shade {
+    :off => "valve closed"
+    :full => "full   {from}"
+    :enough => "enough {from}"
+    :low => "low    {from}"
+    :very_low => "very low"
+    :dry => "dry"
+  }
+}
