@@ -29,9 +29,15 @@ pub type Estimate {
   pub readonly shades: List<Shade>,
   pub readonly weakest: Flow,
   pub readonly strongest: Flow,
+  pub readonly share: Percent,
   pub readonly passes: Bool,
   pub readonly caveat: Caveat?,
 }
+  claim @passes == is_even(@flows, @share)
+  claim every flow in @flows {
+    if flow is some(running) { @weakest <= running <= @strongest }
+  }
+  claim if @passes { @weakest > 0 and @weakest * 100 >= @strongest * @share }
 
 spec fn is_above_water(outlet: Outlet, network: Network) -> Bool {
   network.water_level_mm is some(level) and outlet.ground_mm > level
@@ -92,7 +98,7 @@ fn judge(
     (result.flows[i] is not none) == (outlet.valve is some(valve) and is_supplied[valve])
   }
 
-  claim result.passes == is_even(result.flows, share)
+  claim result.share == share
 
   // In a group that passes, no outlet is above the water or is shown as getting too little.
   claim if result.passes {
@@ -125,6 +131,7 @@ fn judge(
     shades,
     weakest,
     strongest,
+    share,
     passes: weakest > 0 and weakest * 100 >= strongest * share,
     caveat,
   }
@@ -160,9 +167,7 @@ fn shade(flow: Flow?, strongest: Flow, share: Percent) -> Shade {
   if running >= least_flow(:low, strongest, share) { :low } else { :very_low }
 }
 
-pub fn Estimate.least_flow(self, shade: Shade, share: Percent) -> Int {
-  least_flow(shade, @strongest, share)
-}
+pub fn Estimate.least_flow(self, shade: Shade) -> Int { least_flow(shade, @strongest, @share) }
 
 // Rounds down, so a group that fails never seems to have reached its share.
 pub fn Estimate.percent(self) -> Int {

@@ -65,7 +65,7 @@ fn legend(app: App) {
     count = app.estimate.shades.count(each => each == shade)
     if shade == :off and count == 0 { continue }
     (glyph, color) = picture.look(shade)
-    meaning = meaning(shade, app.estimate.least_flow(shade, app.design.settings.share))
+    meaning = meaning(shade, app.estimate.least_flow(shade))
     ui.styled_text(
       [
         Run { text: "{glyph} ", style: Style { color } },

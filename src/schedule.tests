@@ -1,0 +1,78 @@
+import ./design { Design }
+import ./samples { Doodle, at, drip, lay, one_row, terraces }
+
+fn planned(design: Design) -> (Network, Schedule) {
+  network = Network(design, Catalog.sample())
+  (network, suggest(network, Catalog.sample(), design.settings))
+}
+
+fn groups(design: Design) -> List<Text> {
+  (network, schedule) = planned(design)
+  schedule.turns.map(turn => turn.valves.map(id => network.valves[id].name).join(" "))
+}
+
+test "valves on level ground open together" {
+  expect groups(terraces(3, 10, 0)) == ["tap A B C"]
+  expect groups(one_row(10, 0)) == ["tap"] and groups(Design {}).is_empty()
+}
+
+test "on a slope, valves at like heights are grouped" {
+  // The heads are 3, 4, 5, 6 and 7 m, and 80% of a flow takes 64% of the head.
+  expect groups(terraces(5, 10, 1)) == ["tap A B", "tap C D E"]
+}
+
+test "on level ground, friction limits how many can open" {
+  (_, schedule) = planned(terraces(16, 40, 0))
+  expect schedule.turns.size == 2 and schedule.turns.all(turn => turn.estimate.passes)
+}
+
+test "the time is what the weakest outlet needs, rounded up" {
+  // At 2 m of head the table gives 0.85 L/h, so half a litre takes 35.3 minutes.
+  turn = copy planned(one_row(3, 0)).1.turns[0]
+  expect turn.minutes == 36 and turn.millilitres() == 5100
+}
+
+test "a valve that fails by itself spoils no other turn, and its row is named" {
+  var design = terraces(3, 10, 0)
+  lay(edit design.pipework, at(11, 4), :east, 200, drip)
+  (network, schedule) = planned(design)
+  expect groups(design) == ["tap A C", "tap B"]
+  expect schedule.turns.map(turn => turn.estimate.passes) == [true, false]
+  expect schedule.short_rows(network, 0.5) == [1]
+}
+
+test "a valve that gets no water has no time" {
+  (network, schedule) = planned(terraces(1, 10, -3))
+  expect schedule.turns.map(turn => turn.minutes) == [none]
+    and schedule.short_rows(network, 0.5) == [0]
+}
+
+test "a row with no valve runs in every turn, and is named" {
+  var design = terraces(3, 10, 2)
+  design.pipework.remove_valve(at(1, 4))
+  (network, schedule) = planned(design)
+  expect groups(design) == ["tap A", "tap B"] and schedule.repeated_rows(network) == [1]
+}
+
+test "following the schedule waters every row that it doesn't warn of" (doodle: Doodle) {
+  design = doodle.design()
+  (network, schedule) = planned(design)
+  var litres = List.filled(network.outlets.size, 0.0), was_open = Set<Size>()
+  for turn in schedule.turns {
+    // Open just the valves that the turn lists, and measure again.
+    is_open = List.filled_by(network.valves.size, valve => turn.valves.has(valve))
+    measured = Estimate(network, Catalog.sample(), is_open, doodle.share)
+    expect measured.passes == turn.estimate.passes
+    for i, flow in measured.flows {
+      if flow is not none { was_open.add(i) }
+      litres[i] += F64(flow else 0) / 1000.0 * F64(turn.minutes else 0) / 60.0
+    }
+  }
+
+  short = schedule.short_rows(network, design.settings.daily_litres)
+  for index, row in network.rows {
+    expect short.has(index) == litres[row.first..row.end].any(got => got < 0.499_999_9)
+  }
+
+  for i, outlet in network.outlets { expect was_open.has(i) == (outlet.valve is not none) }
+}
