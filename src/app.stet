@@ -7,6 +7,7 @@ import ./form { Form, Topic }
 import ./grid { Direction, Link, Point }
 import ./network { Network, ValveId, tap }
 import ./pen { Pen }
+import ./schedule { Schedule }
 
 pub type App {
   // The state is copied for every key, so anything large is Frozen.
@@ -16,6 +17,10 @@ pub type App {
   pub readonly network: Frozen<Network>,
   pub readonly estimate: Frozen<Estimate>,
   pub readonly closed: Set<Point> = Set(),
+  // This takes many estimates, so it's only worked out when it's asked for.
+  pub readonly suggestion: Frozen<Schedule>? = none,
+  // The suggested turn that the valves are set for.
+  pub readonly turn: Size? = none,
   pub readonly cursor: Point = Point { x: 0, y: 0 },
   pub camera: Camera = Camera {},
   pub readonly pen: Pen? = none,
@@ -66,6 +71,26 @@ pub fn App.turn_valve(edit self) {
 pub fn App.open_all(edit self) {
   @closed.clear()
   @estimate_again()
+}
+
+// Sets the valves for the next of the suggested turns.
+pub fn App.next_turn(edit self) {
+  suggestion = @suggest()
+  if suggestion.turns.is_empty() { return @tell("Join a drip line to the tank first.") }
+  next = if @turn is some(current) { (current + 1) % suggestion.turns.size } else { 0 }
+  @closed.clear()
+  for id, valve in @network.valves {
+    if not suggestion.turns[next].valves.has(id) and valve.at is some(at) { @closed.add(at) }
+  }
+
+  @estimate_again()
+  @turn = next
+}
+
+fn App.suggest(edit self) -> Frozen<Schedule> {
+  suggestion = @suggestion else Frozen.of(schedule.suggest(@network, @catalog, @design.settings))
+  @suggestion = suggestion
+  suggestion
 }
 
 pub fn App.move(edit self, direction: Direction, metres: Size) {
@@ -194,12 +219,14 @@ fn App.commit(edit self, take changed: Design) {
 
 fn App.show(edit self, take design: Frozen<Design>) {
   @design = design
+  @suggestion = none
   @network = Frozen.of(Network(@design, @catalog))
   @closed.retain(point => @design.pipework.has_valve(point))
   @estimate_again()
 }
 
 fn App.estimate_again(edit self) {
+  @turn = none
   @estimate =
     Frozen.of(Estimate(@network, @catalog, open_valves(@network, @closed), @design.settings.share))
 }

@@ -56,6 +56,7 @@ fn command(edit app: App, key: Key) {
     :char('v') => app.add_valve()
     :char('o') => app.turn_valve()
     :char('a') => app.open_all()
+    :char('g') => app.next_turn()
     :char('b') => app.add_corner()
     :char('h') => app.open_form(:height)
     :delete | :backspace => app.delete_mark()

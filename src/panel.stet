@@ -17,6 +17,7 @@ pub fn show(app: App) {
     ui.column(() => verdict(app))
     ui.column(() => legend(app))
     if app.estimate.caveat is some(caveat) { ui.text(caveat.message, style: warning) }
+    ui.column(() => turns(app))
   })
 }
 
@@ -58,6 +59,22 @@ fn verdict(app: App) {
 
   short = app.network.rows_where(outlet => estimate.shades[outlet].is_short)
   if not short.is_empty() { ui.text("Too little: {wording.rows(short)}", style: warning) }
+}
+
+const listed_turns = 5
+
+fn turns(app: App) {
+  suggestion = app.suggestion else return ui.text("Press g to see which valves to open together.")
+  first = (app.turn else 0) / listed_turns * listed_turns
+  ui.label("Suggested turns: {suggestion.turns.size}", style: Style { bold: true })
+  for index in first..min(first + listed_turns, suggestion.turns.size) {
+    turn = suggestion.turns[index]
+    line = "{index + 1}. {wording.time(turn.minutes)}: {wording.valves(app.network, turn.valves)}"
+    ui.label(line, style: Style {
+      color: if turn.estimate.passes { :usual } else { :red },
+      reverse: app.turn == index,
+    })
+  }
 }
 
 fn legend(app: App) {

@@ -34,7 +34,7 @@ fn title(app: App) -> Text {
 fn hints(app: App) -> [Text; 2] {
   pen = app.pen else return [
     "b corner  h height  t tank  p pipe  d drip  r repeat  v valve  x erase",
-    "o open/close  a open all  s settings  Del remove  u undo  +/- zoom  q quit",
+    "g turns  o open/close  a open all  s settings  u undo  +/- zoom  q quit",
   ]
   match pen.tool {
     :tube(id) => [

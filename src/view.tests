@@ -161,3 +161,16 @@ test "closing a valve judges the others by themselves" {
 test "a new valve is open, though the one that it replaces was closed" {
   expect screen_after("{two_terraces()}o{delete}v") == screen_after(two_terraces())
 }
+
+test "g sets the valves for each suggested turn in order" {
+  first = screen_after("{two_terraces()}g")
+  expect first.contains("Suggested turns: 2") and first.contains("1. 23 min: A\n")
+  expect first.contains("Open: A\n") and first.contains("PASSES")
+  expect screen_after("{two_terraces()}gg").contains("Open: B\n")
+  expect screen_after("{two_terraces()}ggg") == first
+  expect screen_after("g").contains("Join a drip line")
+}
+
+test "a change to the design withdraws the suggestion" {
+  expect not screen_after("{two_terraces()}g{each("u", "s3\r", "h1\r")}").contains("Suggested")
+}

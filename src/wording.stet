@@ -1,13 +1,20 @@
 // Phrases that the screen and the printed report share.
 import ./estimate { Estimate }
-import ./network { Network, ValveId }
+import ./network { Network, ValveId, tap }
 
 pub fn verdict(estimate: Estimate) -> Text {
   "{if estimate.passes { "PASSES" } else { "FAILS" }} at {estimate.percent()}%"
 }
 
+// The tap is open whenever a valve is, so it's only named if it's alone.
 pub fn valves(network: Network, ids: [ValveId]) -> Text {
-  if ids.is_empty() { "none" } else { ids.map(id => network.valves[id].name).join(" + ") }
+  names = ids.filter(id => id != tap).map(id => network.valves[id].name)
+  if names.is_empty() { "tank tap only" } else { names.join(" + ") }
+}
+
+pub fn time(minutes: Int?) -> Text {
+  total = minutes else return "no water"
+  if total < 60 { "{total} min" } else { "{total / 60} h {(total % 60).zero_pad(2)} min" }
 }
 
 // Takes the rows' positions in rising order.
@@ -23,3 +30,4 @@ pub fn rows(indexes: [Size]) -> Text {
 }
 
 expect rows([4]) == "row 5" and rows([0, 1, 2, 6, 8, 9]) == "rows 1-3, 7, 9-10"
+expect time(59) == "59 min" and time(65) == "1 h 05 min"
