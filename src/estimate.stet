@@ -138,8 +138,7 @@ fn judge(
 }
 
 fn can_get_water(outlet: Outlet, network: Network) -> Bool {
-  level = network.water_level_mm else return false
-  outlet.ground_mm < level and outlet.valve is not none and not outlet.is_behind_rise
+  outlet.valve is not none and not network.is_too_high(outlet)
 }
 
 // Returns the weakest and the strongest flow, which are 0 if there's none.

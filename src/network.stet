@@ -92,6 +92,11 @@ pub fn Network.route(self, valve: ValveId) -> List<ValveId> {
   route
 }
 
+// Whether the outlet, or the tube on the way to it, is at or above the water level.
+pub fn Network.is_too_high(self, outlet: Outlet) -> Bool {
+  outlet.is_behind_rise or (@water_level_mm is some(level) and outlet.ground_mm >= level)
+}
+
 // Returns the positions of the rows that have such an outlet.
 pub fn Network.rows_where(self, is_wanted: fn(Size) -> Bool) -> List<Size> {
   var found = List<Size>()

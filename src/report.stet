@@ -1,0 +1,150 @@
+// The page for the farmer: a kit list, watering times, warnings, and where everything goes.
+import unicode
+import ./catalog { Catalog }
+import ./design { Design }
+import ./estimate { Caveat }
+import ./grid { Point }
+import ./kit
+import ./network { Network }
+import ./schedule { Schedule }
+import ./units
+import ./wording
+
+const minutes_in_a_day = 24 * 60
+
+pub fn report(design: Design, catalog: Catalog, network: Network, schedule: Schedule) -> Text {
+  sections = [
+    ("WARNINGS", warnings(design, network, schedule).map(warning => "- {warning}\n").join("")),
+    ("KIT LIST", kit_list(design, catalog)),
+    ("WATERING TIMES", watering_times(design, network, schedule)),
+    ("VALVES", valve_list(network)),
+    ("ROWS", row_list(design, catalog, network, schedule)),
+  ]
+  filled = sections.filter(((_, body)) => not body.is_empty())
+  filled.map(((title, body)) => "{title}\n{body}").join("\n")
+}
+
+fn warnings(design: Design, network: Network, schedule: Schedule) -> List<Text> {
+  var found = List<Text>()
+  if design.tank is none { found.push("There's no tank yet.") }
+  if network.outlets.is_empty() { found.push("There are no outlets yet.") }
+  if design.survey.size < 2 {
+    found.push("With fewer than two heights, the ground is taken to be level.")
+  }
+
+  (outlets, plot) = (network.outlets, design.plot)
+  for (problem, rows) in [
+    ("Too little water", schedule.short_rows(network, design.settings.daily_litres)),
+    ("Not joined to the tank", network.rows_where(i => outlets[i].valve is none)),
+    (
+      "On or beyond ground as high as the water",
+      network.rows_where(i => outlets[i].valve is not none and network.is_too_high(outlets[i])),
+    ),
+    ("Watered in several turns, for want of a valve", schedule.repeated_rows(network)),
+    (
+      "Outside the plot",
+      network.rows_where(i => plot.is_enclosed() and not plot.contains(outlets[i].place)),
+    ),
+  ] {
+    if not rows.is_empty() { found.push("{problem}: {wording.rows(rows)}.") }
+  }
+
+  for index, turn in schedule.turns {
+    if turn.millilitres() > design.settings.tank_litres * 1000 {
+      found.push("Turn {index + 1} takes more than the tank holds, so refill it as it runs.")
+    }
+  }
+
+  if total_minutes(schedule) > minutes_in_a_day { found.push("The turns take more than a day.") }
+  for caveat in Caveat.all {
+    if schedule.turns.any(turn => turn.estimate.caveat == caveat) { found.push(caveat.message) }
+  }
+
+  found
+}
+
+fn kit_list(design: Design, catalog: Catalog) -> Text {
+  var lines = List<List<Text>>()
+  if design.tank is not none {
+    settings = design.settings
+    lines.push([
+      "1",
+      "Tank of {settings.tank_litres.with_commas()} L, on a {settings.stand} m stand",
+    ])
+  }
+
+  for entry in kit.lengths(design.pipework).entry_list().sorted_by(entry => entry.key) {
+    lines.push(["{entry.value.with_commas()} m", catalog.tubes[entry.key].name])
+  }
+
+  fittings = kit.fittings(design.pipework, design.tank).entry_list()
+  for entry in fittings.sorted_by(entry => (Int(entry.key.kind), entry.key.tubes[..])) {
+    openings = entry.key.tubes.map(tube => catalog.tubes[tube].name).join(" x ")
+    lines.push([entry.value.with_commas(), "{entry.key.kind.title}: {openings}"])
+  }
+
+  unicode.format_table(lines, [:right])
+}
+
+fn watering_times(design: Design, network: Network, schedule: Schedule) -> Text {
+  if schedule.turns.is_empty() { return "" }
+  var lines: List<List<Text>> = [["Turn", "Time", "Water", "Each outlet", "Evenness", "Open"]]
+  for index, turn in schedule.turns {
+    lines.push([
+      "{index + 1}",
+      wording.time(turn.minutes),
+      units.litres(turn.millilitres()),
+      units.flow_range(turn.estimate.weakest, turn.estimate.strongest),
+      wording.verdict(turn.estimate),
+      wording.valves(network, turn.valves),
+    ])
+  }
+
+  water = units.litres(schedule.turns.sum(turn => turn.millilitres()))
+  lines.push(["Day", wording.time(total_minutes(schedule)), water])
+  settings = design.settings
+  unicode.format_table(lines, [:right, :right, :right])
+    + "Run the turns one after another, with every other valve closed.\n"
+    + "They're timed for {settings.daily_litres} L per outlet per day, with {settings.water_depth} m of water in the tank.\n"
+    + "A turn passes if its weakest outlet gives {settings.share}% of its strongest.\n"
+}
+
+fn total_minutes(schedule: Schedule) -> Int { schedule.turns.sum(turn => turn.minutes else 0) }
+
+fn valve_list(network: Network) -> Text {
+  lines = network.valves.filter_map(valve => {
+    cells: List<Text> = [valve.name, position(try valve.at)]
+    cells
+  })
+
+  if lines.is_empty() { return "" }
+  unicode.format_table(lines, [:right])
+    + "Places are in metres east and south, as on the screen. The tap is on the tank.\n"
+}
+
+fn row_list(design: Design, catalog: Catalog, network: Network, schedule: Schedule) -> Text {
+  if network.rows.is_empty() { return "" }
+  short = Set.of(schedule.short_rows(network, design.settings.daily_litres))
+  var lines: List<List<Text>> = [["Row", "Length", "Outlets", "From", "To", "Tube", "Water"]]
+  for index, row in network.rows {
+    lines.push([
+      "{index + 1}",
+      "{row.metres} m",
+      "{row.end - row.first}",
+      position(row.start.from),
+      position(row.last.to()),
+      catalog.tubes[row.tube].name,
+      if row.first == row.end {
+        "no outlets"
+      } else if short.has(index) {
+        "TOO LITTLE"
+      } else {
+        "enough"
+      },
+    ])
+  }
+
+  unicode.format_table(lines, [:right, :right, :right])
+}
+
+fn position(point: Point) -> Text { "({point.x}, {point.y})" }

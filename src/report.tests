@@ -1,0 +1,89 @@
+import ./plot { Plot }
+import ./samples { Doodle, at, drip, lay, one_row, terraces }
+import ./schedule
+
+fn printed(design: Design) -> Text {
+  catalog = Catalog.sample()
+  network = Network(design, catalog)
+  report(design, catalog, network, schedule.suggest(network, catalog, design.settings))
+}
+
+test "the whole report for three terraces" {
+  // The heads are 3, 4 and 5 m, for which the outlet table gives 1.04, 1.19 and 1.34 L/h.
+  expect printed(terraces(3, 10, 1)) == """
+    KIT LIST
+       1  Tank of 1,000 L, on a 1.50 m stand
+     9 m  25mm pipe
+    30 m  16mm drip/30
+       1  Tank outlet with tap: 25mm pipe
+       3  Valve: 25mm pipe x 16mm drip/30
+       2  Tee: 25mm pipe x 25mm pipe x 25mm pipe
+       1  Elbow: 25mm pipe x 25mm pipe
+       3  End cap: 16mm drip/30
+
+    WATERING TIMES
+    Turn    Time  Water  Each outlet    Evenness       Open
+       1  29 min   36 L  1.04-1.19 L/h  PASSES at 87%  A + B
+       2  23 min   17 L  1.34-1.34 L/h  PASSES at 99%  C
+     Day  52 min   53 L
+    Run the turns one after another, with every other valve closed.
+    They're timed for 0.50 L per outlet per day, with 0.50 m of water in the tank.
+    A turn passes if its weakest outlet gives 80% of its strongest.
+
+    VALVES
+    tap  (0, 0)
+      A  (1, 2)
+      B  (1, 4)
+      C  (1, 6)
+    Places are in metres east and south, as on the screen. The tap is on the tank.
+
+    ROWS
+    Row  Length  Outlets  From    To       Tube          Water
+      1    10 m       33  (1, 2)  (11, 2)  16mm drip/30  enough
+      2    10 m       33  (1, 4)  (11, 4)  16mm drip/30  enough
+      3    10 m       33  (1, 6)  (11, 6)  16mm drip/30  enough
+
+    """
+}
+
+test "an empty design says what's missing" {
+  expect printed(Design {})
+    .starts_with("WARNINGS\n- There's no tank yet.\n- There are no outlets yet.\n")
+}
+
+test "a row that climbs too high is named, with the reason" {
+  page = printed(one_row(10, 4))
+  expect page.contains("Too little water: row 1.") and page.contains("as high as the water: row 1.")
+  expect page.contains("FAILS at 0%") and page.contains("TOO LITTLE")
+}
+
+test "a row that's loose, or outside the plot, is named" {
+  var design = one_row(10, 0)
+  lay(edit design.pipework, at(0, 3), :east, 5, drip)
+  design.plot = Plot { corners: [at(0, 0), at(8, 0), at(8, 4), at(0, 4)] }
+  page = printed(design)
+  expect page.contains("Not joined to the tank: row 2.")
+    and page.contains("Too little water: row 2.")
+  expect page.contains("Outside the plot: row 1.")
+}
+
+test "it warns of a turn that outlasts the tank, the day or the tables" {
+  var design = one_row(10, 0)
+  design.settings.daily_litres = 40
+  expect printed(design).contains("more than the tank holds")
+    and printed(design).contains("more than a day")
+  expect printed(one_row(10, -9)).contains("beyond the tables")
+}
+
+test "the printed kit list has every fitting that was counted" (doodle: Doodle) {
+  design = doodle.design()
+  var listed = 0
+  for line in printed(design).lines() {
+    (count, some(item)) = line.trim().cut_text("  ") else continue
+    if kit.Kind.all.any(kind => item.starts_with("{kind.title}: ")) {
+      listed += count.to_int() else panic("no count")
+    }
+  }
+
+  expect listed == kit.fittings(design.pipework, design.tank).values().sum()
+}
