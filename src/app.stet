@@ -7,6 +7,7 @@ import ./form { Form, Topic }
 import ./grid { Direction, Link, Point }
 import ./network { Network, ValveId, tap }
 import ./pen { Pen }
+import ./report
 import ./schedule { Schedule }
 
 pub type App {
@@ -24,6 +25,9 @@ pub type App {
   pub readonly cursor: Point = Point { x: 0, y: 0 },
   pub camera: Camera = Camera {},
   pub readonly pen: Pen? = none,
+  // The lines of the report or the help, while that covers the map.
+  pub page: Frozen<List<Text>>? = none,
+  pub prints_on_exit: Bool = false,
   pub form: Form? = none,
   // What the last key did, or why it was refused.
   pub notice: Text = "",
@@ -85,6 +89,15 @@ pub fn App.next_turn(edit self) {
 
   @estimate_again()
   @turn = next
+}
+
+pub fn App.report(edit self) -> Text {
+  suggestion = @suggest()
+  report.report(@design, @catalog, @network, suggestion)
+}
+
+pub fn App.open_page(edit self, text: Str) {
+  @page = Frozen.of(text.lines().map(line => copy line))
 }
 
 fn App.suggest(edit self) -> Frozen<Schedule> {

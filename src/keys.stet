@@ -6,6 +6,31 @@ import ./grid { Direction }
 
 const stride_metres = 5
 
+const help = """
+  MOVING
+  arrows  Move a metre, or 5 m with Shift
+  + -     Zoom. Close in, each outlet has its own mark. Far out, the worst shows
+
+  THE GROUND
+  b       Mark the plot's next corner
+  h       Enter the ground's height here
+  t       Place the tank here
+  s       Set the stand, the tank, the share that passes and the day's water
+
+  DRAWING
+  p d x   Trace a main pipe, a drip line or a path to erase, then press Enter
+  Tab     Change the tube that's being traced
+  r       Lay the last tube again from here
+  v       Put a valve on the pipe here
+  Delete  Remove the valve, height or corner here
+  u U     Undo, redo
+
+  WATERING
+  o a     Open or close the valve here, open them all
+  g       Suggest which valves to open together, and show each turn
+  k       Show the kit list and watering times
+  """
+
 pub fn handle(edit app: App) {
   ui.on_event(event => {
     :key(key, mods) = event else return false
@@ -57,11 +82,13 @@ fn command(edit app: App, key: Key) {
     :char('o') => app.turn_valve()
     :char('a') => app.open_all()
     :char('g') => app.next_turn()
+    :char('k') => app.open_page(app.report())
     :char('b') => app.add_corner()
     :char('h') => app.open_form(:height)
     :delete | :backspace => app.delete_mark()
     :char('u') => app.undo()
     :char('U') => app.redo()
+    :char('?') => app.open_page(help)
     :char('q') => ui.quit()
     else => {}
   }

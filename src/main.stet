@@ -38,7 +38,7 @@ fn main() -> u8 {
     return io.report(1, "dripkit: can't use the terminal: {e}")
   }
 
-  // Save the user's work however it ended, but act on what they chose only after a quit.
+  if ending is :quit and app.prints_on_exit { Console.print(app.report().trim_end()) }
   match ending {
     :quit => 0
     :interrupted => 130  // as a shell reports Ctrl-C

@@ -36,3 +36,9 @@ test "it says so if there's no terminal" {
   Terminal.attached = false
   expect main() == 1 and Log.lines.any(line => line.contains("can't use the terminal"))
 }
+
+test "p on the report's page quits and prints it" {
+  run_as_written()
+  Stdin.after(1s, "tkp")
+  expect main() == 0 and Stdout.out.ends_with("The tap is on the tank.\n")
+}

@@ -11,6 +11,7 @@ import ./units
 // This runs again after every key, so change the design only inside a handler.
 pub fn show(edit app: App) {
   ui.label(title(app), style: Style { reverse: true })
+  if app.page is not none { return text_page(edit app) }
   ui.row(height: :fill, () => {
     map(edit app)
     panel.show(app)
@@ -20,6 +21,17 @@ pub fn show(edit app: App) {
   for line in hints(app) { ui.label(line, style: Style { dim: true }) }
   keys.handle(edit app)
   form_dialog(edit app)
+}
+
+fn text_page(edit app: App) {
+  lines = copy app.page else return
+  ui.scroll_list("page", lines.size, index => ui.text(lines[index]))
+  ui.label("arrows scroll  p quit and print the kit list  Esc back", style: Style { dim: true })
+  if ui.is_pressed(:escape) or ui.is_pressed(:char('q')) { app.page = none }
+  if ui.is_pressed(:char('p')) {
+    app.prints_on_exit = true
+    ui.quit()
+  }
 }
 
 fn title(app: App) -> Text {
@@ -34,7 +46,7 @@ fn title(app: App) -> Text {
 fn hints(app: App) -> [Text; 2] {
   pen = app.pen else return [
     "b corner  h height  t tank  p pipe  d drip  r repeat  v valve  x erase",
-    "g turns  o open/close  a open all  s settings  u undo  +/- zoom  q quit",
+    "g turns  k kit list  o open/close  s settings  u undo  +/- zoom  ? help  q quit",
   ]
   match pen.tool {
     :tube(id) => [

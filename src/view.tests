@@ -174,3 +174,22 @@ test "g sets the valves for each suggested turn in order" {
 test "a change to the design withdraws the suggestion" {
   expect not screen_after("{two_terraces()}g{each("u", "s3\r", "h1\r")}").contains("Suggested")
 }
+
+test "k shows the report, which scrolls, and Esc goes back" {
+  page = screen_after("{two_terraces()}k")
+  expect page.contains("KIT LIST") and not page.contains("ROWS")
+  expect screen_after("{two_terraces()}k\x1b[F").contains("ROWS")
+  expect screen_after("{two_terraces()}k{escape}").contains("All valves open")
+}
+
+test "? lists the keys" { expect screen_after("?").contains("Undo, redo") }
+
+test "no keys break the editor, and undo takes back all that they did" (choices: List<u8>) {
+  inputs = [north(1), south(2), east(3), west(1), "\r", "\r", "\t", escape, delete]
+    + "pdxrvtbhsoagkuU+-?15".char_list().map(key => "{key}")
+  var editor = Editor((60, 12))
+  _ = editor.press("tp{south(2)}\rvd{east(3)}\r")
+  for choice in choices.first_items(40) { _ = editor.press(inputs[choice % inputs.size]) }
+  for _ in 0..50 { editor.app.undo() }
+  expect editor.app.design.value == Design {}
+}
