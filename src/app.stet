@@ -14,6 +14,9 @@ pub type App {
   // The state is copied for every key, so anything large is Frozen.
   pub readonly catalog: Frozen<Catalog>,
   pub readonly design: Frozen<Design>,
+  // Counts the changes to the design, including undos.
+  pub readonly revision: Int = 0,
+  pub save_problem: Text? = none,
   // These two follow from the design and the closed valves.
   pub readonly network: Frozen<Network>,
   pub readonly estimate: Frozen<Estimate>,
@@ -22,8 +25,8 @@ pub type App {
   pub readonly suggestion: Frozen<Schedule>? = none,
   // The suggested turn that the valves are set for.
   pub readonly turn: Size? = none,
-  pub readonly cursor: Point = Point { x: 0, y: 0 },
-  pub camera: Camera = Camera {},
+  pub readonly cursor: Point,
+  pub camera: Camera,
   pub readonly pen: Pen? = none,
   // The lines of the report or the help, while that covers the map.
   pub page: Frozen<List<Text>>? = none,
@@ -39,6 +42,7 @@ pub type App {
 }
 
 pub fn App.new(take design: Design, take catalog: Catalog) -> App {
+  cursor = design.tank else design.plot.corners.first() else Point { x: 0, y: 0 }
   network = Network(design, catalog)
   estimate = Estimate(network, catalog, open_valves(network, Set()), design.settings.share)
   App {
@@ -46,6 +50,8 @@ pub fn App.new(take design: Design, take catalog: Catalog) -> App {
     design: Frozen.of(design),
     network: Frozen.of(network),
     estimate: Frozen.of(estimate),
+    cursor,
+    camera: Camera.starting_at(cursor),
   }
 }
 
@@ -232,6 +238,7 @@ fn App.commit(edit self, take changed: Design) {
 
 fn App.show(edit self, take design: Frozen<Design>) {
   @design = design
+  @revision += 1
   @suggestion = none
   @network = Frozen.of(Network(@design, @catalog))
   @closed.retain(point => @design.pipework.has_valve(point))

@@ -15,7 +15,13 @@ pub table Zoom | column_cm: Int {
 pub type Cell = (Int, Int)
 
 // `origin` is the cell of the whole sheet that's at the map's top left.
-pub data Camera { zoom: Zoom = :usual, origin: Cell = (-6, -3) }
+pub data Camera { zoom: Zoom = :usual, origin: Cell = (0, 0) }
+
+// Puts the point near the top left.
+pub fn Camera.starting_at(point: Point) -> Camera {
+  (column, row) = Camera {}.cell(point.place())
+  Camera { origin: (column - 6, row - 3) }
+}
 
 pub fn Camera.row_cm(self) -> Int { @zoom.column_cm * 2 }
 

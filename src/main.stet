@@ -1,28 +1,79 @@
-// dripkit
+// dripkit FILE [--print]
 //
-// Designs a drip irrigation kit on the terminal.
+// Edits the design in FILE on the terminal, and saves it as it changes.
 import cli
 import io
 import screen_io { ScreenIo }
+import system
 import terminal
 import extra/term_ui as ui
 import ./app { App }
 import ./catalog { Catalog }
 import ./design { Design }
+import ./design_file { DesignFile }
+import ./saved
 import ./view
 
-// Designs a drip irrigation kit.
-data Options is cli.Cli {}
+// Designs a drip irrigation kit, and saves it in FILE.
+data Options {
+  file: cli.File,
+  print: Bool,  // print the kit list and watering times, without opening the editor
+}
+
+Options is cli.Cli { file as "FILE" }
 
 // How long the program has to finish after a signal such as SIGTERM.
 const time_to_stop = 5s
+const save_interval = 250ms
+
+type Failure { message: LogLine }
+
+type State { app: App, file: DesignFile, saved_revision: Int = 0 }
+
+fn load(options: Options) -> State {
+  tables = Catalog.sample()
+  (file, contents) = design_file.open(options.file.path()) catch e {
+    fail Failure { message: "{e}" }
+  }
+
+  bytes = contents else {
+    if options.print {
+      fail Failure { message: "there's no design in {options.file.path().display()}" }
+    }
+
+    return State { app: App(Design {}, tables), file }
+  }
+
+  design = saved.decode(bytes, tables) catch e {
+    fail Failure { message: "can't open the design: {system.unquoted_line(e.reason)}" }
+  }
+
+  State { app: App(design, tables), file }
+}
+
+fn State.is_saved(self) -> Bool { @saved_revision == @app.revision }
+
+fn State.save(edit self) {
+  if @is_saved() { return }
+  @file.save(saved.encode(@app.design, @app.catalog))
+  @saved_revision = @app.revision
+}
+
+// The agent can draw on after a failure, and the save is tried again.
+fn autosave(edit state: State) {
+  if not state.is_saved() and ui.every("save", save_interval) {
+    state.app.save_problem = none
+    state.save() catch e { state.app.save_problem = "{e}" }
+  }
+}
 
 // Takes over the terminal, runs the view until it ends, and then puts the terminal back.
-fn run_on_screen(edit app: App) -> ui.Ending {
+fn run_on_screen(edit state: State) -> ui.Ending {
   (ending, received) = terminal.full_screen(time_to_stop, screen => with ScreenIo = screen.io() {
     options = ui.Options { uses_mouse: false, uses_alt: false }
-    ui.run(edit app, options, (edit draft, edit provider) => with ui.View = edit provider {
-      view.show(edit draft)
+    ui.run(edit state, options, (edit draft, edit provider) => with ui.View = edit provider {
+      view.show(edit draft.app)
+      autosave(edit draft)
     })
   })
 
@@ -31,16 +82,33 @@ fn run_on_screen(edit app: App) -> ui.Ending {
   ending
 }
 
-fn main() -> u8 {
-  _ = cli.read<Options>("dripkit") catch e { return cli.report(e) }
-  var app = App(Design {}, Catalog.sample())
-  ending = run_on_screen(edit app) catch e {
-    return io.report(1, "dripkit: can't use the terminal: {e}")
+fn print(text: Str) {
+  io.write_stdout(text) catch e { fail Failure { message: "can't print: {e}" } }
+}
+
+fn run(options: Options) -> u8 {
+  var state = load(options)
+  if options.print {
+    print(state.app.report())
+    return 0
   }
 
-  if ending is :quit and app.prints_on_exit { Console.print(app.report().trim_end()) }
-  match ending {
-    :quit => 0
-    :interrupted => 130  // as a shell reports Ctrl-C
+  ending = run_on_screen(edit state) catch e {
+    fail Failure { message: "can't use the terminal: {e}" }
   }
+
+  // Save the work however it ended, but act on what the agent chose only after a quit.
+  state.save() catch e {
+    print(saved.encode(state.app.design, state.app.catalog))
+    fail Failure { message: "can't save the design, so it's printed above: {e}" }
+  }
+
+  if ending is :interrupted { return 130 }  // as a shell reports Ctrl-C
+  if state.app.prints_on_exit { print(state.app.report()) }
+  0
+}
+
+pub fn main() -> u8 {
+  options = cli.read<Options>("dripkit") catch e { return cli.report(e) }
+  run(options) catch failure { io.report(1, "dripkit: {failure.message}") }
 }

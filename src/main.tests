@@ -1,35 +1,41 @@
 // These tests run the real main on a fake terminal. Time is simulated, so waiting takes no time.
 import sockets { FakeSignals }
-import system { FakeEnv, FakeLog, FakeStdin, FakeStdout }
+import system { FakeDisk, FakeEnv, FakeLog, FakeStdin, FakeStdout }
 import unix { FakeTerminal }
 
-with Env = FakeEnv.new(),
+with Env = FakeEnv { vars: Map(), arguments: ["plot.json"] },
+  Fs, Disk, FileInfo, FileControl = FakeDisk.new(),
   Log = FakeLog.new(),
   Signals = FakeSignals.new(),
   Stdin = FakeStdin { input: [], stays_open: true },
   Stdout, Console = FakeStdout.new(),
   Terminal = FakeTerminal.new()
 
+fn saved_design() -> Design { saved.decode(Fs.files["plot.json"], Catalog.sample()) }
+
 test "q quits, and the terminal is put back" {
   // If the q were lost, the program would rightly keep running.
   run_as_written()
   Stdin.after(1s, "b")
-  Stdin.after(2s, "q")
+  Stdin.after(2s, "tq")
   expect main() == 0 and Terminal.mode is :normal
   expect Stdout.out.contains("Drip kit designer")
+  expect saved_design().plot.corners.size == 1 and saved_design().tank is not none
 }
 
-test "Ctrl-C isn't a success" {
+test "Ctrl-C isn't a success, but the work is saved" {
   run_as_written()
-  Stdin.after(1s, "\x03")
-  expect main() == 130
+  Stdin.after(1s, "t\x03")
+  expect main() == 130 and saved_design().tank is not none
 }
 
-test "the terminal is put back after SIGTERM" {
+test "the terminal is put back after SIGTERM, and the work is saved" {
   run_as_written()  // If the signal were lost, the program would rightly keep running.
+  Stdin.after(990ms, "t")
   Signals.after(1s, :term)
   _ = main()
   expect Terminal.mode is :normal and Signals.exit_signal == :term
+  expect saved_design().tank is not none
 }
 
 test "it says so if there's no terminal" {
@@ -41,4 +47,19 @@ test "p on the report's page quits and prints it" {
   run_as_written()
   Stdin.after(1s, "tkp")
   expect main() == 0 and Stdout.out.ends_with("The tap is on the tank.\n")
+}
+
+test "a file that isn't a design is left alone" {
+  run_as_written()
+  Fs.files["plot.json"] = copy "shopping list".bytes
+  expect main() == 1 and Fs.files["plot.json"] == "shopping list"
+}
+
+test "a design that can't be saved is printed at the end" {
+  run_as_written()
+  Fs.free_bytes = 0
+  Stdin.after(1s, "t")
+  Stdin.after(2s, "q")
+  expect main() == 1
+  expect Stdout.out.contains("NOT SAVED") and Stdout.out.contains(`"tank":{"x":0,"y":0}`)
 }

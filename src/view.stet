@@ -10,7 +10,7 @@ import ./units
 
 // This runs again after every key, so change the design only inside a handler.
 pub fn show(edit app: App) {
-  ui.label(title(app), style: Style { reverse: true })
+  title_bar(app)
   if app.page is not none { return text_page(edit app) }
   ui.row(height: :fill, () => {
     map(edit app)
@@ -32,6 +32,11 @@ fn text_page(edit app: App) {
     app.prints_on_exit = true
     ui.quit()
   }
+}
+
+fn title_bar(app: App) {
+  problem = app.save_problem else return ui.label(title(app), style: Style { reverse: true })
+  ui.label(" NOT SAVED: {problem}", style: Style { color: :red, reverse: true, bold: true })
 }
 
 fn title(app: App) -> Text {
