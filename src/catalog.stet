@@ -2,8 +2,8 @@
 import csv
 import ./curve { Curve }
 
-pub const sample_friction: Str = embed "../tables/friction.csv"
-pub const sample_outlets: Str = embed "../tables/outlets.csv"
+const sample_friction: Str = embed "../tables/friction.csv"
+const sample_outlets: Str = embed "../tables/outlets.csv"
 
 // A tube's position in the catalog.
 pub type TubeId = Size
@@ -17,7 +17,7 @@ pub data Outlets { spacing_cm: Spacing, flow: Curve }
 // the friction table read backward. A main pipe is a tube with no outlets.
 pub data Tube { name: Text, capacity: Curve, outlets: Outlets? = none }
 
-pub type Catalog { pub readonly tubes: List<Tube> }
+pub type Catalog { pub readonly tubes: List<Tube>, pub readonly is_sample: Bool = false }
 
 pub table Role | noun: Str {
   main         | "main pipe"
@@ -61,7 +61,11 @@ pub fn Catalog.parse(friction: Str, outlets: Str) -> Catalog {
 }
 
 pub fn Catalog.sample() -> Catalog {
-  Catalog.parse(sample_friction, sample_outlets) catch _ { panic("the sample tables are valid") }
+  parsed = Catalog.parse(sample_friction, sample_outlets) catch _ {
+    panic("the sample tables are valid")
+  }
+
+  Catalog { ..parsed, is_sample: true }
 }
 
 pub fn Catalog.find(self, name: Str) -> TubeId? { @tubes.find_where(tube => tube.name == name) }

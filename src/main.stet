@@ -1,4 +1,4 @@
-// dripkit FILE [--print]
+// dripkit FILE [--friction CSV --outlets CSV] [--print]
 //
 // Edits the design in FILE on the terminal, and saves it as it changes.
 import cli
@@ -17,10 +17,14 @@ import ./view
 // Designs a drip irrigation kit, and saves it in FILE.
 data Options {
   file: cli.File,
-  print: Bool,  // print the kit list and watering times, without opening the editor
-}
+  friction: cli.File?,  // the friction table, with the columns tube, flow_lph, loss_m_per_100m
+  outlets: cli.File?,   // the outlet table, with the columns tube, spacing_cm, head_m, flow_lph
+  print: Bool,          // print the kit list and watering times, without opening the editor
+} where (friction is none) == (outlets is none), "--friction and --outlets go together"
 
-Options is cli.Cli { file as "FILE" }
+Options is cli.Cli {
+  file as "FILE", friction as "--friction CSV", outlets as "--outlets CSV"
+}
 
 // How long the program has to finish after a signal such as SIGTERM.
 const time_to_stop = 5s
@@ -30,8 +34,19 @@ type Failure { message: LogLine }
 
 type State { app: App, file: DesignFile, saved_revision: Int = 0 }
 
+fn load_tables(options: Options) -> Catalog {
+  (some(friction), some(outlets)) = (options.friction, options.outlets) else return Catalog.sample()
+  Catalog.parse(read_table(friction), read_table(outlets)) catch catalog.BadTable(e) {
+    fail Failure { message: "can't use the {e.source} table: {system.unquoted_line(e.problem)}" }
+  }
+}
+
+fn read_table(file: cli.File) -> Text {
+  io.read_text(file.path()) catch e { fail Failure { message: "{e}" } }
+}
+
 fn load(options: Options) -> State {
-  tables = Catalog.sample()
+  tables = load_tables(options)
   (file, contents) = design_file.open(options.file.path()) catch e {
     fail Failure { message: "{e}" }
   }

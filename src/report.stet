@@ -14,7 +14,10 @@ const minutes_in_a_day = 24 * 60
 
 pub fn report(design: Design, catalog: Catalog, network: Network, schedule: Schedule) -> Text {
   sections = [
-    ("WARNINGS", warnings(design, network, schedule).map(warning => "- {warning}\n").join("")),
+    (
+      "WARNINGS",
+      warnings(design, catalog, network, schedule).map(warning => "- {warning}\n").join(""),
+    ),
     ("KIT LIST", kit_list(design, catalog)),
     ("WATERING TIMES", watering_times(design, network, schedule)),
     ("VALVES", valve_list(network)),
@@ -24,8 +27,12 @@ pub fn report(design: Design, catalog: Catalog, network: Network, schedule: Sche
   filled.map(((title, body)) => "{title}\n{body}").join("\n")
 }
 
-fn warnings(design: Design, network: Network, schedule: Schedule) -> List<Text> {
+fn warnings(design: Design, catalog: Catalog, network: Network, schedule: Schedule) -> List<Text> {
   var found = List<Text>()
+  if catalog.is_sample {
+    found.push("These figures come from the sample tables, and not a supplier's.")
+  }
+
   if design.tank is none { found.push("There's no tank yet.") }
   if network.outlets.is_empty() { found.push("There are no outlets yet.") }
   if design.survey.size < 2 {

@@ -11,6 +11,9 @@ fn printed(design: Design) -> Text {
 test "the whole report for three terraces" {
   // The heads are 3, 4 and 5 m, for which the outlet table gives 1.04, 1.19 and 1.34 L/h.
   expect printed(terraces(3, 10, 1)) == """
+    WARNINGS
+    - These figures come from the sample tables, and not a supplier's.
+
     KIT LIST
        1  Tank of 1,000 L, on a 1.50 m stand
      9 m  25mm pipe
@@ -47,8 +50,7 @@ test "the whole report for three terraces" {
 }
 
 test "an empty design says what's missing" {
-  expect printed(Design {})
-    .starts_with("WARNINGS\n- There's no tank yet.\n- There are no outlets yet.\n")
+  expect printed(Design {}).contains("\n- There's no tank yet.\n- There are no outlets yet.\n")
 }
 
 test "a row that climbs too high is named, with the reason" {

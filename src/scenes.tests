@@ -79,8 +79,38 @@ test "a crash or a bad disk leaves the old design or the new one" with scenarios
   })
 }
 
-fn draw(keys: Str) {
-  editor = start_command("plot.json", has_terminal: true)
+fn draw(keys: Str, arguments: Str = "plot.json") {
+  editor = start_command(arguments, has_terminal: true)
   editor.type_text("{keys}q")
   expect editor.wait_for_exit(5s) == 0
+}
+
+const with_tables = "plot.json --friction friction.csv --outlets outlets.csv"
+
+fn write_tables() {
+  write_file("friction.csv", "tube,flow_lph,loss_m_per_100m\nhose,1000,1\ntape,1000,0.01\n")
+  write_file("outlets.csv", "tube,spacing_cm,head_m,flow_lph\ntape,100,4,6\n")
+}
+
+test "supplied tables take the place of the samples" with scenarios {
+  scenarios.run(main.main, autostart: false, () => {
+    write_tables()
+    draw(draw_row, with_tables)
+    page = run_command("{with_tables} --print").stdout
+    expect page.contains("5 m  tape") and page.contains("10 min    3 L  3.00-3.00 L/h")
+    expect not page.contains("sample")
+    expect run_command("plot.json --print").stderr
+      == "dripkit: can't open the design: it uses tape, which isn't in the tables\n"
+  })
+}
+
+test "a table that's missing or wrong is refused" with scenarios {
+  scenarios.run(main.main, autostart: false, () => {
+    expect run_command("plot.json --friction friction.csv").exit_code == 2
+    expect run_command(with_tables).stderr.contains("no such file")
+    write_tables()
+    write_file("outlets.csv", "tube,spacing_cm,head_m,flow_lph\ntape,100,four,6\n")
+    refused = run_command(with_tables)
+    expect refused.exit_code == 1 and refused.stderr.contains("can't use the outlet table: ")
+  })
 }

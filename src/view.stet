@@ -40,12 +40,10 @@ fn title_bar(app: App) {
 }
 
 fn title(app: App) -> Text {
-  plot = app.design.plot
-  if plot.is_enclosed() {
-    " Drip kit designer · {plot.area().with_commas()} m²"
-  } else {
-    " Drip kit designer"
-  }
+  var text = " Drip kit designer"
+  if app.design.plot.is_enclosed() { text.add(" · {app.design.plot.area().with_commas()} m²") }
+  if app.catalog.is_sample { text.add(" · sample tables") }
+  text
 }
 
 fn hints(app: App) -> [Text; 2] {
