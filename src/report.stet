@@ -56,10 +56,8 @@ fn warnings(design: Design, catalog: Catalog, network: Network, schedule: Schedu
     if not rows.is_empty() { found.push("{problem}: {wording.rows(rows)}.") }
   }
 
-  for index, turn in schedule.turns {
-    if turn.millilitres() > design.settings.tank_litres * 1000 {
-      found.push("Turn {index + 1} takes more than the tank holds, so refill it as it runs.")
-    }
+  if total_millilitres(schedule) > design.settings.tank_litres * 1000 {
+    found.push("A day's watering takes more than the tank holds, so it needs refilling.")
   }
 
   if total_minutes(schedule) > minutes_in_a_day { found.push("The turns take more than a day.") }
@@ -86,11 +84,21 @@ fn kit_list(design: Design, catalog: Catalog) -> Text {
 
   fittings = kit.fittings(design.pipework, design.tank).entry_list()
   for entry in fittings.sorted_by(entry => (Int(entry.key.kind), entry.key.tubes[..])) {
-    openings = entry.key.tubes.map(tube => catalog.tubes[tube].name).join(" x ")
-    lines.push([entry.value.with_commas(), "{entry.key.kind.title}: {openings}"])
+    lines.push([entry.value.with_commas(), describe(entry.key, catalog)])
   }
 
   unicode.format_table(lines, [:right])
+}
+
+fn describe(fitting: kit.Fitting, catalog: Catalog) -> Text {
+  names = fitting.tubes.map(tube => catalog.tubes[tube].name)
+  openings = if names.size > 2 and fitting.kind is :tee | :cross {
+    "{names[..2].join(" x ")}, branch {names[2..].join(" x ")}"
+  } else {
+    names.join(" x ")
+  }
+
+  "{fitting.kind.title}: {openings}"
 }
 
 fn watering_times(design: Design, network: Network, schedule: Schedule) -> Text {
@@ -107,7 +115,7 @@ fn watering_times(design: Design, network: Network, schedule: Schedule) -> Text 
     ])
   }
 
-  water = units.litres(schedule.turns.sum(turn => turn.millilitres()))
+  water = units.litres(total_millilitres(schedule))
   lines.push(["Day", wording.time(total_minutes(schedule)), water])
   settings = design.settings
   unicode.format_table(lines, [:right, :right, :right])
@@ -115,6 +123,8 @@ fn watering_times(design: Design, network: Network, schedule: Schedule) -> Text 
     + "They're timed for {settings.daily_litres} L per outlet per day, with {settings.water_depth} m of water in the tank.\n"
     + "A turn passes if its weakest outlet gives {settings.share}% of its strongest.\n"
 }
+
+fn total_millilitres(schedule: Schedule) -> Int { schedule.turns.sum(turn => turn.millilitres()) }
 
 fn total_minutes(schedule: Schedule) -> Int { schedule.turns.sum(turn => turn.minutes else 0) }
 

@@ -20,7 +20,7 @@ test "the whole report for three terraces" {
     30 m  16mm drip/30
        1  Tank outlet with tap: 25mm pipe
        3  Valve: 25mm pipe x 16mm drip/30
-       2  Tee: 25mm pipe x 25mm pipe x 25mm pipe
+       2  Tee: 25mm pipe x 25mm pipe, branch 25mm pipe
        1  Elbow: 25mm pipe x 25mm pipe
        3  End cap: 16mm drip/30
 
@@ -88,4 +88,12 @@ test "the printed kit list has every fitting that was counted" (doodle: Doodle) 
   }
 
   expect listed == kit.fittings(design.pipework, design.tank).values().sum()
+}
+
+test "it warns if the turns together empty the tank, though each one fits" {
+  var design = terraces(3, 10, 1)
+  design.settings.tank_litres = 52
+  expect printed(design).contains("more than the tank holds")
+  design.settings.tank_litres = 53
+  expect not printed(design).contains("more than the tank holds")
 }
