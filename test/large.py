@@ -1,0 +1,47 @@
+#!/usr/bin/env python3
+"""Prints the report for a sloping hectare, far more than a smallholder drips, and checks its sums."""
+import json
+import os
+import re
+import subprocess
+import sys
+
+# Pass another number to time a larger field.
+side = int(sys.argv[1]) if len(sys.argv) > 1 else 100
+rows_per_valve = 4
+
+
+def at(x, y):
+    return {"x": x, "y": y}
+
+
+def run(tube, x, y, toward, metres):
+    return {"tube": tube, "from": at(x, y), "toward": toward, "metres": metres}
+
+
+tops = range(1, side + 1, rows_per_valve)
+runs = [run("50mm pipe", 0, 0, "south", tops[-1])]
+for top in tops:
+    runs += [run("32mm pipe", 0, top, "east", 2), run("32mm pipe", 2, top, "south", rows_per_valve - 1)]
+    runs += [run("16mm drip/30", 2, top + row, "east", side) for row in range(rows_per_valve)]
+
+with open("field.json", "w") as file:
+    json.dump({
+        "corners": [at(0, 0), at(side + 2, 0), at(side + 2, side), at(0, side)],
+        "heights": [{"at": at(0, 0), "height": 6}, {"at": at(side, 0), "height": 5.5},
+                    {"at": at(0, side), "height": 0}],
+        "tank": at(0, 0),
+        "settings": {"tank_litres": 10000, "share": 70},
+        "runs": runs,
+        "valves": [at(1, top) for top in tops],
+    }, file)
+
+report = subprocess.run([os.environ["PROGRAM"], "field.json", "--print"],
+                        check=True, capture_output=True, text=True).stdout
+assert f"{side * side:,} m  16mm drip/30" in report, report
+assert f" {side:,}  End cap: 16mm drip/30" in report, report
+
+turns = re.findall(r"(?:PASSES|FAILS) at \d+% +(.*)", report)
+opened = [valve for turn in turns for valve in turn.split(" + ")]
+assert len(opened) == len(set(opened)) == len(tops), report
+print(len(turns), "turns")
