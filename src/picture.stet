@@ -19,6 +19,7 @@ const main_ink: Color = :numbered(75)
 const drip_ink: Color = :numbered(250)
 const valve_ink: Color = :numbered(219)
 const tank_ink: Color = :numbered(51)
+const cursor_ink: Color = :numbered(231)
 const pen_ink: Color = :numbered(226)
 const eraser_ink: Color = :numbered(203)
 
@@ -111,14 +112,13 @@ fn Picture.is_clear(self, cell: Cell, columns: Int) -> Bool {
   true
 }
 
-// A closed valve is grey.
+// An open valve is a solid badge, and a closed one is just its letter.
 pub fn Picture.draw_controls(edit self, design: Design, closed: Set<Point>) {
   for index, valve in design.pipework.valves() {
-    color = if closed.has(valve) { faint } else { valve_ink }
     @badge(@cell(valve), valve_name(index), Style {
-      color,
+      color: valve_ink,
       background: paper,
-      reverse: true,
+      reverse: not closed.has(valve),
       bold: true,
     })
   }
@@ -136,8 +136,13 @@ pub fn Picture.draw_pen(edit self, pen: Pen) {
 
 pub fn Picture.draw_cursor(edit self, cursor: Point) {
   edit tile = @tiles[@index(@cell(cursor)) else return]
-  tile.style = Style { color: tile.style.color, background: paper, reverse: true, bold: true }
-  if tile.glyph is ' ' | '·' { tile.style.color = :numbered(231) }
+  tile.style = Style {
+    color: cursor_ink,
+    background: paper,
+    bold: true,
+    underline: true,
+    reverse: true,
+  }
 }
 
 pub fn Picture.frame(self) -> Frame {

@@ -17,9 +17,11 @@ fn Editor.new(size: (Int, Int) = (80, 24)) -> Editor {
 }
 
 // Returns the text on the screen after these keys are typed.
-fn Editor.press(edit self, typed: Str) -> Text {
+fn Editor.press(edit self, typed: Str) -> Text { @render(typed).text() }
+
+fn Editor.render(edit self, typed: Str) -> tui.Frame {
   @session.send_keys(typed, uses_alt: false)
-  @session.render((edit provider) => with ui.View = edit provider { show(edit @app) }).text()
+  @session.render((edit provider) => with ui.View = edit provider { show(edit @app) })
 }
 
 fn screen_after(typed: Str) -> Text {
@@ -192,4 +194,23 @@ test "no keys break the editor, and undo takes back all that they did" (choices:
   for choice in choices.first_items(40) { _ = editor.press(inputs[choice % inputs.size]) }
   for _ in 0..50 { editor.app.undo() }
   expect editor.app.design.value == Design {}
+}
+
+// Returns the style of the first place on the screen that has this glyph.
+fn style_after(typed: Str, glyph: Str) -> Style {
+  var editor = Editor()
+  runs = editor.render(typed).runs().flat_map(row => row)
+  runs.first_where(run => run.text.contains(glyph))?.style else panic("there's no {glyph}")
+}
+
+test "full outlets are green, and dry ones are red" {
+  climb = "h0\rtd{east(10)}\rh4\r"
+  expect style_after(climb, "●").color == :numbered(42)
+    and style_after(climb, "×").color == :numbered(196)
+}
+
+test "an open valve, a closed one and the cursor look different, even with no color" {
+  valve = "p{east(2)}\r{west(1)}v"
+  looks = ["{valve}{south(1)}", "{valve}o{south(1)}", valve].map(typed => style_after(typed, "A"))
+  expect Set.of(looks.map(style => (style.reverse, style.underline))).size == 3
 }
