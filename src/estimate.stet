@@ -59,6 +59,11 @@ pub fn Estimate.new(
   is_open: [Bool],
   share: Percent,
 ) -> Estimate {
+  claim result.share == share
+  claim result.shades.size == network.outlets.size and every i, outlet in network.outlets {
+    if is_above_water(outlet, network) { result.shades[i] == :dry }
+  }
+
   is_supplied =
     List.filled_by(network.valves.size, valve => network.route(valve).all(id => is_open[id]))
   (solved, caveat) = solve(network, catalog, is_supplied)
