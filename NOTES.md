@@ -5,11 +5,50 @@
   them from two CSV files, and falls back on sample tables that describe no real product.
 - The spec doesn't say how much water a crop needs. The agent chooses litres per outlet per day.
 - The water level falls as the tank drains. Every estimate uses the one depth that the agent enters.
+- Should a group pass if its heads or flows are beyond the tables? It can, with a warning.
 
 ## Rules that must always hold
 1. An outlet above the tank's water level is always shown dry.
 2. A group of valves passes only if its weakest outlet reaches the chosen share of its strongest.
    So a group with a dry outlet never passes.
 3. The kit list has exactly one fitting for every drawn joint.
-4. If I water for the printed times, every outlet gets its day's water, or I'm told that its row won't.
+4. If I water for the printed times, every outlet gets its day's water, or its row is named.
 5. My drawing is never lost: it opens as I left it, and a file that can't be read is left alone.
+
+## Other rules
+Drawing
+- The sheet is a grid of whole metres, 9,999 m each way from the start. Tubes follow the grid.
+- Tubes join wherever they meet, so one can't cross over another. A loop is refused.
+- Drawing over a tube replaces it. A valve can't be at a branch or under the tank, which has its own tap.
+- A row is a drip line up to a branch or a change of tube. Its first outlet is half a spacing along.
+- Valves are lettered and rows numbered in reading order, so adding one can rename others.
+- Pipes may leave the plot. Outlets outside it get a warning in the report.
+
+The estimate
+- The ground is the best plane through the heights, bent to pass through each. Heights that are in
+  a line give no slope across it, and with one or none the ground is level.
+- The water level is the ground at the tank, plus the stand, plus the depth of water.
+- An outlet is also dry if it's exactly at the water level, beyond ground that high, or not joined
+  to the tank. One that isn't joined is in no group.
+- Tubes lie on the ground and run full. Fittings, filters and air in the pipes cost no head.
+- Tables are read by straight lines between rows, from zero. Past the last row, friction grows as
+  the square of the flow, and an outlet's last line carries on.
+- If tables are so irregular that the flows don't settle, outlets are shown dry, with a warning.
+- Colors are relative to the strongest open outlet. Where a character covers several, the worst shows.
+
+The kit and the times
+- A joint is a point where a tube ends, turns, branches or changes, or that has a valve or the tank.
+  Lengths are exact, with nothing for offcuts.
+- Every valve with outlets is in a suggested turn. One that fails by itself gets a turn of its own.
+  The turns are few, but may not be the fewest.
+- A turn lasts until its weakest outlet has given the day's water. One that fails is timed for an
+  outlet at the chosen share. The report names the rows that end the day short.
+- A row with no valve of its own runs in every turn that passes through it, and the report says so.
+
+The file
+- A new design has a 1,000 L tank on a 1.5 m stand with 0.5 m of water, a share of 80%, and 0.5 L
+  per outlet per day. Its file is made at the first change.
+- Which valves are closed isn't saved, and nor is the undo history or the choice of tables.
+- A design that names a tube that isn't in the tables isn't opened.
+- If a save fails, or another program has changed the file, the title says NOT SAVED. If that's
+  still so on leaving, the design is printed, and the exit code is 1.
