@@ -119,12 +119,16 @@ fn evaluate(pieces: [Piece], catalog: Catalog, loss_of: fn(Size) -> F64) -> List
   states
 }
 
-// The tank's own shortfall is the water that it supplies. No outlet's flow is wrong by more than
-// the sum of the others, which this keeps well below the millilitre that flows are rounded to.
+// No outlet's flow is wrong by more than the sum of the shortfalls. Steep tables turn a tiny error
+// in flow into a large one in head, so this allows little more than rounding can account for.
 fn is_balanced(states: [State]) -> Bool {
-  var error = 0.0
-  for state in states[1..] { error += state.shortfall.abs() }
-  error <= 0.000_01 + 0.000_000_001 * states[0].shortfall.abs()
+  var error = 0.0, size = 0.0
+  for state in states[1..] {
+    error += state.shortfall.abs()
+    size += state.carried.value.abs()
+  }
+
+  error <= 1e-9 + 1e-12 * size
 }
 
 // A whole Newton step can overshoot where outlets dry up, and go back and forth forever. The

@@ -132,3 +132,9 @@ test "it gives up on tables that no tube could have" {
   (design, catalog) = absurd()
   expect solve(Network(design, catalog), catalog, [true]) is none
 }
+
+test "a very steep outlet table is still met closely" {
+  catalog =
+    tables("pipe,1,1\ndrip,1,1.1\ndrip,2,1.8\ndrip,3,3.9", "drip,50,0.01,3.64\ndrip,50,0.03,3.64")
+  expect_consistent(one_row(30, 0, 1), catalog)
+}
