@@ -43,6 +43,14 @@ pub fn Design.add_valve(edit self, at: Point) {
 
 // Returns the height of the water's surface, on the survey's datum.
 pub fn Design.water_level_mm(self) -> Int? {
+  claim (result is none) == (@tank is none)
+
+  // The surface is above the ground at the tank by the stand and the depth that were entered.
+  claim if (@tank, result) is (some(tank), some(level)) {
+    level - Ground(@survey).height_mm(tank.place())
+      == @settings.stand.units * 10 + @settings.water_depth.units * 10
+  }
+
   base = Ground(@survey).height_mm((try @tank).place())
   base + (@settings.stand.units + @settings.water_depth.units) * 10
 }
@@ -55,4 +63,6 @@ test "the water level is the ground at the tank, plus the stand and the water's 
   expect design.water_level_mm() is none
   design.place_tank(Point { x: 5, y: 0 })
   expect design.water_level_mm() == 11_500
+  design.settings = Settings { stand: 0.75, water_depth: 1.2 }
+  expect design.water_level_mm() == 11_450
 }

@@ -114,6 +114,7 @@ test "the cursor's place is compared with the water level" {
   expect screen_after("{hill}{west(5)}").contains("0.50 m below the water")
   expect screen_after(hill).contains("1.00 m above the water")
   expect screen_after("{hill}s2.75\r").contains("0.25 m below the water")
+  expect screen_after("{hill}s\t0.1\r").contains("1.40 m above the water")
 }
 
 test "the settings change together or not at all" {
