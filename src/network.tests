@@ -1,4 +1,5 @@
-import ./samples { Doodle, at, drip, lay, one_row, pipe, sparse_drip, terraces }
+import ./paper
+import ./samples { Doodle, at, drip, facing, lay, one_row, pipe, sparse_drip, terraces }
 
 fn traced(design: Design) -> Network { Network(design, Catalog.sample()) }
 
@@ -65,5 +66,36 @@ test "the rows cover every metre of drip line, and every outlet once" (doodle: D
   expect network.rows.sum(row => row.metres) * 2 == ends
   for i in 0..network.outlets.size {
     expect network.rows.count(row => row.first <= i < row.end) == 1
+  }
+}
+
+test "a row's outlets are on it, and at its height, whichever way it runs" {
+  (direction, places) = each(
+    (Direction.north, [(0, -25), (0, -75)]),
+    (Direction.east, [(25, 0), (75, 0)]),
+    (Direction.south, [(0, 25), (0, 75)]),
+    (Direction.west, [(-25, 0), (-75, 0)]),
+  )
+  outlets = traced(facing(one_row(1, 4, sparse_drip), direction)).outlets
+  expect outlets.map(outlet => (outlet.place.x, outlet.place.y)) == places
+  expect outlets.map(outlet => outlet.ground_mm) == [1000, 3000]
+}
+
+test "the outlets, their heights and their valves are those found on paper" (doodle: Doodle) {
+  design = doodle.design()
+  (network, emitters) = (traced(design), paper.emitters(design))
+  expect network.water_level_mm == paper.water_level_mm(design)
+  expect network.outlets.size == emitters.size
+  for emitter in emitters {
+    outlet = network.outlets.first_where(outlet => outlet.place == emitter.place)
+      else panic("there's no outlet at {emitter.place}")
+    expect outlet.ground_mm == emitter.ground_mm
+    expect (outlet.valve is none or network.is_too_high(outlet)) == emitter.is_cut_off
+    if emitter.valves is some(valves) {
+      route = network.route(outlet.valve else panic("it's joined to the tank")).reversed()
+      expect route[0] == tap and route[1..].filter_map(id => network.valves[id].at) == valves
+    } else {
+      expect outlet.valve is none
+    }
   }
 }

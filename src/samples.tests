@@ -1,6 +1,6 @@
 // Drawings for the other tests to use.
 import ./catalog { Catalog, TubeId }
-import ./design { Design, Percent, Settings }
+import ./design { Design, Litres, Percent, Settings }
 import ./grid { Direction, Link, Point }
 import ./ground { Height, Metres }
 import ./pipework { Pipework }
@@ -107,6 +107,32 @@ pub fn absurd() -> (Design, Catalog) {
 
 pub type Bump = Metres where -3 <= it <= 3
 
+// Returns the same field, turned a quarter clockwise about (0, 0).
+fn quarter_turned(design: Design) -> Design {
+  var turned = Design {
+    survey: Map.of_pairs(design.survey.map((point, height) => (at(-point.y, point.x), height))),
+    tank: design.tank.map(tank => at(-tank.y, tank.x)),
+    settings: design.settings,
+  }
+
+  var lengths = List<(Link, TubeId)>()
+  for point, node in design.pipework.nodes {
+    from = at(-point.y, point.x)
+    if node.east is some(tube) { lengths.push((Link { from, direction: :south }, tube)) }
+    if node.south is some(tube) { lengths.push((Link { from, direction: :west }, tube)) }
+  }
+
+  turned.pipework.lay(lengths)
+  for valve in design.pipework.valves() { turned.add_valve(at(-valve.y, valve.x)) }
+  turned
+}
+
+// Turns a field with no outline, so that what ran east runs this way.
+pub fn facing(take design: Design, direction: Direction) -> Design {
+  for _ in 0..(Int(direction) + 3) % 4 { design = quarter_turned(design) }
+  design
+}
+
 // A generated design: some terraces on rough ground, with further steps drawn over them.
 pub data Doodle {
   count: Near,
@@ -114,7 +140,10 @@ pub data Doodle {
   heights: List<(Near, Near, Bump)>,
   tank: (Near, Near),
   stand: Near,
+  depth: Near,
   share: Percent,
+  daily: Near,
+  facing: Direction,
 }
 
 pub fn Doodle.design(self) -> Design {
@@ -125,6 +154,12 @@ pub fn Doodle.design(self) -> Design {
   // The tank stays on the main, so that most outlets are joined to it.
   design.tank = at(@tank.0 / 5, @tank.1)
   design.pipework.remove_valve(at(@tank.0 / 5, @tank.1))
-  design.settings = Settings { stand: Metres.units(@stand * 50), share: @share }
-  design
+  design.settings = Settings {
+    stand: Metres.units(@stand * 50),
+    water_depth: Metres.units((@depth + 2) % 6 * 25),
+    share: @share,
+    daily_litres: Litres.units(50 + @daily * 77),
+  }
+
+  facing(design, @facing)
 }

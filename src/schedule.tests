@@ -70,8 +70,9 @@ test "following the schedule waters every row that it doesn't warn of" (doodle: 
   }
 
   short = schedule.short_rows(network, design.settings.daily_litres)
+  needed = F64(design.settings.daily_litres.units) / 100.0 - 0.000_000_1
   for index, row in network.rows {
-    expect short.has(index) == litres[row.first..row.end].any(got => got < 0.499_999_9)
+    expect short.has(index) == litres[row.first..row.end].any(got => got < needed)
   }
 
   for i, outlet in network.outlets { expect was_open.has(i) == (outlet.valve is not none) }
