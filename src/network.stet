@@ -1,5 +1,5 @@
 // Follows the pipework from the tank, to find the rows, their outlets, and what feeds each one.
-import ./catalog { Catalog, TubeId }
+import ./catalog { Catalog, Spacing, TubeId }
 import ./design { Design }
 import ./grid { Direction, Link, Place, Point }
 import ./ground { Ground }
@@ -56,8 +56,50 @@ type Walk {
   network: Network,
   seen: Set<Point>,
 }
+  claim every outlet in @network.outlets { is_on_drip_line(outlet.place, @design, @catalog) }
+  claim every outlet in @network.outlets { outlet.ground_mm == @ground.height_mm(outlet.place) }
+  claim every row in @network.rows { row.first <= row.end <= @network.outlets.size }
+
+// Whether the place is on this metre of the grid, including its ends.
+spec fn is_on(place: Place, link: Link) -> Bool {
+  (east, south) = (place.x - link.from.x * 100, place.y - link.from.y * 100)
+  match link.direction {
+    :north => east == 0 and -100 <= south <= 0
+    :east => south == 0 and 0 <= east <= 100
+    :south => east == 0 and 0 <= south <= 100
+    :west => south == 0 and -100 <= east <= 0
+  }
+}
+
+spec fn has_drip_line(link: Link, design: Design, catalog: Catalog) -> Bool {
+  design.pipework.nodes.get(link.from) is some(node)
+    and node.arm(link.direction) is some(id)
+    and catalog.tubes.get(id) is some(tube)
+    and tube.outlets is not none
+}
+
+spec fn is_on_drip_line(place: Place, design: Design, catalog: Catalog) -> Bool {
+  any link: Link { has_drip_line(link, design, catalog) and is_on(place, link) }
+}
+
+pub spec fn has_rows_for_all(network: Network) -> Bool {
+  every outlet in 0..network.outlets.size {
+    any row in network.rows { row.first <= outlet < row.end }
+  }
+}
 
 pub fn Network.new(design: Design, catalog: Catalog) -> Network {
+  claim result.water_level_mm == design.water_level_mm()
+
+  // Every outlet is on a drip line that was drawn, at the height of the ground there.
+  claim every outlet in result.outlets { is_on_drip_line(outlet.place, design, catalog) }
+  claim every outlet in result.outlets {
+    outlet.ground_mm == Ground(design.survey).height_mm(outlet.place)
+  }
+
+  // Every outlet is in a row, by which it can be named.
+  claim has_rows_for_all(result)
+
   var valves: List<Valve> = [Valve { name: "tap", at: design.tank }]
   for index, at in design.pipework.valves() { valves.push(Valve { name: valve_name(index), at }) }
   network = Network { water_level_mm: design.water_level_mm(), valves }
@@ -114,6 +156,8 @@ pub fn Network.rows_where(self, is_wanted: fn(Size) -> Bool) -> List<Size> {
 
 // Goes depth first, which keeps each row's outlets together.
 fn Walk.spread(edit self, start: Front) {
+  claim if has_rows_for_all(old @network) { has_rows_for_all(@network) }
+
   var pending = @leave(start)
   while pending.pop() is some((from, direction)) { pending.append(@leave(@cross(from, direction))) }
 }
@@ -137,6 +181,8 @@ fn Walk.leave(edit self, arrival: Front) -> List<(Front, Direction)> {
 
 // Follows a metre of tube, past any outlets on it.
 fn Walk.cross(edit self, from: Front, direction: Direction) -> Front {
+  claim if has_rows_for_all(old @network) { has_rows_for_all(@network) }
+
   link = Link { from: from.at, direction }
   tube = @design.pipework.nodes[from.at].arm(direction) else panic("it's one of the node's arms")
   var front = Front { ..from, at: link.to(), came_by: direction, row: none }, done_cm = 0
@@ -168,7 +214,9 @@ fn Walk.row_for(edit self, from: Front, link: Link, tube: TubeId) -> Size {
 
 // Returns how far into this metre of a row its outlets are, from 1 to 100 cm. A row's first outlet
 // is half a spacing from its start.
-fn outlet_offsets(metre: Int, spacing_cm: Int) -> List<Int> {
+fn outlet_offsets(metre: Int, spacing_cm: Spacing) -> List<Int> {
+  claim every offset in result { 1 <= offset <= 100 }
+
   first = (spacing_cm.ceil_div(2) - metre * 100 - 1).floor_mod(spacing_cm) + 1
   var offsets = List<Int>()
   for offset in first..=100 by spacing_cm { offsets.push(offset) }
@@ -183,6 +231,10 @@ fn Walk.advance(
   stretch_cm: (Int, Int),
   has_outlet: Bool,
 ) {
+  proved require if has_outlet {
+    has_drip_line(link, @design, @catalog) and 0 <= stretch_cm.1 <= 100
+  }
+
   (from_cm, to_cm) = stretch_cm
   place = Place {
     x: link.from.x * 100 + link.direction.dx * to_cm,
