@@ -39,7 +39,7 @@ pub type Estimate {
   }
   claim if @passes { @weakest > 0 and @weakest * 100 >= @strongest * @share }
 
-spec fn is_above_water(outlet: Outlet, network: Network) -> Bool {
+pub spec fn is_above_water(outlet: Outlet, network: Network) -> Bool {
   network.water_level_mm is some(level) and outlet.ground_mm > level
 }
 
@@ -52,6 +52,11 @@ pub spec fn is_even(flows: [Flow?], share: Percent) -> Bool {
   }
 }
 
+// Whether the outlet is joined to the tank, and every valve on the way to it is open.
+pub spec fn is_fed(outlet: Outlet, network: Network, is_open: [Bool]) -> Bool {
+  outlet.valve is some(valve) and every id in network.route(valve) { is_open.get(id) == true }
+}
+
 // `is_open` has an entry for each of the network's valves.
 pub fn Estimate.new(
   network: Network,
@@ -62,6 +67,25 @@ pub fn Estimate.new(
   claim result.share == share
   claim result.shades.size == network.outlets.size and every i, outlet in network.outlets {
     if is_above_water(outlet, network) { result.shades[i] == :dry }
+  }
+
+  // The group is every outlet that the open valves feed, and no other.
+  claim result.flows.size == network.outlets.size and every i, outlet in network.outlets {
+    (result.flows[i] is not none) == is_fed(outlet, network, is_open)
+  }
+
+  // No outlet above the water is counted on for any, and none in the group lets it pass.
+  claim every i, outlet in network.outlets {
+    if is_above_water(outlet, network) and result.flows[i] is some(flow) {
+      flow == 0 and not result.passes
+    }
+  }
+
+  // No outlet in a group that passes is shown as getting too little.
+  claim if result.passes {
+    every i, flow in result.flows {
+      if flow is not none { not result.shades[i].is_short }
+    }
   }
 
   is_supplied =

@@ -1,5 +1,6 @@
 import ./design { Design }
 import ./ground { Ground }
+import ./paper
 import ./samples { Doodle, absurd, at, one_row, terraces }
 
 fn estimated(
@@ -74,4 +75,32 @@ test "whatever is drawn, an outlet on ground above the water is dry" (
   }
 
   expect estimate.caveat != :unsolved
+}
+
+test "the group is the outlets that the open valves feed on paper" (doodle: Doodle, closed: u8) {
+  design = doodle.design()
+  network = Network(design, Catalog.sample())
+
+  // The tap stays open, and each bit closes some of the other valves.
+  is_open = List.filled_by(network.valves.size, id => id == 0 or ((closed >> (id % 8)) & 1) == 0)
+  estimate = Estimate(network, Catalog.sample(), is_open, doodle.share)
+  var group = List<Flow>()
+  for emitter in paper.emitters(design) {
+    i = network.outlets.find_where(outlet => outlet.place == emitter.place) else panic("it's lost")
+    is_running = emitter.valves is some(valves)
+      and valves.all(
+        point => network.valves.find_where(valve => valve.at == point) is some(id) and is_open[id]
+      )
+    expect (estimate.flows[i] is not none) == is_running
+    if is_running { group.push(estimate.flows[i] else 0) }
+    if emitter.is_cut_off {
+      expect estimate.shades[i] == :dry and (estimate.flows[i] else 0) == 0
+    }
+
+    if not emitter.is_cut_off and not is_running { expect estimate.shades[i] == :off }
+  }
+
+  (weakest, strongest) = (group.min() else 0, group.max() else 0)
+  expect (estimate.weakest, estimate.strongest) == (weakest, strongest)
+  expect estimate.passes == (weakest > 0 and weakest * 100 >= strongest * doodle.share)
 }

@@ -123,10 +123,22 @@ pub fn Network.new(design: Design, catalog: Catalog) -> Network {
   take walk.network
 }
 
+// Each valve is followed by the one upstream of it, as far as one that has none.
+pub spec fn is_route(ids: [ValveId], valves: [Valve]) -> Bool {
+  ids.size > 0 and every i, id in ids {
+    valves.get(id) is some(valve) and valve.upstream == ids.get(i + 1)
+  }
+}
+
 // Returns the valve and all those between it and the tank.
 pub fn Network.route(self, valve: ValveId) -> List<ValveId> {
+  claim is_route(result, @valves) and result[0] == valve
+
   var route: List<ValveId> = [valve], current = valve
   while @valves[current].upstream is some(before) {
+    invariant route.size > 0 and route[0] == valve and route[route.size - 1] == current
+    invariant every i in 1..route.size { @valves.get(route[i - 1])?.upstream == route[i] }
+
     route.push(before)
     current = before
   }
