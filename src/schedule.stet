@@ -2,45 +2,152 @@
 import ./catalog { Catalog }
 import ./design { Dose, Settings }
 import ./estimate { Estimate }
-import ./network { Network, ValveId }
+import ./network { Network, Outlet, Valve, ValveId, has_rows_for_all, is_route }
 
 // `valves` has every valve to open, in order, including the tap and those on the way. `minutes` is
 // none if no outlet gets any water.
-pub data Turn { valves: List<ValveId>, estimate: Estimate, minutes: Int? }
+pub data Turn { valves: List<ValveId>, estimate: Estimate, minutes: Size? }
 
 pub data Schedule { turns: List<Turn> }
+
+// Whether the outlet is joined to the tank, and these include every valve on the way to it.
+spec fn is_fed_by(valves: [ValveId], outlet: Outlet, network: Network) -> Bool {
+  outlet.valve is some(valve) and every id in network.route(valve) { valves.has(id) }
+}
+
+// Whether the turn was judged by the chosen share, on just the outlets that its valves feed.
+spec fn is_judged_fairly(turn: Turn, network: Network, settings: Settings) -> Bool {
+  turn.estimate.share == settings.share
+    and turn.estimate.flows.size == network.outlets.size
+    and every i, outlet in network.outlets {
+      (turn.estimate.flows[i] is not none) == is_fed_by(turn.valves, outlet, network)
+    }
+}
+
+// Whether the turn, if it passes, gives each of its outlets the day's water.
+spec fn is_long_enough(turn: Turn, daily: Dose) -> Bool {
+  if turn.estimate.passes {
+    turn.minutes is some(minutes) and every flow in turn.estimate.flows {
+      if flow is some(ml_per_hour) { ml_per_hour * minutes >= daily.units * 10 * 60 }
+    }
+  }
+}
 
 // Tries everything at once. If that fails, each valve joins the first turn that still passes with
 // it, or else gets a turn of its own, which may fail. That gives few turns, if not the fewest.
 pub fn suggest(network: Network, catalog: Catalog, settings: Settings) -> Schedule {
+  claim every turn in result.turns { is_judged_fairly(turn, network, settings) }
+  claim every turn in result.turns { is_long_enough(turn, settings.daily_litres) }
+
+  // No outlet that's joined to the tank is left out of the day.
+  claim every outlet in network.outlets {
+    if outlet.valve is not none {
+      any turn in result.turns { is_fed_by(turn.valves, outlet, network) }
+    }
+  }
+
   routes = routes_to_outlets(network)
   if routes.is_empty() { return Schedule { turns: [] } }
   everything = Turn(network, catalog, settings, routes.flat_map(route => route))
+  prove every route in routes {
+    every id in route { everything.valves.has(id) }
+  }
+
+  prove every outlet in network.outlets {
+    if outlet.valve is not none { is_fed_by(everything.valves, outlet, network) }
+  }
+
   if everything.estimate.passes { return Schedule { turns: [everything] } }
 
   var turns = List<Turn>()
-  for route in routes {
+  for done, route in routes {
+    invariant every turn in turns { has_whole_routes(turn.valves, network.valves) }
+    invariant every earlier in routes[..done] { opens(turns, earlier[0]) }
+
     if turns.any(turn => turn.valves.has(route[0])) { continue }
-    if not join(edit turns, route, valves => Turn(network, catalog, settings, valves)) {
+    if not join(edit turns, route, network, catalog, settings) {
       turns.push(Turn(network, catalog, settings, route))
     }
   }
 
-  Schedule { turns: turns.sorted_by(turn => turn.valves[..]) }
+  prove every outlet in network.outlets {
+    if outlet.valve is some(valve) { opens(turns, valve) }
+  }
+
+  sorted = turns.sorted_by(turn => turn.valves[..])
+  prove every turn in sorted { has_whole_routes(turn.valves, network.valves) }
+  prove every outlet in network.outlets {
+    if outlet.valve is some(valve) { opens(sorted, valve) }
+  }
+
+  prove every turn in sorted {
+    every outlet in network.outlets {
+      if outlet.valve is some(valve) and turn.valves.has(valve) {
+        is_fed_by(turn.valves, outlet, network)
+      }
+    }
+  }
+
+  Schedule { turns: sorted }
+}
+
+// With each valve, these include the one upstream of it.
+spec fn has_whole_routes(ids: [ValveId], valves: [Valve]) -> Bool {
+  every id in ids {
+    if valves.get(id)?.upstream is some(before) { ids.has(before) }
+  }
+}
+
+spec fn opens(turns: [Turn], valve: ValveId) -> Bool {
+  any turn in turns { turn.valves.has(valve) }
+}
+
+// So a turn that opens a valve lets water reach it.
+proof fn opens_the_route(ids: [ValveId], route: [ValveId], valves: [Valve]) {
+  about has_whole_routes(ids, valves), is_route(route, valves)
+  claim if has_whole_routes(ids, valves) and is_route(route, valves) and ids.has(route[0]) {
+    every i in 0..route.size { ids.has(route[i]) }
+  }
 }
 
 // Returns the route of each valve that has outlets of its own. The longest come first, since a
 // valve on the way to another is open in that one's turn, and needs no turn of its own.
 fn routes_to_outlets(network: Network) -> List<List<ValveId>> {
+  claim every route in result { route.size > 0 and has_whole_routes(route, network.valves) }
+  claim every outlet in network.outlets {
+    if outlet.valve is some(valve) {
+      any route in result { route == network.route(valve) }
+    }
+  }
+
   valves = Set.of(network.outlets.filter_map(outlet => outlet.valve)).keys()
   valves.map(valve => network.route(valve)).sorted_by(route => (-route.size, route[0]))
 }
 
 // Returns false if no turn passes with these valves added.
-fn join(edit turns: List<Turn>, route: [ValveId], make_turn: fn([ValveId]) -> Turn) -> Bool {
+fn join(
+  edit turns: List<Turn>,
+  route: [ValveId],
+  network: Network,
+  catalog: Catalog,
+  settings: Settings,
+) -> Bool {
+  claim if result {
+    every id in route { opens(turns, id) }
+  }
+
+  claim every id: ValveId {
+    if opens(old turns, id) { opens(turns, id) }
+  }
+
+  claim if has_whole_routes(route, network.valves)
+      and every turn in old turns { has_whole_routes(turn.valves, network.valves) } {
+    every turn in turns { has_whole_routes(turn.valves, network.valves) }
+  }
+
   for edit turn in turns {
     if not turn.estimate.passes { continue }
-    joined = make_turn(turn.valves + route)
+    joined = Turn(network, catalog, settings, turn.valves + route)
     if joined.estimate.passes {
       turn = joined
       return true
@@ -51,6 +158,10 @@ fn join(edit turns: List<Turn>, route: [ValveId], make_turn: fn([ValveId]) -> Tu
 }
 
 fn Turn.new(network: Network, catalog: Catalog, settings: Settings, valves: [ValveId]) -> Turn {
+  claim is_judged_fairly(result, network, settings)
+  claim is_long_enough(result, settings.daily_litres)
+  claim every id: ValveId { result.valves.has(id) == valves.has(id) }
+
   is_open = List.filled_by(network.valves.size, valve => valves.has(valve))
   estimate = Estimate(network, catalog, is_open, settings.share)
   minutes = watering_minutes(estimate, settings.daily_litres)
@@ -59,7 +170,7 @@ fn Turn.new(network: Network, catalog: Catalog, settings: Settings, valves: [Val
 
 // In a group that fails, waiting for the weakest outlet could take days and flood the rest. So the
 // time is for the outlets that do reach the share.
-fn watering_minutes(estimate: Estimate, daily: Dose) -> Int? {
+fn watering_minutes(estimate: Estimate, daily: Dose) -> Size? {
   // In a group that passes, every outlet delivers its day's water.
   claim if estimate.passes {
     result is some(minutes) and every flow in estimate.flows {
@@ -82,15 +193,60 @@ fn watering_minutes(estimate: Estimate, daily: Dose) -> Int? {
 
 pub fn Turn.millilitres(self) -> Int { (@estimate.total_flow() * (@minutes else 0)).ceil_div(60) }
 
+// Whether the turns together give the outlet at this position its day's water.
+pub spec fn is_watered(outlet: Int, turns: [Turn], daily: Dose) -> Bool {
+  ml_minutes = turns.sum(turn => if turn.estimate.flows.get(outlet) is some(some(flow)) {
+    flow * (turn.minutes else 0)
+  } else {
+    0
+  })
+
+  ml_minutes >= daily.units * 10 * 60
+}
+
 // Returns the rows with an outlet that doesn't get its day's water from all the turns together.
 pub fn Schedule.short_rows(self, network: Network, daily: Dose) -> List<Size> {
-  network.rows_where(outlet => {
-    @turns.sum(turn => (turn.estimate.flows[outlet] else 0) * (turn.minutes else 0))
-      < daily.units * 10 * 60
-  })
+  claim every index, row in network.rows {
+    result.has(index) == any outlet in row.first..row.end { not is_watered(outlet, @turns, daily) }
+  }
+
+  // Every outlet gets its day's water, or its row is named. `Network.new` proves the condition.
+  claim if has_rows_for_all(network) {
+    every outlet in 0..network.outlets.size {
+      is_watered(outlet, @turns, daily)
+        or any index, row in network.rows { row.first <= outlet < row.end and result.has(index) }
+    }
+  }
+
+  network.rows_where(outlet => not @waters(outlet, daily))
+}
+
+fn Schedule.waters(self, outlet: Size, daily: Dose) -> Bool {
+  claim result == is_watered(outlet, @turns, daily)
+
+  var ml_minutes = 0
+  for turn in @turns {
+    ml_minutes += (turn.estimate.flows[outlet] else 0) * (turn.minutes else 0)
+  }
+
+  ml_minutes >= daily.units * 10 * 60
 }
 
 // Returns the rows that run in several turns, as one does that has no valve of its own.
 pub fn Schedule.repeated_rows(self, network: Network) -> List<Size> {
   network.rows_where(outlet => @turns.count(turn => (turn.estimate.flows[outlet] else 0) > 0) > 1)
+}
+
+// If every turn passes, no outlet that's joined to the tank goes short.
+pub proof fn passing_turns_water_all(
+  network: Network,
+  catalog: Catalog,
+  settings: Settings,
+  outlet: Size,
+) {
+  require network.outlets.get(outlet)?.valve is not none
+  claim if suggest(network, catalog, settings) returns plan
+      and every turn in plan.turns { turn.estimate.passes } {
+    is_watered(outlet, plan.turns, settings.daily_litres)
+  }
 }
