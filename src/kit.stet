@@ -26,8 +26,28 @@ spec fn is_joint(node: Node, has_tank: Bool) -> Bool {
   has_tank or node.has_valve or not (runs_north or runs_east)
 }
 
+// Whether a fitting of this kind can go at the joint.
+spec fn suits(kind: Kind, node: Node, has_tank: Bool) -> Bool {
+  arms = [node.north, node.east, node.south, node.west].count(arm => arm is not none)
+  is_bent = (node.north is not none or node.south is not none)
+    and (node.east is not none or node.west is not none)
+  (has_valve, is_bare) = (node.has_valve and not has_tank, not node.has_valve and not has_tank)
+  match kind {
+    :tank_outlet => has_tank
+    :valve => has_valve and arms != 1 and not is_bent
+    :angle_valve => has_valve and is_bent
+    :end_valve => has_valve and arms == 1
+    :cross => is_bare and arms == 4
+    :tee => is_bare and arms == 3
+    :elbow => is_bare and arms == 2 and is_bent
+    :adapter => is_bare and arms == 2 and not is_bent
+    :end_cap => is_bare and arms == 1
+  }
+}
+
 pub fn fitting(node: Node, has_tank: Bool) -> Fitting? {
   claim (result is not none) == is_joint(node, has_tank)
+  claim if result is some(chosen) { suits(chosen.kind, node, has_tank) }
 
   // A fitting has an opening for each tube that meets there, and no others.
   claim if result is some(chosen) {

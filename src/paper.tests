@@ -90,3 +90,25 @@ fn Trail.walk_to(edit self, next: Point, design: Design, spacing_cm: Int?) -> Li
   @points.push(next)
   passed
 }
+
+// Returns the title of each joint's fitting, and the names of the tubes that meet there, in order.
+pub fn joints(design: Design, catalog: Catalog = Catalog.sample()) -> List<(Text, List<Text>)> {
+  design.pipework.nodes.filter_map((point, node) => {
+    arms = neighbors(design, point)
+    names = arms.map(((_, tube)) => catalog.tubes[tube].name).sorted()
+    is_straight = arms is [(a, _), (b, _)] and (a.x == b.x or a.y == b.y)
+    title: Text = match (arms.size, is_straight, node.has_valve) {
+      _ if design.tank == point => "Tank outlet with tap"
+      (1, _, true) => "End valve"
+      (1, _, false) => "End cap"
+      (2, true, true) => "Valve"
+      (2, true, false) => if names[0] == names[1] { return none } else { "Adapter" }
+      (2, false, true) => "Angle valve"
+      (2, false, false) => "Elbow"
+      (3, _, _) => "Tee"
+      else => "Cross"
+    }
+
+    (title, names)
+  })
+}

@@ -1,5 +1,7 @@
+import ./grid { Direction }
+import ./paper
 import ./plot { Plot }
-import ./samples { Doodle, at, drip, lay, one_row, terraces }
+import ./samples { Doodle, at, drip, lay, one_row, pipe, terraces, wide_pipe }
 import ./schedule
 
 fn printed(design: Design) -> Text {
@@ -96,4 +98,66 @@ test "it warns if the turns together empty the tank, though each one fits" {
   expect printed(design).contains("more than the tank holds")
   design.settings.tank_litres = 53
   expect not printed(design).contains("more than the tank holds")
+}
+
+// Returns the cells of each line in a section of the page.
+fn section(page: Str, title: Str) -> List<List<Text>> {
+  (_, some(rest)) = page.cut_text("{title}\n") else return []
+  rest.cut_text("\n\n").0.lines().map(line => {
+    line.split_text("  ").map(cell => copy cell.trim()).filter(cell => not cell.is_empty())
+  })
+}
+
+fn number(text: Str) -> Int {
+  text.replace(",", "").to_int() else panic("{text} isn't a number")
+}
+
+// Reads the kit list as a packer would, and compares what's packed with the drawing.
+fn expect_kit_fits(design: Design) {
+  var packed = List<(Text, List<Text>)>(), metres = Map<Text, Int>()
+  for cells in section(printed(design), "KIT LIST") {
+    if cells[0].strip_suffix(" m") is some(length) {
+      metres.get_or_insert(cells[1], 0) += number(length)
+    }
+
+    (title, some(openings)) = cells[1].cut_text(": ") else continue
+    names = openings.replace(", branch ", " x ").split_text(" x ").map(name => copy name).sorted()
+    for _ in 0..number(cells[0]) { packed.push((title, names)) }
+  }
+
+  expect packed.sorted() == paper.joints(design).sorted()
+  for id, tube in Catalog.sample().tubes {
+    ends =
+      design.pipework.nodes.values().sum(node => Direction.all.count(way => node.arm(way) == id))
+    expect (metres.get(tube.name) else 0) * 2 == ends
+  }
+}
+
+test "the printed kit has the fitting for each joint on paper, and no other" (doodle: Doodle) {
+  expect_kit_fits(doodle.design())
+}
+
+test "every shape of joint is printed with all its openings" {
+  var design = Design {}
+  for direction in Direction.all {
+    if each(none, pipe, drip) is some(tube) {
+      lay(edit design.pipework, at(0, 0), direction, 1, tube)
+    }
+  }
+
+  expect_kit_fits(design)
+  expect_kit_fits(Design { ..design, tank: at(0, 0) })
+  design.add_valve(at(0, 0)) catch _ { return }
+  expect_kit_fits(design)
+}
+
+test "a tee or a cross is printed with its straight run first" {
+  var design = Design {}
+  lay(edit design.pipework, at(0, 0), :west, 1, drip)
+  lay(edit design.pipework, at(0, 0), :east, 1, wide_pipe)
+  lay(edit design.pipework, at(0, 0), :south, 1, pipe)
+  expect printed(design).contains("1  Tee: 32mm pipe x 16mm drip/30, branch 25mm pipe\n")
+  lay(edit design.pipework, at(0, 0), :north, 1, drip)
+  expect printed(design)
+    .contains("1  Cross: 25mm pipe x 16mm drip/30, branch 32mm pipe x 16mm drip/30\n")
 }
