@@ -1,3 +1,4 @@
+import ./estimate { Estimate }
 import ./grid { Direction }
 import ./paper
 import ./plot { Plot }
@@ -160,4 +161,89 @@ test "a tee or a cross is printed with its straight run first" {
   lay(edit design.pipework, at(0, 0), :north, 1, drip)
   expect printed(design)
     .contains("1  Cross: 25mm pipe x 16mm drip/30, branch 32mm pipe x 16mm drip/30\n")
+}
+
+fn minutes(time: Str) -> Int {
+  match time.words().list() {
+    ["no", "water"] => 0
+    [count, "min"] => number(count)
+    [hours, "h", count, "min"] => number(hours) * 60 + number(count)
+    else => panic("{time} isn't a time")
+  }
+}
+
+// Returns the numbers in a warning such as "- Too little water: rows 1-3, 7."
+fn rows_warned_of(page: Str, problem: Str) -> List<Int> {
+  (_, some(rest)) = page.cut_text("- {problem}: row") else return []
+  var numbers = List<Int>()
+  for part in rest.cut('.').0.trim_prefix("s").split(',') {
+    (first, last) = part.trim().cut('-')
+    for row in number(first)..=number(last else first) { numbers.push(row) }
+  }
+
+  numbers
+}
+
+// Does as the farmer would, who has only the page: finds each turn's valves by their places, opens
+// them for the printed time, and sees what each outlet gives.
+fn expect_page_waters_or_names(design: Design) {
+  (page, network) = (printed(design), Network(design, Catalog.sample()))
+  places = section(page, "VALVES").filter(cells => cells.size == 2)
+  var ml_minutes = List.filled(network.outlets.size, 0)
+  for cells in section(page, "WATERING TIMES") {
+    [turn, time, _, _, verdict, open] = cells else continue
+    if turn == "Turn" { continue }
+    names = open.split_text(" + ").map(name => copy name) + ["tap"]
+    is_open = network.valves.map(valve => {
+      valve.at is some(point)
+        and places.any(line => names.has(line[0]) and line[1] == "({point.x}, {point.y})")
+    })
+
+    flows = Estimate(network, Catalog.sample(), is_open, design.settings.share).flows
+    for i, flow in flows { ml_minutes[i] += (flow else 0) * minutes(time) }
+    running = flows.filter_map(flow => flow)
+    (weakest, strongest) = (running.min() else 0, running.max() else 0)
+    is_even = weakest > 0 and weakest * 100 >= strongest * design.settings.share
+    expect verdict.starts_with(if is_even { "PASSES" } else { "FAILS" })
+  }
+
+  (named, lines) = (rows_warned_of(page, "Too little water"), section(page, "ROWS"))
+  for index, row in network.rows {
+    is_short =
+      ml_minutes[row.first..row.end].any(got => got < design.settings.daily_litres.units * 600)
+    expect named.has(index + 1) == is_short
+
+    // The number leads her to the right row.
+    [row_number, _, _, from, _, _, water] = lines[index + 1] else panic("a row has seven cells")
+    expect row_number == "{index + 1}" and from == "({row.start.from.x}, {row.start.from.y})"
+    expect (water == "TOO LITTLE") == is_short
+  }
+}
+
+test "following the page waters every row that it doesn't name" (doodle: Doodle) {
+  expect_page_waters_or_names(doodle.design())
+}
+
+test "the page can be followed with valves in series, failing turns, and times over an hour" {
+  var design = terraces(5, 10, each(1, -0.6))
+  design.add_valve(at(0, 5))
+  lay(edit design.pipework, at(0, 8), :west, 4, drip)
+  lay(edit design.pipework, at(11, 2), :east, 150, drip)
+  design.settings.daily_litres = each(0.5, 3)
+  expect_page_waters_or_names(design)
+}
+
+test "the page can be followed with more valves than letters" {
+  expect_page_waters_or_names(terraces(28, 1, 0.3))
+}
+
+test "a row that's too short for an outlet isn't said to get enough" {
+  catalog = Catalog.parse(
+    "tube,flow_lph,loss_m_per_100m\npipe,1,1\ndrip,100,1",
+    "tube,spacing_cm,head_m,flow_lph\ndrip,500,5,2",
+  )
+  design = one_row(2, 0, 1)
+  network = Network(design, catalog)
+  page = report(design, catalog, network, schedule.suggest(network, catalog, design.settings))
+  expect section(page, "ROWS")[1].last() == "no outlets"
 }
