@@ -40,6 +40,10 @@ pub type App {
   undo_stack: List<Frozen<Design>> = [],
   redo_stack: List<Frozen<Design>> = [],
 }
+  // A save is due when the revision has moved on, so no change to the design may leave it behind.
+  claim every method {
+    @revision > old @revision or (@revision == old @revision and identical(@design, old @design))
+  }
 
 pub fn App.new(take design: Design, take catalog: Catalog) -> App {
   cursor = design.tank else design.plot.corners.first() else Point { x: 0, y: 0 }

@@ -14,6 +14,13 @@ import ./design_file { DesignFile }
 import ./saved
 import ./view
 
+// Only a save changes a file, and there's none unless the design was read, or there wasn't one yet.
+claim never uses files except [files.read, DesignFile.save]
+
+claim before DesignFile.save(_, _) {
+  design_file.open returned (_, none) or saved.decode returned _
+}
+
 // Designs a drip irrigation kit, and saves it in FILE.
 data Options {
   file: cli.File,
@@ -69,6 +76,14 @@ fn load(options: Options) -> State {
 fn State.is_saved(self) -> Bool { @saved_revision == @app.revision }
 
 fn State.save(edit self) {
+  // It only counts as saved once this very design has been written.
+  claim identical(@app, old @app)
+  claim if succeeds { @is_saved() } else { @saved_revision == old @saved_revision }
+  claim if succeeds and not (old self).is_saved() { DesignFile.save returned _ }
+  claim before DesignFile.save(_, contents) {
+    contents == saved.encode((old @app).design, (old @app).catalog)
+  }
+
   if @is_saved() { return }
   @file.save(saved.encode(@app.design, @app.catalog))
   @saved_revision = @app.revision

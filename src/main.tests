@@ -1,6 +1,7 @@
 // These tests run the real main on a fake terminal. Time is simulated, so waiting takes no time.
 import sockets { FakeSignals }
 import system { FakeDisk, FakeEnv, FakeLog, FakeStdin, FakeStdout }
+import tasks
 import unix { FakeTerminal }
 
 with Env = FakeEnv { vars: Map(), arguments: ["plot.json"] },
@@ -62,4 +63,44 @@ test "a design that can't be saved is printed at the end" {
   Stdin.after(2s, "q")
   expect main() == 1
   expect Stdout.out.contains("NOT SAVED") and Stdout.out.contains(`"tank":{"x":0,"y":0}`)
+}
+
+test "an undo or a redo is saved, though what came before it was saved already" {
+  run_as_written()
+  (keys, has_tank) = each((["bt", "u", ""], false), (["bt", "u", "U"], true))
+  for i, typed in keys { Stdin.after(1s * (i + 1), typed) }
+  Stdin.after(4s, "q")
+  expect main() == 0 and saved_design().plot.corners.size == 1
+  expect (saved_design().tank is not none) == has_tank
+}
+
+test "the work is saved if the terminal is closed" {
+  run_as_written()
+  Stdin.after(990ms, "t")
+  Signals.after(1s, :hup)
+  _ = main()
+  expect saved_design().tank is not none
+}
+
+test "a file that's cut short or empty is left alone" {
+  run_as_written()
+  damaged = saved.encode(Design {}, Catalog.sample()).into_bytes()[..each(0, 60)]
+  Fs.files["plot.json"] = copy damaged
+  Stdin.after(1s, "tq")
+  expect main() == 1 and Fs.files["plot.json"] == damaged
+}
+
+test "the work is saved if the terminal can't be put back" {
+  run_as_written()
+  Stdin.after(2s, "tq")
+  _ = tasks.map([true, false], is_program => {
+    if is_program {
+      _ = main()
+    } else {
+      _ = tasks.sleep(1s)
+      (Terminal.attached, Stdout.lost) = (false, each(true, false))
+    }
+  })
+
+  expect saved_design().tank is not none
 }

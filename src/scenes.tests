@@ -31,6 +31,19 @@ test "a drawing outlasts a power cut, and can be printed" with scenarios {
   })
 }
 
+test "an undo outlasts a power cut, even with the report open" with scenarios {
+  scenarios.run(main.main, autostart: false, () => {
+    editor = start_command("plot.json", has_terminal: true)
+    press(editor, draw_row, "PASSES")
+    wait(1s)
+    press(editor, "uk", "KIT LIST")
+    wait(1s)
+    power_loss()
+    page = run_command("plot.json --print").stdout
+    expect page.contains("Tank of 1,000 L") and not page.contains("16mm drip/30")
+  })
+}
+
 test "a second editor doesn't overwrite the first one's work" with scenarios {
   scenarios.run(main.main, autostart: false, () => {
     first = start_command("plot.json", has_terminal: true)

@@ -1,6 +1,7 @@
 // A Session runs the view with no terminal.
 import ./catalog { Catalog }
 import ./design { Design, Settings }
+import ./saved
 
 const escape = "\x1b"
 const delete = "\x1b[3~"
@@ -214,4 +215,29 @@ test "an open valve, a closed one and the cursor look different, even with no co
   valve = "p{east(2)}\r{west(1)}v"
   looks = ["{valve}{south(1)}", "{valve}o{south(1)}", valve].map(typed => style_after(typed, "A"))
   expect Set.of(looks.map(style => (style.reverse, style.underline))).size == 3
+}
+
+test "every key that changes the design makes a save due, and the save reads back" (
+  choices: List<u8>,
+) {
+  inputs = [
+    south(1),
+    east(2),
+    delete,
+    "h1.5\r",
+    "s2\t1\r",
+    "p{south(1)}\r",
+    "d{west(2)}\r",
+    "x{north(1)}\r",
+  ] + "rvtbuuUog".char_list().map(key => "{key}")
+  var editor = Editor((60, 12))
+  for typed in ["t", "u", "U"].map(key => "{key}")
+      + choices.first_items(20).map(choice => inputs[choice % inputs.size]) {
+    (design, revision) = (copy editor.app.design.value, editor.app.revision)
+    _ = editor.press(typed)
+    if editor.app.design.value != design { expect editor.app.revision > revision }
+  }
+
+  (design, catalog) = (editor.app.design.value, editor.app.catalog.value)
+  expect saved.decode(saved.encode(design, catalog), catalog) == design
 }
