@@ -1,7 +1,7 @@
 // The state of the editor, and what the agent can do to it. There are no ports here.
 import ./camera { Camera }
 import ./catalog { Catalog, Role, TubeId }
-import ./design { Design }
+import ./design { Design, Percent }
 import ./estimate { Estimate }
 import ./form { Form, Topic }
 import ./grid { Direction, Link, Point }
@@ -40,6 +40,15 @@ pub type App {
   undo_stack: List<Frozen<Design>> = [],
   redo_stack: List<Frozen<Design>> = [],
 }
+  // What's shown and printed is never out of date.
+  claim identical(@network.value, Network(@design, @catalog))
+  claim identical(
+    @estimate.value,
+    estimate_for(@network, @catalog, @closed, @design.settings.share),
+  )
+  claim if @suggestion is some(plan) {
+    identical(plan.value, schedule.suggest(@network, @catalog, @design.settings))
+  }
   // A save is due when the revision has moved on, so no change to the design may leave it behind.
   claim every method {
     @revision > old @revision or (@revision == old @revision and identical(@design, old @design))
@@ -48,7 +57,7 @@ pub type App {
 pub fn App.new(take design: Design, take catalog: Catalog) -> App {
   cursor = design.tank else design.plot.corners.first() else Point { x: 0, y: 0 }
   network = Network(design, catalog)
-  estimate = Estimate(network, catalog, open_valves(network, Set()), design.settings.share)
+  estimate = estimate_for(network, catalog, Set(), design.settings.share)
   App {
     catalog: Frozen.of(catalog),
     design: Frozen.of(design),
@@ -57,6 +66,15 @@ pub fn App.new(take design: Design, take catalog: Catalog) -> App {
     cursor,
     camera: Camera.starting_at(cursor),
   }
+}
+
+fn estimate_for(
+  network: Network,
+  catalog: Catalog,
+  closed: Set<Point>,
+  share: Percent,
+) -> Estimate {
+  Estimate(network, catalog, open_valves(network, closed), share)
 }
 
 fn open_valves(network: Network, closed: Set<Point>) -> List<Bool> {
@@ -78,26 +96,24 @@ pub fn App.turn_valve(edit self) {
     return @tell("Move to a valve to open or close it.")
   }
 
-  if @closed.has(@cursor) { _ = @closed.swap_remove(@cursor) } else { @closed.add(@cursor) }
-  @estimate_again()
+  var closed = copy @closed
+  if closed.has(@cursor) { _ = closed.swap_remove(@cursor) } else { closed.add(@cursor) }
+  @close_only(closed)
 }
 
-pub fn App.open_all(edit self) {
-  @closed.clear()
-  @estimate_again()
-}
+pub fn App.open_all(edit self) { @close_only(Set()) }
 
 // Sets the valves for the next of the suggested turns.
 pub fn App.next_turn(edit self) {
   suggestion = @suggest()
   if suggestion.turns.is_empty() { return @tell("Join a drip line to the tank first.") }
   next = if @turn is some(current) { (current + 1) % suggestion.turns.size } else { 0 }
-  @closed.clear()
+  var closed = Set<Point>()
   for id, valve in @network.valves {
-    if not suggestion.turns[next].valves.has(id) and valve.at is some(at) { @closed.add(at) }
+    if not suggestion.turns[next].valves.has(id) and valve.at is some(at) { closed.add(at) }
   }
 
-  @estimate_again()
+  @close_only(closed)
   @turn = next
 }
 
@@ -246,11 +262,12 @@ fn App.show(edit self, take design: Frozen<Design>) {
   @suggestion = none
   @network = Frozen.of(Network(@design, @catalog))
   @closed.retain(point => @design.pipework.has_valve(point))
-  @estimate_again()
+  @turn = none
+  @estimate = Frozen.of(estimate_for(@network, @catalog, @closed, @design.settings.share))
 }
 
-fn App.estimate_again(edit self) {
+fn App.close_only(edit self, take closed: Set<Point>) {
+  @closed = closed
   @turn = none
-  @estimate =
-    Frozen.of(Estimate(@network, @catalog, open_valves(@network, @closed), @design.settings.share))
+  @estimate = Frozen.of(estimate_for(@network, @catalog, @closed, @design.settings.share))
 }
