@@ -35,6 +35,9 @@ The estimate
   the square of the flow, and an outlet's last line carries on.
 - If tables are so irregular that the flows don't settle, outlets are shown dry, with a warning.
 - Colors are relative to the strongest open outlet. Where a character covers several, the worst shows.
+- Nothing on the map hides a dry outlet. Its × is reversed if a valve, the tank or the pen is there
+  too, and the valve's letter or the tank moves beside it if there's room. Over any other outlet
+  that gets too little, a letter or the tank takes that outlet's color.
 
 The kit and the times
 - A joint is a point where a tube ends, turns, branches or changes, or that has a valve or the tank.

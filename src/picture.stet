@@ -112,6 +112,19 @@ fn Picture.is_clear(self, cell: Cell, columns: Int) -> Bool {
   true
 }
 
+// Whatever has been drawn over a dry outlet, it shows again, in reverse to say that something's
+// there.
+pub fn Picture.uncover_dry(edit self, network: Network, shades: [Shade]) {
+  (glyph, color) = look(:dry)
+  for i, outlet in network.outlets {
+    if shades[i] != :dry { continue }
+    edit tile = @tiles[@index(@camera.cell(outlet.place)) else continue]
+    if tile.glyph != glyph {
+      tile = Tile { glyph, style: Style { color, background: paper, reverse: true }, shade: :dry }
+    }
+  }
+}
+
 // An open valve is a solid badge, and a closed one is just its letter.
 pub fn Picture.draw_controls(edit self, design: Design, closed: Set<Point>) {
   for index, valve in design.pipework.valves() {
@@ -167,9 +180,36 @@ fn Picture.put(edit self, cell: Cell, glyph: Char, color: Color) {
   tile.style = Style { color, background: tile.style.background }
 }
 
+// A badge gives way to a dry outlet: it marks its own cell, and moves beside it if there's room.
 fn Picture.badge(edit self, cell: Cell, text: Str, style: Style) {
+  (column, line) = cell
+  if not @has_dry(cell, text.char_count()) { return @stamp(cell, text, style) }
+  if @index(cell) is some(at) { @tiles[at].style.reverse = true }
+  starts = [
+    (column, line - 1),
+    (column, line + 1),
+    (column + 1, line),
+    (column - text.char_count(), line),
+  ]
+  if starts.first_where(start => @is_clear(start, text.char_count())) is some(start) {
+    @stamp(start, text, style)
+  }
+}
+
+fn Picture.has_dry(self, cell: Cell, columns: Int) -> Bool {
+  for offset in 0..columns {
+    if @index((cell.0 + offset, cell.1)) is some(at) and @tiles[at].shade == :dry { return true }
+  }
+
+  false
+}
+
+// Over an outlet that gets too little, the text takes that outlet's color.
+fn Picture.stamp(edit self, cell: Cell, text: Str, style: Style) {
   for offset, glyph in text.char_list() {
-    if @index((cell.0 + offset, cell.1)) is some(at) { @tiles[at] = Tile { glyph, style } }
+    edit tile = @tiles[@index((cell.0 + offset, cell.1)) else continue]
+    tile = Tile { glyph, style, shade: tile.shade }
+    if tile.shade is some(shade) and shade.is_short { tile.style.color = look(shade).1 }
   }
 }
 

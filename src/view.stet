@@ -64,17 +64,20 @@ fn map(edit app: App) {
   ui.with_size((columns, rows) => {
     // Following the cursor a second time changes nothing, so it's safe outside a handler.
     app.camera.follow(app.cursor, (columns, rows))
-    ui.canvas((edit frame) => {
-      var picture = Picture(app.camera, frame.columns, frame.rows)
-      picture.draw_design(app.design.value, app.catalog.value)
-      picture.draw_outlets(app.network, app.estimate.shades)
-      picture.draw_controls(app.design, app.closed)
-      picture.draw_labels(app.design, app.network)
-      if app.pen is some(pen) { picture.draw_pen(pen) }
-      picture.draw_cursor(app.cursor)
-      frame = picture.frame()
-    })
+    ui.canvas((edit frame) => frame = map_picture(app, frame.columns, frame.rows).frame())
   })
+}
+
+fn map_picture(app: App, columns: Size, rows: Size) -> Picture {
+  var picture = Picture(app.camera, columns, rows)
+  picture.draw_design(app.design.value, app.catalog.value)
+  picture.draw_outlets(app.network, app.estimate.shades)
+  picture.draw_controls(app.design, app.closed)
+  picture.draw_labels(app.design, app.network)
+  if app.pen is some(pen) { picture.draw_pen(pen) }
+  picture.uncover_dry(app.network, app.estimate.shades)
+  picture.draw_cursor(app.cursor)
+  picture
 }
 
 fn status_line(app: App) {

@@ -241,3 +241,49 @@ test "every key that changes the design makes a save due, and the save reads bac
   (design, catalog) = (editor.app.design.value, editor.app.catalog.value)
   expect saved.decode(saved.encode(design, catalog), catalog) == design
 }
+
+// The last outlet, at 10.75 m, is the only one above the water. The cursor ends at (11, 0).
+fn dry_at_the_end() -> Text { "h0\rt{east(10)}h1.9\r{west(10)}d\t{east(11)}\r" }
+
+// Returns each character on the screen and its style, by column and row of the map.
+fn Editor.cells(edit self, typed: Str) -> Map<(Int, Int), (Char, Style)> {
+  var cells = Map<(Int, Int), (Char, Style)>()
+  for row, runs in @render(typed).runs() {
+    for column, cell in runs.flat_map(
+      run => run.text.char_list().map(glyph => (glyph, run.style))
+    ) {
+      cells[(column, row - 1)] = cell
+    }
+  }
+
+  cells
+}
+
+fn cells_after(typed: Str) -> Map<(Int, Int), (Char, Style)> {
+  var editor = Editor()
+  editor.cells(typed)
+}
+
+const red: tui.Color = :numbered(196)
+
+test "a valve's letter moves aside for a dry outlet" {
+  cells = cells_after("{dry_at_the_end()}v{each("", "o")}{south(2)}")
+  (glyph, style) = cells[(28, 3)]
+  expect glyph == '×' and style.color == red and style.reverse and cells[(28, 2)].0 == 'A'
+}
+
+test "the tank moves aside for a dry outlet" {
+  cells = cells_after("h0\rt{east(1)}h9\r{west(1)}d{east(1)}\r{west(1)}---{south(20)}")
+  expect cells[(6, 3)].0 == '×' and cells[(6, 2)].0 == '■'
+}
+
+test "a dry outlet shows through the pen, which can still be seen" {
+  cells = cells_after("{dry_at_the_end()}{each("x", "p")}{west(3)}")
+  (glyph, style) = cells[(28, 3)]
+  expect glyph == '×' and style.color == red and style.reverse and cells[(27, 3)].0 == '━'
+}
+
+test "a letter takes the color of an outlet under it that gets too little" {
+  (glyph, style) = cells_after("{dry_at_the_end()}{west(2)}v{south(1)}")[(24, 3)]
+  expect glyph == 'A' and style.color == :numbered(208)
+}
