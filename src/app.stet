@@ -2,7 +2,7 @@
 import ./camera { Camera }
 import ./catalog { Catalog, Role, TubeId }
 import ./design { Design, Percent }
-import ./estimate { Estimate }
+import ./estimate { Estimate, is_above_water }
 import ./form { Form, Topic }
 import ./grid { Direction, Link, Point }
 import ./network { Network, ValveId, tap }
@@ -48,6 +48,10 @@ pub type App {
   )
   claim if @suggestion is some(plan) {
     identical(plan.value, schedule.suggest(@network, @catalog, @design.settings))
+  }
+  // An outlet above the water is always rated dry.
+  claim every i, outlet in @network.outlets {
+    if is_above_water(outlet, @network) { @estimate.shades.get(i) == :dry }
   }
   // A save is due when the revision has moved on, so no change to the design may leave it behind.
   claim every method {

@@ -4,7 +4,7 @@ import ./camera { Camera, Cell }
 import ./catalog { Catalog, Role }
 import ./design { Design }
 import ./estimate { Shade }
-import ./grid { Direction, Link, Point }
+import ./grid { Direction, Link, Place, Point }
 import ./ground { Ground }
 import ./network { Network }
 import ./pen { Pen }
@@ -50,7 +50,20 @@ pub table look(shade: Shade) -> (Char, Color) {
   :off      => ('∘', faint)
 }
 
-pub type Picture { camera: Camera, columns: Size, rows: Size, tiles: List<Tile> }
+pub type Picture {
+  pub readonly camera: Camera,
+  pub readonly columns: Size,
+  pub readonly rows: Size,
+  tiles: List<Tile>,
+}
+
+// Whether the place has a ×, or else is off the picture.
+pub spec fn Picture.shows_dry(self, place: Place) -> Bool {
+  (column, row) = @camera.cell(place)
+  if 0 <= column < @columns and 0 <= row < @rows {
+    @tiles.get(row * @columns + column)?.glyph == '×'
+  }
+}
 
 pub fn Picture.new(camera: Camera, columns: Size, rows: Size) -> Picture {
   Picture { camera, columns, rows, tiles: List.filled(columns * rows, Tile {}) }
@@ -115,6 +128,10 @@ fn Picture.is_clear(self, cell: Cell, columns: Int) -> Bool {
 // Whatever has been drawn over a dry outlet, it shows again, in reverse to say that something's
 // there.
 pub fn Picture.uncover_dry(edit self, network: Network, shades: [Shade]) {
+  claim every i, outlet in network.outlets {
+    if shades.get(i) == :dry { @shows_dry(outlet.place) }
+  }
+
   (glyph, color) = look(:dry)
   for i, outlet in network.outlets {
     if shades[i] != :dry { continue }

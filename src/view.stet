@@ -2,6 +2,7 @@
 import extra/term_ui as ui
 import extra/tui { Style }
 import ./app { App }
+import ./estimate { is_above_water }
 import ./ground { Ground }
 import ./keys
 import ./panel
@@ -69,6 +70,15 @@ fn map(edit app: App) {
 }
 
 fn map_picture(app: App, columns: Size, rows: Size) -> Picture {
+  claim result.camera == app.camera and result.columns == columns and result.rows == rows
+
+  // An outlet that's above the water, or dry for another reason, has a ×, whatever else is drawn.
+  claim every i, outlet in app.network.outlets {
+    if is_above_water(outlet, app.network) or app.estimate.shades.get(i) == :dry {
+      result.shows_dry(outlet.place)
+    }
+  }
+
   var picture = Picture(app.camera, columns, rows)
   picture.draw_design(app.design.value, app.catalog.value)
   picture.draw_outlets(app.network, app.estimate.shades)
