@@ -1,6 +1,10 @@
 // A Session runs the view with no terminal.
+import ./camera { Camera, Zoom }
 import ./catalog { Catalog }
 import ./design { Design, Settings }
+import ./grid { Direction, Point }
+import ./paper
+import ./samples { Doodle, at, drip, facing, lay, terraces }
 import ./saved
 
 const escape = "\x1b"
@@ -286,4 +290,110 @@ test "a dry outlet shows through the pen, which can still be seen" {
 test "a letter takes the color of an outlet under it that gets too little" {
   (glyph, style) = cells_after("{dry_at_the_end()}{west(2)}v{south(1)}")[(24, 3)]
   expect glyph == 'A' and style.color == :numbered(208)
+}
+
+fn Editor.showing(design: Design) -> Editor {
+  Editor { app: App(design, Catalog.sample()), session: ui.Session.new((80, 24)) }
+}
+
+fn Editor.go_to(edit self, point: Point) {
+  (dx, dy) = (point.x - @app.cursor.x, point.y - @app.cursor.y)
+  @app.move(if dx < 0 { :west } else { :east }, dx.abs())
+  @app.move(if dy < 0 { :north } else { :south }, dy.abs())
+}
+
+// Closes these valves, types the keys, and compares the map with the outlets on paper.
+fn expect_true_map(design: Design, closed: [Point], zoom: Zoom, typed: Str) {
+  var editor = Editor.showing(design)
+  for valve in closed {
+    editor.go_to(valve)
+    editor.app.turn_valve()
+  }
+
+  // The map is 50 columns by 20 rows, and this puts (0, 0) in the middle.
+  editor.go_to(at(0, 0))
+  editor.app.camera = Camera { zoom, origin: (-25, -10) }
+  cells = editor.cells(typed)
+  origin = editor.app.camera.origin
+  var under = Map<(Int, Int), List<paper.Emitter>>()
+  for emitter in paper.emitters(design) {
+    column = (emitter.place.x * 2 + zoom.column_cm).floor_div(zoom.column_cm * 2) - origin.0
+    row = (emitter.place.y + zoom.column_cm).floor_div(zoom.column_cm * 2) - origin.1
+    if 0 <= column < 50 and 0 <= row < 20 { under.get_or_insert((column, row), []).push(emitter) }
+  }
+
+  for cell, emitters in under {
+    (glyph, style) = cells[cell]
+    is_closed = emitters.all(
+      emitter => emitter.valves is some(valves) and valves.any(valve => closed.has(valve))
+    )
+    if emitters.any(emitter => emitter.is_cut_off) {
+      expect glyph == '×' and (style.color == red or style.underline)  // The cursor is underlined.
+    } else if "×○◐◉●∘".char_list().has(glyph) {
+      expect (glyph == '∘') == is_closed
+    }
+  }
+}
+
+test "the map marks every outlet that water can't reach, whatever is closed or drawn over it" (
+  doodle: Doodle,
+  closed: u8,
+  zoom: Zoom,
+  has_pen: Bool,
+) {
+  design = doodle.design()
+  var valves = List<Point>()
+  for i, valve in design.pipework.valves() {
+    if ((closed >> (i % 8)) & 1) == 1 { valves.push(valve) }
+  }
+
+  expect_true_map(design, valves, zoom, if has_pen { "x{south(2)}{east(3)}" } else { "" })
+}
+
+// Two rows behind valves A and B, whose far ends are above the water.
+fn hillside() -> Design {
+  Design { ..terraces(2, 8, 0), survey: Map.of_pairs([(at(0, 0), 0), (at(10, 0), 4)]) }
+}
+
+test "outlets above the water stay dry behind a closed valve, facing any way, at any zoom" {
+  design = facing(hillside(), each(Direction.all))
+  expect_true_map(design, design.pipework.valves()[..each(1, 2)], each(Zoom.all), "")
+}
+
+test "behind a closed valve, the legend and the status line say dry too" {
+  var editor = Editor.showing(hillside())
+  screen = editor.press("{south(2)}{east(1)}o{south(2)}o{east(7)}")
+  expect screen.contains("A∘∘∘∘∘∘∘××××××××× 1") and screen.contains("row 2: dry")
+  expect screen.contains("∘ valve closed            26\n")
+    and screen.contains("× dry                     28\n")
+  expect screen.contains("No outlet is running") and screen.contains("Too little: rows 1-2")
+  expect editor.press(west(5)).contains("row 2: off")
+}
+
+// Returns the color of the first place on the screen that has this text.
+fn Editor.color_of(edit self, text: Str) -> tui.Color {
+  runs = @render("").runs().flat_map(row => row)
+  runs.first_where(run => run.text.contains(text))?.style.color else panic("there's no {text}")
+}
+
+test "a turn that fails is red in the list, and in the verdict, whichever turn is on show" {
+  var design = terraces(3, 10, 0)
+  lay(edit design.pipework, at(11, 4), :east, 200, drip)
+  var editor = Editor.showing(design)
+  expect editor.press("g").contains("Open: A + C\n") and editor.color_of("PASSES") == :green
+  expect editor.color_of("min: A + C") == :usual and editor.color_of("min: B") == :red
+  expect editor.press("g").contains("Open: B\n") and editor.color_of("FAILS") == :red
+  expect editor.color_of("min: A + C") == :usual and editor.color_of("min: B") == :red
+}
+
+test "g shows each turn just as it was judged" (doodle: Doodle) {
+  var editor = Editor.showing(doodle.design())
+  _ = editor.app.report()
+  for index, turn in copy editor.app.suggestion?.turns else [] {
+    screen = editor.press("g")
+    expect editor.app.estimate.value == turn.estimate
+    expect screen.contains(if turn.estimate.passes { "PASSES" } else { "FAILS" })
+    expect not screen.contains(if turn.estimate.passes { "FAILS" } else { "PASSES" })
+    expect screen.contains("needs {doodle.share}%") and editor.app.turn == index
+  }
 }
