@@ -17,7 +17,7 @@ pub fn show(app: App) {
     ui.column(() => verdict(app))
     ui.column(() => legend(app))
     if app.estimate.caveat is some(caveat) { ui.text(caveat.message, style: warning) }
-    ui.column(() => turns(app))
+    ui.with_size((_, rows) => turns(app, rows))
   })
 }
 
@@ -63,11 +63,13 @@ fn verdict(app: App) {
 
 const listed_turns = 5
 
-fn turns(app: App) {
+// Lists as many turns as fit in these rows, always including the one on show.
+fn turns(app: App, rows: Size) {
   suggestion = app.suggestion else return ui.text("Press g to see which valves to open together.")
-  first = (app.turn else 0) / listed_turns * listed_turns
+  listed = (rows - 1).clamp(1, listed_turns)
+  first = (app.turn else 0) / listed * listed
   ui.label("Suggested turns: {suggestion.turns.size}", style: Style { bold: true })
-  for index in first..min(first + listed_turns, suggestion.turns.size) {
+  for index in first..min(first + listed, suggestion.turns.size) {
     turn = suggestion.turns[index]
     line = "{index + 1}. {wording.time(turn.minutes)}: {wording.valves(app.network, turn.valves)}"
     ui.label(line, style: Style {

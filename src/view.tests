@@ -6,6 +6,7 @@ import ./grid { Direction, Point }
 import ./paper
 import ./samples { Doodle, at, drip, facing, lay, terraces }
 import ./saved
+import ./wording
 
 const escape = "\x1b"
 const delete = "\x1b[3~"
@@ -368,6 +369,7 @@ test "behind a closed valve, the legend and the status line say dry too" {
     and screen.contains("× dry                     28\n")
   expect screen.contains("No outlet is running") and screen.contains("Too little: rows 1-2")
   expect editor.press(west(5)).contains("row 2: off")
+  expect editor.cells("")[(20, 5)] is ('×', style) and not style.reverse
 }
 
 // Returns the color of the first place on the screen that has this text.
@@ -394,6 +396,29 @@ test "g shows each turn just as it was judged" (doodle: Doodle) {
     expect editor.app.estimate.value == turn.estimate
     expect screen.contains(if turn.estimate.passes { "PASSES" } else { "FAILS" })
     expect not screen.contains(if turn.estimate.passes { "FAILS" } else { "PASSES" })
+    expect screen.contains("{index + 1}. {wording.time(turn.minutes)}: ")
     expect screen.contains("needs {doodle.share}%") and editor.app.turn == index
   }
+}
+
+test "the panel names a row that's low but not dry, and gives each turn its own time" {
+  var editor = Editor.showing(terraces(3, 10, 1))
+  expect editor.press("").contains("Too little: row 1\n")
+  screen = editor.press("g")
+  expect screen.contains("1. 29 min: A + B\n") and screen.contains("2. 23 min: C\n")
+}
+
+test "a valve has the same letters on the map as on the page, even past Z" {
+  var editor = Editor.showing(terraces(28, 3, 0))
+  expect editor.app.report().contains(" AB  (1, 56)\n")
+  editor.go_to(at(0, 56))
+  expect editor.press("").contains("┗━AB")
+}
+
+test "the turn on show is listed, though a warning leaves little room" {
+  var design = terraces(5, 3, 3)
+  design.settings.share = 99
+  var editor = Editor.showing(design)
+  screen = editor.press("ggggg")
+  expect screen.contains("beyond the tables") and screen.contains(" min: E\n")
 }
