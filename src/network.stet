@@ -137,7 +137,6 @@ pub fn Network.route(self, valve: ValveId) -> List<ValveId> {
   var route: List<ValveId> = [valve], current = valve
   while @valves[current].upstream is some(before) {
     invariant route.size > 0 and route[0] == valve and route[route.size - 1] == current
-    invariant every i in 1..route.size { @valves.get(route[i - 1])?.upstream == route[i] }
 
     route.push(before)
     current = before

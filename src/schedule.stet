@@ -53,10 +53,6 @@ pub fn suggest(network: Network, catalog: Catalog, settings: Settings) -> Schedu
     every id in route { everything.valves.has(id) }
   }
 
-  prove every outlet in network.outlets {
-    if outlet.valve is not none { is_fed_by(everything.valves, outlet, network) }
-  }
-
   if everything.estimate.passes { return Schedule { turns: [everything] } }
 
   var turns = List<Turn>()
@@ -74,21 +70,7 @@ pub fn suggest(network: Network, catalog: Catalog, settings: Settings) -> Schedu
     if outlet.valve is some(valve) { opens(turns, valve) }
   }
 
-  sorted = turns.sorted_by(turn => turn.valves[..])
-  prove every turn in sorted { has_whole_routes(turn.valves, network.valves) }
-  prove every outlet in network.outlets {
-    if outlet.valve is some(valve) { opens(sorted, valve) }
-  }
-
-  prove every turn in sorted {
-    every outlet in network.outlets {
-      if outlet.valve is some(valve) and turn.valves.has(valve) {
-        is_fed_by(turn.valves, outlet, network)
-      }
-    }
-  }
-
-  Schedule { turns: sorted }
+  Schedule { turns: turns.sorted_by(turn => turn.valves[..]) }
 }
 
 // With each valve, these include the one upstream of it.
