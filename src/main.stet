@@ -78,8 +78,8 @@ fn State.is_saved(self) -> Bool { @saved_revision == @app.revision }
 fn State.save(edit self) {
   // It only counts as saved once this very design has been written.
   claim identical(@app, old @app)
-  claim if succeeds { @is_saved() } else { @saved_revision == old @saved_revision }
-  claim if succeeds and not (old self).is_saved() { DesignFile.save returned _ }
+  claim @saved_revision == if succeeds { @app.revision } else { old @saved_revision }
+  claim if succeeds and old @saved_revision != @app.revision { DesignFile.save returned _ }
   claim before DesignFile.save(_, contents) {
     contents == saved.encode((old @app).design, (old @app).catalog)
   }
