@@ -50,19 +50,49 @@ The friction table has the columns `tube,flow_lph,loss_m_per_100m`, and the outl
 table. One that's in the outlet table too is a drip line, and the rest are main pipes.
 
 ## What's proved
-- An outlet whose estimated height is above the water level is rated dry, with its valve open or closed.
-- A group of valves passes exactly when it has outlets, all of them give water, and the weakest
-  reaches the chosen share of the strongest. No group passes with an outlet above the water.
-- The kit has one fitting for each joint in the pipework and no others, and each fitting has an
-  opening for every tube that meets there.
-- In a group that passes, the watering time is long enough for every outlet's daily water, at its
-  estimated flow.
+The numbers are those of the rules in NOTES.md. Each proof is about the program's estimate, and not
+a real field, and says nothing of a call that panics or never ends.
+
+1. **Dry outlets.** The water level is the estimated ground at the tank, plus the stand and the
+   depth that were entered. Each outlet that's found lies on a drawn drip line, and has the height of
+   the estimated ground there. One that's above the water is rated dry, with its valve open or
+   closed, and if it's in view, the finished map has a × for it, whatever else is drawn there.
+   *Only tested:* estimating the ground, finding every outlet at its spacing, which character a place
+   falls in, the ×'s color, and copying the map to the screen. A form or a page can cover the map.
+2. **Passing.** A group is the outlets that are joined to the tank with every valve on their way
+   open. It passes exactly when it has outlets, all of them give water, and the weakest reaches the
+   chosen share of the strongest. No group passes with an outlet above the water.
+   *Only tested:* finding which valves are on an outlet's way, which valves the keys open, the
+   flows, and the words and colors of a verdict.
+3. **Fittings.** The kit has one fitting for each joint in the pipework and no others. Each is of
+   the kind that suits its joint, and has an opening for every tube that meets there.
+   *Only tested:* turning keys into pipework, the lengths of tube, and printing the list, which is
+   read back and compared with the drawing.
+4. **Watering times.** Every outlet that's joined to the tank is in a suggested turn. Each turn is
+   judged by the chosen share, on just the outlets that its valves feed, and one that passes lasts
+   long enough to give each of them its day's water. Every outlet is in a row, and a row is counted
+   as short exactly when the turns together leave one of its outlets short.
+   *Only tested:* that the turns are few and pass where they can, and printing the times, the valves
+   and the short rows. A test follows the printed page as a farmer would.
+5. **The file.** Every change to the design in the editor, including an undo or a redo, makes a
+   save due, and it stays due until a save of that design has succeeded. Nothing else writes a file,
+   and there's no save unless the file was read as a design or was missing.
+   *Only tested:* that a save that's due is made, soon and on leaving, that it opens as it was left,
+   and that it copes with power cuts, a failing disk, a closed terminal and a second editor.
+
+It's also proved that the outlets, the flows and the suggested turns that the editor holds are never
+out of date: they're always those of the present design, and the flows those of the open valves.
 
 ## What's only tested
-- Estimating the ground's height and the water level, and finding the outlets and which valves feed them.
-- The flows, which are checked against the tables on generated layouts, but not against a real field.
-- Which valves are suggested together, each fitting's kind, and the lengths of tube.
-- Turning keys into pipework, and showing the results on the map and in the report.
-- Reading the tables, and saving, including through power cuts, a failing disk and a second editor.
+Besides what's named above:
+- The flows are checked against the tables on generated layouts, but not against a real field.
+- The outlets, their valves and the joints are compared with a slow version in src/paper.tests, on
+  generated fields that face every way. It shares the program's estimate of the ground.
+- Reading the tables, the forms, the panel and the report's other warnings.
+
+## What's checked as it runs
+- A design that's opened is held to the editor's rules, and a table or a typed number to its range.
+- Each save first checks that no other program has changed the file.
+- The solver checks that its flows balance. If they don't, outlets are shown dry, with a warning.
 
 NOTES.md has the open questions, and what the estimate leaves out.
