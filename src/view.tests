@@ -422,3 +422,15 @@ test "the turn on show is listed, though a warning leaves little room" {
   screen = editor.press("ggggg")
   expect screen.contains("beyond the tables") and screen.contains(" min: E\n")
 }
+
+test "a valve that gets no water isn't named in a group that passes" {
+  // B is on the main, before C. D is on a row that isn't joined to the tank.
+  var design = terraces(2, 5, 0)
+  design.add_valve(at(0, 3))
+  lay(edit design.pipework, at(0, 7), :east, 5, drip)
+  design.add_valve(at(1, 7))
+  var editor = Editor.showing(design)
+  expect editor.press("").contains("Open: A + B + C\n")
+  screen = editor.press("{south(3)}o")
+  expect screen.contains("Open: A\n") and screen.contains("PASSES")
+}
