@@ -112,3 +112,17 @@ pub fn joints(design: Design, catalog: Catalog = Catalog.sample()) -> List<(Text
     (title, names)
   })
 }
+
+// Returns the open valves that water can get to from the tank, in reading order.
+pub fn fed_valves(design: Design, closed: [Point]) -> List<Point> {
+  var reached = design.pipework.nodes.keys().filter(point => design.tank == point), done = 0
+  while done < reached.size {
+    for (next, _) in neighbors(design, reached[done]) {
+      if not closed.has(next) { reached.push_unique(next) }
+    }
+
+    done += 1
+  }
+
+  design.pipework.valves().filter(valve => reached.has(valve))
+}

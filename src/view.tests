@@ -303,13 +303,27 @@ fn Editor.go_to(edit self, point: Point) {
   @app.move(if dy < 0 { :north } else { :south }, dy.abs())
 }
 
+fn Editor.close(edit self, valves: [Point]) {
+  for valve in valves {
+    @go_to(valve)
+    @app.turn_valve()
+  }
+}
+
+// Each bit chooses some of the design's valves.
+fn chosen_valves(design: Design, bits: u8) -> List<Point> {
+  var valves = List<Point>()
+  for i, valve in design.pipework.valves() {
+    if ((bits >> (i % 8)) & 1) == 1 { valves.push(valve) }
+  }
+
+  valves
+}
+
 // Closes these valves, types the keys, and compares the map with the outlets on paper.
 fn expect_true_map(design: Design, closed: [Point], zoom: Zoom, typed: Str) {
   var editor = Editor.showing(design)
-  for valve in closed {
-    editor.go_to(valve)
-    editor.app.turn_valve()
-  }
+  editor.close(closed)
 
   // The map is 50 columns by 20 rows, and this puts (0, 0) in the middle.
   editor.go_to(at(0, 0))
@@ -343,11 +357,7 @@ test "the map marks every outlet that water can't reach, whatever is closed or d
   has_pen: Bool,
 ) {
   design = doodle.design()
-  var valves = List<Point>()
-  for i, valve in design.pipework.valves() {
-    if ((closed >> (i % 8)) & 1) == 1 { valves.push(valve) }
-  }
-
+  valves = chosen_valves(design, closed)
   expect_true_map(design, valves, zoom, if has_pen { "x{south(2)}{east(3)}" } else { "" })
 }
 
@@ -433,4 +443,18 @@ test "a valve that gets no water isn't named in a group that passes" {
   expect editor.press("").contains("Open: A + B + C\n")
   screen = editor.press("{south(3)}o")
   expect screen.contains("Open: A\n") and screen.contains("PASSES")
+}
+
+test "the verdict is headed by just the valves that water passes on paper" (
+  doodle: Doodle,
+  bits: u8,
+) {
+  design = doodle.design()
+  closed = chosen_valves(design, bits)
+  var editor = Editor.showing(design)
+  editor.close(closed)
+  (fed, valves) = (paper.fed_valves(design, closed), editor.app.network.valves)
+  expect editor.app.running_valves().filter_map(id => valves[id].at) == fed
+  if paper.emitters(design).is_empty() { return }
+  expect editor.press("").contains("All valves open") == (fed == design.pipework.valves())
 }
