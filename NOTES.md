@@ -34,6 +34,7 @@ The estimate
 - Tables are read by straight lines between rows, from zero. Past the last row, friction grows as
   the square of the flow, and an outlet's last line carries on.
 - If tables are so irregular that the flows don't settle, outlets are shown dry, with a warning.
+- The verdict leaves out an open valve that's behind a closed one, or isn't joined to the tank.
 - Colors are relative to the strongest open outlet. Where a character covers several, the worst shows.
 - Nothing on the map hides a dry outlet. Its × is reversed if a valve, the tank or the pen is there
   too, and the valve's letter or the tank moves beside it if there's room. Over any other outlet

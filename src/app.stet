@@ -85,11 +85,13 @@ fn open_valves(network: Network, closed: Set<Point>) -> List<Bool> {
   network.valves.map(valve => not (valve.at is some(at) and closed.has(at)))
 }
 
-// Returns the drawn valves that are open.
+// Returns the drawn valves that are joined to the tank, and open along with all those on the way.
 pub fn App.running_valves(self) -> List<ValveId> {
+  is_open = open_valves(@network, @closed)
   var running = List<ValveId>()
-  for id, is_open in open_valves(@network, @closed) {
-    if is_open and id != tap { running.push(id) }
+  for id in 0..is_open.size {
+    route = @network.route(id)
+    if id != tap and route.has(tap) and route.all(valve => is_open[valve]) { running.push(id) }
   }
 
   running

@@ -38,11 +38,12 @@ fn next_step(app: App) -> Str? {
 
 fn verdict(app: App) {
   (estimate, share) = (app.estimate, app.design.settings.share)
+  running = app.running_valves()
   ui.label(
-    if app.closed.is_empty() {
+    if running.size == app.design.pipework.valves().size {
       "All valves open"
     } else {
-      "Open: {wording.valves(app.network, app.running_valves())}"
+      "Open: {wording.valves(app.network, running)}"
     },
     style: Style { bold: true },
   )
