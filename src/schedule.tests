@@ -92,3 +92,34 @@ test "a valve that passes by itself isn't left short by a failing one beyond it"
   expect schedule.turns.map(turn => turn.estimate.passes) == [true, false]
   expect not schedule.short_rows(network, 0.5).has(0)
 }
+
+fn expect_none_needlessly_short(design: Design) {
+  (network, schedule) = planned(design)
+  for valve in 0..network.valves.size {
+    is_open = List.filled_by(network.valves.size, id => network.route(valve).has(id))
+    alone = Estimate(network, Catalog.sample(), is_open, design.settings.share)
+    if not alone.passes { continue }
+    for i, flow in alone.flows {
+      ml_minutes =
+        schedule.turns.sum(turn => (turn.estimate.flows[i] else 0) * (turn.minutes else 0))
+      if flow is not none {
+        expect ml_minutes >= design.settings.daily_litres.units * 600
+      }
+    }
+  }
+}
+
+test "no outlet goes short if opening just the valves on its way would pass" (doodle: Doodle) {
+  expect_none_needlessly_short(doodle.design())
+}
+
+test "nor does one on a slope, wherever the valves are" {
+  var design = terraces(3, 3, each(-0.5, 0.5, 2, 4))
+  design.settings.share = each(80, 95)
+  for y in [2, 4, 6] {
+    if each(true, false) { design.pipework.remove_valve(at(1, y)) }
+    if each(true, false) { design.add_valve(at(0, y - 1)) }
+  }
+
+  expect_none_needlessly_short(design)
+}
