@@ -44,6 +44,7 @@ The kit and the times
 - A joint is a point where a tube ends, turns, branches or changes, or that has a valve or the tank.
   Lengths are exact, with nothing for offcuts.
 - Every valve with outlets is in a suggested turn. One that fails by itself gets a turn of its own.
+  If that leaves a valve on its way short, and that valve passes by itself, it gets a passing turn too.
   The turns are few, but may not be the fewest.
 - A turn lasts until its weakest outlet has given the day's water. One that fails is timed for an
   outlet at the chosen share. The report names the rows that end the day short.

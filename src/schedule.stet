@@ -59,10 +59,26 @@ pub fn suggest(network: Network, catalog: Catalog, settings: Settings) -> Schedu
   for done, route in routes {
     invariant every turn in turns { has_whole_routes(turn.valves, network.valves) }
     invariant every earlier in routes[..done] { opens(turns, earlier[0]) }
+    invariant every turn in turns { is_judged_fairly(turn, network, settings) }
+    invariant every turn in turns { is_long_enough(turn, settings.daily_litres) }
 
     if turns.any(turn => turn.valves.has(route[0])) { continue }
     if not join(edit turns, route, network, catalog, settings) {
       turns.push(Turn(network, catalog, settings, route))
+    }
+  }
+
+  // A valve on the way to one that fails may only be in turns that are too short for its rows.
+  for route in routes {
+    invariant every turn in turns { has_whole_routes(turn.valves, network.valves) }
+    invariant every other in routes { opens(turns, other[0]) }
+    invariant every turn in turns { is_judged_fairly(turn, network, settings) }
+    invariant every turn in turns { is_long_enough(turn, settings.daily_litres) }
+
+    if not leaves_short(turns, route, network, settings.daily_litres) { continue }
+    alone = Turn(network, catalog, settings, route)
+    if alone.estimate.passes and not join(edit turns, route, network, catalog, settings) {
+      turns.push(alone)
     }
   }
 
@@ -71,6 +87,17 @@ pub fn suggest(network: Network, catalog: Catalog, settings: Settings) -> Schedu
   }
 
   Schedule { turns: turns.sorted_by(turn => turn.valves[..]) }
+}
+
+// Whether an outlet that the route feeds gets less than its day's water from these turns.
+fn leaves_short(turns: [Turn], route: [ValveId], network: Network, daily: Dose) -> Bool {
+  for i, outlet in network.outlets {
+    if outlet.valve is some(valve) and route.has(valve) and not waters(turns, i, daily) {
+      return true
+    }
+  }
+
+  false
 }
 
 // With each valve, these include the one upstream of it.
@@ -93,7 +120,7 @@ proof fn opens_the_route(ids: [ValveId], route: [ValveId], valves: [Valve]) {
 }
 
 // Returns the route of each valve that has outlets of its own. The longest come first, since a
-// valve on the way to another is open in that one's turn, and needs no turn of its own.
+// valve on the way to another is open in that one's turn, and seldom needs a turn of its own.
 fn routes_to_outlets(network: Network) -> List<List<ValveId>> {
   claim every route in result { route.size > 0 and has_whole_routes(route, network.valves) }
   claim every outlet in network.outlets {
@@ -125,6 +152,14 @@ fn join(
   claim if has_whole_routes(route, network.valves)
       and every turn in old turns { has_whole_routes(turn.valves, network.valves) } {
     every turn in turns { has_whole_routes(turn.valves, network.valves) }
+  }
+
+  claim if every turn in old turns { is_judged_fairly(turn, network, settings) } {
+    every turn in turns { is_judged_fairly(turn, network, settings) }
+  }
+
+  claim if every turn in old turns { is_long_enough(turn, settings.daily_litres) } {
+    every turn in turns { is_long_enough(turn, settings.daily_litres) }
   }
 
   for edit turn in turns {
@@ -200,14 +235,14 @@ pub fn Schedule.short_rows(self, network: Network, daily: Dose) -> List<Size> {
     }
   }
 
-  network.rows_where(outlet => not @waters(outlet, daily))
+  network.rows_where(outlet => not waters(@turns, outlet, daily))
 }
 
-fn Schedule.waters(self, outlet: Size, daily: Dose) -> Bool {
-  claim result == is_watered(outlet, @turns, daily)
+fn waters(turns: [Turn], outlet: Size, daily: Dose) -> Bool {
+  claim result == is_watered(outlet, turns, daily)
 
   var ml_minutes = 0
-  for turn in @turns {
+  for turn in turns {
     ml_minutes += (turn.estimate.flows[outlet] else 0) * (turn.minutes else 0)
   }
 

@@ -82,10 +82,6 @@ test "a valve that passes by itself isn't left short by a failing one beyond it"
   // A feeds a row, and then B, whose row is 4 m lower and takes far more.
   var design = terraces(2, 10, 4)
   design.pipework.remove_valve(at(1, 2))
-  design.survey = Map.of_pairs([(at(0, 0), 0), (at(0, 2), 0), (at(0, 4), -4)])
-  design.survey[at(11, 2)] = 0
-  design.survey[at(11, 4)] = -4
-  design.survey[at(11, 0)] = 0
   design.add_valve(at(0, 1))
   (network, schedule) = planned(design)
   expect groups(design) == ["tap A", "tap A B"]
