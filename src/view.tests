@@ -458,3 +458,11 @@ test "the verdict is headed by just the valves that water passes on paper" (
   if paper.emitters(design).is_empty() { return }
   expect editor.press("").contains("All valves open") == (fed == design.pipework.valves())
 }
+
+test "a turn that fails is marked in the list, even with no color" {
+  var design = terraces(3, 10, 0)
+  lay(edit design.pipework, at(11, 4), :east, 200, drip)
+  var editor = Editor.showing(design)
+  screen = editor.press("g")
+  expect screen.contains("✓ 1. ") and screen.contains("✗ 2. ")
+}
