@@ -466,3 +466,14 @@ test "a turn that fails is marked in the list, even with no color" {
   screen = editor.press("g")
   expect screen.contains("✓ 1. ") and screen.contains("✗ 2. ")
 }
+
+test "the list's text alone says whether each turn passes" (doodle: Doodle) {
+  var editor = Editor.showing(doodle.design())
+  screen = editor.press("g")
+  for index, turn in editor.app.suggestion?.turns else [] {
+    line = "{index + 1}. {wording.time(turn.minutes)}: "
+    if index == 0 or screen.contains(line) {
+      expect screen.contains("{if turn.estimate.passes { "✓" } else { "✗" }} {line}")
+    }
+  }
+}
