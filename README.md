@@ -18,9 +18,9 @@ prints a kit list and watering times.
      . ┃   ∘∘∘∘∘∘∘∘∘∘∘∘∘∘∘∘∘∘∘∘∘∘∘∘∘∘∘∘∘∘∘ 8       × dry                      0
      . ┃       ·         ·         ·      .  ·
      . ┣━C━∘∘∘∘∘∘∘∘∘∘∘∘∘∘∘∘∘∘∘∘∘∘∘∘∘∘∘∘∘∘∘.9       Suggested turns: 3
-     . ┃   ∘∘∘∘∘∘∘∘∘∘∘∘∘∘∘∘∘∘∘∘∘∘∘∘∘∘∘∘∘∘∘.10      1. 34 min: A
-     . ┃   ∘∘∘∘∘∘∘∘∘∘∘∘∘∘∘∘∘∘∘∘∘∘∘∘∘∘∘∘∘∘∘.11      2. 30 min: B
-     . ╹   ∘∘∘∘∘∘∘∘∘∘∘∘∘∘∘∘∘∘∘∘∘∘∘∘∘∘∘∘∘∘∘ 12      3. 28 min: C
+     . ┃   ∘∘∘∘∘∘∘∘∘∘∘∘∘∘∘∘∘∘∘∘∘∘∘∘∘∘∘∘∘∘∘.10      ✓ 1. 34 min: A
+     . ┃   ∘∘∘∘∘∘∘∘∘∘∘∘∘∘∘∘∘∘∘∘∘∘∘∘∘∘∘∘∘∘∘.11      ✓ 2. 30 min: B
+     . ╹   ∘∘∘∘∘∘∘∘∘∘∘∘∘∘∘∘∘∘∘∘∘∘∘∘∘∘∘∘∘∘∘ 12      ✓ 3. 28 min: C
      ▲8..................................▲7.4·
 ```
 

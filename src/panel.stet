@@ -1,6 +1,6 @@
 // The panel beside the map: the verdict on the open valves, and what the colors mean.
 import extra/term_ui as ui
-import extra/tui { Run, Style }
+import extra/tui { Color, Run, Style }
 import ./app { App }
 import ./estimate { Shade }
 import ./picture
@@ -73,10 +73,8 @@ fn turns(app: App, rows: Size) {
   for index in first..min(first + listed, suggestion.turns.size) {
     turn = suggestion.turns[index]
     line = "{index + 1}. {wording.time(turn.minutes)}: {wording.valves(app.network, turn.valves)}"
-    ui.label(line, style: Style {
-      color: if turn.estimate.passes { :usual } else { :red },
-      reverse: app.turn == index,
-    })
+    (mark, color) = if turn.estimate.passes { ('✓', Color.usual) } else { ('✗', Color.red) }
+    ui.label("{mark} {line}", style: Style { color, reverse: app.turn == index })
   }
 }
 
