@@ -477,3 +477,20 @@ test "the list's text alone says whether each turn passes" (doodle: Doodle) {
     }
   }
 }
+
+// Every other row climbs above the water, so no two that get too little are listed as a range.
+fn every_other_row_short(count: Size) -> Design {
+  var design = terraces(2 * count, 1, 0)
+  for row in 0..count {
+    lay(edit design.pipework, at(2, 4 * row + 2), :east, 4, drip)
+  }
+
+  design.survey = Map.of_pairs([(at(0, 0), 0), (at(5, 0), 2.5)])
+  design
+}
+
+test "a long list of short rows doesn't push the turns off the panel" {
+  var editor = Editor.showing(every_other_row_short(50))
+  screen = editor.press("g")
+  expect screen.contains("Too little: rows 1, 3") and screen.contains("✗ 1. ")
+}
