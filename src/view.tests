@@ -494,3 +494,23 @@ test "a long list of short rows doesn't push the turns off the panel" {
   screen = editor.press("g")
   expect screen.contains("Too little: rows 1, 3") and screen.contains("✗ 1. ")
 }
+
+test "every part of the panel is on screen, however many rows are short" {
+  var design = every_other_row_short(each(1, 8, 14, 30, 60))
+
+  // A tall stand is beyond the tables, which adds a warning.
+  has_warning = each(false, true)
+  if has_warning {
+    design.settings.stand = 15
+    design.survey[at(5, 0)] = 20
+  }
+
+  var editor = Editor.showing(design)
+  editor.session = ui.Session.new((80, each(24, 25, 30)))
+  screen = editor.press("g")
+  for part in ["FAILS", "Too little: row", "∘ valve closed", "× dry", "Suggested turns", "✗ 1. "] {
+    expect screen.contains(part)
+  }
+
+  expect screen.contains("a guess.") == has_warning
+}
