@@ -35,6 +35,7 @@ The estimate
   the square of the flow, and an outlet's last line carries on.
 - If tables are so irregular that the flows don't settle, outlets are shown dry, with a warning.
 - The verdict leaves out an open valve that's behind a closed one, or isn't joined to the tank.
+- The panel cuts a long list of rows that get too little, and ends it with an ellipsis.
 - Colors are relative to the strongest open outlet. Where a character covers several, the worst shows.
 - Nothing on the map hides a dry outlet. Its × is reversed if a valve, the tank or the pen is there
   too, and the valve's letter or the tank moves beside it if there's room. Over any other outlet

@@ -11,14 +11,21 @@ const good = Style { color: :green, bold: true }
 const bad = Style { color: :red, bold: true }
 const warning = Style { color: :yellow }
 
+// What the rest of the panel needs, with its gaps: the verdict, the legend, a warning and one turn.
+const reserved_rows = 4 + 7 + 4 + 3
+
 pub fn show(app: App) {
-  ui.column(width: :fixed(30), gap: 1, padding: (1, 0), () => {
+  ui.with_size(width: :fixed(30), (_, height) => ui.column(gap: 1, padding: (1, 0), () => {
     if next_step(app) is some(advice) { return ui.text(advice) }
-    ui.column(() => verdict(app))
+    ui.column(() => {
+      verdict(app)
+      ui.column(height: :at_most(max(height - reserved_rows, 1)), () => short_rows(app))
+    })
+
     ui.column(() => legend(app))
     if app.estimate.caveat is some(caveat) { ui.text(caveat.message, style: warning) }
     ui.with_size((_, rows) => turns(app, rows))
-  })
+  }))
 }
 
 // Guides the agent until there's something to estimate.
@@ -57,8 +64,10 @@ fn verdict(app: App) {
     ui.label("{units.flow_range(estimate.weakest, estimate.strongest)} each")
     ui.label("{units.litres(estimate.total_flow())}/h in all")
   }
+}
 
-  short = app.network.rows_where(outlet => estimate.shades[outlet].is_short)
+fn short_rows(app: App) {
+  short = app.network.rows_where(outlet => app.estimate.shades[outlet].is_short)
   if not short.is_empty() { ui.text("Too little: {wording.rows(short)}", style: warning) }
 }
 
