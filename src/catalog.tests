@@ -48,3 +48,8 @@ test "a bad cell is named by its line" {
   expect found.starts_with("friction: ") and found.contains("line 2") and found.contains("flow_lph")
   expect problem(good_friction, "drip,0,1,2").contains("spacing_cm")
 }
+
+test "a drip line with only a row of zeros is refused" {
+  expect problem("{good_friction}tape,50,2", "{good_outlets}tape,30,0,0")
+    == "outlet: tape at 0 m: a drip line needs a row with some head"
+}
