@@ -53,3 +53,20 @@ test "a drip line with only a row of zeros is refused" {
   expect problem("{good_friction}tape,50,2", "{good_outlets}tape,30,0,0")
     == "outlet: tape at 0 m: a drip line needs a row with some head"
 }
+
+test "in tables that are accepted, a tube is a drip line exactly if the outlet table names it" {
+  choices = [
+    "pipe,30,0,0", "drip,30,0,0", "drip,30,1,0", "drip,30,2,2", "tape,30,0,0", "tape,30,1,2",
+  ]
+  outlets = choices.filter(_ => each(false, true)).join("\n")
+  catalog = Catalog.parse(
+    "{friction_header}{good_friction}tape,50,2",
+    outlet_header + outlets,
+  ) catch _ {
+    return
+  }
+
+  for id, tube in catalog.tubes {
+    expect (catalog.role(id) == :drip) == outlets.contains(tube.name)
+  }
+}
