@@ -45,7 +45,14 @@ OutletRow is csv.Csv
 pub fn Catalog.parse(friction: Str, outlets: Str) -> Catalog {
   var catalog = Catalog { tubes: [] }
   for row in rows<FrictionRow>(friction, :friction) { catalog.add_friction(row) }
-  for row in rows<OutletRow>(outlets, :outlet) { catalog.add_outlet(row) }
+  outlet_rows = rows<OutletRow>(outlets, :outlet)
+  for row in outlet_rows { catalog.add_outlet(row) }
+  for row in outlet_rows {
+    if catalog.find(row.tube) is some(id) and catalog.role(id) == :main {
+      row.refuse("a drip line needs a row with some head")
+    }
+  }
+
   if catalog.with_role(:main).is_empty() {
     fail BadTable {
       source: :friction,
