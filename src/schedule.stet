@@ -195,7 +195,12 @@ fn watering_minutes(estimate: Estimate, daily: Dose) -> Size? {
     }
   }
 
-  // No water is wasted: in any group, a minute less would leave an outlet at the share short.
+  // In a group that passes, a minute less would leave the weakest outlet short.
+  claim if estimate.passes and result is some(minutes) {
+    estimate.weakest * (minutes - 1) < daily.units * 10 * 60
+  }
+
+  // In any group, a minute less would leave an outlet at the share short.
   claim if result is some(minutes) {
     every flow in estimate.flows {
       if flow is some(ml_per_hour) {
