@@ -6,6 +6,13 @@
 - The spec doesn't say how much water a crop needs. The agent chooses litres per outlet per day.
 - The water level falls as the tank drains. Every estimate uses the one depth that the agent enters.
 - Should a group pass if its heads or flows are beyond the tables? It can, with a warning.
+- Should a head below an outlet table's first row get that warning too? It gets none, and its flow
+  is read on a line from zero. Many suppliers' tables start at 5 or 10 m, far above a tank's head.
+- Should a main over a crest that's just under the water level be trusted? It's taken to run full,
+  so the rows beyond can pass even if friction makes it a siphon, which air would break. The
+  alternative is to warn, or to limit the flow to what the crest's own head can drive.
+- Should the report warn if the heights are in a line, or nearly so? The ground across that line is
+  taken to be level, and there's only a warning with fewer than two heights.
 
 ## Rules that must always hold
 1. An outlet above the tank's water level is always shown dry.
@@ -33,6 +40,7 @@ The estimate
 - Tubes lie on the ground and run full. Fittings, filters and air in the pipes cost no head.
 - Tables are read by straight lines between rows, from zero. Past the last row, friction grows as
   the square of the flow, and an outlet's last line carries on.
+- An outlet table that has only a row of zeros for a tube is refused.
 - If tables are so irregular that the flows don't settle, outlets are shown dry, with a warning.
 - The verdict leaves out an open valve that's behind a closed one, or isn't joined to the tank.
 - The panel cuts a long list of rows that get too little, and ends it with an ellipsis.
@@ -45,8 +53,8 @@ The kit and the times
 - A joint is a point where a tube ends, turns, branches or changes, or that has a valve or the tank.
   Lengths are exact, with nothing for offcuts.
 - Every valve with outlets is in a suggested turn. One that fails by itself gets a turn of its own.
-  If that leaves a valve on its way short, and that valve passes by itself, it gets a passing turn too.
-  The turns are few, but may not be the fewest.
+  If that leaves the rows of a valve on its way short, and that valve passes by itself, it gets a
+  passing turn too, so its rows run in both. The turns are few, but may not be the fewest.
 - A turn lasts until its weakest outlet has given the day's water. One that fails is timed for an
   outlet at the chosen share. The report names the rows that end the day short.
 - A row with no valve of its own runs in every turn that passes through it, and the report says so.

@@ -31,7 +31,7 @@ Build it with `stet build`. It wants a terminal of at least 80 by 24.
     tmp/main my-plot.json                    # start a new one
     tmp/main examples/shamba.json --print    # print the kit list and watering times
 
-The design is saved as you draw. The panel says what to do next, and `?` lists every key.
+The design is saved as you draw. The panel says what to do next, and `?` explains the keys.
 
 1. Move with the arrows (5 m with Shift), and press `b` at each corner of the plot.
 2. Press `h` to enter a few ground heights, `t` to place the tank, and `s` for its stand and size.
@@ -63,7 +63,7 @@ a real field, and says nothing of a call that panics or never ends.
    open. It passes exactly when it has outlets, all of them give water, and the weakest reaches the
    chosen share of the strongest. No group passes with an outlet above the water.
    *Only tested:* finding which valves are on an outlet's way, which valves the keys open, the
-   flows, and the words and colors of a verdict.
+   flows, and the words and colors of a verdict, including the valves that it names.
 3. **Fittings.** The kit has one fitting for each joint in the pipework and no others. Each is of
    the kind that suits its joint, and has an opening for every tube that meets there.
    *Only tested:* turning keys into pipework, the lengths of tube, and printing the list, which is
@@ -72,8 +72,9 @@ a real field, and says nothing of a call that panics or never ends.
    judged by the chosen share, on just the outlets that its valves feed, and one that passes lasts
    long enough to give each of them its day's water. Every outlet is in a row, and a row is counted
    as short exactly when the turns together leave one of its outlets short.
-   *Only tested:* that the turns are few and pass where they can, and printing the times, the valves
-   and the short rows. A test follows the printed page as a farmer would.
+   *Only tested:* that the turns are few, that no outlet goes short if opening just the valves on
+   its way would pass, and printing the times, the valves and the short rows. A test follows the
+   printed page as a farmer would.
 5. **The file.** Every change to the design in the editor, including an undo or a redo, makes a
    save due, and it stays due until a save of that design has succeeded. Nothing else writes a file,
    and there's no save unless the file was read as a design or was missing.
@@ -81,7 +82,8 @@ a real field, and says nothing of a call that panics or never ends.
    and that it copes with power cuts, a failing disk, a closed terminal and a second editor.
 
 It's also proved that the outlets, the flows and the suggested turns that the editor holds are never
-out of date: they're always those of the present design, and the flows those of the open valves.
+out of date: they're always worked out from the present design and the valves that are closed now.
+Matching those valves to the ones that the estimate closes is only tested.
 
 ## What's only tested
 Besides what's named above:

@@ -18,7 +18,7 @@ pub data Outlet {
   ground_mm: Int,
   // The last valve on the way here, or none if the outlet isn't joined to the tank.
   valve: ValveId?,
-  // Whether the tube rises to the water level on the way here. Siphons aren't counted on.
+  // Whether the tube rises to the water level on the way here. Any lower crest is passed.
   is_behind_rise: Bool,
 }
 
