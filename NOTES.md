@@ -1,11 +1,7 @@
 # Notes
 
 ## Open questions
-- The spec speaks of supplied friction and outlet tables, but none came with it. The program reads
-  them from two CSV files, and falls back on sample tables that describe no real product.
-- The spec doesn't say how much water a crop needs. The agent chooses litres per outlet per day.
 - The water level falls as the tank drains. Every estimate uses the one depth that the agent enters.
-- Should a group pass if its heads or flows are beyond the tables? It can, with a warning.
 - Should a head below an outlet table's first row get that warning too? It gets none, and its flow
   is read on a line from zero. Many suppliers' tables start at 5 or 10 m, far above a tank's head.
 - Should a main over a crest that's just under the water level be trusted? It's taken to run full,
@@ -38,6 +34,8 @@ The estimate
 - An outlet is also dry if it's exactly at the water level, beyond ground that high, or not joined
   to the tank. One that isn't joined is in no group.
 - Tubes lie on the ground and run full. Fittings, filters and air in the pipes cost no head.
+- With no tables supplied, the sample ones are used. A tube that isn't in the outlet table is a main pipe.
+- A group may pass though its heads or flows are beyond the tables, with a warning.
 - Tables are read by straight lines between rows, from zero. Past the last row, friction grows as
   the square of the flow, and an outlet's last line carries on.
 - An outlet table that has only a row of zeros for a tube is refused.
@@ -52,6 +50,7 @@ The estimate
 The kit and the times
 - A joint is a point where a tube ends, turns, branches or changes, or that has a valve or the tank.
   Lengths are exact, with nothing for offcuts.
+- The agent chooses the day's water, in litres per outlet.
 - Every valve with outlets is in a suggested turn. One that fails by itself gets a turn of its own.
   If that leaves the rows of a valve on its way short, and that valve passes by itself, it gets a
   passing turn too, so its rows run in both. The turns are few, but may not be the fewest.
