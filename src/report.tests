@@ -2,11 +2,12 @@ import ./estimate { Estimate }
 import ./grid { Direction }
 import ./paper
 import ./plot { Plot }
-import ./samples { Doodle, at, drip, lay, one_row, pipe, terraces, wide_pipe }
+import ./samples {
+  Doodle, at, drip, lay, one_row, over_a_crest, pipe, terraces, wide_pipe, widest_pipe,
+}
 import ./schedule
 
-fn printed(design: Design) -> Text {
-  catalog = Catalog.sample()
+fn printed(design: Design, catalog: Catalog = Catalog.sample()) -> Text {
   network = Network(design, catalog)
   report(design, catalog, network, schedule.suggest(network, catalog, design.settings))
 }
@@ -246,4 +247,20 @@ test "a row that's too short for an outlet isn't said to get enough" {
   network = Network(design, catalog)
   page = report(design, catalog, network, schedule.suggest(network, catalog, design.settings))
   expect section(page, "ROWS")[1].last() == "no outlets"
+}
+
+const crest_warning =
+  "- Fed through a siphon, which air would break: rows 1-4. The worst place is (0, 9).\n"
+
+test "rows beyond a crest still pass, but are said to be fed through a siphon" {
+  page = printed(over_a_crest())
+  expect section(page, "WATERING TIMES")[1] is ["1", "33 min", _, _, "PASSES at 89%", _]
+  expect page.contains(crest_warning)
+}
+
+test "a wider main or a taller stand needs no siphon" {
+  expect not printed(over_a_crest(widest_pipe)).contains("siphon")
+  var taller = over_a_crest()
+  taller.settings.stand = 1
+  expect not printed(taller).contains("siphon")
 }

@@ -2,12 +2,14 @@
 import ./catalog { Catalog, TubeId }
 import ./design { Design, Litres, Percent, Settings }
 import ./grid { Direction, Link, Point }
-import ./ground { Height, Metres }
+import ./ground { Height, Metres, Survey }
 import ./pipework { Pipework }
 
 // Tubes in the sample tables.
 pub const pipe: TubeId = 0
 pub const wide_pipe: TubeId = 1
+pub const widest_pipe: TubeId = 2
+pub const thin_pipe: TubeId = 3
 pub const drip: TubeId = 4
 pub const sparse_drip: TubeId = 5
 pub const thin_drip: TubeId = 6
@@ -78,6 +80,23 @@ pub fn terraces(count: Size, metres: Size, drop_each: Height) -> Design {
     design.add_valve(at(1, 2 * terrace))
   }
 
+  design
+}
+
+pub fn heights(spots: [(Int, Int, Height)]) -> Survey {
+  Map.of(spots, ((x, y, height)) => (at(x, y), height))
+}
+
+// A main runs south over a crest that's 10 cm under the water level, and down to four rows.
+pub fn over_a_crest(main: TubeId = thin_pipe) -> Design {
+  var design = Design {
+    tank: at(0, 0),
+    survey: heights([(0, 0, 10), (0, 10, 10.9), (0, 20, 8), (20, 20, 8)]),
+    settings: Settings { stand: 0.5 },
+  }
+
+  lay(edit design.pipework, at(0, 0), :south, 23, main)
+  for y in 20..=23 { lay(edit design.pipework, at(0, y), :east, 20, drip) }
   design
 }
 

@@ -4,7 +4,7 @@ import ./catalog { Catalog }
 import ./design { Design, Settings }
 import ./grid { Direction, Point }
 import ./paper
-import ./samples { Doodle, at, drip, facing, lay, terraces }
+import ./samples { Doodle, at, drip, facing, lay, over_a_crest, terraces }
 import ./saved
 import ./wording
 
@@ -513,4 +513,11 @@ test "every part of the panel is on screen, however many rows are short" {
   }
 
   expect screen.contains("a guess.") == has_warning
+}
+
+test "the panel warns of a siphon under a verdict that passes" {
+  var editor = Editor.showing(over_a_crest())
+  screen = editor.press("")
+  expect screen.contains("PASSES at 89%") and screen.contains("264 L/h in all")
+  expect screen.contains("Fed through a siphon")
 }
