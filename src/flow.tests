@@ -1,5 +1,6 @@
 import ./design { Design }
 import ./ground
+import ./paper { loss_at }
 import ./samples { Doodle, absurd, one_row, terraces, thin_drip }
 
 fn all_open(network: Network) -> List<Bool> { List.filled(network.valves.size, true) }
@@ -14,19 +15,6 @@ fn tables(friction: Str, outlets: Str) -> Catalog {
     "tube,flow_lph,loss_m_per_100m\n{friction}",
     "tube,spacing_cm,head_m,flow_lph\n{outlets}",
   )
-}
-
-// Reads the friction table forward, as a person would: the loss per 100 m at this flow.
-fn loss_at(tube: Tube, flow: F64) -> F64 {
-  (top_loss, top_flow) = (tube.capacity.last_x(), tube.capacity.last_y())
-  if flow > top_flow { return top_loss * (flow / top_flow).powi(2) }
-  var low = 0.0, high = top_loss
-  for _ in 0..60 {
-    middle = (low + high) / 2.0
-    if tube.capacity.at(middle).value < flow { low = middle } else { high = middle }
-  }
-
-  low
 }
 
 // Checks an answer by hand: add up the flows, take off the friction, and look up each outlet again.

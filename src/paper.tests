@@ -1,22 +1,36 @@
 // A field worked out slowly on paper, from the rules in NOTES.md, for other tests to compare with.
-// Of the program's own arithmetic, it borrows only the height of the ground.
-import ./catalog { Catalog, TubeId }
+// Of the program's own arithmetic, it borrows only the height of the ground, and each outlet's
+// flow.
+import ./catalog { Catalog, Tube, TubeId }
 import ./design { Design }
+import ./flow
 import ./grid { Place, Point }
 import ./ground { Ground }
+import ./network { Network }
+
+// A whole metre or an outlet, and the tube that leads to it from the stop before.
+pub data Stop { place: Place, ground_mm: Int, tube: TubeId, length_cm: Int }
 
 // An outlet. `valves` has those between it and the tank, and is none if it isn't joined to the
-// tank.
+// tank. `way` has the stops from where the walk began, and ends with the outlet's own.
 pub data Emitter {
   place: Place,
   ground_mm: Int,
   valves: List<Point>?,
   is_above_water: Bool,
   is_cut_off: Bool,
+  way: List<Stop>,
 }
 
 // A walk along the tubes, and what it has passed. `row_cm` is how far it is along a row of `tube`.
-data Trail { points: List<Point>, is_joined: Bool, is_cut_off: Bool, tube: TubeId?, row_cm: Int }
+data Trail {
+  points: List<Point>,
+  is_joined: Bool,
+  is_cut_off: Bool,
+  tube: TubeId?,
+  row_cm: Int,
+  way: List<Stop> = [],
+}
 
 pub fn water_level_mm(design: Design) -> Int? {
   tank = try design.tank
@@ -76,6 +90,8 @@ fn Trail.walk_to(edit self, next: Point, design: Design, spacing_cm: Int?) -> Li
     place = Place { x: here.x * (100 - cm) + next.x * cm, y: here.y * (100 - cm) + next.y * cm }
     ground_mm = terrain.height_mm(place)
     if ground_mm >= level { @is_cut_off = true }
+    length_cm = place.steps_to(@way.last()?.place else here.place())
+    @way.push(Stop { place, ground_mm, tube: @tube else panic("it's on a tube"), length_cm })
     if has_outlet {
       passed.push(Emitter {
         place,
@@ -83,6 +99,7 @@ fn Trail.walk_to(edit self, next: Point, design: Design, spacing_cm: Int?) -> Li
         valves: if @is_joined { valves } else { none },
         is_above_water: ground_mm > level,
         is_cut_off: @is_cut_off or not @is_joined,
+        way: @way,
       })
     }
   }
@@ -125,4 +142,62 @@ pub fn fed_valves(design: Design, closed: [Point]) -> List<Point> {
   }
 
   design.pipework.valves().filter(valve => reached.has(valve))
+}
+
+// Reads the friction table forward, as a person would: the loss per 100 m at this flow.
+pub fn loss_at(tube: Tube, flow: F64) -> F64 {
+  (top_loss, top_flow) = (tube.capacity.last_x(), tube.capacity.last_y())
+  if flow > top_flow { return top_loss * (flow / top_flow).powi(2) }
+  var low = 0.0, high = top_loss
+  for _ in 0..60 {
+    middle = (low + high) / 2.0
+    if tube.capacity.at(middle).value < flow { low = middle } else { high = middle }
+  }
+
+  low
+}
+
+// An outlet that gives water, and the head at each stop on its way, in metres.
+pub data Feed { emitter: Emitter, litres_per_hour: F64, heads: List<F64> }
+
+// Returns the outlets that give water with these valves closed, or none if the flows don't settle.
+pub fn feeds(design: Design, catalog: Catalog, closed: [Point]) -> List<Feed>? {
+  level = water_level_mm(design) else return []
+  network = Network(design, catalog)
+  is_supplied = List.filled_by(network.valves.size, valve => {
+    not network.route(valve).any(id => network.valves[id].at is some(at) and closed.has(at))
+  })
+
+  flows = (try flow.solve(network, catalog, is_supplied)).flows
+  given = Map.of(List.filled_by(flows.size, i => i), i => (network.outlets[i].place, flows[i]))
+  wet = emitters(design, catalog).filter(emitter => given[emitter.place] > 0.0)
+  var through = Map<Stop, F64>()
+  for emitter in wet {
+    for stop in emitter.way { through.get_or_insert(stop, 0.0) += given[emitter.place] }
+  }
+
+  losses = Map.of_pairs(through.map((stop, litres) => {
+    (stop, loss_at(catalog.tubes[stop.tube], litres) * F64(stop.length_cm) / 10_000.0)
+  }))
+
+  wet.map(emitter => {
+    var lost = 0.0, heads = List<F64>()
+    for stop in emitter.way {
+      lost += losses[stop]
+      heads.push(F64(level - stop.ground_mm) / 1000.0 - lost)
+    }
+
+    Feed { emitter, litres_per_hour: given[emitter.place], heads }
+  })
+}
+
+// Returns the head in micrometres, and how far south and east it is, for each stop that siphons.
+pub fn Feed.siphons(self) -> List<(Int, Int, Int)> {
+  var found = List<(Int, Int, Int)>()
+  for i, stop in @emitter.way {
+    head = (@heads[i] * 1e6).round().to_int() else panic("heads are bounded")
+    if head < 0 { found.push((head, stop.place.y, stop.place.x)) }
+  }
+
+  found
 }

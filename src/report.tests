@@ -3,7 +3,8 @@ import ./grid { Direction }
 import ./paper
 import ./plot { Plot }
 import ./samples {
-  Doodle, at, drip, lay, one_row, over_a_crest, pipe, terraces, wide_pipe, widest_pipe,
+  Doodle, Ridges, Supplier, at, drip, facing, heights, lay, one_row, over_a_crest, pipe, terraces,
+  wide_pipe, widest_pipe,
 }
 import ./schedule
 
@@ -263,4 +264,75 @@ test "a wider main or a taller stand needs no siphon" {
   var taller = over_a_crest()
   taller.settings.stand = 1
   expect not printed(taller).contains("siphon")
+}
+
+// Returns the lines under WARNINGS that have these words.
+fn warned(page: Str, words: Str) -> List<Text> {
+  section(page, "WARNINGS").map(cells => cells[0]).filter(line => line.contains(words))
+}
+
+// A half goes to the west or the north.
+fn nearest_metre(cm: Int) -> Int {
+  below = cm.floor_div(100)
+  if cm - below * 100 > 50 { below + 1 } else { below }
+}
+
+// Works out each suggested turn on paper, and compares what it finds with the page's warnings.
+fn expect_guesses_are_named(design: Design, catalog: Catalog) {
+  network = Network(design, catalog)
+  plan = schedule.suggest(network, catalog, design.settings)
+  var feeds = List<paper.Feed>()
+  for turn in plan.turns {
+    open = turn.valves.filter_map(id => network.valves[id].at)
+    closed = design.pipework.valves().filter(valve => not open.has(valve))
+    feeds.append(paper.feeds(design, catalog, closed) else panic("the flows didn't settle"))
+  }
+
+  page = report(design, catalog, network, plan)
+  siphoned = feeds.filter(feed => not feed.siphons().is_empty()).map(feed => feed.emitter.place)
+  rows = wording.rows(network.rows_where(i => siphoned.has(network.outlets[i].place)))
+  var expected = List<Text>()
+  if feeds.flat_map(feed => feed.siphons()).min() is some((_, y, x)) {
+    worst = "({nearest_metre(x)}, {nearest_metre(y)})"
+    expected.push(
+      "- Fed through a siphon, which air would break: {rows}. The worst place is {worst}."
+    )
+  }
+
+  expect warned(page, "siphon") == expected
+}
+
+test "the page names each guess that a turn rests on, on any field" (
+  doodle: Doodle,
+  supplier: Supplier,
+) {
+  expect_guesses_are_named(doodle.design(), supplier.catalog())
+}
+
+test "so it does beyond ridges, whichever turn it's in" (ridges: Ridges, supplier: Supplier) {
+  expect_guesses_are_named(ridges.design(), supplier.catalog())
+}
+
+test "the worst place is to the nearest metre, and the first in reading order on a tie" {
+  // Two rows run opposite ways from the tank, over like crests. The outlets are at half metres.
+  var design = Design {
+    tank: at(0, 0),
+    survey: heights([
+      (-9, 0, -3),
+      (-4, 0, 1.9),
+      (-3, 0, 1.9),
+      (0, 0, 0),
+      (3, 0, 1.9),
+      (4, 0, 1.9),
+      (9, 0, -3),
+    ]),
+  }
+
+  lay(edit design.pipework, at(-9, 0), :east, 18, 1)
+  spacing = each(30, 100)
+  catalog = Catalog.parse(
+    "tube,flow_lph,loss_m_per_100m\npipe,1,1\ndrip,100,{each(30, 100, 300)}",
+    "tube,spacing_cm,head_m,flow_lph\ndrip,{spacing},0.001,0.001\ndrip,{spacing},10,10",
+  )
+  expect_guesses_are_named(facing(design, each(Direction.all)), catalog)
 }

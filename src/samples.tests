@@ -182,3 +182,41 @@ pub fn Doodle.design(self) -> Design {
 
   facing(design, @facing)
 }
+
+const sample_friction: Str = embed "../tables/friction.csv"
+const sample_outlets: Str = embed "../tables/outlets.csv"
+
+// Generated tables for the sample tubes. A small field needs far more friction to make a siphon.
+pub data Supplier { friction: Near }
+
+pub fn Supplier.catalog(self) -> Catalog {
+  friction = sample_friction.lines().map(line => {
+    (start, loss) = line.cut_last(',')
+    if loss?.to_float() is some(metres) {
+      "{start},{metres * F64(6.pow(@friction))}"
+    } else {
+      copy line
+    }
+  })
+
+  Catalog.parse(friction.join("\n"), sample_outlets)
+}
+
+// A main runs south from the tank, with a valve and a row to the east every 4 m. The ground between
+// them may rise to just under the water level, and the rows may be high or low.
+pub data Ridges { ridges: [(Near, Near); 3], has_valves: [Bool; 3], facing: Direction }
+
+pub fn Ridges.design(self) -> Design {
+  var design = Design { tank: at(0, 0), survey: heights([(0, 0, 0), (8, 0, 0)]) }
+  lay(edit design.pipework, at(0, 0), :south, 12, thin_pipe)
+  for i, (rise, drop) in @ridges {
+    y = 4 * i + 4
+    design.survey[at(0, y - 2)] = Metres.units(198 - rise * rise * 8)
+    design.survey[at(0, y)] = Metres.units(-drop * drop * 50)
+    lay(edit design.pipework, at(0, y), :east, 1, thin_pipe)
+    lay(edit design.pipework, at(1, y), :east, 4, drip + i)
+    if @has_valves[i] { design.add_valve(at(1, y)) }
+  }
+
+  facing(design, @facing)
+}

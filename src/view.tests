@@ -4,7 +4,7 @@ import ./catalog { Catalog }
 import ./design { Design, Settings }
 import ./grid { Direction, Point }
 import ./paper
-import ./samples { Doodle, at, drip, facing, lay, over_a_crest, terraces }
+import ./samples { Doodle, Ridges, Supplier, at, drip, facing, lay, over_a_crest, terraces }
 import ./saved
 import ./wording
 
@@ -293,8 +293,8 @@ test "a letter takes the color of an outlet under it that gets too little" {
   expect glyph == 'A' and style.color == :numbered(208)
 }
 
-fn Editor.showing(design: Design) -> Editor {
-  Editor { app: App(design, Catalog.sample()), session: ui.Session.new((80, 24)) }
+fn Editor.showing(design: Design, catalog: Catalog = Catalog.sample()) -> Editor {
+  Editor { app: App(design, catalog), session: ui.Session.new((80, 24)) }
 }
 
 fn Editor.go_to(edit self, point: Point) {
@@ -520,4 +520,18 @@ test "the panel warns of a siphon under a verdict that passes" {
   screen = editor.press("")
   expect screen.contains("PASSES at 89%") and screen.contains("264 L/h in all")
   expect screen.contains("Fed through a siphon")
+}
+
+test "the panel warns of what's found on paper, for the valves that are open now" (
+  ridges: Ridges,
+  supplier: Supplier,
+  bits: u8,
+) {
+  (design, catalog) = (ridges.design(), supplier.catalog())
+  closed = chosen_valves(design, bits)
+  var editor = Editor.showing(design, catalog)
+  editor.close(closed)
+  screen = editor.press("")
+  feeds = paper.feeds(design, catalog, closed) else panic("the flows didn't settle")
+  expect screen.contains("siphon") == feeds.any(feed => not feed.siphons().is_empty())
 }
