@@ -4,9 +4,6 @@
 - The water level falls as the tank drains. Every estimate uses the one depth that the agent enters.
 - Should a head below an outlet table's first row get that warning too? It gets none, and its flow
   is read on a line from zero. Many suppliers' tables start at 5 or 10 m, far above a tank's head.
-- Should a main over a crest that's just under the water level be trusted? It's taken to run full,
-  so the rows beyond can pass even if friction makes it a siphon, which air would break. The
-  alternative is to warn, or to limit the flow to what the crest's own head can drive.
 - Should the report warn if the heights are in a line, or nearly so? The ground across that line is
   taken to be level, and there's only a warning with fewer than two heights.
 
@@ -17,6 +14,7 @@
 3. The kit list has exactly one fitting for every drawn joint.
 4. If I water for the printed times, every outlet gets its day's water, or its row is named.
 5. My drawing is never lost: it opens as I left it, and a file that can't be read is left alone.
+6. If a row's water depends on a siphon in any suggested turn, the report names the row.
 
 ## Other rules
 Drawing
@@ -35,7 +33,13 @@ The estimate
   to the tank. One that isn't joined is in no group.
 - Tubes lie on the ground and run full. Fittings, filters and air in the pipes cost no head.
 - With no tables supplied, the sample ones are used. A tube that isn't in the outlet table is a main pipe.
-- A group may pass though its heads or flows are beyond the tables, with a warning.
+- A point's head is the water level, less the ground there and the friction on the way. A whole
+  metre of tube or an outlet siphons if its head is below zero while an outlet beyond it gives water.
+- The report names the rows of those outlets, and the siphoning point of least head in any turn, to
+  the nearest metre. Heads are compared to a micrometre. A tie between two heads, or between two
+  nearest metres, goes to the first in reading order.
+- A group may pass though it siphons or is beyond the tables. The report gives every warning that
+  holds in any turn, and the panel those two for the valves that are open now, with the siphon first.
 - Tables are read by straight lines between rows, from zero. Past the last row, friction grows as
   the square of the flow, and an outlet's last line carries on.
 - An outlet table that has only a row of zeros for a tube is refused.

@@ -1,7 +1,7 @@
 // What each outlet gives while a group of valves is open, and whether that's even enough.
 import ./catalog { Catalog }
 import ./design { Percent }
-import ./flow
+import ./flow { Siphon }
 import ./network { Network, Outlet, ValveId }
 
 // Millilitres per hour. The limit is a thousand times the most that a table can list.
@@ -22,6 +22,9 @@ pub table Caveat | message: Str {
   unsolved       | "The flows can't be worked out from these tables, so outlets are shown dry."
 }
 
+// Why a verdict may not hold in the field. None of these changes it.
+pub data Doubts { caveat: Caveat? = none, siphons: List<Siphon> = [] }
+
 // The lists have an entry for each of the network's outlets. A flow is none if the outlet isn't in
 // the group.
 pub type Estimate {
@@ -31,7 +34,7 @@ pub type Estimate {
   pub readonly strongest: Flow,
   pub readonly share: Percent,
   pub readonly passes: Bool,
-  pub readonly caveat: Caveat?,
+  pub readonly doubts: Doubts,
 }
   claim @passes == is_even(@flows, @share)
   claim every flow in @flows {
@@ -90,19 +93,20 @@ pub fn Estimate.new(
 
   is_supplied =
     List.filled_by(network.valves.size, valve => network.route(valve).all(id => is_open[id]))
-  (solved, caveat) = solve(network, catalog, is_supplied)
-  judge(network, is_supplied, solved, share, caveat)
+  (solved, doubts) = solve(network, catalog, is_supplied)
+  judge(network, is_supplied, solved, share, doubts)
 }
 
-fn solve(network: Network, catalog: Catalog, is_supplied: [Bool]) -> (List<Flow>, Caveat?) {
+fn solve(network: Network, catalog: Catalog, is_supplied: [Bool]) -> (List<Flow>, Doubts) {
   if flow.solve(network, catalog, is_supplied) is some(solution) {
     rounded = solution.flows.filter_map(litres => Flow.of(try (litres * 1000.0).round().to_int()))
     if rounded.size == solution.flows.size {
-      return (rounded, if solution.is_beyond_tables { :beyond_tables } else { none })
+      caveat: Caveat? = if solution.is_beyond_tables { :beyond_tables } else { none }
+      return (rounded, Doubts { caveat, siphons: solution.siphons })
     }
   }
 
-  (List.filled(network.outlets.size, 0), :unsolved)
+  (List.filled(network.outlets.size, 0), Doubts { caveat: :unsolved })
 }
 
 // The rules are applied here, so they hold whatever the solver answers.
@@ -111,7 +115,7 @@ fn judge(
   is_supplied: [Bool],
   solved: [Flow],
   share: Percent,
-  caveat: Caveat?,
+  take doubts: Doubts,
 ) -> Estimate {
   claim result.flows.size == network.outlets.size and result.shades.size == network.outlets.size
 
@@ -162,7 +166,7 @@ fn judge(
     strongest,
     share,
     passes: weakest > 0 and weakest * 100 >= strongest * share,
-    caveat,
+    doubts,
   }
 }
 

@@ -14,7 +14,7 @@ fn estimated(
 }
 
 fn judged(solved: [Flow], share: Percent) -> Estimate {
-  judge(Network(one_row(1, 0), Catalog.sample()), [true], solved, share, none)
+  judge(Network(one_row(1, 0), Catalog.sample()), [true], solved, share, Doubts {})
 }
 
 test "a group passes at exactly its share, and not a millilitre below" {
@@ -60,7 +60,7 @@ test "a valve gives nothing if one before it is closed" {
 test "flows that don't settle are reported, and don't pass" {
   (design, catalog) = absurd()
   estimate = estimated(design, [], catalog)
-  expect estimate.caveat == :unsolved and not estimate.passes
+  expect estimate.doubts.caveat == :unsolved and not estimate.passes
 }
 
 test "whatever is drawn, an outlet on ground above the water is dry" (
@@ -74,7 +74,7 @@ test "whatever is drawn, an outlet on ground above the water is dry" (
     if ground.height_mm(outlet.place) > level { expect estimate.shades[i] == :dry }
   }
 
-  expect estimate.caveat != :unsolved
+  expect estimate.doubts.caveat != :unsolved
 }
 
 test "the group is the outlets that the open valves feed on paper" (doodle: Doodle, closed: u8) {

@@ -8,17 +8,27 @@
 // Flows are in litres per hour, and heads in metres.
 import ./catalog { Catalog, Tube, TubeId }
 import ./curve { Tangent }
+import ./grid { Place }
 import ./network { Network }
 
 // Real tables need a few dozen at most. One whose slope jumps a millionfold may never settle.
 const max_corrections = 1000
 
+// A place on a tube where the head is below zero.
+pub data Suction { head: F64, place: Place }
+
+// The worst comes first: the least head, and then the first in reading order.
+pub fn Suction.rank(self) -> (F64, Int, Int) { (@head, @place.y, @place.x) }
+
+// An outlet that gives water, and the worst of the suctions on its way.
+pub data Siphon { outlet: Size, worst: Suction }
+
 // `flows` has an entry for each of the network's outlets.
-pub data Solution { flows: List<F64>, is_beyond_tables: Bool }
+pub data Solution { flows: List<F64>, is_beyond_tables: Bool, siphons: List<Siphon> }
 
 // A span that has water in it. The first piece stands for the tank. `head` is the head at the
-// piece's outlet when nothing flows.
-data Piece { parent: Size, tube: TubeId, per_100m: F64, outlet: Size?, head: F64 }
+// piece's end, which is at `place`, when nothing flows.
+data Piece { parent: Size, tube: TubeId, per_100m: F64, outlet: Size?, head: F64, place: Place }
 
 // A guess at one piece, and what follows from it. `shortfall` is how much more water leaves the
 // piece than enters it.
@@ -37,7 +47,12 @@ pub fn solve(network: Network, catalog: Catalog, is_supplied: [Bool]) -> Solutio
     corrections += 1
   }
 
-  var solution = Solution { flows: List.filled(network.outlets.size, 0.0), is_beyond_tables: false }
+  var solution = Solution {
+    flows: List.filled(network.outlets.size, 0.0),
+    is_beyond_tables: false,
+    siphons: siphons(pieces, states),
+  }
+
   for i in 1..pieces.size {
     (piece, state) = (pieces[i], states[i])
     tube = catalog.tubes[piece.tube]
@@ -51,8 +66,39 @@ pub fn solve(network: Network, catalog: Catalog, is_supplied: [Bool]) -> Solutio
   solution
 }
 
+fn siphons(pieces: [Piece], states: [State]) -> List<Siphon> {
+  var found = List<Siphon>(), worst_so_far: List<Suction?> = List.filled(pieces.size, none)
+  for i in 1..pieces.size {
+    (piece, state) = (pieces[i], states[i])
+
+    // Heads are compared in micrometres, so that rounding errors don't decide a tie.
+    here = Suction {
+      head: ((piece.head - state.total_loss) * 1e6).round() / 1e6,
+      place: piece.place,
+    }
+
+    before = worst_so_far[piece.parent]
+    is_worse = if before is some(other) { here.rank() < other.rank() } else { here.head < 0.0 }
+    worst_so_far[i] = if is_worse { here } else { before }
+    if state.emitted.value > 0.0 and piece.outlet is some(outlet) and before is some(worst) {
+      found.push(Siphon { outlet, worst })
+    }
+  }
+
+  found
+}
+
 fn filled_pieces(network: Network, is_supplied: [Bool]) -> List<Piece> {
-  var pieces: List<Piece> = [Piece { parent: 0, tube: 0, per_100m: 0.0, outlet: none, head: 0.0 }]
+  var pieces: List<Piece> = [
+    Piece {
+      parent: 0,
+      tube: 0,
+      per_100m: 0.0,
+      outlet: none,
+      head: 0.0,
+      place: Place { x: 0, y: 0 },
+    },
+  ]
   level = network.water_level_mm else return pieces
   var positions: List<Size> = List.filled(network.spans.size, 0)
   for i, span in network.spans {
@@ -63,11 +109,8 @@ fn filled_pieces(network: Network, is_supplied: [Bool]) -> List<Piece> {
       tube: span.tube,
       per_100m: 10_000.0 / F64(span.length_cm),
       outlet: span.outlet,
-      head: if span.outlet is some(at) {
-        F64(level - network.outlets[at].ground_mm) / 1000.0
-      } else {
-        0.0
-      },
+      head: F64(level - span.ground_mm) / 1000.0,
+      place: span.place,
     })
   }
 

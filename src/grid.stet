@@ -38,7 +38,14 @@ pub data Place { x: Int, y: Int }
 // Returns the distance in centimetres, going along the grid.
 pub fn Place.steps_to(self, other: Place) -> Int { (@x - other.x).abs() + (@y - other.y).abs() }
 
+// Of two points that are equally near, returns the first in reading order.
+pub fn Place.nearest_point(self) -> Point {
+  Point { x: (@x + 49).floor_div(100), y: (@y + 49).floor_div(100) }
+}
+
 pub fn Point.place(self) -> Place { Place { x: @x * 100, y: @y * 100 } }
 
 expect Point { x: 2, y: 3 }.step(:north) == Point { x: 2, y: 2 }
 expect Point { x: max_coordinate, y: 0 }.step(:east) is none
+expect Place { x: 251, y: -250 }.nearest_point() == Point { x: 3, y: -3 }
+expect Place { x: 250, y: -249 }.nearest_point() == Point { x: 2, y: -2 }

@@ -26,8 +26,17 @@ pub data Outlet {
 pub data Row { start: Link, last: Link, tube: TubeId, metres: Int, first: Size, end: Size }
 
 // A piece of tube that water can reach, which ends at a point of the grid or at an outlet. It comes
-// after its `parent`, which is none if it starts at the tank.
-pub data Span { parent: Size?, tube: TubeId, length_cm: Int, valve: ValveId, outlet: Size? }
+// after its `parent`, which is none if it starts at the tank. `place` and `ground_mm` are its
+// end's.
+pub data Span {
+  parent: Size?,
+  tube: TubeId,
+  length_cm: Int,
+  valve: ValveId,
+  outlet: Size?,
+  place: Place,
+  ground_mm: Int,
+}
 
 pub data Network {
   water_level_mm: Int?,
@@ -152,6 +161,10 @@ pub fn Network.is_too_high(self, outlet: Outlet) -> Bool {
 
 // Returns the positions of the rows that have such an outlet.
 pub fn Network.rows_where(self, is_wanted: fn(Size) -> Bool) -> List<Size> {
+  claim every index, row in @rows {
+    result.has(index) == any outlet in row.first..row.end { is_wanted(outlet) }
+  }
+
   var found = List<Size>()
   for index, row in @rows {
     for outlet in row.first..row.end {
@@ -271,6 +284,8 @@ fn Walk.advance(
       length_cm: to_cm - from_cm,
       valve,
       outlet,
+      place,
+      ground_mm,
     })
 
     front.span = @network.spans.size - 1

@@ -2,7 +2,7 @@
 import extra/term_ui as ui
 import extra/tui { Color, Run, Style }
 import ./app { App }
-import ./estimate { Shade }
+import ./estimate { Doubts, Shade }
 import ./picture
 import ./units
 import ./wording
@@ -11,19 +11,25 @@ const good = Style { color: :green, bold: true }
 const bad = Style { color: :red, bold: true }
 const warning = Style { color: :yellow }
 
-// What the rest of the panel needs, with its gaps: the verdict, the legend, a warning and one turn.
-const reserved_rows = 4 + 7 + 4 + 3
+// What the rest of the panel needs, with its gaps: the verdict, the legend, a caveat and one turn.
+// A siphon as well takes one more. On 80 by 24 that still leaves one for the short rows.
+fn reserved_rows(doubts: Doubts) -> Int {
+  4 + 7 + 4 + 3 + if doubts.siphons.is_empty() or doubts.caveat is none { 0 } else { 1 }
+}
 
 pub fn show(app: App) {
   ui.with_size(width: :fixed(30), (_, height) => ui.column(gap: 1, padding: (1, 0), () => {
     if next_step(app) is some(advice) { return ui.text(advice) }
     ui.column(() => {
       verdict(app)
-      ui.column(height: :at_most(max(height - reserved_rows, 1)), () => short_rows(app))
+      ui.column(
+        height: :at_most(max(height - reserved_rows(app.estimate.doubts), 1)),
+        () => short_rows(app),
+      )
     })
 
     ui.column(() => legend(app))
-    if app.estimate.caveat is some(caveat) { ui.text(caveat.message, style: warning) }
+    warnings(app.estimate.doubts)
     ui.with_size((_, rows) => turns(app, rows))
   }))
 }
@@ -69,6 +75,15 @@ fn verdict(app: App) {
 fn short_rows(app: App) {
   short = app.network.rows_where(outlet => app.estimate.shades[outlet].is_short)
   if not short.is_empty() { ui.text("Too little: {wording.rows(short)}", style: warning) }
+}
+
+// The siphon comes first, since a short panel is cut from the bottom.
+fn warnings(doubts: Doubts) {
+  if doubts.siphons.is_empty() and doubts.caveat is none { return }
+  ui.column(() => {
+    if not doubts.siphons.is_empty() { ui.label("Fed through a siphon.", style: warning) }
+    if doubts.caveat is some(caveat) { ui.text(caveat.message, style: warning) }
+  })
 }
 
 const listed_turns = 5

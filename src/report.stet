@@ -61,8 +61,16 @@ fn warnings(design: Design, catalog: Catalog, network: Network, schedule: Schedu
   }
 
   if total_minutes(schedule) > minutes_in_a_day { found.push("The turns take more than a day.") }
+  if schedule.worst_suction() is some(worst) {
+    (rows, place) =
+      (wording.rows(schedule.siphoned_rows(network)), position(worst.place.nearest_point()))
+    found.push("Fed through a siphon, which air would break: {rows}. The worst place is {place}.")
+  }
+
   for caveat in Caveat.all {
-    if schedule.turns.any(turn => turn.estimate.caveat == caveat) { found.push(caveat.message) }
+    if schedule.turns.any(turn => turn.estimate.doubts.caveat == caveat) {
+      found.push(caveat.message)
+    }
   }
 
   found

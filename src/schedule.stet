@@ -2,6 +2,7 @@
 import ./catalog { Catalog }
 import ./design { Dose, Settings }
 import ./estimate { Estimate }
+import ./flow { Suction }
 import ./network { Network, Outlet, Valve, ValveId, has_rows_for_all, is_route }
 
 // `valves` has every valve to open, in order, including the tap and those on the way. `minutes` is
@@ -257,6 +258,34 @@ fn waters(turns: [Turn], outlet: Size, daily: Dose) -> Bool {
 // Returns the rows that run in several turns, as one does that has no valve of its own.
 pub fn Schedule.repeated_rows(self, network: Network) -> List<Size> {
   network.rows_where(outlet => @turns.count(turn => (turn.estimate.flows[outlet] else 0) > 0) > 1)
+}
+
+spec fn is_siphoned(outlet: Int, turns: [Turn]) -> Bool {
+  any turn in turns {
+    any siphon in turn.estimate.doubts.siphons { siphon.outlet == outlet }
+  }
+}
+
+// Returns the rows with an outlet that's fed through a siphon in any turn.
+pub fn Schedule.siphoned_rows(self, network: Network) -> List<Size> {
+  claim every index, row in network.rows {
+    result.has(index) == any outlet in row.first..row.end { is_siphoned(outlet, @turns) }
+  }
+
+  outlets = siphoned_outlets(@turns)
+  network.rows_where(outlet => outlets.has(outlet))
+}
+
+fn siphoned_outlets(turns: [Turn]) -> Set<Size> {
+  claim every outlet: Size { result.has(outlet) == is_siphoned(outlet, turns) }
+
+  Set.of(turns.flat_map(turn => turn.estimate.doubts.siphons.map(siphon => siphon.outlet)))
+}
+
+// Returns the worst place in any turn's siphons.
+pub fn Schedule.worst_suction(self) -> Suction? {
+  suctions = @turns.flat_map(turn => turn.estimate.doubts.siphons.map(siphon => siphon.worst))
+  suctions.min_by(suction => suction.rank())
 }
 
 // If every turn passes, no outlet that's joined to the tank goes short.
