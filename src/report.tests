@@ -3,8 +3,8 @@ import ./grid { Direction }
 import ./paper
 import ./plot { Plot }
 import ./samples {
-  Doodle, Ridges, Supplier, at, drip, facing, heights, lay, one_row, over_a_crest, pipe, terraces,
-  wide_pipe, widest_pipe,
+  Doodle, Ridges, Supplier, at, drip, facing, heights, high_tables, lay, one_row, over_a_crest,
+  pipe, terraces, wide_pipe, widest_pipe,
 }
 import ./schedule
 
@@ -335,4 +335,25 @@ test "the worst place is to the nearest metre, and the first in reading order on
     "tube,spacing_cm,head_m,flow_lph\ndrip,{spacing},0.001,0.001\ndrip,{spacing},10,10",
   )
   expect_guesses_are_named(facing(design, each(Direction.all)), catalog)
+}
+
+const beyond_warning = "- Some heads or flows are beyond the tables, so they're a guess."
+const start_warning = "- The outlet table for 16mm drip/30 starts at 10 m of head."
+
+test "a head below the outlet table's first row is beyond the tables" {
+  design = Design { ..one_row(15, 0), survey: Map() }
+  page = printed(design, high_tables(each("", "16mm drip/30,30,0,0\n")))
+  expect section(page, "WATERING TIMES")[1] is ["1", "1 h 20 min", _, _, "PASSES at 99%", _]
+  expect warned(page, "table") == [beyond_warning, start_warning]
+
+  usual = printed(design)
+  expect section(usual, "WATERING TIMES")[1][1] == "36 min"
+  expect not usual.contains("beyond the tables") and not usual.contains("starts at")
+}
+
+test "a siphon doesn't hide the warnings about the tables" {
+  page = printed(over_a_crest(), high_tables())
+  expect section(page, "WATERING TIMES")[1] is ["1", "1 h 01 min", _, _, "PASSES at 82%", _]
+  expect warned(page, "Fed through a siphon, which air would break: rows 1-4.").size == 1
+  expect warned(page, "table") == [beyond_warning, start_warning]
 }

@@ -220,3 +220,11 @@ pub fn Ridges.design(self) -> Design {
 
   facing(design, @facing)
 }
+
+// The outlet table starts at 10 m of head, after any rows that are given.
+pub fn high_tables(first_rows: Str = "") -> Catalog {
+  Catalog.parse(
+    sample_friction,
+    "tube,spacing_cm,head_m,flow_lph\n{first_rows}16mm drip/30,30,10,1.90\n16mm drip/30,30,15,2.33",
+  )
+}

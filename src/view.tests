@@ -4,7 +4,9 @@ import ./catalog { Catalog }
 import ./design { Design, Settings }
 import ./grid { Direction, Point }
 import ./paper
-import ./samples { Doodle, Ridges, Supplier, at, drip, facing, lay, over_a_crest, terraces }
+import ./samples {
+  Doodle, Ridges, Supplier, at, drip, facing, high_tables, lay, over_a_crest, terraces,
+}
 import ./saved
 import ./wording
 
@@ -534,4 +536,12 @@ test "the panel warns of what's found on paper, for the valves that are open now
   screen = editor.press("")
   feeds = paper.feeds(design, catalog, closed) else panic("the flows didn't settle")
   expect screen.contains("siphon") == feeds.any(feed => not feed.siphons().is_empty())
+}
+
+test "the verdict, both warnings and the turn are on screen together" {
+  var editor = Editor.showing(over_a_crest(), high_tables())
+  screen = editor.press("g")
+  for part in ["PASSES at 82%", "Fed through a siphon", "a guess.", "✓ 1. 1 h 01 min: "] {
+    expect screen.contains(part)
+  }
 }
