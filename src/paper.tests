@@ -157,11 +157,31 @@ pub fn loss_at(tube: Tube, flow: F64) -> F64 {
   low
 }
 
-// An outlet that gives water, and the head at each stop on its way, in metres.
-pub data Feed { emitter: Emitter, litres_per_hour: F64, heads: List<F64> }
+// The rows of a supplier's two files.
+pub data Tables { friction: Text, outlets: Text }
+
+pub fn Tables.catalog(self) -> Catalog {
+  Catalog.parse(
+    "tube,flow_lph,loss_m_per_100m\n{@friction}",
+    "tube,spacing_cm,head_m,flow_lph\n{@outlets}",
+  )
+}
+
+// Returns the numbers in each of a tube's rows, apart from a row of zeros.
+pub fn rows(csv: Str, tube: Str) -> List<List<F64>> {
+  lines = csv.lines().filter(line => line.starts_with("{tube},") and not line.ends_with(",0,0"))
+  lines.map(line => line.split(',').filter_map(cell => cell.to_float()))
+}
+
+// An outlet that gives water, and the head at each stop on its way, in metres. `starts_at` has its
+// tube's first head in the outlet table, if its own is below that.
+pub data Feed { emitter: Emitter, heads: List<F64>, starts_at: F64?, is_beyond_tables: Bool }
+
+pub fn Feed.tube(self) -> TubeId { @emitter.way[@emitter.way.size - 1].tube }
 
 // Returns the outlets that give water with these valves closed, or none if the flows don't settle.
-pub fn feeds(design: Design, catalog: Catalog, closed: [Point]) -> List<Feed>? {
+pub fn feeds(design: Design, tables: Tables, closed: [Point]) -> List<Feed>? {
+  catalog = tables.catalog()
   level = water_level_mm(design) else return []
   network = Network(design, catalog)
   is_supplied = List.filled_by(network.valves.size, valve => {
@@ -180,6 +200,8 @@ pub fn feeds(design: Design, catalog: Catalog, closed: [Point]) -> List<Feed>? {
     (stop, loss_at(catalog.tubes[stop.tube], litres) * F64(stop.length_cm) / 10_000.0)
   }))
 
+  listed_flows = catalog.tubes.map(tube => rows(tables.friction, tube.name).map(row => row[0]))
+  listed_heads = catalog.tubes.map(tube => rows(tables.outlets, tube.name).map(row => row[1]))
   wet.map(emitter => {
     var lost = 0.0, heads = List<F64>()
     for stop in emitter.way {
@@ -187,7 +209,12 @@ pub fn feeds(design: Design, catalog: Catalog, closed: [Point]) -> List<Feed>? {
       heads.push(F64(level - stop.ground_mm) / 1000.0 - lost)
     }
 
-    Feed { emitter, litres_per_hour: given[emitter.place], heads }
+    (head, listed) = (heads[heads.size - 1], listed_heads[emitter.way[heads.size - 1].tube])
+    is_below = listed.all(row => head < row)
+    is_beyond_tables = is_below
+      or listed.all(row => head > row)
+      or emitter.way.any(stop => listed_flows[stop.tube].all(row => through[stop] > row))
+    Feed { emitter, heads, starts_at: if is_below { listed[0] } else { none }, is_beyond_tables }
   })
 }
 

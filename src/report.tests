@@ -278,14 +278,15 @@ fn nearest_metre(cm: Int) -> Int {
 }
 
 // Works out each suggested turn on paper, and compares what it finds with the page's warnings.
-fn expect_guesses_are_named(design: Design, catalog: Catalog) {
+fn expect_guesses_are_named(design: Design, tables: paper.Tables) {
+  catalog = tables.catalog()
   network = Network(design, catalog)
   plan = schedule.suggest(network, catalog, design.settings)
   var feeds = List<paper.Feed>()
   for turn in plan.turns {
     open = turn.valves.filter_map(id => network.valves[id].at)
     closed = design.pipework.valves().filter(valve => not open.has(valve))
-    feeds.append(paper.feeds(design, catalog, closed) else panic("the flows didn't settle"))
+    feeds.append(paper.feeds(design, tables, closed) else panic("the flows didn't settle"))
   }
 
   page = report(design, catalog, network, plan)
@@ -300,17 +301,27 @@ fn expect_guesses_are_named(design: Design, catalog: Catalog) {
   }
 
   expect warned(page, "siphon") == expected
+
+  var lines = List<Text>()
+  if feeds.any(feed => feed.is_beyond_tables) { lines.push(beyond_warning) }
+  for id, tube in catalog.tubes {
+    if feeds.filter(feed => feed.tube() == id).filter_map(feed => feed.starts_at) is [head, ..] {
+      lines.push("- The outlet table for {tube.name} starts at {head} m of head.")
+    }
+  }
+
+  expect warned(page, "table") == lines
 }
 
 test "the page names each guess that a turn rests on, on any field" (
   doodle: Doodle,
   supplier: Supplier,
 ) {
-  expect_guesses_are_named(doodle.design(), supplier.catalog())
+  expect_guesses_are_named(doodle.design(), supplier.tables())
 }
 
 test "so it does beyond ridges, whichever turn it's in" (ridges: Ridges, supplier: Supplier) {
-  expect_guesses_are_named(ridges.design(), supplier.catalog())
+  expect_guesses_are_named(ridges.design(), supplier.tables())
 }
 
 test "the worst place is to the nearest metre, and the first in reading order on a tie" {
@@ -330,11 +341,12 @@ test "the worst place is to the nearest metre, and the first in reading order on
 
   lay(edit design.pipework, at(-9, 0), :east, 18, 1)
   spacing = each(30, 100)
-  catalog = Catalog.parse(
-    "tube,flow_lph,loss_m_per_100m\npipe,1,1\ndrip,100,{each(30, 100, 300)}",
-    "tube,spacing_cm,head_m,flow_lph\ndrip,{spacing},0.001,0.001\ndrip,{spacing},10,10",
-  )
-  expect_guesses_are_named(facing(design, each(Direction.all)), catalog)
+  tables = paper.Tables {
+    friction: "pipe,1,1\ndrip,100,{each(30, 100, 300)}",
+    outlets: "drip,{spacing},0.001,0.001\ndrip,{spacing},10,10",
+  }
+
+  expect_guesses_are_named(facing(design, each(Direction.all)), tables)
 }
 
 const beyond_warning = "- Some heads or flows are beyond the tables, so they're a guess."
@@ -356,4 +368,11 @@ test "a siphon doesn't hide the warnings about the tables" {
   expect section(page, "WATERING TIMES")[1] is ["1", "1 h 01 min", _, _, "PASSES at 82%", _]
   expect warned(page, "Fed through a siphon, which air would break: rows 1-4.").size == 1
   expect warned(page, "table") == [beyond_warning, start_warning]
+}
+
+test "an outlet that's shut below its table's first row isn't a guess" {
+  // The row climbs through every head from 2 m down, and gives nothing below 0.5 m.
+  tables = paper.Tables { friction: "pipe,1,1\ndrip,500,1", outlets: "drip,30,0.5,0\ndrip,30,3,2" }
+  expect_guesses_are_named(one_row(10, 4, 1), tables)
+  expect warned(printed(one_row(10, 4, 1), tables.catalog()), "table").is_empty()
 }

@@ -3,6 +3,7 @@ import ./catalog { Catalog, TubeId }
 import ./design { Design, Litres, Percent, Settings }
 import ./grid { Direction, Link, Point }
 import ./ground { Height, Metres, Survey }
+import ./paper { Tables }
 import ./pipework { Pipework }
 
 // Tubes in the sample tables.
@@ -187,19 +188,25 @@ const sample_friction: Str = embed "../tables/friction.csv"
 const sample_outlets: Str = embed "../tables/outlets.csv"
 
 // Generated tables for the sample tubes. A small field needs far more friction to make a siphon.
-pub data Supplier { friction: Near }
+// Each drip line's outlet table loses some rows from its start, and some from its end.
+pub data Supplier { friction: Near, friction_rows: Near, cuts: [(Near, Near); 3], has_zeros: Bool }
 
-pub fn Supplier.catalog(self) -> Catalog {
-  friction = sample_friction.lines().map(line => {
-    (start, loss) = line.cut_last(',')
-    if loss?.to_float() is some(metres) {
-      "{start},{metres * F64(6.pow(@friction))}"
-    } else {
-      copy line
+pub fn Supplier.tables(self) -> Tables {
+  var tables = Tables { friction: "", outlets: "" }
+  for id, tube in Catalog.sample().tubes {
+    for row in paper.rows(sample_friction, tube.name).first_items(@friction_rows + 1) {
+      tables.friction.add("{tube.name},{row[0]},{row[1] * F64(6.pow(@friction))}\n")
     }
-  })
 
-  Catalog.parse(friction.join("\n"), sample_outlets)
+    if id < drip { continue }
+    (rows, (start, end)) = (paper.rows(sample_outlets, tube.name), @cuts[id - drip])
+    if @has_zeros { tables.outlets.add("{tube.name},{rows[0][0]},0,0\n") }
+    for row in rows[start..max(rows.size - end, start + 1)] {
+      tables.outlets.add("{tube.name},{row[0]},{row[1]},{row[2]}\n")
+    }
+  }
+
+  tables
 }
 
 // A main runs south from the tank, with a valve and a row to the east every 4 m. The ground between

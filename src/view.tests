@@ -529,13 +529,14 @@ test "the panel warns of what's found on paper, for the valves that are open now
   supplier: Supplier,
   bits: u8,
 ) {
-  (design, catalog) = (ridges.design(), supplier.catalog())
+  (design, tables) = (ridges.design(), supplier.tables())
   closed = chosen_valves(design, bits)
-  var editor = Editor.showing(design, catalog)
+  var editor = Editor.showing(design, tables.catalog())
   editor.close(closed)
   screen = editor.press("")
-  feeds = paper.feeds(design, catalog, closed) else panic("the flows didn't settle")
+  feeds = paper.feeds(design, tables, closed) else panic("the flows didn't settle")
   expect screen.contains("siphon") == feeds.any(feed => not feed.siphons().is_empty())
+  expect screen.contains("a guess.") == feeds.any(feed => feed.is_beyond_tables)
 }
 
 test "the verdict, both warnings and the turn are on screen together" {
