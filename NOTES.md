@@ -2,8 +2,6 @@
 
 ## Open questions
 - The water level falls as the tank drains. Every estimate uses the one depth that the agent enters.
-- Should a head below an outlet table's first row get that warning too? It gets none, and its flow
-  is read on a line from zero. Many suppliers' tables start at 5 or 10 m, far above a tank's head.
 - Should the report warn if the heights are in a line, or nearly so? The ground across that line is
   taken to be level, and there's only a warning with fewer than two heights.
 
@@ -15,6 +13,8 @@
 4. If I water for the printed times, every outlet gets its day's water, or its row is named.
 5. My drawing is never lost: it opens as I left it, and a file that can't be read is left alone.
 6. If a row's water depends on a siphon in any suggested turn, the report names the row.
+7. If any turn reads an outlet's flow from outside its table, the report says so, whatever else it
+   warns of.
 
 ## Other rules
 Drawing
@@ -42,6 +42,9 @@ The estimate
   holds in any turn, and the panel those two for the valves that are open now, with the siphon first.
 - Tables are read by straight lines between rows, from zero. Past the last row, friction grows as
   the square of the flow, and an outlet's last line carries on.
+- A head or a flow past a table's last row is beyond the tables. So is an outlet that gives any water
+  at a head below its table's first row, not counting a row of zeros, and the report then says where
+  that tube's table starts. A flow below a friction table's first row isn't.
 - An outlet table that has only a row of zeros for a tube is refused.
 - If tables are so irregular that the flows don't settle, outlets are shown dry, with a warning.
 - The verdict leaves out an open valve that's behind a closed one, or isn't joined to the tank.

@@ -17,6 +17,13 @@ pub fn Curve.add(edit self, x: F64, y: F64) -> Bool {
   true
 }
 
+// Returns the x of the first row that was added.
+pub fn Curve.first_x(self) -> F64 {
+  require @rows.size >= 2
+
+  @rows[1].x
+}
+
 pub fn Curve.last_x(self) -> F64 { @rows[@rows.size - 1].x }
 pub fn Curve.last_y(self) -> F64 { @rows[@rows.size - 1].y }
 

@@ -1,5 +1,5 @@
 // What each outlet gives while a group of valves is open, and whether that's even enough.
-import ./catalog { Catalog }
+import ./catalog { Catalog, TubeId }
 import ./design { Percent }
 import ./flow { Siphon }
 import ./network { Network, Outlet, ValveId }
@@ -22,8 +22,13 @@ pub table Caveat | message: Str {
   unsolved       | "The flows can't be worked out from these tables, so outlets are shown dry."
 }
 
-// Why a verdict may not hold in the field. None of these changes it.
-pub data Doubts { caveat: Caveat? = none, siphons: List<Siphon> = [] }
+// Why a verdict may not hold in the field. None of these changes it. `below_table` has each tube
+// with an outlet that gives water at a head below its table's first row.
+pub data Doubts {
+  caveat: Caveat? = none,
+  below_table: List<TubeId> = [],
+  siphons: List<Siphon> = [],
+}
 
 // The lists have an entry for each of the network's outlets. A flow is none if the outlet isn't in
 // the group.
@@ -102,7 +107,10 @@ fn solve(network: Network, catalog: Catalog, is_supplied: [Bool]) -> (List<Flow>
     rounded = solution.flows.filter_map(litres => Flow.of(try (litres * 1000.0).round().to_int()))
     if rounded.size == solution.flows.size {
       caveat: Caveat? = if solution.is_beyond_tables { :beyond_tables } else { none }
-      return (rounded, Doubts { caveat, siphons: solution.siphons })
+      return (
+        rounded,
+        Doubts { caveat, below_table: solution.below_table, siphons: solution.siphons },
+      )
     }
   }
 

@@ -23,8 +23,14 @@ pub fn Suction.rank(self) -> (F64, Int, Int) { (@head, @place.y, @place.x) }
 // An outlet that gives water, and the worst of the suctions on its way.
 pub data Siphon { outlet: Size, worst: Suction }
 
-// `flows` has an entry for each of the network's outlets.
-pub data Solution { flows: List<F64>, is_beyond_tables: Bool, siphons: List<Siphon> }
+// `flows` has an entry for each of the network's outlets. `below_table` has each tube with an
+// outlet that gives water at a head below its table's first row.
+pub data Solution {
+  flows: List<F64>,
+  is_beyond_tables: Bool,
+  below_table: List<TubeId> = [],
+  siphons: List<Siphon>,
+}
 
 // A span that has water in it. The first piece stands for the tank. `head` is the head at the
 // piece's end, which is at `place`, when nothing flows.
@@ -59,7 +65,10 @@ pub fn solve(network: Network, catalog: Catalog, is_supplied: [Bool]) -> Solutio
     if state.carried.value > tube.capacity.last_y() { solution.is_beyond_tables = true }
     if piece.outlet is some(outlet) and tube.outlets is some(outlets) {
       solution.flows[outlet] = state.emitted.value
-      if piece.head - state.total_loss > outlets.flow.last_x() { solution.is_beyond_tables = true }
+      head = piece.head - state.total_loss
+      is_below = state.emitted.value > 0.0 and head < outlets.flow.first_x()
+      if is_below { solution.below_table.push_unique(piece.tube) }
+      if is_below or head > outlets.flow.last_x() { solution.is_beyond_tables = true }
     }
   }
 

@@ -43,9 +43,11 @@ fn expect_consistent(design: Design, catalog: Catalog) {
   for at, flow in flows { expect (flow - expected[at]).abs() < 0.0005 }
 }
 
+const ten_per_metre = "drip,2000,0.1,1\ndrip,2000,5,50"
+
 test "one outlet matches the sum done on paper" {
   // The outlet is 10 m along. With q = 10 h and a loss of 0.1 q, 2 m of head gives 10 L/h.
-  catalog = tables("pipe,1,1\ndrip,100,100", "drip,2000,5,50")
+  catalog = tables("pipe,1,1\ndrip,100,100", ten_per_metre)
   solution = solved(one_row(10, 0, 1), catalog)
   expect solution.flows.size == 1 and (solution.flows[0] - 10.0).abs() < 0.000_01
   expect not solution.is_beyond_tables
@@ -71,7 +73,7 @@ test "closing a valve stops its row, and gives the others more" {
 test "a head or a flow past the end of its table is reported" {
   expect solved(one_row(10, -9)).is_beyond_tables
   expect not solved(one_row(10, -7)).is_beyond_tables
-  expect solved(one_row(10, 0, 1), tables("pipe,1,1\ndrip,5,5", "drip,2000,5,50")).is_beyond_tables
+  expect solved(one_row(10, 0, 1), tables("pipe,1,1\ndrip,5,5", ten_per_metre)).is_beyond_tables
 }
 
 test "a row that's far too long settles, uphill or down" {

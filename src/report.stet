@@ -1,6 +1,6 @@
 // The page for the farmer: a kit list, watering times, warnings, and where everything goes.
 import unicode
-import ./catalog { Catalog }
+import ./catalog { Catalog, Tube }
 import ./design { Design }
 import ./estimate { Caveat }
 import ./grid { Point }
@@ -73,7 +73,18 @@ fn warnings(design: Design, catalog: Catalog, network: Network, schedule: Schedu
     }
   }
 
+  for id, tube in catalog.tubes {
+    if schedule.turns.any(turn => turn.estimate.doubts.below_table.has(id)) {
+      found.push(table_start(tube))
+    }
+  }
+
   found
+}
+
+fn table_start(tube: Tube) -> Text {
+  outlets = tube.outlets else panic("only a drip line has heads below its table")
+  "The outlet table for {tube.name} starts at {outlets.flow.first_x()} m of head."
 }
 
 fn kit_list(design: Design, catalog: Catalog) -> Text {

@@ -235,3 +235,11 @@ pub fn high_tables(first_rows: Str = "") -> Catalog {
     "tube,spacing_cm,head_m,flow_lph\n{first_rows}16mm drip/30,30,10,1.90\n16mm drip/30,30,15,2.33",
   )
 }
+
+// These give the same flows as the sample tables, but `drip` is listed from a millimetre of head.
+pub fn low_tables() -> Catalog {
+  Catalog.parse(
+    sample_friction,
+    sample_outlets.replace("flow_lph\n", "flow_lph\n16mm drip/30,30,0.001,0.0012\n"),
+  )
+}

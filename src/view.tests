@@ -5,7 +5,8 @@ import ./design { Design, Settings }
 import ./grid { Direction, Point }
 import ./paper
 import ./samples {
-  Doodle, Ridges, Supplier, at, drip, facing, high_tables, lay, over_a_crest, terraces,
+  Doodle, Ridges, Supplier, at, drip, facing, high_tables, lay, low_tables, over_a_crest, terraces,
+  thin_pipe,
 }
 import ./saved
 import ./wording
@@ -507,7 +508,7 @@ test "every part of the panel is on screen, however many rows are short" {
     design.survey[at(5, 0)] = 20
   }
 
-  var editor = Editor.showing(design)
+  var editor = Editor.showing(design, low_tables())
   editor.session = ui.Session.new((80, each(24, 25, 30)))
   screen = editor.press("g")
   for part in ["FAILS", "Too little: row", "∘ valve closed", "× dry", "Suggested turns", "✗ 1. "] {
@@ -543,6 +544,46 @@ test "the verdict, both warnings and the turn are on screen together" {
   var editor = Editor.showing(over_a_crest(), high_tables())
   screen = editor.press("g")
   for part in ["PASSES at 82%", "Fed through a siphon", "a guess.", "✓ 1. 1 h 01 min: "] {
+    expect screen.contains(part)
+  }
+}
+
+test "on 80 by 24, each turn is on screen with its verdict and its warnings" (
+  ridges: Ridges,
+  supplier: Supplier,
+) {
+  var editor = Editor.showing(ridges.design(), supplier.tables().catalog())
+  _ = editor.app.report()
+  for index, turn in copy editor.app.suggestion?.turns else [] {
+    (screen, doubts) = (editor.press("g"), turn.estimate.doubts)
+    expect screen.contains(wording.verdict(turn.estimate))
+    expect screen.contains("{index + 1}. {wording.time(turn.minutes)}: ")
+    expect screen.contains("siphon") == not doubts.siphons.is_empty()
+    expect screen.contains("a guess.") == (doubts.caveat == :beyond_tables)
+  }
+}
+
+test "the fullest panel fits on 80 by 24, and a shorter one keeps the siphon longest" {
+  // Every other row climbs above the water, so each of the two valves fails in a turn of its own.
+  var design = over_a_crest()
+  design.survey[at(20, 20)] = 12
+  lay(edit design.pipework, at(0, 23), :south, 30, thin_pipe)
+  for y in 24..=53 {
+    lay(edit design.pipework, at(0, y), :east, 2 + y % 2 * 28, drip)
+  }
+
+  for y in [1, 2] {
+    lay(edit design.pipework, at(0, y), :west, 3, drip)
+    design.add_valve(at(-1, y))
+  }
+
+  rows = each(16..=26)
+  var editor = Editor.showing(design)
+  editor.session = ui.Session.new((80, rows))
+  screen = editor.press("gg")
+  if screen.contains("Some heads") { expect screen.contains("Fed through a siphon.") }
+  if rows < 24 { return }
+  for part in ["FAILS", "Too little: row", "∘ valve closed", "siphon.", "a guess.", "✗ 2. "] {
     expect screen.contains(part)
   }
 }
