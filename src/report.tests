@@ -3,8 +3,8 @@ import ./grid { Direction }
 import ./paper
 import ./plot { Plot }
 import ./samples {
-  Doodle, Ridges, Supplier, at, drip, facing, heights, high_tables, lay, one_row, over_a_crest,
-  pipe, terraces, wide_pipe, widest_pipe,
+  Doodle, Ridges, Supplier, at, drip, elbow, facing, heights, high_tables, lay, one_row,
+  over_a_crest, pipe, terraces, wide_pipe, widest_pipe,
 }
 import ./schedule
 
@@ -375,4 +375,24 @@ test "an outlet that's shut below its table's first row isn't a guess" {
   tables = paper.Tables { friction: "pipe,1,1\ndrip,500,1", outlets: "drip,30,0.5,0\ndrip,30,3,2" }
   expect_guesses_are_named(one_row(10, 4, 1), tables)
   expect warned(printed(one_row(10, 4, 1), tables.catalog()), "table").is_empty()
+}
+
+const line_warning = "- The heights are nearly in a line, so the ground is taken to be level across it. Enter one to the side."
+
+test "heights that are only along the main are said to be in a line" {
+  var design = elbow([(0, 0, 10), (0, 20, 9)])
+  if each(at(0, 10), at(1, 10), none) is some(middle) { design.survey[middle] = 9.5 }
+  page = printed(design)
+  expect page.contains("PASSES at 99%") and warned(page, "heights") == [line_warning]
+}
+
+test "a height to the side shows that the row climbs out of the water, and doesn't siphon" {
+  page = printed(elbow([(0, 0, 10), (0, 10, 9.5), (0, 20, 9), (20, 10, 12.5)]))
+  expect page.contains("FAILS at 0%") and page.contains("as high as the water: row 1.")
+  expect warned(page, "heights").is_empty() and not page.contains("siphon")
+}
+
+test "one height isn't a line" {
+  expect warned(printed(elbow([(0, 0, 10)])), "heights")
+    == ["- With fewer than two heights, the ground is taken to be level."]
 }

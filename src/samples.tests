@@ -101,6 +101,14 @@ pub fn over_a_crest(main: TubeId = thin_pipe) -> Design {
   design
 }
 
+// A main runs 10 m south, to a row that runs 20 m east.
+pub fn elbow(spots: [(Int, Int, Height)]) -> Design {
+  var design = Design { tank: at(0, 0), survey: heights(spots) }
+  lay(edit design.pipework, at(0, 0), :south, 10, pipe)
+  lay(edit design.pipework, at(0, 10), :east, 20, drip)
+  design
+}
+
 // A random search found that the flows don't settle with these tables, on this cliff.
 pub fn absurd() -> (Design, Catalog) {
   friction = """

@@ -5,8 +5,8 @@ import ./design { Design, Settings }
 import ./grid { Direction, Point }
 import ./paper
 import ./samples {
-  Doodle, Ridges, Supplier, at, drip, facing, high_tables, lay, low_tables, over_a_crest, terraces,
-  thin_pipe,
+  Doodle, Ridges, Supplier, at, drip, elbow, facing, high_tables, lay, low_tables, over_a_crest,
+  terraces, thin_pipe,
 }
 import ./saved
 import ./wording
@@ -586,4 +586,10 @@ test "the fullest panel fits on 80 by 24, and a shorter one keeps the siphon lon
   for part in ["FAILS", "Too little: row", "∘ valve closed", "siphon.", "a guess.", "✗ 2. "] {
     expect screen.contains(part)
   }
+}
+
+test "the title says that the heights are in a line, until there's one to the side" {
+  var editor = Editor.showing(elbow([(0, 0, 10), (0, 10, 9.5), (0, 20, 9)]))
+  expect editor.press("").lines()[0].contains("· heights in a line")
+  expect not editor.press("{south(10)}{east(20)}h12.5\r").contains("in a line")
 }
