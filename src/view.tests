@@ -3,10 +3,11 @@ import ./camera { Camera, Zoom }
 import ./catalog { Catalog }
 import ./design { Design, Settings }
 import ./grid { Direction, Point }
+import ./ground { Metres, Survey }
 import ./paper
 import ./samples {
-  Doodle, Ridges, Supplier, at, drip, elbow, facing, high_tables, lay, low_tables, over_a_crest,
-  terraces, thin_pipe,
+  Doodle, Near, Ridges, Supplier, at, drip, elbow, facing, high_tables, lay, low_tables,
+  over_a_crest, terraces, thin_pipe,
 }
 import ./saved
 import ./wording
@@ -592,4 +593,30 @@ test "the title says that the heights are in a line, until there's one to the si
   var editor = Editor.showing(elbow([(0, 0, 10), (0, 10, 9.5), (0, 20, 9)]))
   expect editor.press("").lines()[0].contains("· heights in a line")
   expect not editor.press("{south(10)}{east(20)}h12.5\r").contains("in a line")
+}
+
+// Whether heights at these points tell the program of an even slope that falls this way.
+fn shows_slope(points: [Point], direction: Direction) -> Bool {
+  survey: Survey =
+    Map.of(points, point => (point, Metres.units(-point.x * direction.dx - point.y * direction.dy)))
+  terrain = Ground(survey)
+  [at(900, 0), at(0, 900)].all(far => {
+    terrain.height_mm(far.place()) == -10 * (far.x * direction.dx + far.y * direction.dy)
+  })
+}
+
+test "the agent is told exactly when her heights would miss an even slope" (
+  spots: List<(Near, Near)>,
+  stretch: Near,
+  skew: Near,
+  direction: Direction,
+) {
+  points = spots.first_items(6).map(((x, y)) => at(x * (1 + stretch * 2), x * skew + y))
+  design = facing(Design { survey: Map.of(points, point => (point, 0)) }, direction)
+  is_missed = not Direction.all.all(way => shows_slope(design.survey.keys(), way))
+  var editor = Editor.showing(design)
+  (page, is_line) = (editor.app.report(), is_missed and design.survey.size >= 2)
+  expect page.contains("the ground is taken to be level") == is_missed
+  expect page.contains("nearly in a line") == is_line
+  expect editor.press("").contains("· heights in a line") == is_line
 }
