@@ -2,8 +2,6 @@
 
 ## Open questions
 - The water level falls as the tank drains. Every estimate uses the one depth that the agent enters.
-- Should the report warn if the heights are in a line, or nearly so? The ground across that line is
-  taken to be level, and there's only a warning with fewer than two heights.
 
 ## Rules that must always hold
 1. An outlet above the tank's water level is always shown dry.
@@ -28,6 +26,9 @@ Drawing
 The estimate
 - The ground is the best plane through the heights, bent to pass through each. Heights that are in
   a line give no slope across it, and with one or none the ground is level.
+- Two or more heights are in a line if their distance from the best line through them is under 1 m,
+  and under a fifth of their distance along it from their middle, both as a root mean square. So two
+  always are. The report and the title bar then say so.
 - The water level is the ground at the tank, plus the stand, plus the depth of water.
 - An outlet is also dry if it's exactly at the water level, beyond ground that high, or not joined
   to the tank. One that isn't joined is in no group.

@@ -14,7 +14,7 @@ pub type Survey = Map<Point, Height>
 
 // All in metres.
 data Sample { x: F64, y: F64, height: F64 }
-data Plane { center: Sample, slope_x: F64, slope_y: F64 }
+data Plane { center: Sample, slope_x: F64, slope_y: F64, is_line: Bool = false }
 
 pub type Ground { plane: Plane, residuals: List<Sample> }
 
@@ -40,6 +40,9 @@ pub fn Ground.height_mm(self, place: Place) -> Int {
   height = @plane.height(x, y) + @residual(x, y)
   (height * 1000.0).round().to_int() else panic("heights and distances are bounded")
 }
+
+// Whether there are two or more heights, but they give no slope across their line.
+pub fn Ground.is_from_line(self) -> Bool { @plane.is_line }
 
 // Weights each surveyed point by the inverse square of its distance.
 fn Ground.residual(self, x: F64, y: F64) -> F64 {
@@ -90,7 +93,12 @@ fn fit_plane(samples: [Sample]) -> Plane {
   // turn a small bump into a cliff.
   is_line = spread_across < 1.0 and spread_across * 25.0 < spread_along
   across = if is_line { 0.0 } else { mean(turned, s => s.y * s.height) / spread_across }
-  Plane { center, slope_x: along * cos - across * sin, slope_y: along * sin + across * cos }
+  Plane {
+    center,
+    slope_x: along * cos - across * sin,
+    slope_y: along * sin + across * cos,
+    is_line,
+  }
 }
 
 fn mean(samples: [Sample], value: fn(Sample) -> F64) -> F64 {

@@ -30,3 +30,13 @@ test "the ground passes through every height entered" (heights: List<(Point, Hei
   for point, height in survey { expect ground.height_mm(point.place()) == height.units * 10 }
   _ = ground.height_mm(far.place())
 }
+
+test "heights are in a line if they're within a metre of it, and a fifth of their spread along it" {
+  // These are 0.94 m from their line, and then 1.41 m.
+  expect surveyed([(0, 0, 0), (90, 0, 0), (45, 2, 0)]).is_from_line()
+  expect not surveyed([(0, 0, 0), (90, 0, 0), (45, 3, 0)]).is_from_line()
+
+  // These are 0.5 m from their line, and spread 3 m along it, and then 2 m.
+  expect surveyed([(0, 0, 0), (6, 0, 0), (0, 1, 0), (6, 1, 0)]).is_from_line()
+  expect not surveyed([(0, 0, 0), (4, 0, 0), (0, 1, 0), (4, 1, 0)]).is_from_line()
+}

@@ -4,6 +4,7 @@ import ./catalog { Catalog, Tube }
 import ./design { Design }
 import ./estimate { Caveat }
 import ./grid { Point }
+import ./ground { Ground }
 import ./kit
 import ./network { Network }
 import ./schedule { Schedule }
@@ -37,6 +38,12 @@ fn warnings(design: Design, catalog: Catalog, network: Network, schedule: Schedu
   if network.outlets.is_empty() { found.push("There are no outlets yet.") }
   if design.survey.size < 2 {
     found.push("With fewer than two heights, the ground is taken to be level.")
+  }
+
+  if Ground(design.survey).is_from_line() {
+    found.push(
+      "The heights are nearly in a line, so the ground is taken to be level across it. Enter one to the side."
+    )
   }
 
   (outlets, plot) = (network.outlets, design.plot)

@@ -18,6 +18,7 @@ test "the whole report for three terraces" {
   expect printed(terraces(3, 10, 1)) == """
     WARNINGS
     - These figures come from the sample tables, and not a supplier's.
+    - The heights are nearly in a line, so the ground is taken to be level across it. Enter one to the side.
 
     KIT LIST
        1  Tank of 1,000 L, on a 1.50 m stand

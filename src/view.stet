@@ -44,6 +44,7 @@ fn title(app: App) -> Text {
   var text = " Drip kit designer"
   if app.design.plot.is_enclosed() { text.add(" · {app.design.plot.area().with_commas()} m²") }
   if app.catalog.is_sample { text.add(" · sample tables") }
+  if Ground(app.design.survey).is_from_line() { text.add(" · heights in a line") }
   text
 }
 
