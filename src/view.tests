@@ -620,3 +620,12 @@ test "the agent is told exactly when her heights would miss an even slope" (
   expect page.contains("nearly in a line") == is_line
   expect editor.press("").contains("· heights in a line") == is_line
 }
+
+test "p does nothing on the help page, and quits and prints on the kit page" {
+  var editor = Editor()
+  help = editor.press("?")
+  expect editor.press("p") == help and not editor.session.has_quit()
+  expect not editor.app.prints_on_exit and not help.contains("p quit")
+  _ = editor.press("{escape}kp")
+  expect editor.session.has_quit() and editor.app.prints_on_exit
+}
