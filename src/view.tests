@@ -629,3 +629,15 @@ test "p does nothing on the help page, and quits and prints on the kit page" {
   _ = editor.press("{escape}kp")
   expect editor.session.has_quit() and editor.app.prints_on_exit
 }
+
+test "no key that the help explains quits from there, and a page offers just those that do" {
+  is_help = each(true, false)
+  var editor = Editor()
+  lines = editor.press(if is_help { "?" } else { "k" }).lines().map(line => copy line)
+  key = Char(u8(each(33..127)))
+  _ = editor.press("{key}")
+  has_quit = editor.session.has_quit()
+  expect has_quit == lines[lines.size - 1].contains(" {key} quit")
+  expect has_quit == editor.app.prints_on_exit and editor.app.revision == 0
+  if is_help { expect not has_quit }
+}
