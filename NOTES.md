@@ -58,6 +58,7 @@ The estimate
 The kit and the times
 - A joint is a point where a tube ends, turns, branches or changes, or that has a valve or the tank.
   Lengths are exact, with nothing for offcuts.
+- On the kit page, p quits and prints the report. On the help page it does nothing.
 - The agent chooses the day's water, in litres per outlet.
 - Every valve with outlets is in a suggested turn. One that fails by itself gets a turn of its own.
   If that leaves the rows of a valve on its way short, and that valve passes by itself, it gets a

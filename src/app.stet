@@ -10,6 +10,8 @@ import ./pen { Pen }
 import ./report
 import ./schedule { Schedule }
 
+pub data Page { lines: List<Text>, can_print: Bool }
+
 pub type App {
   // The state is copied for every key, so anything large is Frozen.
   pub readonly catalog: Frozen<Catalog>,
@@ -28,8 +30,8 @@ pub type App {
   pub readonly cursor: Point,
   pub camera: Camera,
   pub readonly pen: Pen? = none,
-  // The lines of the report or the help, while that covers the map.
-  pub page: Frozen<List<Text>>? = none,
+  // The report or the help, while that covers the map.
+  pub page: Frozen<Page>? = none,
   pub prints_on_exit: Bool = false,
   pub form: Form? = none,
   // What the last key did, or why it was refused.
@@ -128,8 +130,8 @@ pub fn App.report(edit self) -> Text {
   report.report(@design, @catalog, @network, suggestion)
 }
 
-pub fn App.open_page(edit self, text: Str) {
-  @page = Frozen.of(text.lines().map(line => copy line))
+pub fn App.open_page(edit self, text: Str, can_print: Bool) {
+  @page = Frozen.of(Page { lines: text.lines().map(line => copy line), can_print })
 }
 
 fn App.suggest(edit self) -> Frozen<Schedule> {

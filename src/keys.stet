@@ -82,13 +82,13 @@ fn command(edit app: App, key: Key) {
     :char('o') => app.turn_valve()
     :char('a') => app.open_all()
     :char('g') => app.next_turn()
-    :char('k') => app.open_page(app.report())
+    :char('k') => app.open_page(app.report(), can_print: true)
     :char('b') => app.add_corner()
     :char('h') => app.open_form(:height)
     :delete | :backspace => app.delete_mark()
     :char('u') => app.undo()
     :char('U') => app.redo()
-    :char('?') => app.open_page(help)
+    :char('?') => app.open_page(help, can_print: false)
     :char('q') => ui.quit()
     else => {}
   }

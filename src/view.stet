@@ -25,11 +25,12 @@ pub fn show(edit app: App) {
 }
 
 fn text_page(edit app: App) {
-  lines = copy app.page else return
-  ui.scroll_list("page", lines.size, index => ui.text(lines[index]))
-  ui.label("arrows scroll  p quit and print the kit list  Esc back", style: Style { dim: true })
+  page = copy app.page else return
+  ui.scroll_list("page", page.lines.size, index => ui.text(page.lines[index]))
+  offer = if page.can_print { "p quit and print the kit list  " } else { "" }
+  ui.label("arrows scroll  {offer}Esc back", style: Style { dim: true })
   if ui.is_pressed(:escape) or ui.is_pressed(:char('q')) { app.page = none }
-  if ui.is_pressed(:char('p')) {
+  if page.can_print and ui.is_pressed(:char('p')) {
     app.prints_on_exit = true
     ui.quit()
   }
