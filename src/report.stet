@@ -29,6 +29,17 @@ pub fn report(design: Design, catalog: Catalog, network: Network, schedule: Sche
 }
 
 fn warnings(design: Design, catalog: Catalog, network: Network, schedule: Schedule) -> List<Text> {
+  // What holds of any turn's tables is said, whatever else is.
+  claim every turn in schedule.turns {
+    if turn.estimate.doubts.caveat is some(caveat) { result.has(caveat.message) }
+  }
+
+  claim every id, tube in catalog.tubes {
+    if any turn in schedule.turns { turn.estimate.doubts.below_table.has(id) } {
+      result.has(table_start(tube))
+    }
+  }
+
   var found = List<Text>()
   if catalog.is_sample {
     found.push("These figures come from the sample tables, and not a supplier's.")

@@ -397,3 +397,30 @@ test "one height isn't a line" {
   expect warned(printed(elbow([(0, 0, 10)])), "heights")
     == ["- With fewer than two heights, the ground is taken to be level."]
 }
+
+test "a turn that's beyond the tables is warned of, though the first one isn't" {
+  var design = Design { tank: at(0, 0), survey: heights([(0, 0, 20), (15, 0, 20), (0, 50, 10)]) }
+  lay(edit design.pipework, at(0, 0), :south, 50, pipe)
+  for y in [2, 50] {
+    lay(edit design.pipework, at(0, y), :east, 1, pipe)
+    lay(edit design.pipework, at(1, y), :east, 15, drip)
+    design.add_valve(at(1, y))
+  }
+
+  page = printed(design)
+  expect section(page, "WATERING TIMES")[1..3]
+    is [["1", "33 min", _, _, _, "A"], ["2", "15 min", _, _, _, "B"]]
+  expect warned(page, "the tables") == [beyond_warning] and not page.contains("starts at")
+}
+
+test "the warnings are the same whichever turn comes first" (ridges: Ridges, supplier: Supplier) {
+  var design = ridges.design()
+  design.settings.tank_litres = 15
+  catalog = supplier.tables().catalog()
+  network = Network(design, catalog)
+  plan = schedule.suggest(network, catalog, design.settings)
+  for first in 1..plan.turns.size {
+    rotated = Schedule { turns: plan.turns[first..] + plan.turns[..first] }
+    expect warnings(design, catalog, network, rotated) == warnings(design, catalog, network, plan)
+  }
+}
