@@ -128,3 +128,9 @@ test "a very steep outlet table is still met closely" {
     tables("pipe,1,1\ndrip,1,1.1\ndrip,2,1.8\ndrip,3,3.9", "drip,50,0.01,3.64\ndrip,50,0.03,3.64")
   expect_consistent(one_row(30, 0, 1), catalog)
 }
+
+test "of two equal suctions, the northern is the worse, though it's further east" {
+  north = Suction { head: -0.1, place: Place { x: 500, y: 0 } }
+  south = Suction { head: -0.1, place: Place { x: 0, y: 500 } }
+  expect north.rank() < south.rank() and Suction { ..south, head: -0.2 }.rank() < north.rank()
+}
