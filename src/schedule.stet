@@ -92,6 +92,10 @@ pub fn suggest(network: Network, catalog: Catalog, settings: Settings) -> Schedu
 
 // Whether an outlet that the route feeds gets less than its day's water from these turns.
 fn leaves_short(turns: [Turn], route: [ValveId], network: Network, daily: Dose) -> Bool {
+  claim result == any i, outlet in network.outlets {
+    (any id in route { outlet.valve == id }) and not is_watered(i, turns, daily)
+  }
+
   for i, outlet in network.outlets {
     if outlet.valve is some(valve) and route.has(valve) and not waters(turns, i, daily) {
       return true

@@ -1,5 +1,5 @@
 import ./design { Design }
-import ./samples { Doodle, at, drip, lay, one_row, terraces }
+import ./samples { Doodle, at, drip, heights, lay, one_row, pipe, terraces }
 
 fn planned(design: Design) -> (Network, Schedule) {
   network = Network(design, Catalog.sample())
@@ -110,6 +110,10 @@ test "no outlet goes short if opening just the valves on its way would pass" (do
 }
 
 test "nor does one on a slope, wherever the valves are" {
+  expect_none_needlessly_short(each_slope())
+}
+
+fn each_slope() -> Design {
   var design = terraces(3, 3, each(-0.5, 0.5, 2, 4))
   design.settings.share = each(80, 95)
   for y in [2, 4, 6] {
@@ -117,5 +121,52 @@ test "nor does one on a slope, wherever the valves are" {
     if each(true, false) { design.add_valve(at(0, y - 1)) }
   }
 
-  expect_none_needlessly_short(design)
+  design
 }
+
+test "a valve gets no extra turn for a short row that's beyond it" {
+  var design = Design { tank: at(0, 0), survey: heights([(0, 0, 10), (15, 0, 10), (0, 10, 11.5)]) }
+  lay(edit design.pipework, at(0, 0), :south, 10, pipe)
+  for y in [1, 9] {
+    design.add_valve(at(0, y))
+    lay(edit design.pipework, at(0, y + 1), :east, 15, drip)
+  }
+
+  (network, schedule) = planned(design)
+  expect groups(design) == ["tap A B"] and schedule.short_rows(network, 0.5) == [1]
+  turn = schedule.turns[0]
+  expect not turn.estimate.passes and turn.estimate.percent() == 53 and turn.minutes == 49
+}
+
+// A turn is opened for a valve if that has outlets, and none beyond it is open. A valve that's on
+// the way to another needs no such turn, unless the turns that fail leave its route short.
+fn expect_no_needless_turn(design: Design) {
+  (network, schedule) = planned(design)
+  feeding = Set.of(network.outlets.filter_map(outlet => outlet.valve)).keys()
+  failing = schedule.turns.filter(turn => not turn.estimate.passes)
+  for valve in feeding {
+    beyond = feeding.filter(other => network.route(other)[1..].has(valve))
+    opening = schedule.turns.filter(turn => turn.valves.has(valve))
+    if beyond.is_empty() { expect opening.size == 1 }
+    if beyond.is_empty() or opening.all(turn => beyond.any(id => turn.valves.has(id))) { continue }
+
+    // Its extra turn passes, and is the only one of its turns that does.
+    passing = opening.filter(turn => turn.estimate.passes)
+    expect passing is [extra] and not beyond.any(id => extra.valves.has(id))
+    expect opening.count(turn => not beyond.any(id => turn.valves.has(id))) == 1
+    var is_needed = false
+    for i, outlet in network.outlets {
+      ml_minutes = failing.sum(turn => (turn.estimate.flows[i] else 0) * (turn.minutes else 0))
+      is_on_route = outlet.valve is some(own) and network.route(valve).has(own)
+      if is_on_route and ml_minutes < design.settings.daily_litres.units * 600 { is_needed = true }
+    }
+
+    expect is_needed
+  }
+}
+
+test "a valve gets an extra turn only if its own route would go short" (doodle: Doodle) {
+  expect_no_needless_turn(doodle.design())
+}
+
+test "and so on a slope, wherever the valves are" { expect_no_needless_turn(each_slope()) }
