@@ -34,10 +34,14 @@ Build it with `stet build`. It wants a terminal of at least 80 by 24.
 The design is saved as you draw. The panel says what to do next, and `?` explains the keys.
 
 1. Move with the arrows (5 m with Shift), and press `b` at each corner of the plot.
-2. Press `h` to enter a few ground heights, `t` to place the tank, and `s` for its stand and size.
+2. Press `h` to enter a few ground heights that aren't in a line, `t` to place the tank, and `s` for
+   its stand and size.
 3. Press `p` for a main pipe or `d` for a drip line, trace it with the arrows, and press Enter.
    `r` lays the last one again, `v` adds a valve, `x` erases and `u` undoes.
 4. Press `g` to step through the suggested groups of valves, and `k` for the kit list and times.
+
+A turn can pass on a guess, so read the warnings before you sell the kit. They say if rows are fed
+through a siphon, if a head or a flow is beyond the tables, and if the heights are in a line.
 
 ## Tables
 The built-in tables are samples that describe no real product. For a real kit, give your supplier's,
@@ -48,6 +52,7 @@ in the same form as those in tables/:
 The friction table has the columns `tube,flow_lph,loss_m_per_100m`, and the outlet table has
 `tube,spacing_cm,head_m,flow_lph`. Each tube's rows go in rising order. Every tube is in the friction
 table. One that's in the outlet table too is a drip line, and the rest are main pipes.
+An outlet table should start below the tank's head, or the flows are a guess.
 
 ## What's proved
 The numbers are those of the rules in NOTES.md. Each proof is about the program's estimate, and not
@@ -73,13 +78,21 @@ a real field, and says nothing of a call that panics or never ends.
    long enough to give each of them its day's water. Every outlet is in a row, and a row is counted
    as short exactly when the turns together leave one of its outlets short.
    *Only tested:* that the turns are few, that no outlet goes short if opening just the valves on
-   its way would pass, and printing the times, the valves and the short rows. A test follows the
-   printed page as a farmer would.
+   its way would pass, that a valve gets an extra turn only if its own route would go short, and
+   printing the times, the valves and the short rows. A test follows the printed page as a farmer would.
 5. **The file.** Every change to the design in the editor, including an undo or a redo, makes a
    save due, and it stays due until a save of that design has succeeded. Nothing else writes a file,
    and there's no save unless the file was read as a design or was missing.
    *Only tested:* that a save that's due is made, soon and on leaving, that it opens as it was left,
    and that it copes with power cuts, a failing disk, a closed terminal and a second editor.
+6. **Siphons.** A row is counted as fed through a siphon exactly when one was found on the way to
+   one of its outlets, in any turn.
+   *Only tested:* finding the siphons and the worst place, and printing the warning.
+7. **Beyond the tables.** If any turn was found to be beyond the tables, the report's list of warnings
+   says so, whatever else is in it. It also says where the table starts, for each tube that was
+   found to be below it in any turn.
+   *Only tested:* finding those heads and flows, the first row's head, that there's no warning
+   without cause, and printing the list.
 
 It's also proved that the outlets, the flows and the suggested turns that the editor holds are never
 out of date: they're always worked out from the present design and the valves that are closed now.
@@ -90,6 +103,9 @@ Besides what's named above:
 - The flows are checked against the tables on generated layouts, but not against a real field.
 - The outlets, their valves and the joints are compared with a slow version in src/paper.tests, on
   generated fields that face every way. It shares the program's estimate of the ground.
+- So are the warnings of siphons and of the tables, in the report and the panel, with generated
+  tables too. It works out the heads from the program's flows.
+- The warning that the heights are in a line is given just when they'd miss an even slope.
 - Reading the tables, the forms, the panel and the report's other warnings.
 
 ## What's checked as it runs
