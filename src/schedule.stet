@@ -78,6 +78,7 @@ pub fn suggest(network: Network, catalog: Catalog, settings: Settings) -> Schedu
 
     if not leaves_short(turns, route, network, settings.daily_litres) { continue }
     alone = Turn(network, catalog, settings, route)
+    prove has_whole_routes(alone.valves, network.valves)
     if alone.estimate.passes and not join(edit turns, route, network, catalog, settings) {
       turns.push(alone)
     }
