@@ -84,6 +84,7 @@ pub fn suggest(network: Network, catalog: Catalog, settings: Settings) -> Schedu
     }
   }
 
+  // Each outlet's own valve is in a turn, and with it the rest of its route.
   prove every outlet in network.outlets {
     if outlet.valve is some(valve) { opens(turns, valve) }
   }
