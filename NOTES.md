@@ -1,18 +1,19 @@
 # Notes
 
 ## Open questions
-- The water level falls as the tank drains. Every estimate uses the one depth that the agent enters.
+None.
 
 ## Rules that must always hold
-1. An outlet above the tank's water level is always shown dry.
-2. A group of valves passes only if its weakest outlet reaches the chosen share of its strongest.
-   So a group with a dry outlet never passes.
+1. An outlet above the tank's water level is always shown dry. That's the level on show, low or full.
+2. A group of valves passes only if its weakest outlet reaches the chosen share of its strongest,
+   with the tank both full and low. So a group with a dry outlet never passes.
 3. The kit list has exactly one fitting for every drawn joint.
-4. If I water for the printed times, every outlet gets its day's water, or its row is named.
+4. If I water and refill as printed, every outlet gets its day's water, or its row is named.
 5. My drawing is never lost: it opens as I left it, and a file that can't be read is left alone.
-6. If a row's water depends on a siphon in any suggested turn, the report names the row.
-7. If any turn reads an outlet's flow from outside its table, the report says so, whatever else it
-   warns of.
+6. If a row's water depends on a siphon in any suggested turn, full or low, the report names the row.
+7. If any turn reads an outlet's flow from outside its table, full or low, the report says so,
+   whatever else it warns of.
+8. If I water and refill as printed, the water never falls below low.
 
 ## Other rules
 Drawing
@@ -30,6 +31,13 @@ The estimate
   and under a fifth of their distance along it from their middle, both as a root mean square. So two
   always are. The report and the title bar then say so.
 - The water level is the ground at the tank, plus the stand, plus the depth of water.
+- The tank has straight sides. It's full at the entered depth, where it holds its size, and low once
+  the water has dropped by the fall. With a fall of 0 it's kept topped up, so the two are the same.
+- A group's percentage is the lesser of full and low. A warning is given if it holds at either, and
+  a siphon's worst place is the worst at either.
+- The map starts with the tank low, and w switches it. Colors, dry marks, the legend, the panel's
+  flows and short rows, and the status line follow that. The verdict, warnings, turns and report
+  don't. With no fall, the title names no level, and w only says how to set one.
 - An outlet is also dry if it's exactly at the water level, beyond ground that high, or not joined
   to the tank. One that isn't joined is in no group.
 - Tubes lie on the ground and run full. Fittings, filters and air in the pipes cost no head.
@@ -63,14 +71,31 @@ The kit and the times
 - Every valve with outlets is in a suggested turn. One that fails by itself gets a turn of its own.
   If that leaves the rows of a valve on its way short, and that valve passes by itself, it gets a
   passing turn too, so its rows run in both. The turns are few, but may not be the fewest.
-- A turn lasts until its weakest outlet has given the day's water. One that fails is timed for an
-  outlet at the chosen share. The report names the rows that end the day short.
+- A turn lasts the fewest whole minutes that give each of its outlets the day's water. One that fails
+  is timed for an outlet that gives, at each level, the chosen share of the strongest. The report
+  names the rows that end the day short.
 - A row with no valve of its own runs in every turn that passes through it, and the report says so.
 
+A tank with a fall
+- The day starts full, and each turn starts where the last left off.
+- Between low and full, each outlet's flow is read by a straight line in depth. Each minute runs at
+  the flows for the depth at its start, and the tank loses what they give.
+- In naming short rows, an outlet that gives nothing when low gets nothing from that turn.
+- A turn that gives nothing when low has the time "no water", and uses none. So does one whose first
+  minute would take a full tank below low, even if it passes, and the report warns of that one.
+- A refill makes the tank full. If a turn would take the water below low, there's a refill before it,
+  unless the tank is full. If it still would, it pauses for one before each minute that would.
+  Times leave out the pauses.
+- The report gives the depth at each turn's end, the flows when low, and the refills in litres,
+  rounded up. The panel counts the refills. With no fall there's none of that, and the report only
+  warns if the day takes more than the tank holds.
+
 The file
-- A new design has a 1,000 L tank on a 1.5 m stand with 0.5 m of water, a share of 80%, and 0.5 L
-  per outlet per day. Its file is made at the first change.
-- Which valves are closed isn't saved, and nor is the undo history or the choice of tables.
+- A new design has a 1,000 L tank on a 1.5 m stand with 0.5 m of water, no fall, a share of 80%, and
+  0.5 L per outlet per day. Its file is made at the first change.
+- A fall below zero or above the depth is refused, in the form or a file. A file without one has 0.
+- Which valves are closed isn't saved, and nor is the level on show, the undo history or the choice
+  of tables.
 - A design that names a tube that isn't in the tables isn't opened.
 - If a save fails, or another program has changed the file, the title says NOT SAVED. If that's
   still so on leaving, the design is printed, and the exit code is 1.
