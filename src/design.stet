@@ -13,14 +13,16 @@ pub type Dose = Litres where 0 < it <= 1000
 pub data Settings {
   // From the ground to the bottom of the tank.
   stand: Rise = 1.5,
-  // From the bottom of the tank to the surface of the water.
+  // From the bottom of the tank to the surface of the water, when it's full.
   water_depth: Rise = 0.5,
   tank_litres: Capacity = 1000,
   // The share of a group's strongest outlet that its weakest has to reach.
   share: Percent = 80,
   // What each outlet has to deliver in a day.
   daily_litres: Dose = 0.5,
-}
+  // How far the water drops before a refill. It's 0 for a tank that's kept topped up.
+  fall: Rise = 0,
+} where fall <= water_depth, "the fall can't be more than the depth of water"
 
 pub data Design {
   plot: Plot = Plot {},

@@ -27,6 +27,7 @@ pub fn Form.new(topic: Topic, design: Design, at: Point) -> Form {
       Field { label: "Tank size (L)", current: "{settings.tank_litres}" },
       Field { label: "Weakest outlet's share (%)", current: "{settings.share}" },
       Field { label: "Water per outlet per day (L)", current: "{settings.daily_litres}" },
+      Field { label: "Fall before a refill (m)", current: "{settings.fall}" },
     ]
   }
 
@@ -38,17 +39,27 @@ pub fn Form.apply(self, take design: Design, at: Point) -> Design {
   match (@topic, @fields[..]) {
     (:height, [height]) =>
       design.survey[at] = Height.of(height.decimal<Metres>()) else height.refuse("-9999 to 9999")
-    (:settings, [stand, depth, size, share, daily]) => design.settings = Settings {
-      stand: Rise.of(stand.decimal<Metres>()) else stand.refuse("0 to 100"),
-      water_depth: Rise.of(depth.decimal<Metres>()) else depth.refuse("0 to 100"),
-      tank_litres: Capacity.of(size.whole()) else size.refuse("1 to 1000000"),
-      share: Percent.of(share.whole()) else share.refuse("1 to 100"),
-      daily_litres: Dose.of(daily.decimal<Litres>()) else daily.refuse("0.01 to 1000"),
+    (:settings, [stand, depth, size, share, daily, fall]) => {
+      stand_height = Rise.of(stand.decimal<Metres>()) else stand.refuse("0 to 100")
+      water_depth = Rise.of(depth.decimal<Metres>()) else depth.refuse("0 to 100")
+      design.settings = Settings {
+        stand: stand_height,
+        water_depth,
+        tank_litres: Capacity.of(size.whole()) else size.refuse("1 to 1000000"),
+        share: Percent.of(share.whole()) else share.refuse("1 to 100"),
+        daily_litres: Dose.of(daily.decimal<Litres>()) else daily.refuse("0.01 to 1000"),
+        fall: fall.within_depth(water_depth),
+      }
     }
     else => panic("a form keeps the fields that it was made with")
   }
 
   design
+}
+
+fn Field.within_depth(self, depth: Rise) -> Rise {
+  fall = @decimal<Metres>()
+  if 0 <= fall <= depth { fall } else { @refuse("0 to {depth}, the depth of water") }
 }
 
 fn Field.whole(self) -> Int { @answer().to_int() else @refuse("a whole number") }

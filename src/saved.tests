@@ -2,7 +2,7 @@ import ./samples { Doodle, one_row }
 
 const small = `{"corners":[],"heights":[{"at":{"x":0,"y":0},"height":0.00},{"at":{"x":5,"y":0},"height":-0.25}],`
   + `"tank":{"x":0,"y":0},`
-  + `"settings":{"stand":1.50,"water_depth":0.50,"tank_litres":1000,"share":80,"daily_litres":0.50},`
+  + `"settings":{"stand":1.50,"water_depth":0.50,"tank_litres":1000,"share":80,"daily_litres":0.50,"fall":0.00},`
   + `"runs":[{"tube":"16mm drip/30","from":{"x":0,"y":0},"toward":"east","metres":5}],"valves":[]}`
 
 fn reason(contents: Str) -> Text {
@@ -40,4 +40,13 @@ test "a file with a loop is refused" {
   })
 
   expect reason(small.replace(`"runs":[`, `"runs":[` + sides.join(""))).contains("loop")
+}
+
+test "a file from before there was a fall has none" {
+  expect decode(small.replace(`,"fall":0.00`, ""), Catalog.sample()) == one_row(5, -0.25)
+}
+
+test "a file's fall is from zero to the depth" {
+  expect reason(small.replace(`"fall":0.00`, `"fall":0.50`)) == ""
+  expect reason(small.replace(`"fall":0.00`, `"fall":` + each("0.51", "-0.01"))).contains("fall")
 }

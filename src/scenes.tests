@@ -127,3 +127,10 @@ test "a table that's missing or wrong is refused" with scenarios {
     expect refused.exit_code == 1 and refused.stderr.contains("can't use the outlet table: ")
   })
 }
+
+test "the fall is still there when the file is opened again" with scenarios {
+  scenarios.run(main.main, autostart: false, () => {
+    draw("s\t1.2\t\t\t\t1.15\r")
+    press(start_command("plot.json", has_terminal: true), "s", "1.15")
+  })
+}

@@ -641,3 +641,24 @@ test "no key that the help explains quits from there, and a page offers just tho
   expect has_quit == editor.app.prints_on_exit and editor.app.revision == 0
   if is_help { expect not has_quit }
 }
+
+// Opens the settings, and answers just the depth and the fall.
+fn set_fall(fall: Str, depth: Str = "") -> Text { "s\t{depth}\t\t\t\t{fall}\r" }
+
+test "the form refuses a fall below zero or above the depth" {
+  var editor = Editor()
+  screen = editor.press(set_fall(each("1.21", "-0.01", "101"), "1.2"))
+  expect screen.contains("Fall before a refill (m) must be 0 to 1.20")
+  expect editor.app.design.settings == Settings {}
+}
+
+test "the depth can't go below the fall, unless the fall is lowered with it" {
+  var editor = Editor()
+  _ = editor.press(set_fall("1.2", "1.2"))
+  expect editor.press(set_fall("", "1")).contains("must be 0 to 1.00")
+  expect editor.app.design.settings == Settings { water_depth: 1.2, fall: 1.2 }
+  _ = editor.press("0.9\r")
+  expect editor.app.design.settings == Settings { water_depth: 1, fall: 0.9 }
+  _ = editor.press("u")
+  expect editor.app.design.settings.fall == 1.2
+}
