@@ -53,7 +53,7 @@ pub type App {
   }
   // An outlet above the water is always rated dry.
   claim every i, outlet in @network.outlets {
-    if is_above_water(outlet, @network) { @estimate.shades.get(i) == :dry }
+    if is_above_water(outlet, @network, :full) { @estimate.shades.get(i) == :dry }
   }
   // A save is due when the revision has moved on, so no change to the design may leave it behind.
   claim every method {
@@ -80,7 +80,7 @@ fn estimate_for(
   closed: Set<Point>,
   share: Percent,
 ) -> Estimate {
-  Estimate(network, catalog, open_valves(network, closed), share)
+  Estimate(network, catalog, open_valves(network, closed), share, :full)
 }
 
 fn open_valves(network: Network, closed: Set<Point>) -> List<Bool> {

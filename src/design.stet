@@ -24,6 +24,9 @@ pub data Settings {
   fall: Rise = 0,
 } where fall <= water_depth, "the fall can't be more than the depth of water"
 
+// How much water is in the tank. It's low once the water has dropped by the fall.
+pub type Level = full | low
+
 pub data Design {
   plot: Plot = Plot {},
   survey: Survey = Map(),
@@ -44,17 +47,24 @@ pub fn Design.add_valve(edit self, at: Point) {
 }
 
 // Returns the height of the water's surface, on the survey's datum.
-pub fn Design.water_level_mm(self) -> Int? {
+pub fn Design.water_level_mm(self, level: Level) -> Int? {
   claim (result is none) == (@tank is none)
 
-  // The surface is above the ground at the tank by the stand and the depth that were entered.
-  claim if (@tank, result) is (some(tank), some(level)) {
-    level - Ground(@survey).height_mm(tank.place())
-      == @settings.stand.units * 10 + @settings.water_depth.units * 10
+  // The surface is above the ground at the tank by the stand and the depth that were entered,
+  // less the fall when it's low.
+  claim if (@tank, result) is (some(tank), some(surface)) {
+    fallen = if level == :low { @settings.fall.units * 10 } else { 0 }
+    surface - Ground(@survey).height_mm(tank.place())
+      == @settings.stand.units * 10 + @settings.water_depth.units * 10 - fallen
   }
 
   base = Ground(@survey).height_mm((try @tank).place())
-  base + (@settings.stand.units + @settings.water_depth.units) * 10
+  depth = match level {
+    :full => @settings.water_depth
+    :low => @settings.water_depth - @settings.fall
+  }
+
+  base + (@settings.stand.units + depth.units) * 10
 }
 
 test "the water level is the ground at the tank, plus the stand and the water's depth" {
@@ -62,9 +72,9 @@ test "the water level is the ground at the tank, plus the stand and the water's 
     survey: Map.of_pairs([(Point { x: 0, y: 0 }, 10.0), (Point { x: 10, y: 0 }, 9.0)]),
   }
 
-  expect design.water_level_mm() is none
+  expect design.water_level_mm(:full) is none
   design.place_tank(Point { x: 5, y: 0 })
-  expect design.water_level_mm() == 11_500
-  design.settings = Settings { stand: 0.75, water_depth: 1.2 }
-  expect design.water_level_mm() == 11_450
+  expect design.water_level_mm(:full) == 11_500
+  design.settings = Settings { stand: 0.75, water_depth: 1.2, fall: 1 }
+  expect design.water_level_mm(:full) == 11_450 and design.water_level_mm(:low) == 10_450
 }

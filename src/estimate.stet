@@ -1,6 +1,6 @@
 // What each outlet gives while a group of valves is open, and whether that's even enough.
 import ./catalog { Catalog, TubeId }
-import ./design { Percent }
+import ./design { Level, Percent }
 import ./flow { Siphon }
 import ./network { Network, Outlet, ValveId }
 
@@ -47,8 +47,8 @@ pub type Estimate {
   }
   claim if @passes { @weakest > 0 and @weakest * 100 >= @strongest * @share }
 
-pub spec fn is_above_water(outlet: Outlet, network: Network) -> Bool {
-  network.water_level_mm is some(level) and outlet.ground_mm > level
+pub spec fn is_above_water(outlet: Outlet, network: Network, level: Level) -> Bool {
+  network.water_level_mm(level) is some(surface) and outlet.ground_mm > surface
 }
 
 // Some outlet runs, and every outlet gives water, and at least the share of every other.
@@ -71,10 +71,11 @@ pub fn Estimate.new(
   catalog: Catalog,
   is_open: [Bool],
   share: Percent,
+  level: Level,
 ) -> Estimate {
   claim result.share == share
   claim result.shades.size == network.outlets.size and every i, outlet in network.outlets {
-    if is_above_water(outlet, network) { result.shades[i] == :dry }
+    if is_above_water(outlet, network, level) { result.shades[i] == :dry }
   }
 
   // The group is every outlet that the open valves feed, and no other.
@@ -84,7 +85,7 @@ pub fn Estimate.new(
 
   // No outlet above the water is counted on for any, and none in the group lets it pass.
   claim every i, outlet in network.outlets {
-    if is_above_water(outlet, network) and result.flows[i] is some(flow) {
+    if is_above_water(outlet, network, level) and result.flows[i] is some(flow) {
       flow == 0 and not result.passes
     }
   }
@@ -98,12 +99,17 @@ pub fn Estimate.new(
 
   is_supplied =
     List.filled_by(network.valves.size, valve => network.route(valve).all(id => is_open[id]))
-  (solved, doubts) = solve(network, catalog, is_supplied)
-  judge(network, is_supplied, solved, share, doubts)
+  (solved, doubts) = solve(network, catalog, is_supplied, level)
+  judge(network, is_supplied, solved, share, level, doubts)
 }
 
-fn solve(network: Network, catalog: Catalog, is_supplied: [Bool]) -> (List<Flow>, Doubts) {
-  if flow.solve(network, catalog, is_supplied) is some(solution) {
+fn solve(
+  network: Network,
+  catalog: Catalog,
+  is_supplied: [Bool],
+  level: Level,
+) -> (List<Flow>, Doubts) {
+  if flow.solve(network, catalog, is_supplied, level) is some(solution) {
     rounded = solution.flows.filter_map(litres => Flow.of(try (litres * 1000.0).round().to_int()))
     if rounded.size == solution.flows.size {
       caveat: Caveat? = if solution.is_beyond_tables { :beyond_tables } else { none }
@@ -123,13 +129,14 @@ fn judge(
   is_supplied: [Bool],
   solved: [Flow],
   share: Percent,
+  level: Level,
   take doubts: Doubts,
 ) -> Estimate {
   claim result.flows.size == network.outlets.size and result.shades.size == network.outlets.size
 
   // An outlet above the water is shown dry, whether its valve is open or closed.
   claim every i, outlet in network.outlets {
-    if is_above_water(outlet, network) {
+    if is_above_water(outlet, network, level) {
       result.shades[i] == :dry and (result.flows[i] else 0) == 0
     }
   }
@@ -145,7 +152,7 @@ fn judge(
   claim if result.passes {
     every i, outlet in network.outlets {
       if result.flows[i] is not none {
-        not is_above_water(outlet, network) and not result.shades[i].is_short
+        not is_above_water(outlet, network, level) and not result.shades[i].is_short
       }
     }
   }
@@ -154,13 +161,19 @@ fn judge(
   for i, outlet in network.outlets {
     is_running = outlet.valve is some(valve) and is_supplied[valve]
     flows.push(
-      if not is_running { none } else if can_get_water(outlet, network) { solved[i] } else { 0 }
+      if not is_running {
+        none
+      } else if can_get_water(outlet, network, level) {
+        solved[i]
+      } else {
+        0
+      }
     )
   }
 
   (weakest, strongest) = range(flows)
   shades = List.filled_by(flows.size, i => {
-    if can_get_water(network.outlets[i], network) {
+    if can_get_water(network.outlets[i], network, level) {
       shade(flows[i], strongest, share)
     } else {
       Shade.dry
@@ -178,8 +191,8 @@ fn judge(
   }
 }
 
-fn can_get_water(outlet: Outlet, network: Network) -> Bool {
-  outlet.valve is not none and not network.is_too_high(outlet)
+fn can_get_water(outlet: Outlet, network: Network, level: Level) -> Bool {
+  outlet.valve is not none and not network.is_too_high(outlet, level)
 }
 
 // Returns the weakest and the strongest flow, which are 0 if there's none.

@@ -1,20 +1,21 @@
 import ./design { Design }
 import ./ground { Ground }
 import ./paper
-import ./samples { Doodle, absurd, at, one_row, terraces }
+import ./samples { Doodle, Drain, Ridges, absurd, at, one_row, terraces }
 
 fn estimated(
   design: Design,
   closed: [ValveId] = [],
   catalog: Catalog = Catalog.sample(),
+  level: Level = :full,
 ) -> Estimate {
   network = Network(design, catalog)
   is_open = List.filled_by(network.valves.size, valve => not closed.has(valve))
-  Estimate(network, catalog, is_open, design.settings.share)
+  Estimate(network, catalog, is_open, design.settings.share, level)
 }
 
 fn judged(solved: [Flow], share: Percent) -> Estimate {
-  judge(Network(one_row(1, 0), Catalog.sample()), [true], solved, share, Doubts {})
+  judge(Network(one_row(1, 0), Catalog.sample()), [true], solved, share, :full, Doubts {})
 }
 
 test "a group passes at exactly its share, and not a millilitre below" {
@@ -69,7 +70,8 @@ test "whatever is drawn, an outlet on ground above the water is dry" (
 ) {
   design = doodle.design()
   estimate = estimated(design, closed.map(valve => Size(valve)))
-  (ground, level) = (Ground(design.survey), design.water_level_mm() else panic("it has a tank"))
+  (ground, level) =
+    (Ground(design.survey), design.water_level_mm(:full) else panic("it has a tank"))
   for i, outlet in Network(design, Catalog.sample()).outlets {
     if ground.height_mm(outlet.place) > level { expect estimate.shades[i] == :dry }
   }
@@ -83,7 +85,7 @@ test "the group is the outlets that the open valves feed on paper" (doodle: Dood
 
   // The tap stays open, and each bit closes some of the other valves.
   is_open = List.filled_by(network.valves.size, id => id == 0 or ((closed >> (id % 8)) & 1) == 0)
-  estimate = Estimate(network, Catalog.sample(), is_open, doodle.share)
+  estimate = Estimate(network, Catalog.sample(), is_open, doodle.share, :full)
   var group = List<Flow>()
   for emitter in paper.emitters(design) {
     i = network.outlets.find_where(outlet => outlet.place == emitter.place) else panic("it's lost")
@@ -103,4 +105,16 @@ test "the group is the outlets that the open valves feed on paper" (doodle: Dood
   (weakest, strongest) = (group.min() else 0, group.max() else 0)
   expect (estimate.weakest, estimate.strongest) == (weakest, strongest)
   expect estimate.passes == (weakest > 0 and weakest * 100 >= strongest * doodle.share)
+}
+
+test "each level is estimated like a tank that's kept at that depth" (
+  doodle: Doodle,
+  ridges: Ridges,
+  drain: Drain,
+) {
+  for design in [doodle.design(), ridges.design()].map(field => drain.fitted_to(field)) {
+    for level in Level.all {
+      expect estimated(design, level: level) == estimated(paper.held_at(design, level))
+    }
+  }
 }

@@ -8,6 +8,7 @@
 // Flows are in litres per hour, and heads in metres.
 import ./catalog { Catalog, Tube, TubeId }
 import ./curve { Tangent }
+import ./design { Level }
 import ./grid { Place }
 import ./network { Network }
 
@@ -44,8 +45,8 @@ const nothing = Tangent { value: 0.0, slope: 0.0 }
 
 // `is_supplied` says, for each valve, whether it and all those before it are open. Returns none
 // if the flows don't settle.
-pub fn solve(network: Network, catalog: Catalog, is_supplied: [Bool]) -> Solution? {
-  pieces = filled_pieces(network, is_supplied)
+pub fn solve(network: Network, catalog: Catalog, is_supplied: [Bool], level: Level) -> Solution? {
+  pieces = filled_pieces(network, is_supplied, level)
   var states = evaluate(pieces, catalog, _ => 0.0), corrections = 0
   while not is_balanced(states) {
     if corrections == max_corrections { return none }
@@ -97,7 +98,7 @@ fn siphons(pieces: [Piece], states: [State]) -> List<Siphon> {
   found
 }
 
-fn filled_pieces(network: Network, is_supplied: [Bool]) -> List<Piece> {
+fn filled_pieces(network: Network, is_supplied: [Bool], level: Level) -> List<Piece> {
   var pieces: List<Piece> = [
     Piece {
       parent: 0,
@@ -108,17 +109,17 @@ fn filled_pieces(network: Network, is_supplied: [Bool]) -> List<Piece> {
       place: Place { x: 0, y: 0 },
     },
   ]
-  level = network.water_level_mm else return pieces
+  surface = network.water_level_mm(level) else return pieces
   var positions: List<Size> = List.filled(network.spans.size, 0)
   for i, span in network.spans {
-    if not is_supplied[span.valve] { continue }
+    if not is_supplied[span.valve] or span.crest_mm >= surface { continue }
     positions[i] = pieces.size
     pieces.push(Piece {
       parent: if span.parent is some(parent) { positions[parent] } else { 0 },
       tube: span.tube,
       per_100m: 10_000.0 / F64(span.length_cm),
       outlet: span.outlet,
-      head: F64(level - span.ground_mm) / 1000.0,
+      head: F64(surface - span.ground_mm) / 1000.0,
       place: span.place,
     })
   }

@@ -7,7 +7,7 @@ fn all_open(network: Network) -> List<Bool> { List.filled(network.valves.size, t
 
 fn solved(design: Design, catalog: Catalog = Catalog.sample()) -> Solution {
   network = Network(design, catalog)
-  solve(network, catalog, all_open(network)) else panic("the flows didn't settle")
+  solve(network, catalog, all_open(network), :full) else panic("the flows didn't settle")
 }
 
 fn tables(friction: Str, outlets: Str) -> Catalog {
@@ -34,7 +34,7 @@ fn expect_consistent(design: Design, catalog: Catalog) {
     lost.push(before + loss_at(tube, through[i]) * F64(span.length_cm) / 10_000.0)
     if span.outlet is some(at)
         and tube.outlets is some(outlets)
-        and network.water_level_mm is some(level) {
+        and network.full_level_mm is some(level) {
       head = F64(level - network.outlets[at].ground_mm) / 1000.0 - lost[i]
       expected[at] = outlets.flow.at(max(head, 0.0)).value
     }
@@ -61,8 +61,8 @@ test "flow falls along a level row, and grows down a slope" {
 
 test "closing a valve stops its row, and gives the others more" {
   (design, catalog) = (terraces(2, 30, 0), Catalog.sample())
-  flows =
-    solve(Network(design, catalog), catalog, [true, false, true])?.flows else panic("unsettled")
+  flows = solve(Network(design, catalog), catalog, [true, false, true], :full)?.flows
+    else panic("unsettled")
   network = Network(design, catalog)
   both = solved(design).flows
   for at, outlet in network.outlets {
@@ -120,7 +120,7 @@ test "a pressure-compensating outlet settles on a long row" {
 
 test "it gives up on tables that no tube could have" {
   (design, catalog) = absurd()
-  expect solve(Network(design, catalog), catalog, [true]) is none
+  expect solve(Network(design, catalog), catalog, [true], :full) is none
 }
 
 test "a very steep outlet table is still met closely" {

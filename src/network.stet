@@ -1,6 +1,6 @@
 // Follows the pipework from the tank, to find the rows, their outlets, and what feeds each one.
 import ./catalog { Catalog, Spacing, TubeId }
-import ./design { Design }
+import ./design { Design, Level }
 import ./grid { Direction, Link, Place, Point }
 import ./ground { Ground }
 import ./pipework { valve_name }
@@ -18,16 +18,16 @@ pub data Outlet {
   ground_mm: Int,
   // The last valve on the way here, or none if the outlet isn't joined to the tank.
   valve: ValveId?,
-  // Whether the tube rises to the water level on the way here. Any lower crest is passed.
-  is_behind_rise: Bool,
+  // The highest ground on the way here. Water passes any crest that's below its level.
+  crest_mm: Int,
 }
 
 // A stretch of drip line with no branch. Its outlets are `first..end` of `Network.outlets`.
 pub data Row { start: Link, last: Link, tube: TubeId, metres: Int, first: Size, end: Size }
 
-// A piece of tube that water can reach, which ends at a point of the grid or at an outlet. It comes
-// after its `parent`, which is none if it starts at the tank. `place` and `ground_mm` are its
-// end's.
+// A piece of tube that a full tank's water can reach, which ends at a point of the grid or at an
+// outlet. It comes after its `parent`, which is none if it starts at the tank. `place` and
+// `ground_mm` are its end's, and `crest_mm` is the highest ground as far as that.
 pub data Span {
   parent: Size?,
   tube: TubeId,
@@ -36,10 +36,12 @@ pub data Span {
   outlet: Size?,
   place: Place,
   ground_mm: Int,
+  crest_mm: Int,
 }
 
 pub data Network {
-  water_level_mm: Int?,
+  full_level_mm: Int?,
+  low_level_mm: Int?,
   valves: List<Valve>,
   outlets: List<Outlet> = [],
   // In reading order, which gives them their numbers.
@@ -53,7 +55,7 @@ data Front {
   came_by: Direction? = none,
   valve: ValveId? = none,
   span: Size? = none,
-  is_behind_rise: Bool = false,
+  crest_mm: Int = Int.min_value(),
   // The row that ends here, if one does.
   row: Size? = none,
 }
@@ -98,7 +100,7 @@ pub spec fn has_rows_for_all(network: Network) -> Bool {
 }
 
 pub fn Network.new(design: Design, catalog: Catalog) -> Network {
-  claim result.water_level_mm == design.water_level_mm()
+  claim every level: Level { result.water_level_mm(level) == design.water_level_mm(level) }
 
   // Every outlet is on a drip line that was drawn, at the height of the ground there.
   claim every outlet in result.outlets { is_on_drip_line(outlet.place, design, catalog) }
@@ -111,7 +113,12 @@ pub fn Network.new(design: Design, catalog: Catalog) -> Network {
 
   var valves: List<Valve> = [Valve { name: "tap", at: design.tank }]
   for index, at in design.pipework.valves() { valves.push(Valve { name: valve_name(index), at }) }
-  network = Network { water_level_mm: design.water_level_mm(), valves }
+  network = Network {
+    full_level_mm: design.water_level_mm(:full),
+    low_level_mm: design.water_level_mm(:low),
+    valves,
+  }
+
   var walk = Walk { design, catalog, ground: Ground(design.survey), network, seen: Set() }
   if design.tank is some(at) and design.pipework.nodes.has(at) {
     walk.spread(Front { at, valve: tap })
@@ -154,9 +161,16 @@ pub fn Network.route(self, valve: ValveId) -> List<ValveId> {
   route
 }
 
+pub fn Network.water_level_mm(self, level: Level) -> Int? {
+  match level {
+    :full => @full_level_mm
+    :low => @low_level_mm
+  }
+}
+
 // Whether the outlet, or the tube on the way to it, is at or above the water level.
-pub fn Network.is_too_high(self, outlet: Outlet) -> Bool {
-  outlet.is_behind_rise or (@water_level_mm is some(level) and outlet.ground_mm >= level)
+pub fn Network.is_too_high(self, outlet: Outlet, level: Level) -> Bool {
+  @water_level_mm(level) is some(surface) and max(outlet.crest_mm, outlet.ground_mm) >= surface
 }
 
 // Returns the positions of the rows that have such an outlet.
@@ -268,16 +282,13 @@ fn Walk.advance(
   ground_mm = @ground.height_mm(place)
   outlet: Size? = if has_outlet { @network.outlets.size } else { none }
   if has_outlet {
-    @network.outlets.push(Outlet {
-      place,
-      ground_mm,
-      valve: front.valve,
-      is_behind_rise: front.is_behind_rise,
-    })
+    @network.outlets.push(Outlet { place, ground_mm, valve: front.valve, crest_mm: front.crest_mm })
   }
 
-  if @network.water_level_mm is some(level) and ground_mm >= level { front.is_behind_rise = true }
-  if front.valve is some(valve) and not front.is_behind_rise {
+  front.crest_mm = max(front.crest_mm, ground_mm)
+  if front.valve is some(valve)
+      and @network.full_level_mm is some(surface)
+      and front.crest_mm < surface {
     @network.spans.push(Span {
       parent: front.span,
       tube,
@@ -286,6 +297,7 @@ fn Walk.advance(
       outlet,
       place,
       ground_mm,
+      crest_mm: front.crest_mm,
     })
 
     front.span = @network.spans.size - 1

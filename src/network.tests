@@ -49,9 +49,7 @@ test "water doesn't cross a rise above its level" {
   var design = one_row(10, 0)
   design.survey[at(5, 0)] = 2.5
   outlets = traced(design).outlets
-  expect not outlets[0].is_behind_rise
-    and outlets[32].is_behind_rise
-    and outlets[32].ground_mm < 100
+  expect outlets[0].crest_mm < 2000 and outlets[32].crest_mm >= 2000 and outlets[32].ground_mm < 100
 }
 
 test "the rows cover every metre of drip line, and every outlet once" (doodle: Doodle) {
@@ -84,13 +82,13 @@ test "a row's outlets are on it, and at its height, whichever way it runs" {
 test "the outlets, their heights and their valves are those found on paper" (doodle: Doodle) {
   design = doodle.design()
   (network, emitters) = (traced(design), paper.emitters(design))
-  expect network.water_level_mm == paper.water_level_mm(design)
+  expect network.full_level_mm == paper.water_level_mm(design)
   expect network.outlets.size == emitters.size
   for emitter in emitters {
     outlet = network.outlets.first_where(outlet => outlet.place == emitter.place)
       else panic("there's no outlet at {emitter.place}")
     expect outlet.ground_mm == emitter.ground_mm
-    expect (outlet.valve is none or network.is_too_high(outlet)) == emitter.is_cut_off
+    expect (outlet.valve is none or network.is_too_high(outlet, :full)) == emitter.is_cut_off
     if emitter.valves is some(valves) {
       route = network.route(outlet.valve else panic("it's joined to the tank")).reversed()
       expect route[0] == tap and route[1..].filter_map(id => network.valves[id].at) == valves

@@ -2,7 +2,7 @@
 // Of the program's own arithmetic, it borrows only the height of the ground, and each outlet's
 // flow.
 import ./catalog { Catalog, Tube, TubeId }
-import ./design { Design }
+import ./design { Design, Level, Settings }
 import ./flow
 import ./grid { Place, Point }
 import ./ground { Ground }
@@ -37,6 +37,18 @@ pub fn water_level_mm(design: Design) -> Int? {
   Ground(design.survey).height_mm(Place { x: tank.x * 100, y: tank.y * 100 })
     + design.settings.stand.units * 10
     + design.settings.water_depth.units * 10
+}
+
+// Returns the same field, with a tank that's kept topped up to this level.
+pub fn held_at(design: Design, level: Level) -> Design {
+  settings = design.settings
+  water_depth = if level == :low {
+    settings.water_depth - settings.fall
+  } else {
+    settings.water_depth
+  }
+
+  Design { ..design, settings: Settings { ..settings, water_depth, fall: 0 } }
 }
 
 // Walks out from the tank, and along each loose piece from its first end in reading order.
@@ -188,7 +200,7 @@ pub fn feeds(design: Design, tables: Tables, closed: [Point]) -> List<Feed>? {
     not network.route(valve).any(id => network.valves[id].at is some(at) and closed.has(at))
   })
 
-  flows = (try flow.solve(network, catalog, is_supplied)).flows
+  flows = (try flow.solve(network, catalog, is_supplied, :full)).flows
   given = Map.of(List.filled_by(flows.size, i => i), i => (network.outlets[i].place, flows[i]))
   wet = emitters(design, catalog).filter(emitter => given[emitter.place] > 0.0)
   var through = Map<Stop, F64>()

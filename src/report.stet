@@ -63,7 +63,9 @@ fn warnings(design: Design, catalog: Catalog, network: Network, schedule: Schedu
     ("Not joined to the tank", network.rows_where(i => outlets[i].valve is none)),
     (
       "On or beyond ground as high as the water",
-      network.rows_where(i => outlets[i].valve is not none and network.is_too_high(outlets[i])),
+      network.rows_where(
+        i => outlets[i].valve is not none and network.is_too_high(outlets[i], :full)
+      ),
     ),
     ("Watered in several turns, for want of a valve", schedule.repeated_rows(network)),
     (

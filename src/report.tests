@@ -202,7 +202,7 @@ fn expect_page_waters_or_names(design: Design) {
         and places.any(line => names.has(line[0]) and line[1] == "({point.x}, {point.y})")
     })
 
-    flows = Estimate(network, Catalog.sample(), is_open, design.settings.share).flows
+    flows = Estimate(network, Catalog.sample(), is_open, design.settings.share, :full).flows
     for i, flow in flows { ml_minutes[i] += (flow else 0) * minutes(time) }
     running = flows.filter_map(flow => flow)
     (weakest, strongest) = (running.min() else 0, running.max() else 0)

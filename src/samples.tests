@@ -192,6 +192,16 @@ pub fn Doodle.design(self) -> Design {
   facing(design, @facing)
 }
 
+// A generated tank with a fall. The smallest can't last a minute, and the largest lasts the day.
+pub data Drain { fall: Near, size: Near }
+
+pub fn Drain.fitted_to(self, take design: Design) -> Design {
+  design.settings.water_depth += 0.3
+  design.settings.fall = Metres.units(design.settings.water_depth.units * (@fall + 1) / 6)
+  design.settings.tank_litres = [30, 1, 4, 12, 100, 1000][@size]
+  design
+}
+
 const sample_friction: Str = embed "../tables/friction.csv"
 const sample_outlets: Str = embed "../tables/outlets.csv"
 

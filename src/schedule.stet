@@ -187,7 +187,7 @@ fn Turn.new(network: Network, catalog: Catalog, settings: Settings, valves: [Val
   claim every id: ValveId { result.valves.has(id) == valves.has(id) }
 
   is_open = List.filled_by(network.valves.size, valve => valves.has(valve))
-  estimate = Estimate(network, catalog, is_open, settings.share)
+  estimate = Estimate(network, catalog, is_open, settings.share, :full)
   minutes = watering_minutes(estimate, settings.daily_litres)
   Turn { valves: Set.of(valves).keys().sorted(), estimate, minutes }
 }

@@ -61,7 +61,7 @@ test "following the schedule waters every row that it doesn't warn of" (doodle: 
   for turn in schedule.turns {
     // Open just the valves that the turn lists, and measure again.
     is_open = List.filled_by(network.valves.size, valve => turn.valves.has(valve))
-    measured = Estimate(network, Catalog.sample(), is_open, doodle.share)
+    measured = Estimate(network, Catalog.sample(), is_open, doodle.share, :full)
     expect measured.passes == turn.estimate.passes
     for i, flow in measured.flows {
       if flow is not none { was_open.add(i) }
@@ -93,7 +93,7 @@ fn expect_none_needlessly_short(design: Design) {
   (network, schedule) = planned(design)
   for valve in 0..network.valves.size {
     is_open = List.filled_by(network.valves.size, id => network.route(valve).has(id))
-    alone = Estimate(network, Catalog.sample(), is_open, design.settings.share)
+    alone = Estimate(network, Catalog.sample(), is_open, design.settings.share, :full)
     if not alone.passes { continue }
     for i, flow in alone.flows {
       ml_minutes =

@@ -76,7 +76,7 @@ fn map_picture(app: App, columns: Size, rows: Size) -> Picture {
 
   // An outlet that's above the water, or dry for another reason, has a ×, whatever else is drawn.
   claim every i, outlet in app.network.outlets {
-    if is_above_water(outlet, app.network) or app.estimate.shades.get(i) == :dry {
+    if is_above_water(outlet, app.network, :full) or app.estimate.shades.get(i) == :dry {
       result.shows_dry(outlet.place)
     }
   }
@@ -96,7 +96,7 @@ fn status_line(app: App) {
   if not app.notice.is_empty() { return ui.label(app.notice, style: Style { bold: true }) }
   height = Ground(app.design.survey).height_mm(app.cursor.place())
   var status = "({app.cursor.x}, {app.cursor.y})  ground {units.metres(height)}"
-  if app.design.water_level_mm() is some(level) {
+  if app.design.water_level_mm(:full) is some(level) {
     side = if height <= level { "below" } else { "above" }
     status.add(", {units.metres((level - height).abs())} {side} the water")
   }
