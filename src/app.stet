@@ -1,8 +1,8 @@
 // The state of the editor, and what the agent can do to it. There are no ports here.
 import ./camera { Camera }
 import ./catalog { Catalog, Role, TubeId }
-import ./design { Design, Percent }
-import ./estimate { Estimate, is_above_water }
+import ./design { Design, Level, Percent }
+import ./estimate { Estimate, Estimates, is_above_water }
 import ./form { Form, Topic }
 import ./grid { Direction, Link, Point }
 import ./network { Network, ValveId, tap }
@@ -21,8 +21,10 @@ pub type App {
   pub save_problem: Text? = none,
   // These two follow from the design and the closed valves.
   pub readonly network: Frozen<Network>,
-  pub readonly estimate: Frozen<Estimate>,
+  pub readonly estimates: Estimates,
   pub readonly closed: Set<Point> = Set(),
+  // The level that the map shows.
+  pub readonly level: Level = :low,
   // This takes many estimates, so it's only worked out when it's asked for.
   pub readonly suggestion: Frozen<Schedule>? = none,
   // The suggested turn that the valves are set for.
@@ -44,16 +46,15 @@ pub type App {
 }
   // What's shown and printed is never out of date.
   claim identical(@network.value, Network(@design, @catalog))
-  claim identical(
-    @estimate.value,
-    estimate_for(@network, @catalog, @closed, @design.settings.share),
-  )
+  claim identical(@estimates, estimates_for(@network, @catalog, @closed, @design.settings.share))
   claim if @suggestion is some(plan) {
     identical(plan.value, schedule.suggest(@network, @catalog, @design.settings))
   }
   // An outlet above the water is always rated dry.
   claim every i, outlet in @network.outlets {
-    if is_above_water(outlet, @network, :full) { @estimate.shades.get(i) == :dry }
+    every level: Level {
+      if is_above_water(outlet, @network, level) { @estimates.at(level).shades.get(i) == :dry }
+    }
   }
   // A save is due when the revision has moved on, so no change to the design may leave it behind.
   claim every method {
@@ -63,25 +64,27 @@ pub type App {
 pub fn App.new(take design: Design, take catalog: Catalog) -> App {
   cursor = design.tank else design.plot.corners.first() else Point { x: 0, y: 0 }
   network = Network(design, catalog)
-  estimate = estimate_for(network, catalog, Set(), design.settings.share)
+  estimates = estimates_for(network, catalog, Set(), design.settings.share)
   App {
     catalog: Frozen.of(catalog),
     design: Frozen.of(design),
     network: Frozen.of(network),
-    estimate: Frozen.of(estimate),
+    estimates,
     cursor,
     camera: Camera.starting_at(cursor),
   }
 }
 
-fn estimate_for(
+fn estimates_for(
   network: Network,
   catalog: Catalog,
   closed: Set<Point>,
   share: Percent,
-) -> Estimate {
-  Estimate(network, catalog, open_valves(network, closed), share, :full)
+) -> Estimates {
+  Estimates(network, catalog, open_valves(network, closed), share)
 }
+
+pub fn App.shown_estimate(self) -> read Estimate { @estimates.at(@level) }
 
 fn open_valves(network: Network, closed: Set<Point>) -> List<Bool> {
   network.valves.map(valve => not (valve.at is some(at) and closed.has(at)))
@@ -271,11 +274,11 @@ fn App.show(edit self, take design: Frozen<Design>) {
   @network = Frozen.of(Network(@design, @catalog))
   @closed.retain(point => @design.pipework.has_valve(point))
   @turn = none
-  @estimate = Frozen.of(estimate_for(@network, @catalog, @closed, @design.settings.share))
+  @estimates = estimates_for(@network, @catalog, @closed, @design.settings.share)
 }
 
 fn App.close_only(edit self, take closed: Set<Point>) {
   @closed = closed
   @turn = none
-  @estimate = Frozen.of(estimate_for(@network, @catalog, @closed, @design.settings.share))
+  @estimates = estimates_for(@network, @catalog, @closed, @design.settings.share)
 }

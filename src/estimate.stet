@@ -228,3 +228,47 @@ pub fn Estimate.percent(self) -> Int {
 }
 
 pub fn Estimate.total_flow(self) -> Int { @flows.sum(flow => Int(flow else 0)) }
+
+// One group of valves, with the tank full and with it low.
+pub data Estimates { full: Frozen<Estimate>, low: Frozen<Estimate> }
+
+pub fn Estimates.new(
+  network: Network,
+  catalog: Catalog,
+  is_open: [Bool],
+  share: Percent,
+) -> Estimates {
+  full = Frozen.of(Estimate(network, catalog, is_open, share, :full))
+  if network.low_level_mm == network.full_level_mm { return Estimates { full, low: full } }
+  Estimates { full, low: Frozen.of(Estimate(network, catalog, is_open, share, :low)) }
+}
+
+pub fn Estimates.at(self, level: Level) -> read Estimate {
+  match level {
+    :full => @full.value
+    :low => @low.value
+  }
+}
+
+pub fn Estimates.passes(self) -> Bool {
+  claim result == (is_even(@full.flows, @full.share) and is_even(@low.flows, @low.share))
+
+  @full.passes and @low.passes
+}
+
+pub fn Estimates.percent(self) -> Int { min(@full.percent(), @low.percent()) }
+
+pub fn Estimates.has_caveat(self, caveat: Caveat) -> Bool {
+  @full.doubts.caveat == caveat or @low.doubts.caveat == caveat
+}
+
+pub fn Estimates.is_below_table(self, tube: TubeId) -> Bool {
+  @full.doubts.below_table.has(tube) or @low.doubts.below_table.has(tube)
+}
+
+// An outlet that's fed through a siphon at both levels is listed twice.
+pub fn Estimates.siphons(self) -> List<Siphon> { @full.doubts.siphons + @low.doubts.siphons }
+
+pub fn Estimates.has_siphon(self) -> Bool {
+  not (@full.doubts.siphons.is_empty() and @low.doubts.siphons.is_empty())
+}

@@ -2,7 +2,7 @@
 import extra/term_ui as ui
 import extra/tui { Color, Run, Style }
 import ./app { App }
-import ./estimate { Doubts, Shade }
+import ./estimate { Caveat, Estimates, Shade }
 import ./picture
 import ./units
 import ./wording
@@ -13,8 +13,13 @@ const warning = Style { color: :yellow }
 
 // What the rest of the panel needs, with its gaps: the verdict, the legend, a caveat and one turn.
 // A siphon as well takes one more. On 80 by 24 that still leaves one for the short rows.
-fn reserved_rows(doubts: Doubts) -> Int {
-  4 + 7 + 4 + 3 + if doubts.siphons.is_empty() or doubts.caveat is none { 0 } else { 1 }
+fn reserved_rows(estimates: Estimates) -> Int {
+  count = caveats(estimates).size
+  4 + 7 + (1 + 3 * max(count, 1)) + 3 + if estimates.has_siphon() and count > 0 { 1 } else { 0 }
+}
+
+fn caveats(estimates: Estimates) -> List<Caveat> {
+  Caveat.all.filter(caveat => estimates.has_caveat(caveat))
 }
 
 pub fn show(app: App) {
@@ -23,13 +28,13 @@ pub fn show(app: App) {
     ui.column(() => {
       verdict(app)
       ui.column(
-        height: :at_most(max(height - reserved_rows(app.estimate.doubts), 1)),
+        height: :at_most(max(height - reserved_rows(app.estimates), 1)),
         () => short_rows(app),
       )
     })
 
     ui.column(() => legend(app))
-    warnings(app.estimate.doubts)
+    warnings(app.estimates)
     ui.with_size((_, rows) => turns(app, rows))
   }))
 }
@@ -50,7 +55,7 @@ fn next_step(app: App) -> Str? {
 }
 
 fn verdict(app: App) {
-  (estimate, share) = (app.estimate, app.design.settings.share)
+  (estimate, share) = (app.shown_estimate(), app.design.settings.share)
   running = app.running_valves()
   ui.label(
     if running.size == app.design.pipework.valves().size {
@@ -64,8 +69,8 @@ fn verdict(app: App) {
     ui.label("No outlet is running", style: warning)
   } else {
     ui.label(
-      "{wording.verdict(estimate)}, needs {share}%",
-      style: if estimate.passes { good } else { bad },
+      "{wording.verdict(app.estimates)}, needs {share}%",
+      style: if app.estimates.passes() { good } else { bad },
     )
     ui.label("{units.flow_range(estimate.weakest, estimate.strongest)} each")
     ui.label("{units.litres(estimate.total_flow())}/h in all")
@@ -73,16 +78,16 @@ fn verdict(app: App) {
 }
 
 fn short_rows(app: App) {
-  short = app.network.rows_where(outlet => app.estimate.shades[outlet].is_short)
+  short = app.network.rows_where(outlet => app.shown_estimate().shades[outlet].is_short)
   if not short.is_empty() { ui.text("Too little: {wording.rows(short)}", style: warning) }
 }
 
 // The siphon comes first, since a short panel is cut from the bottom.
-fn warnings(doubts: Doubts) {
-  if doubts.siphons.is_empty() and doubts.caveat is none { return }
+fn warnings(estimates: Estimates) {
+  if not estimates.has_siphon() and caveats(estimates).is_empty() { return }
   ui.column(() => {
-    if not doubts.siphons.is_empty() { ui.label("Fed through a siphon.", style: warning) }
-    if doubts.caveat is some(caveat) { ui.text(caveat.message, style: warning) }
+    if estimates.has_siphon() { ui.label("Fed through a siphon.", style: warning) }
+    for caveat in caveats(estimates) { ui.text(caveat.message, style: warning) }
   })
 }
 
@@ -97,17 +102,17 @@ fn turns(app: App, rows: Size) {
   for index in first..min(first + listed, suggestion.turns.size) {
     turn = suggestion.turns[index]
     line = "{index + 1}. {wording.time(turn.minutes)}: {wording.valves(app.network, turn.valves)}"
-    (mark, color) = if turn.estimate.passes { ('✓', Color.usual) } else { ('✗', Color.red) }
+    (mark, color) = if turn.estimates.passes() { ('✓', Color.usual) } else { ('✗', Color.red) }
     ui.label("{mark} {line}", style: Style { color, reverse: app.turn == index })
   }
 }
 
 fn legend(app: App) {
   for shade in Shade.all.reversed() {
-    count = app.estimate.shades.count(each => each == shade)
+    count = app.shown_estimate().shades.count(each => each == shade)
     if shade == :off and count == 0 { continue }
     (glyph, color) = picture.look(shade)
-    meaning = meaning(shade, app.estimate.least_flow(shade))
+    meaning = meaning(shade, app.shown_estimate().least_flow(shade))
     ui.styled_text(
       [
         Run { text: "{glyph} ", style: Style { color } },

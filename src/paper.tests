@@ -191,8 +191,15 @@ pub data Feed { emitter: Emitter, heads: List<F64>, starts_at: F64?, is_beyond_t
 
 pub fn Feed.tube(self) -> TubeId { @emitter.way[@emitter.way.size - 1].tube }
 
-// Returns the outlets that give water with these valves closed, or none if the flows don't settle.
+// Returns the outlets that give water with these valves closed, once for each level at which they
+// do, or none if the flows don't settle.
 pub fn feeds(design: Design, tables: Tables, closed: [Point]) -> List<Feed>? {
+  full = try feeds_when_full(design, tables, closed)
+  if design.settings.fall == 0 { return full }
+  full + try feeds_when_full(held_at(design, :low), tables, closed)
+}
+
+fn feeds_when_full(design: Design, tables: Tables, closed: [Point]) -> List<Feed>? {
   catalog = tables.catalog()
   level = water_level_mm(design) else return []
   network = Network(design, catalog)

@@ -1,7 +1,7 @@
 // The page for the farmer: a kit list, watering times, warnings, and where everything goes.
 import unicode
 import ./catalog { Catalog, Tube }
-import ./design { Design }
+import ./design { Design, Level }
 import ./estimate { Caveat }
 import ./grid { Point }
 import ./ground { Ground }
@@ -29,13 +29,17 @@ pub fn report(design: Design, catalog: Catalog, network: Network, schedule: Sche
 }
 
 fn warnings(design: Design, catalog: Catalog, network: Network, schedule: Schedule) -> List<Text> {
-  // What holds of any turn's tables is said, whatever else is.
+  // What holds of any turn's tables, at either level, is said, whatever else is.
   claim every turn in schedule.turns {
-    if turn.estimate.doubts.caveat is some(caveat) { result.has(caveat.message) }
+    every level: Level {
+      if turn.estimates.at(level).doubts.caveat is some(caveat) { result.has(caveat.message) }
+    }
   }
 
   claim every id, tube in catalog.tubes {
-    if any turn in schedule.turns { turn.estimate.doubts.below_table.has(id) } {
+    if any turn in schedule.turns {
+      any level: Level { turn.estimates.at(level).doubts.below_table.has(id) }
+    } {
       result.has(table_start(tube))
     }
   }
@@ -64,7 +68,7 @@ fn warnings(design: Design, catalog: Catalog, network: Network, schedule: Schedu
     (
       "On or beyond ground as high as the water",
       network.rows_where(
-        i => outlets[i].valve is not none and network.is_too_high(outlets[i], :full)
+        i => outlets[i].valve is not none and network.is_too_high(outlets[i], :low)
       ),
     ),
     ("Watered in several turns, for want of a valve", schedule.repeated_rows(network)),
@@ -88,13 +92,11 @@ fn warnings(design: Design, catalog: Catalog, network: Network, schedule: Schedu
   }
 
   for caveat in Caveat.all {
-    if schedule.turns.any(turn => turn.estimate.doubts.caveat == caveat) {
-      found.push(caveat.message)
-    }
+    if schedule.turns.any(turn => turn.estimates.has_caveat(caveat)) { found.push(caveat.message) }
   }
 
   for id, tube in catalog.tubes {
-    if schedule.turns.any(turn => turn.estimate.doubts.below_table.has(id)) {
+    if schedule.turns.any(turn => turn.estimates.is_below_table(id)) {
       found.push(table_start(tube))
     }
   }
@@ -148,8 +150,8 @@ fn watering_times(design: Design, network: Network, schedule: Schedule) -> Text 
       "{index + 1}",
       wording.time(turn.minutes),
       units.litres(turn.millilitres()),
-      units.flow_range(turn.estimate.weakest, turn.estimate.strongest),
-      wording.verdict(turn.estimate),
+      units.flow_range(turn.estimates.low.weakest, turn.estimates.low.strongest),
+      wording.verdict(turn.estimates),
       wording.valves(network, turn.valves),
     ])
   }

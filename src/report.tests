@@ -3,8 +3,8 @@ import ./grid { Direction }
 import ./paper
 import ./plot { Plot }
 import ./samples {
-  Doodle, Ridges, Supplier, at, drip, elbow, facing, heights, high_tables, lay, one_row,
-  over_a_crest, pipe, terraces, wide_pipe, widest_pipe,
+  Doodle, Drain, Ridges, Supplier, at, climbing_to, draining, example, two_steps, drip, elbow,
+  facing, heights, high_tables, lay, one_row, over_a_crest, pipe, terraces, wide_pipe, widest_pipe,
 }
 import ./schedule
 
@@ -423,4 +423,54 @@ test "the warnings are the same whichever turn comes first" (ridges: Ridges, sup
     rotated = Schedule { turns: plan.turns[first..] + plan.turns[..first] }
     expect warnings(design, catalog, network, rotated) == warnings(design, catalog, network, plan)
   }
+}
+
+// Returns each turn's cell under this heading of the watering table.
+fn column(page: Str, heading: Str) -> List<Text> {
+  lines = section(page, "WATERING TIMES")
+  headings = lines.first() else return []
+  index = headings.find_where(cell => cell == heading) else panic("there's no {heading} column")
+  lines.filter(cells => cells[0].to_int() is not none).map(cells => cells[index])
+}
+
+test "a turn's percentage is the lesser of full and low" {
+  expect column(printed(draining(example())), "Evenness")
+    == ["PASSES at 85%", "PASSES at 87%", "PASSES at 88%"]
+  topped_up = printed(draining(example(), 0))
+  expect column(topped_up, "Evenness").all(cell => cell == "PASSES at 90%")
+  expect column(topped_up, "Time") == ["30 min", "27 min", "25 min"]
+}
+
+test "valves that only pass together when the tank is full get a turn each" {
+  topped_up = printed(draining(two_steps(), 0))
+  expect column(topped_up, "Open") == ["A + B"] and topped_up.contains("PASSES at 83%")
+  page = printed(draining(two_steps()))
+  expect column(page, "Open") == ["A", "B"]
+  expect column(page, "Evenness") == ["PASSES at 99%", "PASSES at 99%"]
+}
+
+test "a row that passes when full may fail when low" {
+  expect printed(draining(climbing_to(10.6, 1), 0)).contains("PASSES at 84%")
+  expect printed(draining(climbing_to(10.6, 1))).contains("FAILS at 70%")
+}
+
+test "ground that's as high as the water only when it's low is warned of" {
+  page = printed(draining(climbing_to(10.9, 0.5)))
+  expect page.contains("FAILS at 0%") and page.contains("Too little water: row 1.")
+  expect page.contains("as high as the water: row 1.")
+}
+
+test "a siphon that only appears as the tank drains is warned of" {
+  page = printed(draining(over_a_crest(), 0.7))
+  expect page.contains("PASSES at 89%") and page.contains(crest_warning)
+  topped_up = printed(draining(over_a_crest(), 0))
+  expect topped_up.contains("PASSES at 92%") and not topped_up.contains("siphon")
+}
+
+test "with a fall, the page names each guess at either level" (
+  ridges: Ridges,
+  drain: Drain,
+  supplier: Supplier,
+) {
+  expect_guesses_are_named(drain.fitted_to(ridges.design()), supplier.tables())
 }

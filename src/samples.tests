@@ -5,6 +5,7 @@ import ./grid { Direction, Link, Point }
 import ./ground { Height, Metres, Survey }
 import ./paper { Tables }
 import ./pipework { Pipework }
+import ./saved
 
 // Tubes in the sample tables.
 pub const pipe: TubeId = 0
@@ -190,6 +191,44 @@ pub fn Doodle.design(self) -> Design {
   }
 
   facing(design, @facing)
+}
+
+// Gives the tank 1.2 m of water, and a fall.
+pub fn draining(take design: Design, fall: Metres = 1) -> Design {
+  design.settings = Settings { ..design.settings, water_depth: 1.2, fall }
+  design
+}
+
+const example_file: [u8] = embed "../examples/shamba.json"
+
+// The design that README.md shows.
+pub fn example() -> Design { saved.decode(example_file, Catalog.sample()) }
+
+// Valves A and B each feed a row, and B's is a metre lower. The stand is 1 m.
+pub fn two_steps() -> Design {
+  var design = Design {
+    tank: at(0, 0),
+    survey: heights([(0, 0, 10), (15, 0, 10), (0, 10, 9)]),
+    settings: Settings { stand: 1 },
+  }
+
+  lay(edit design.pipework, at(0, 0), :south, 12, pipe)
+  for y in [2, 12] {
+    lay(edit design.pipework, at(0, y), :east, 1, pipe)
+    lay(edit design.pipework, at(1, y), :east, 15, drip)
+    design.add_valve(at(1, y))
+  }
+
+  design
+}
+
+// One row of 15 m starts at the tank, where the ground's height is 10.
+pub fn climbing_to(height: Height, stand: Metres) -> Design {
+  Design {
+    ..one_row(15, 0),
+    survey: heights([(0, 0, 10), (0, 10, 10), (15, 0, height)]),
+    settings: Settings { stand },
+  }
 }
 
 // A generated tank with a fall. The smallest can't last a minute, and the largest lasts the day.

@@ -1,13 +1,13 @@
 // Suggests which valves to open together, and for how long.
 import ./catalog { Catalog }
-import ./design { Dose, Settings }
-import ./estimate { Estimate }
+import ./design { Dose, Level, Settings }
+import ./estimate { Estimate, Estimates }
 import ./flow { Suction }
 import ./network { Network, Outlet, Valve, ValveId, has_rows_for_all, is_route }
 
 // `valves` has every valve to open, in order, including the tap and those on the way. `minutes` is
 // none if no outlet gets any water.
-pub data Turn { valves: List<ValveId>, estimate: Estimate, minutes: Size? }
+pub data Turn { valves: List<ValveId>, estimates: Estimates, minutes: Size? }
 
 pub data Schedule { turns: List<Turn> }
 
@@ -18,17 +18,27 @@ spec fn is_fed_by(valves: [ValveId], outlet: Outlet, network: Network) -> Bool {
 
 // Whether the turn was judged by the chosen share, on just the outlets that its valves feed.
 spec fn is_judged_fairly(turn: Turn, network: Network, settings: Settings) -> Bool {
-  turn.estimate.share == settings.share
-    and turn.estimate.flows.size == network.outlets.size
+  is_fair(turn.estimates.full, turn.valves, network, settings)
+    and is_fair(turn.estimates.low, turn.valves, network, settings)
+}
+
+spec fn is_fair(
+  estimate: Estimate,
+  valves: [ValveId],
+  network: Network,
+  settings: Settings,
+) -> Bool {
+  estimate.share == settings.share
+    and estimate.flows.size == network.outlets.size
     and every i, outlet in network.outlets {
-      (turn.estimate.flows[i] is not none) == is_fed_by(turn.valves, outlet, network)
+      (estimate.flows[i] is not none) == is_fed_by(valves, outlet, network)
     }
 }
 
 // Whether the turn, if it passes, gives each of its outlets the day's water.
 spec fn is_long_enough(turn: Turn, daily: Dose) -> Bool {
-  if turn.estimate.passes {
-    turn.minutes is some(minutes) and every flow in turn.estimate.flows {
+  if turn.estimates.passes() {
+    turn.minutes is some(minutes) and every flow in turn.estimates.low.flows {
       if flow is some(ml_per_hour) { ml_per_hour * minutes >= daily.units * 10 * 60 }
     }
   }
@@ -54,7 +64,7 @@ pub fn suggest(network: Network, catalog: Catalog, settings: Settings) -> Schedu
     every id in route { everything.valves.has(id) }
   }
 
-  if everything.estimate.passes { return Schedule { turns: [everything] } }
+  if everything.estimates.passes() { return Schedule { turns: [everything] } }
 
   var turns = List<Turn>()
   for done, route in routes {
@@ -79,7 +89,7 @@ pub fn suggest(network: Network, catalog: Catalog, settings: Settings) -> Schedu
     if not leaves_short(turns, route, network, settings.daily_litres) { continue }
     alone = Turn(network, catalog, settings, route)
     prove has_whole_routes(alone.valves, network.valves)
-    if alone.estimate.passes and not join(edit turns, route, network, catalog, settings) {
+    if alone.estimates.passes() and not join(edit turns, route, network, catalog, settings) {
       turns.push(alone)
     }
   }
@@ -170,9 +180,9 @@ fn join(
   }
 
   for edit turn in turns {
-    if not turn.estimate.passes { continue }
+    if not turn.estimates.passes() { continue }
     joined = Turn(network, catalog, settings, turn.valves + route)
-    if joined.estimate.passes {
+    if joined.estimates.passes() {
       turn = joined
       return true
     }
@@ -187,9 +197,9 @@ fn Turn.new(network: Network, catalog: Catalog, settings: Settings, valves: [Val
   claim every id: ValveId { result.valves.has(id) == valves.has(id) }
 
   is_open = List.filled_by(network.valves.size, valve => valves.has(valve))
-  estimate = Estimate(network, catalog, is_open, settings.share, :full)
-  minutes = watering_minutes(estimate, settings.daily_litres)
-  Turn { valves: Set.of(valves).keys().sorted(), estimate, minutes }
+  estimates = Estimates(network, catalog, is_open, settings.share)
+  minutes = watering_minutes(estimates.low, settings.daily_litres)
+  Turn { valves: Set.of(valves).keys().sorted(), estimates, minutes }
 }
 
 // In a group that fails, waiting for the weakest outlet could take days and flood the rest. So the
@@ -220,11 +230,13 @@ fn watering_minutes(estimate: Estimate, daily: Dose) -> Size? {
   (daily.units * 10 * 60).ceil_div(max(estimate.weakest, estimate.least_flow(:enough)))
 }
 
-pub fn Turn.millilitres(self) -> Int { (@estimate.total_flow() * (@minutes else 0)).ceil_div(60) }
+pub fn Turn.millilitres(self) -> Int {
+  (@estimates.low.total_flow() * (@minutes else 0)).ceil_div(60)
+}
 
 // Whether the turns together give the outlet at this position its day's water.
 pub spec fn is_watered(outlet: Int, turns: [Turn], daily: Dose) -> Bool {
-  ml_minutes = turns.sum(turn => if turn.estimate.flows.get(outlet) is some(some(flow)) {
+  ml_minutes = turns.sum(turn => if turn.estimates.low.flows.get(outlet) is some(some(flow)) {
     flow * (turn.minutes else 0)
   } else {
     0
@@ -255,7 +267,7 @@ fn waters(turns: [Turn], outlet: Size, daily: Dose) -> Bool {
 
   var ml_minutes = 0
   for turn in turns {
-    ml_minutes += (turn.estimate.flows[outlet] else 0) * (turn.minutes else 0)
+    ml_minutes += (turn.estimates.low.flows[outlet] else 0) * (turn.minutes else 0)
   }
 
   ml_minutes >= daily.units * 10 * 60
@@ -263,12 +275,15 @@ fn waters(turns: [Turn], outlet: Size, daily: Dose) -> Bool {
 
 // Returns the rows that run in several turns, as one does that has no valve of its own.
 pub fn Schedule.repeated_rows(self, network: Network) -> List<Size> {
-  network.rows_where(outlet => @turns.count(turn => (turn.estimate.flows[outlet] else 0) > 0) > 1)
+  network.rows_where(outlet => Level.all.any(level => {
+    @turns.count(turn => (turn.estimates.at(level).flows[outlet] else 0) > 0) > 1
+  }))
 }
 
 spec fn is_siphoned(outlet: Int, turns: [Turn]) -> Bool {
   any turn in turns {
-    any siphon in turn.estimate.doubts.siphons { siphon.outlet == outlet }
+    (any siphon in turn.estimates.full.doubts.siphons { siphon.outlet == outlet })
+      or any siphon in turn.estimates.low.doubts.siphons { siphon.outlet == outlet }
   }
 }
 
@@ -285,12 +300,12 @@ pub fn Schedule.siphoned_rows(self, network: Network) -> List<Size> {
 fn siphoned_outlets(turns: [Turn]) -> Set<Size> {
   claim every outlet: Size { result.has(outlet) == is_siphoned(outlet, turns) }
 
-  Set.of(turns.flat_map(turn => turn.estimate.doubts.siphons.map(siphon => siphon.outlet)))
+  Set.of(turns.flat_map(turn => turn.estimates.siphons().map(siphon => siphon.outlet)))
 }
 
 // Returns the worst place in any turn's siphons.
 pub fn Schedule.worst_suction(self) -> Suction? {
-  suctions = @turns.flat_map(turn => turn.estimate.doubts.siphons.map(siphon => siphon.worst))
+  suctions = @turns.flat_map(turn => turn.estimates.siphons().map(siphon => siphon.worst))
   suctions.min_by(suction => suction.rank())
 }
 
@@ -303,7 +318,7 @@ pub proof fn passing_turns_water_all(
 ) {
   require network.outlets.get(outlet)?.valve is not none
   claim if suggest(network, catalog, settings) returns plan
-      and every turn in plan.turns { turn.estimate.passes } {
+      and every turn in plan.turns { turn.estimates.passes() } {
     is_watered(outlet, plan.turns, settings.daily_litres)
   }
 }

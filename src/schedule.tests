@@ -23,7 +23,7 @@ test "on a slope, valves at like heights are grouped" {
 
 test "on level ground, friction limits how many can open" {
   (_, schedule) = planned(terraces(16, 40, 0))
-  expect schedule.turns.size == 2 and schedule.turns.all(turn => turn.estimate.passes)
+  expect schedule.turns.size == 2 and schedule.turns.all(turn => turn.estimates.passes())
 }
 
 test "the time is what the weakest outlet needs, rounded up" {
@@ -37,7 +37,7 @@ test "a valve that fails by itself spoils no other turn, and its row is named" {
   lay(edit design.pipework, at(11, 4), :east, 200, drip)
   (network, schedule) = planned(design)
   expect groups(design) == ["tap A C", "tap B"]
-  expect schedule.turns.map(turn => turn.estimate.passes) == [true, false]
+  expect schedule.turns.map(turn => turn.estimates.passes()) == [true, false]
   expect schedule.short_rows(network, 0.5) == [1]
 }
 
@@ -62,7 +62,7 @@ test "following the schedule waters every row that it doesn't warn of" (doodle: 
     // Open just the valves that the turn lists, and measure again.
     is_open = List.filled_by(network.valves.size, valve => turn.valves.has(valve))
     measured = Estimate(network, Catalog.sample(), is_open, doodle.share, :full)
-    expect measured.passes == turn.estimate.passes
+    expect measured.passes == turn.estimates.passes()
     for i, flow in measured.flows {
       if flow is not none { was_open.add(i) }
       litres[i] += F64(flow else 0) / 1000.0 * F64(turn.minutes else 0) / 60.0
@@ -85,7 +85,7 @@ test "a valve that passes by itself isn't left short by a failing one beyond it"
   design.add_valve(at(0, 1))
   (network, schedule) = planned(design)
   expect groups(design) == ["tap A", "tap A B"]
-  expect schedule.turns.map(turn => turn.estimate.passes) == [true, false]
+  expect schedule.turns.map(turn => turn.estimates.passes()) == [true, false]
   expect not schedule.short_rows(network, 0.5).has(0)
 }
 
@@ -97,7 +97,7 @@ fn expect_none_needlessly_short(design: Design) {
     if not alone.passes { continue }
     for i, flow in alone.flows {
       ml_minutes =
-        schedule.turns.sum(turn => (turn.estimate.flows[i] else 0) * (turn.minutes else 0))
+        schedule.turns.sum(turn => (turn.estimates.full.flows[i] else 0) * (turn.minutes else 0))
       if flow is not none {
         expect ml_minutes >= design.settings.daily_litres.units * 600
       }
@@ -135,7 +135,7 @@ test "a valve gets no extra turn for a short row that's beyond it" {
   (network, schedule) = planned(design)
   expect groups(design) == ["tap A B"] and schedule.short_rows(network, 0.5) == [1]
   turn = schedule.turns[0]
-  expect not turn.estimate.passes and turn.estimate.percent() == 53 and turn.minutes == 49
+  expect not turn.estimates.passes() and turn.estimates.percent() == 53 and turn.minutes == 49
 }
 
 // A turn is opened for a valve if that has outlets, and none beyond it is open. A valve that's on
@@ -143,7 +143,7 @@ test "a valve gets no extra turn for a short row that's beyond it" {
 fn expect_no_needless_turn(design: Design) {
   (network, schedule) = planned(design)
   feeding = Set.of(network.outlets.filter_map(outlet => outlet.valve)).keys()
-  failing = schedule.turns.filter(turn => not turn.estimate.passes)
+  failing = schedule.turns.filter(turn => not turn.estimates.passes())
   for valve in feeding {
     beyond = feeding.filter(other => network.route(other)[1..].has(valve))
     opening = schedule.turns.filter(turn => turn.valves.has(valve))
@@ -151,12 +151,13 @@ fn expect_no_needless_turn(design: Design) {
     if beyond.is_empty() or opening.all(turn => beyond.any(id => turn.valves.has(id))) { continue }
 
     // Its extra turn passes, and is the only one of its turns that does.
-    passing = opening.filter(turn => turn.estimate.passes)
+    passing = opening.filter(turn => turn.estimates.passes())
     expect passing is [extra] and not beyond.any(id => extra.valves.has(id))
     expect opening.count(turn => not beyond.any(id => turn.valves.has(id))) == 1
     var is_needed = false
     for i, outlet in network.outlets {
-      ml_minutes = failing.sum(turn => (turn.estimate.flows[i] else 0) * (turn.minutes else 0))
+      ml_minutes =
+        failing.sum(turn => (turn.estimates.full.flows[i] else 0) * (turn.minutes else 0))
       is_on_route = outlet.valve is some(own) and network.route(valve).has(own)
       if is_on_route and ml_minutes < design.settings.daily_litres.units * 600 { is_needed = true }
     }

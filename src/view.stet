@@ -76,18 +76,19 @@ fn map_picture(app: App, columns: Size, rows: Size) -> Picture {
 
   // An outlet that's above the water, or dry for another reason, has a ×, whatever else is drawn.
   claim every i, outlet in app.network.outlets {
-    if is_above_water(outlet, app.network, :full) or app.estimate.shades.get(i) == :dry {
+    if is_above_water(outlet, app.network, app.level)
+        or app.shown_estimate().shades.get(i) == :dry {
       result.shows_dry(outlet.place)
     }
   }
 
   var picture = Picture(app.camera, columns, rows)
   picture.draw_design(app.design.value, app.catalog.value)
-  picture.draw_outlets(app.network, app.estimate.shades)
+  picture.draw_outlets(app.network, app.shown_estimate().shades)
   picture.draw_controls(app.design, app.closed)
   picture.draw_labels(app.design, app.network)
   if app.pen is some(pen) { picture.draw_pen(pen) }
-  picture.uncover_dry(app.network, app.estimate.shades)
+  picture.uncover_dry(app.network, app.shown_estimate().shades)
   picture.draw_cursor(app.cursor)
   picture
 }
@@ -96,7 +97,7 @@ fn status_line(app: App) {
   if not app.notice.is_empty() { return ui.label(app.notice, style: Style { bold: true }) }
   height = Ground(app.design.survey).height_mm(app.cursor.place())
   var status = "({app.cursor.x}, {app.cursor.y})  ground {units.metres(height)}"
-  if app.design.water_level_mm(:full) is some(level) {
+  if app.design.water_level_mm(app.level) is some(level) {
     side = if height <= level { "below" } else { "above" }
     status.add(", {units.metres((level - height).abs())} {side} the water")
   }
@@ -112,10 +113,10 @@ fn nearest_outlet(app: App) -> Text? {
   if outlets[nearest].place.steps_to(here) > 50 { return none }
   row = app.network.rows.find_where(row => row.first <= nearest < row.end)
     else panic("every outlet is in a row")
-  reading = if app.estimate.shades[nearest] == :dry {
+  reading = if app.shown_estimate().shades[nearest] == :dry {
     "dry"
   } else {
-    app.estimate.flows[nearest].map(flow => units.flow(flow)) else "off"
+    app.shown_estimate().flows[nearest].map(flow => units.flow(flow)) else "off"
   }
 
   "  row {row + 1}: {reading}"

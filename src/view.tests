@@ -6,7 +6,7 @@ import ./grid { Direction, Point }
 import ./ground { Metres, Survey }
 import ./paper
 import ./samples {
-  Doodle, Near, Ridges, Supplier, at, drip, elbow, facing, high_tables, lay, low_tables,
+  Doodle, Drain, Near, Ridges, Supplier, at, drip, elbow, facing, high_tables, lay, low_tables,
   over_a_crest, terraces, thin_pipe,
 }
 import ./saved
@@ -407,9 +407,9 @@ test "g shows each turn just as it was judged" (doodle: Doodle) {
   _ = editor.app.report()
   for index, turn in copy editor.app.suggestion?.turns else [] {
     screen = editor.press("g")
-    expect editor.app.estimate.value == turn.estimate
-    expect screen.contains(if turn.estimate.passes { "PASSES" } else { "FAILS" })
-    expect not screen.contains(if turn.estimate.passes { "FAILS" } else { "PASSES" })
+    expect editor.app.estimates == turn.estimates
+    expect screen.contains(if turn.estimates.passes() { "PASSES" } else { "FAILS" })
+    expect not screen.contains(if turn.estimates.passes() { "FAILS" } else { "PASSES" })
     expect screen.contains("{index + 1}. {wording.time(turn.minutes)}: ")
     expect screen.contains("needs {doodle.share}%") and editor.app.turn == index
   }
@@ -477,7 +477,7 @@ test "the list's text alone says whether each turn passes" (doodle: Doodle) {
   for index, turn in editor.app.suggestion?.turns else [] {
     line = "{index + 1}. {wording.time(turn.minutes)}: "
     if index == 0 or screen.contains(line) {
-      expect screen.contains("{if turn.estimate.passes { "✓" } else { "✗" }} {line}")
+      expect screen.contains("{if turn.estimates.passes() { "✓" } else { "✗" }} {line}")
     }
   }
 }
@@ -531,7 +531,19 @@ test "the panel warns of what's found on paper, for the valves that are open now
   supplier: Supplier,
   bits: u8,
 ) {
-  (design, tables) = (ridges.design(), supplier.tables())
+  expect_true_warnings(ridges.design(), supplier.tables(), bits)
+}
+
+test "with a fall, it warns of what's found at either level" (
+  ridges: Ridges,
+  drain: Drain,
+  supplier: Supplier,
+  bits: u8,
+) {
+  expect_true_warnings(drain.fitted_to(ridges.design()), supplier.tables(), bits)
+}
+
+fn expect_true_warnings(design: Design, tables: paper.Tables, bits: u8) {
   closed = chosen_valves(design, bits)
   var editor = Editor.showing(design, tables.catalog())
   editor.close(closed)
@@ -556,8 +568,8 @@ test "on 80 by 24, each turn is on screen with its verdict and its warnings" (
   var editor = Editor.showing(ridges.design(), supplier.tables().catalog())
   _ = editor.app.report()
   for index, turn in copy editor.app.suggestion?.turns else [] {
-    (screen, doubts) = (editor.press("g"), turn.estimate.doubts)
-    expect screen.contains(wording.verdict(turn.estimate))
+    (screen, doubts) = (editor.press("g"), turn.estimates.full.doubts)
+    expect screen.contains(wording.verdict(turn.estimates))
     expect screen.contains("{index + 1}. {wording.time(turn.minutes)}: ")
     expect screen.contains("siphon") == not doubts.siphons.is_empty()
     expect screen.contains("a guess.") == (doubts.caveat == :beyond_tables)

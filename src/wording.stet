@@ -1,9 +1,9 @@
 // Phrases that the screen and the printed report share.
-import ./estimate { Estimate }
+import ./estimate { Estimates }
 import ./network { Network, ValveId, tap }
 
-pub fn verdict(estimate: Estimate) -> Text {
-  "{if estimate.passes { "PASSES" } else { "FAILS" }} at {estimate.percent()}%"
+pub fn verdict(estimates: Estimates) -> Text {
+  "{if estimates.passes() { "PASSES" } else { "FAILS" }} at {estimates.percent()}%"
 }
 
 // The tap is open whenever a valve is, so it's only named if it's alone.
