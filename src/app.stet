@@ -114,6 +114,14 @@ pub fn App.turn_valve(edit self) {
 
 pub fn App.open_all(edit self) { @close_only(Set()) }
 
+pub fn App.switch_level(edit self) {
+  if not @design.settings.has_fall() {
+    return @tell("The tank is kept topped up. Press s to set a fall before a refill.")
+  }
+
+  @level = if @level == :low { :full } else { :low }
+}
+
 // Sets the valves for the next of the suggested turns.
 pub fn App.next_turn(edit self) {
   suggestion = @suggest()

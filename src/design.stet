@@ -24,6 +24,8 @@ pub data Settings {
   fall: Rise = 0,
 } where fall <= water_depth, "the fall can't be more than the depth of water"
 
+pub fn Settings.has_fall(self) -> Bool { @fall > 0 }
+
 // How much water is in the tank. It's low once the water has dropped by the fall.
 pub type Level = full | low
 

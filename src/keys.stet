@@ -27,6 +27,7 @@ const help = """
 
   WATERING
   o a     Open or close the valve here, open them all
+  w       Show the tank low or full, if the settings give it a fall
   g       Suggest which valves to open together, and show each turn
   k       Show the kit list and watering times
   """
@@ -81,6 +82,7 @@ fn command(edit app: App, key: Key) {
     :char('v') => app.add_valve()
     :char('o') => app.turn_valve()
     :char('a') => app.open_all()
+    :char('w') => app.switch_level()
     :char('g') => app.next_turn()
     :char('k') => app.open_page(app.report(), can_print: true)
     :char('b') => app.add_corner()

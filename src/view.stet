@@ -46,12 +46,13 @@ fn title(app: App) -> Text {
   if app.design.plot.is_enclosed() { text.add(" · {app.design.plot.area().with_commas()} m²") }
   if app.catalog.is_sample { text.add(" · sample tables") }
   if Ground(app.design.survey).is_from_line() { text.add(" · heights in a line") }
+  if app.design.settings.has_fall() { text.add(" · tank {app.level.name}") }
   text
 }
 
 fn hints(app: App) -> [Text; 2] {
   pen = app.pen else return [
-    "b corner  h height  t tank  p pipe  d drip  r repeat  v valve  x erase",
+    "b corner  h height  t tank  p pipe  d drip  r repeat  v valve  x erase  w level",
     "g turns  k kit list  o open/close  s settings  u undo  +/- zoom  ? help  q quit",
   ]
   match pen.tool {

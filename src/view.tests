@@ -6,8 +6,8 @@ import ./grid { Direction, Point }
 import ./ground { Metres, Survey }
 import ./paper
 import ./samples {
-  Doodle, Drain, Near, Ridges, Supplier, at, drip, elbow, facing, high_tables, lay, low_tables,
-  over_a_crest, terraces, thin_pipe,
+  Doodle, Drain, Near, Ridges, Supplier, at, climbing_to, draining, two_steps, drip, elbow, facing,
+  high_tables, lay, low_tables, over_a_crest, terraces, thin_pipe,
 }
 import ./saved
 import ./wording
@@ -199,7 +199,7 @@ test "? lists the keys" { expect screen_after("?").contains("Undo, redo") }
 
 test "no keys break the editor, and undo takes back all that they did" (choices: List<u8>) {
   inputs = [north(1), south(2), east(3), west(1), "\r", "\r", "\t", escape, delete]
-    + "pdxrvtbhsoagkuU+-?15".char_list().map(key => "{key}")
+    + "pdxrvtbhsoagkwuU+-?15".char_list().map(key => "{key}")
   var editor = Editor((60, 12))
   _ = editor.press("tp{south(2)}\rvd{east(3)}\r")
   for choice in choices.first_items(40) { _ = editor.press(inputs[choice % inputs.size]) }
@@ -235,10 +235,11 @@ test "every key that changes the design makes a save due, and the save reads bac
     delete,
     "h1.5\r",
     "s2\t1\r",
+    set_fall("0.4"),
     "p{south(1)}\r",
     "d{west(2)}\r",
     "x{north(1)}\r",
-  ] + "rvtbuuUog".char_list().map(key => "{key}")
+  ] + "rvtbuuUogw".char_list().map(key => "{key}")
   var editor = Editor((60, 12))
   for typed in ["t", "u", "U"].map(key => "{key}")
       + choices.first_items(20).map(choice => inputs[choice % inputs.size]) {
@@ -335,7 +336,7 @@ fn expect_true_map(design: Design, closed: [Point], zoom: Zoom, typed: Str) {
   cells = editor.cells(typed)
   origin = editor.app.camera.origin
   var under = Map<(Int, Int), List<paper.Emitter>>()
-  for emitter in paper.emitters(design) {
+  for emitter in paper.emitters(paper.held_at(design, if typed == "w" { :full } else { :low })) {
     column = (emitter.place.x * 2 + zoom.column_cm).floor_div(zoom.column_cm * 2) - origin.0
     row = (emitter.place.y + zoom.column_cm).floor_div(zoom.column_cm * 2) - origin.1
     if 0 <= column < 50 and 0 <= row < 20 { under.get_or_insert((column, row), []).push(emitter) }
@@ -673,4 +674,66 @@ test "the depth can't go below the fall, unless the fall is lowered with it" {
   expect editor.app.design.settings == Settings { water_depth: 1, fall: 0.9 }
   _ = editor.press("u")
   expect editor.app.design.settings.fall == 1.2
+}
+
+test "the map shows the tank low, and w switches that but not the verdict" {
+  var editor = Editor.showing(draining(climbing_to(10.9, 0.5)))
+  low = editor.press("")
+  for part in [
+    "· tank low",
+    "0.70 m below the water",
+    "× dry                     11\n",
+    "××",
+    "0.00-",
+  ] {
+    expect low.contains(part)
+  }
+
+  full = editor.press("w")
+  for part in ["· tank full", "1.70 m below the water", "× dry                      0\n"] {
+    expect full.contains(part)
+  }
+
+  expect not full.contains("××") and not full.contains("0.00-")
+  expect low.contains("FAILS at 0%") and full.contains("FAILS at 0%")
+  expect editor.press("w") == low and editor.app.revision == 0
+  expect editor.press(east(15)).contains("row 1: dry")
+  expect editor.press("w").contains("row 1: 0.53 L/h")
+}
+
+test "valves that only pass when full fail at either level, though no row is short when full" {
+  var editor = Editor.showing(draining(two_steps()))
+  page = editor.app.report()
+  expect editor.press("").contains("Too little: row 1") and editor.color_of("FAILS") == :red
+  expect not editor.press("w").contains("Too little") and editor.color_of("FAILS") == :red
+  expect editor.app.report() == page
+  expect editor.press("gw").contains("Open: A\n") and editor.app.turn == 0
+}
+
+test "the panel warns of a siphon at low, whichever level is on show" {
+  var editor = Editor.showing(draining(over_a_crest(), 0.7))
+  expect editor.press(each("", "w")).contains("Fed through a siphon.")
+}
+
+test "with no fall, w only says how to set one" {
+  var editor = Editor.showing(two_steps())
+  before = editor.press("")
+  expect not before.contains("· tank") and editor.press("w").contains("Press s to set a fall")
+  expect editor.press(escape) == before and editor.press(set_fall("0.3")).contains("· tank low")
+}
+
+test "the help and the footer list w" {
+  expect screen_after("").contains("x erase  w level\n")
+  expect screen_after("?").contains("w       Show the tank low or full")
+}
+
+test "the map marks every outlet that water can't reach at the level on show" (
+  doodle: Doodle,
+  drain: Drain,
+  closed: u8,
+  zoom: Zoom,
+  is_full: Bool,
+) {
+  design = drain.fitted_to(doodle.design())
+  expect_true_map(design, chosen_valves(design, closed), zoom, if is_full { "w" } else { "" })
 }
