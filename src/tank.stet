@@ -1,0 +1,116 @@
+// How a tank with a fall drains during a turn, minute by minute, and when it's refilled.
+import ./design { Dose, Settings }
+
+// Water is counted in drops, of which a millilitre per hour gives a million in a minute. They're so
+// small that it does no harm to round each minute's loss up.
+const drops_per_ml_minute = 1_000_000
+const drops_per_ml = 60 * drops_per_ml_minute
+
+// A flow in millilitres per hour, with the tank full and with it low.
+pub data Rate { full: Int, low: Int } where full >= 0 and low >= 0
+
+// `spare` is the water above low, in drops, and `usable` is what a full tank has spare.
+pub data Tank { usable: Int, spare: Int } where usable > 0 and 0 <= spare <= usable
+
+// Returns a full tank, or none if it's kept topped up.
+pub fn at_dawn(settings: Settings) -> Tank? {
+  if not settings.has_fall() { return none }
+  capacity = i128(settings.tank_litres) * 1000 * drops_per_ml
+  usable = Int(capacity * settings.fall.units / settings.water_depth.units)
+  Tank { usable, spare: usable }
+}
+
+pub fn Tank.refilled(self) -> Tank { Tank { usable: @usable, spare: @usable } }
+
+pub fn Tank.millilitres_to_fill(self) -> Int { (@usable - @spare).ceil_div(drops_per_ml) }
+
+pub fn Tank.depth_mm(self, settings: Settings) -> Int {
+  above_low = Int(i128(@spare) * settings.fall.units * 10 / @usable)
+  (settings.water_depth - settings.fall).units * 10 + above_low
+}
+
+// Some minutes with the tap open and no refill. `outflow` is what the open outlets give together.
+pub type Stretch {
+  pub readonly outflow: Rate,
+  pub readonly start: Tank,
+  pub readonly end: Tank,
+  pub readonly minutes: Size = 0,
+  // The spare water at the start of each minute, added up. Flows are straight lines in depth, so
+  // this is all that it takes to say what any outlet has given.
+  total_spare: i128 = 0,
+}
+
+fn Stretch.new(start: Tank, outflow: Rate) -> Stretch { Stretch { outflow, start, end: start } }
+
+// Adds a minute, or returns false if that would take the water below low.
+fn Stretch.extend(edit self) -> Bool {
+  Tank { usable, spare } = @end
+  flow = i128(@outflow.low) * usable + i128(@outflow.full - @outflow.low) * spare
+  loss = (flow * drops_per_ml_minute + usable - 1) / usable
+  if loss > spare { return false }
+  @end = Tank { usable, spare: spare - Int(loss) }
+  @minutes += 1
+  @total_spare += spare
+  true
+}
+
+// Returns an outlet's flow in each minute, added up. It's multiplied by `usable`, to stay exact.
+fn Stretch.gives(self, outlet: Rate) -> i128 {
+  i128(outlet.low) * @start.usable * @minutes + i128(outlet.full - outlet.low) * @total_spare
+}
+
+// A turn's watering, which finds the tank as it is in `before`. It runs for a `cycle` and is
+// refilled, once for each of its `pauses`, and then runs for the `last` stretch.
+pub data Run { before: Tank, pauses: Size, cycle: Stretch, last: Stretch }
+
+// Runs until each of these outlets has given the day's water. Returns none if a full tank can't
+// last a minute.
+pub fn Tank.run(self, outflow: Rate, outlets: [Rate], daily: Dose) -> Run? {
+  require every outlet in outlets { outlet.full > 0 and outlet.low > 0 }
+
+  if outflow.full > @usable / drops_per_ml_minute { return none }
+  needed = i128(daily.units * 10 * 60) * @usable
+  from_full = Stretch(@refilled(), outflow)
+  var run = Run { before: self, pauses: 0, cycle: from_full, last: Stretch(self, outflow) }
+  if run.finish(outlets, needed) { return run }
+  run.last = from_full
+  if run.finish(outlets, needed) { return run }
+
+  // Every stretch from a full tank is the same, so the whole ones can be counted.
+  cycle = run.last
+  pauses = outlets.map(outlet => Size((needed - 1) / cycle.gives(outlet))).max() else 0
+  run = Run { before: self, pauses, cycle, last: from_full }
+  if not run.finish(outlets, needed) { panic("one more cycle is enough for every outlet") }
+  run
+}
+
+// Extends the last stretch until every outlet has had enough. Returns false if the water runs low.
+fn Run.finish(edit self, outlets: [Rate], needed: i128) -> Bool {
+  for outlet in outlets {
+    while @gives(outlet) < needed {
+      if not @last.extend() { return false }
+    }
+  }
+
+  true
+}
+
+fn Run.gives(self, outlet: Rate) -> i128 { @cycle.gives(outlet) * @pauses + @last.gives(outlet) }
+
+// Returns an outlet's flow in each minute, added up and rounded down.
+pub fn Run.ml_minutes(self, outlet: Rate) -> Int { Int(@gives(outlet) / @before.usable) }
+
+pub fn Run.minutes(self) -> Size { @pauses * @cycle.minutes + @last.minutes }
+
+pub fn Run.starts_with_refill(self) -> Bool { @last.start != @before }
+
+pub fn Run.refills(self) -> Int {
+  @pauses + if @starts_with_refill() { 1 } else { 0 }
+}
+
+pub fn Run.millilitres(self) -> Int {
+  drops = i128(@cycle.drops()) * @pauses + @last.drops()
+  Int((drops + drops_per_ml - 1) / drops_per_ml)
+}
+
+fn Stretch.drops(self) -> Int { @start.spare - @end.spare }
