@@ -101,7 +101,7 @@ fn turns(app: App, rows: Size) {
   ui.label("Suggested turns: {suggestion.turns.size}", style: Style { bold: true })
   for index in first..min(first + listed, suggestion.turns.size) {
     turn = suggestion.turns[index]
-    line = "{index + 1}. {wording.time(turn.minutes)}: {wording.valves(app.network, turn.valves)}"
+    line = "{index + 1}. {wording.time(turn.minutes())}: {wording.valves(app.network, turn.valves)}"
     (mark, color) = if turn.estimates.passes() { ('✓', Color.usual) } else { ('✗', Color.red) }
     ui.label("{mark} {line}", style: Style { color, reverse: app.turn == index })
   }

@@ -1,6 +1,7 @@
 // A draining tank worked out slowly on paper, from the rules in NOTES.md, for other tests to
 // compare with. It follows every outlet through every minute, in litres and metres.
 import ./design { Settings }
+import ./estimate { Estimate }
 
 // Amounts within this many litres are equal, but for the rounding of floats.
 pub const hair = 1e-10
@@ -74,4 +75,20 @@ fn Barrel.water_with_pauses(edit self, open: [Dripper], timed_for: [Dripper]) ->
   }
 
   Diary { ..diary, litres: whole_litres(used + @gone) }
+}
+
+// Waters a group, whose flows are given with the tank held full and held low. Returns none if the
+// turn has no water.
+pub fn Barrel.take_turn(edit self, full: Estimate, low: Estimate) -> Diary? {
+  if low.strongest == 0 { return none }
+  open = drippers(full, low).filter(outlet => outlet.full + outlet.low > 0.0)
+  if full.passes and low.passes { return @water(open, open) }
+  share = @settings.share
+  at_share = Dripper((full.strongest * share).ceil_div(100), (low.strongest * share).ceil_div(100))
+  @water(open, [at_share])
+}
+
+// Returns one for every outlet, whether it's open or not.
+pub fn drippers(full: Estimate, low: Estimate) -> List<Dripper> {
+  List.filled_by(full.flows.size, i => Dripper(full.flows[i] else 0, low.flows[i] else 0))
 }

@@ -148,7 +148,7 @@ fn watering_times(design: Design, network: Network, schedule: Schedule) -> Text 
   for index, turn in schedule.turns {
     lines.push([
       "{index + 1}",
-      wording.time(turn.minutes),
+      wording.time(turn.minutes()),
       units.litres(turn.millilitres()),
       units.flow_range(turn.estimates.low.weakest, turn.estimates.low.strongest),
       wording.verdict(turn.estimates),
@@ -167,7 +167,7 @@ fn watering_times(design: Design, network: Network, schedule: Schedule) -> Text 
 
 fn total_millilitres(schedule: Schedule) -> Int { schedule.turns.sum(turn => turn.millilitres()) }
 
-fn total_minutes(schedule: Schedule) -> Int { schedule.turns.sum(turn => turn.minutes else 0) }
+fn total_minutes(schedule: Schedule) -> Int { schedule.turns.sum(turn => turn.minutes() else 0) }
 
 fn valve_list(network: Network) -> Text {
   lines = network.valves.filter_map(valve => {

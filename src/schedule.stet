@@ -4,10 +4,14 @@ import ./design { Dose, Level, Settings }
 import ./estimate { Estimate, Estimates }
 import ./flow { Suction }
 import ./network { Network, Outlet, Valve, ValveId, has_rows_for_all, is_route }
+import ./tank { Tank, at_dawn }
+import ./timing { Timing }
 
-// `valves` has every valve to open, in order, including the tap and those on the way. `minutes` is
-// none if no outlet gets any water.
-pub data Turn { valves: List<ValveId>, estimates: Estimates, minutes: Size? }
+// `valves` has every valve to open, in order, including the tap and those on the way.
+data Group { valves: List<ValveId>, estimates: Estimates }
+
+// A group in its place in the day. `tank` is as the turn leaves it, or none if it's kept topped up.
+pub data Turn { valves: List<ValveId>, estimates: Estimates, timing: Timing, tank: Tank? }
 
 pub data Schedule { turns: List<Turn> }
 
@@ -16,10 +20,12 @@ spec fn is_fed_by(valves: [ValveId], outlet: Outlet, network: Network) -> Bool {
   outlet.valve is some(valve) and every id in network.route(valve) { valves.has(id) }
 }
 
-// Whether the turn was judged by the chosen share, on just the outlets that its valves feed.
-spec fn is_judged_fairly(turn: Turn, network: Network, settings: Settings) -> Bool {
-  is_fair(turn.estimates.full, turn.valves, network, settings)
-    and is_fair(turn.estimates.low, turn.valves, network, settings)
+spec fn Turn.group(self) -> Group { Group { valves: @valves, estimates: @estimates } }
+
+// Whether the group was judged by the chosen share, on just the outlets that its valves feed.
+spec fn is_judged_fairly(group: Group, network: Network, settings: Settings) -> Bool {
+  is_fair(group.estimates.full, group.valves, network, settings)
+    and is_fair(group.estimates.low, group.valves, network, settings)
 }
 
 spec fn is_fair(
@@ -35,19 +41,18 @@ spec fn is_fair(
     }
 }
 
-// Whether the turn, if it passes, gives each of its outlets the day's water.
+// Whether the turn, if it passes and the tank can last a minute of it, gives each of its outlets
+// the day's water.
 spec fn is_long_enough(turn: Turn, daily: Dose) -> Bool {
-  if turn.estimates.passes() {
-    turn.minutes is some(minutes) and every flow in turn.estimates.low.flows {
-      if flow is some(ml_per_hour) { ml_per_hour * minutes >= daily.units * 10 * 60 }
+  if turn.estimates.passes() and turn.timing is not :tank_too_small {
+    every i, flow in turn.estimates.low.flows {
+      if flow is not none { turn.ml_minutes(i) >= daily.units * 10 * 60 }
     }
   }
 }
 
-// Tries everything at once. If that fails, each valve joins the first turn that still passes with
-// it, or else gets a turn of its own, which may fail. That gives few turns, if not the fewest.
 pub fn suggest(network: Network, catalog: Catalog, settings: Settings) -> Schedule {
-  claim every turn in result.turns { is_judged_fairly(turn, network, settings) }
+  claim every turn in result.turns { is_judged_fairly(turn.group(), network, settings) }
   claim every turn in result.turns { is_long_enough(turn, settings.daily_litres) }
 
   // No outlet that's joined to the tank is left out of the day.
@@ -57,49 +62,76 @@ pub fn suggest(network: Network, catalog: Catalog, settings: Settings) -> Schedu
     }
   }
 
+  Schedule { turns: timed(choose_groups(network, catalog, settings), settings) }
+}
+
+// Tries everything at once. If that fails, each valve joins the first group that still passes with
+// it, or else gets a group of its own, which may fail. That gives few turns, if not the fewest.
+fn choose_groups(network: Network, catalog: Catalog, settings: Settings) -> List<Group> {
   routes = routes_to_outlets(network)
-  if routes.is_empty() { return Schedule { turns: [] } }
-  everything = Turn(network, catalog, settings, routes.flat_map(route => route))
+  if routes.is_empty() { return [] }
+  everything = Group(network, catalog, settings, routes.flat_map(route => route))
   prove every route in routes {
     every id in route { everything.valves.has(id) }
   }
 
-  if everything.estimates.passes() { return Schedule { turns: [everything] } }
+  if everything.estimates.passes() { return [everything] }
 
-  var turns = List<Turn>()
+  var groups = List<Group>()
   for done, route in routes {
-    invariant every turn in turns { has_whole_routes(turn.valves, network.valves) }
-    invariant every earlier in routes[..done] { opens(turns, earlier[0]) }
-    invariant every turn in turns { is_judged_fairly(turn, network, settings) }
-    invariant every turn in turns { is_long_enough(turn, settings.daily_litres) }
+    invariant every group in groups { has_whole_routes(group.valves, network.valves) }
+    invariant every earlier in routes[..done] { opens(groups, earlier[0]) }
+    invariant every group in groups { is_judged_fairly(group, network, settings) }
 
-    if turns.any(turn => turn.valves.has(route[0])) { continue }
-    if not join(edit turns, route, network, catalog, settings) {
-      turns.push(Turn(network, catalog, settings, route))
+    if groups.any(group => group.valves.has(route[0])) { continue }
+    if not join(edit groups, route, network, catalog, settings) {
+      groups.push(Group(network, catalog, settings, route))
     }
   }
 
   // A valve on the way to one that fails may only be in turns that are too short for its rows.
-  for route in routes {
-    invariant every turn in turns { has_whole_routes(turn.valves, network.valves) }
-    invariant every other in routes { opens(turns, other[0]) }
-    invariant every turn in turns { is_judged_fairly(turn, network, settings) }
-    invariant every turn in turns { is_long_enough(turn, settings.daily_litres) }
+  // Giving it a turn changes the depth in the later ones, so the other routes get another look.
+  var turns = timed(groups, settings), tried = Set<ValveId>(), has_changed = true
+  while has_changed {
+    has_changed = false
+    for route in routes {
+      invariant every group in groups { has_whole_routes(group.valves, network.valves) }
+      invariant every other in routes { opens(groups, other[0]) }
+      invariant every group in groups { is_judged_fairly(group, network, settings) }
 
-    if not leaves_short(turns, route, network, settings.daily_litres) { continue }
-    alone = Turn(network, catalog, settings, route)
-    prove has_whole_routes(alone.valves, network.valves)
-    if alone.estimates.passes() and not join(edit turns, route, network, catalog, settings) {
-      turns.push(alone)
+      if tried.has(route[0]) or has_passing_turn(turns, route[0]) { continue }
+      if not leaves_short(turns, route, network, settings.daily_litres) { continue }
+      tried.add(route[0])
+      alone = Group(network, catalog, settings, route)
+      prove has_whole_routes(alone.valves, network.valves)
+      if not alone.estimates.passes() { continue }
+      if not join(edit groups, route, network, catalog, settings) { groups.push(alone) }
+      (turns, has_changed) = (timed(groups, settings), true)
     }
   }
 
-  // Each outlet's own valve is in a turn, and with it the rest of its route.
+  // Each outlet's own valve is in a group, and with it the rest of its route.
   prove every outlet in network.outlets {
-    if outlet.valve is some(valve) { opens(turns, valve) }
+    if outlet.valve is some(valve) { opens(groups, valve) }
   }
 
-  Schedule { turns: turns.sorted_by(turn => turn.valves[..]) }
+  groups
+}
+
+// Puts the groups in order. The day starts full, and each turn starts where the last left off.
+fn timed(groups: [Group], settings: Settings) -> List<Turn> {
+  var turns = List<Turn>(), tank = at_dawn(settings)
+  for group in groups.sorted_by(group => group.valves[..]) {
+    timing = Timing(group.estimates, tank, settings.daily_litres)
+    if timing is :draining(run) { tank = run.last.end }
+    turns.push(Turn { valves: group.valves, estimates: group.estimates, timing, tank })
+  }
+
+  turns
+}
+
+fn has_passing_turn(turns: [Turn], valve: ValveId) -> Bool {
+  turns.any(turn => turn.estimates.passes() and turn.valves.has(valve))
 }
 
 // Whether an outlet that the route feeds gets less than its day's water from these turns.
@@ -124,11 +156,11 @@ spec fn has_whole_routes(ids: [ValveId], valves: [Valve]) -> Bool {
   }
 }
 
-spec fn opens(turns: [Turn], valve: ValveId) -> Bool {
-  any turn in turns { turn.valves.has(valve) }
+spec fn opens(groups: [Group], valve: ValveId) -> Bool {
+  any group in groups { group.valves.has(valve) }
 }
 
-// So a turn that opens a valve lets water reach it.
+// So a group that opens a valve lets water reach it.
 proof fn opens_the_route(ids: [ValveId], route: [ValveId], valves: [Valve]) {
   about has_whole_routes(ids, valves), is_route(route, valves)
   claim if has_whole_routes(ids, valves) and is_route(route, valves) and ids.has(route[0]) {
@@ -150,40 +182,36 @@ fn routes_to_outlets(network: Network) -> List<List<ValveId>> {
   valves.map(valve => network.route(valve)).sorted_by(route => (-route.size, route[0]))
 }
 
-// Returns false if no turn passes with these valves added.
+// Returns false if no group passes with these valves added.
 fn join(
-  edit turns: List<Turn>,
+  edit groups: List<Group>,
   route: [ValveId],
   network: Network,
   catalog: Catalog,
   settings: Settings,
 ) -> Bool {
   claim if result {
-    every id in route { opens(turns, id) }
+    every id in route { opens(groups, id) }
   }
 
   claim every id: ValveId {
-    if opens(old turns, id) { opens(turns, id) }
+    if opens(old groups, id) { opens(groups, id) }
   }
 
   claim if has_whole_routes(route, network.valves)
-      and every turn in old turns { has_whole_routes(turn.valves, network.valves) } {
-    every turn in turns { has_whole_routes(turn.valves, network.valves) }
+      and every group in old groups { has_whole_routes(group.valves, network.valves) } {
+    every group in groups { has_whole_routes(group.valves, network.valves) }
   }
 
-  claim if every turn in old turns { is_judged_fairly(turn, network, settings) } {
-    every turn in turns { is_judged_fairly(turn, network, settings) }
+  claim if every group in old groups { is_judged_fairly(group, network, settings) } {
+    every group in groups { is_judged_fairly(group, network, settings) }
   }
 
-  claim if every turn in old turns { is_long_enough(turn, settings.daily_litres) } {
-    every turn in turns { is_long_enough(turn, settings.daily_litres) }
-  }
-
-  for edit turn in turns {
-    if not turn.estimates.passes() { continue }
-    joined = Turn(network, catalog, settings, turn.valves + route)
+  for edit group in groups {
+    if not group.estimates.passes() { continue }
+    joined = Group(network, catalog, settings, group.valves + route)
     if joined.estimates.passes() {
-      turn = joined
+      group = joined
       return true
     }
   }
@@ -191,58 +219,24 @@ fn join(
   false
 }
 
-fn Turn.new(network: Network, catalog: Catalog, settings: Settings, valves: [ValveId]) -> Turn {
+fn Group.new(network: Network, catalog: Catalog, settings: Settings, valves: [ValveId]) -> Group {
   claim is_judged_fairly(result, network, settings)
-  claim is_long_enough(result, settings.daily_litres)
   claim every id: ValveId { result.valves.has(id) == valves.has(id) }
 
   is_open = List.filled_by(network.valves.size, valve => valves.has(valve))
   estimates = Estimates(network, catalog, is_open, settings.share)
-  minutes = watering_minutes(estimates.low, settings.daily_litres)
-  Turn { valves: Set.of(valves).keys().sorted(), estimates, minutes }
+  Group { valves: Set.of(valves).keys().sorted(), estimates }
 }
 
-// In a group that fails, waiting for the weakest outlet could take days and flood the rest. So the
-// time is for the outlets that do reach the share.
-fn watering_minutes(estimate: Estimate, daily: Dose) -> Size? {
-  // In a group that passes, every outlet delivers its day's water.
-  claim if estimate.passes {
-    result is some(minutes) and every flow in estimate.flows {
-      if flow is some(ml_per_hour) { ml_per_hour * minutes >= daily.units * 10 * 60 }
-    }
-  }
+pub fn Turn.minutes(self) -> Size? { @timing.minutes() }
 
-  // In a group that passes, a minute less would leave the weakest outlet short.
-  claim if estimate.passes and result is some(minutes) {
-    estimate.weakest * (minutes - 1) < daily.units * 10 * 60
-  }
+pub fn Turn.millilitres(self) -> Int { @timing.millilitres(@estimates) }
 
-  // In any group, a minute less would leave an outlet at the share short.
-  claim if result is some(minutes) {
-    every flow in estimate.flows {
-      if flow is some(ml_per_hour) {
-        ml_per_hour * estimate.share * (minutes - 1) < daily.units * 10 * 60 * 100
-      }
-    }
-  }
-
-  if estimate.strongest == 0 { return none }
-  (daily.units * 10 * 60).ceil_div(max(estimate.weakest, estimate.least_flow(:enough)))
-}
-
-pub fn Turn.millilitres(self) -> Int {
-  (@estimates.low.total_flow() * (@minutes else 0)).ceil_div(60)
-}
+fn Turn.ml_minutes(self, outlet: Size) -> Int { @timing.ml_minutes(@estimates, outlet) }
 
 // Whether the turns together give the outlet at this position its day's water.
 pub spec fn is_watered(outlet: Int, turns: [Turn], daily: Dose) -> Bool {
-  ml_minutes = turns.sum(turn => if turn.estimates.low.flows.get(outlet) is some(some(flow)) {
-    flow * (turn.minutes else 0)
-  } else {
-    0
-  })
-
-  ml_minutes >= daily.units * 10 * 60
+  turns.sum(turn => turn.ml_minutes(outlet)) >= daily.units * 10 * 60
 }
 
 // Returns the rows with an outlet that doesn't get its day's water from all the turns together.
@@ -266,9 +260,7 @@ fn waters(turns: [Turn], outlet: Size, daily: Dose) -> Bool {
   claim result == is_watered(outlet, turns, daily)
 
   var ml_minutes = 0
-  for turn in turns {
-    ml_minutes += (turn.estimates.low.flows[outlet] else 0) * (turn.minutes else 0)
-  }
+  for turn in turns { ml_minutes += turn.ml_minutes(outlet) }
 
   ml_minutes >= daily.units * 10 * 60
 }
@@ -309,7 +301,8 @@ pub fn Schedule.worst_suction(self) -> Suction? {
   suctions.min_by(suction => suction.rank())
 }
 
-// If every turn passes, no outlet that's joined to the tank goes short.
+// If every turn passes, and the tank can last a minute of each, no outlet that's joined to the tank
+// goes short.
 pub proof fn passing_turns_water_all(
   network: Network,
   catalog: Catalog,
@@ -317,8 +310,9 @@ pub proof fn passing_turns_water_all(
   outlet: Size,
 ) {
   require network.outlets.get(outlet)?.valve is not none
-  claim if suggest(network, catalog, settings) returns plan
-      and every turn in plan.turns { turn.estimates.passes() } {
+  claim if suggest(network, catalog, settings) returns plan and every turn in plan.turns {
+    turn.estimates.passes() and turn.timing is not :tank_too_small
+  } {
     is_watered(outlet, plan.turns, settings.daily_litres)
   }
 }

@@ -1,5 +1,9 @@
 import ./design { Design }
-import ./samples { Doodle, at, drip, heights, lay, one_row, pipe, terraces }
+import ./paper_tank { Barrel }
+import ./samples {
+  Doodle, Drain, Ridges, at, climbing_to, draining, example, two_steps, drip, heights, lay, one_row,
+  pipe, terraces,
+}
 
 fn planned(design: Design) -> (Network, Schedule) {
   network = Network(design, Catalog.sample())
@@ -29,7 +33,7 @@ test "on level ground, friction limits how many can open" {
 test "the time is what the weakest outlet needs, rounded up" {
   // At 2 m of head the table gives 0.85 L/h, so half a litre takes 35.3 minutes.
   turn = copy planned(one_row(3, 0)).1.turns[0]
-  expect turn.minutes == 36 and turn.millilitres() == 5100
+  expect turn.minutes() == 36 and turn.millilitres() == 5100
 }
 
 test "a valve that fails by itself spoils no other turn, and its row is named" {
@@ -43,7 +47,7 @@ test "a valve that fails by itself spoils no other turn, and its row is named" {
 
 test "a valve that gets no water has no time" {
   (network, schedule) = planned(terraces(1, 10, -3))
-  expect schedule.turns.map(turn => turn.minutes) == [none]
+  expect schedule.turns.map(turn => turn.minutes()) == [none]
     and schedule.short_rows(network, 0.5) == [0]
 }
 
@@ -65,7 +69,7 @@ test "following the schedule waters every row that it doesn't warn of" (doodle: 
     expect measured.passes == turn.estimates.passes()
     for i, flow in measured.flows {
       if flow is not none { was_open.add(i) }
-      litres[i] += F64(flow else 0) / 1000.0 * F64(turn.minutes else 0) / 60.0
+      litres[i] += F64(flow else 0) / 1000.0 * F64(turn.minutes() else 0) / 60.0
     }
   }
 
@@ -89,15 +93,20 @@ test "a valve that passes by itself isn't left short by a failing one beyond it"
   expect not schedule.short_rows(network, 0.5).has(0)
 }
 
+// What a draining tank gives is checked by following the page, in report.tests.
+fn Turn.given(self, outlet: Size) -> Int {
+  if @tank is not none { return @ml_minutes(outlet) }
+  (@estimates.full.flows[outlet] else 0) * (@minutes() else 0)
+}
+
 fn expect_none_needlessly_short(design: Design) {
   (network, schedule) = planned(design)
   for valve in 0..network.valves.size {
     is_open = List.filled_by(network.valves.size, id => network.route(valve).has(id))
-    alone = Estimate(network, Catalog.sample(), is_open, design.settings.share, :full)
-    if not alone.passes { continue }
-    for i, flow in alone.flows {
-      ml_minutes =
-        schedule.turns.sum(turn => (turn.estimates.full.flows[i] else 0) * (turn.minutes else 0))
+    alone = Estimates(network, Catalog.sample(), is_open, design.settings.share)
+    if not alone.passes() { continue }
+    for i, flow in alone.low.flows {
+      ml_minutes = schedule.turns.sum(turn => turn.given(i))
       if flow is not none {
         expect ml_minutes >= design.settings.daily_litres.units * 600
       }
@@ -135,7 +144,7 @@ test "a valve gets no extra turn for a short row that's beyond it" {
   (network, schedule) = planned(design)
   expect groups(design) == ["tap A B"] and schedule.short_rows(network, 0.5) == [1]
   turn = schedule.turns[0]
-  expect not turn.estimates.passes() and turn.estimates.percent() == 53 and turn.minutes == 49
+  expect not turn.estimates.passes() and turn.estimates.percent() == 53 and turn.minutes() == 49
 }
 
 // A turn is opened for a valve if that has outlets, and none beyond it is open. A valve that's on
@@ -156,8 +165,7 @@ fn expect_no_needless_turn(design: Design) {
     expect opening.count(turn => not beyond.any(id => turn.valves.has(id))) == 1
     var is_needed = false
     for i, outlet in network.outlets {
-      ml_minutes =
-        failing.sum(turn => (turn.estimates.full.flows[i] else 0) * (turn.minutes else 0))
+      ml_minutes = failing.sum(turn => turn.given(i))
       is_on_route = outlet.valve is some(own) and network.route(valve).has(own)
       if is_on_route and ml_minutes < design.settings.daily_litres.units * 600 { is_needed = true }
     }
@@ -171,3 +179,51 @@ test "a valve gets an extra turn only if its own route would go short" (doodle: 
 }
 
 test "and so on a slope, wherever the valves are" { expect_no_needless_turn(each_slope()) }
+
+fn times(design: Design) -> List<Size?> { planned(design).1.turns.map(turn => turn.minutes()) }
+
+fn short(design: Design) -> List<Size> {
+  (network, schedule) = planned(design)
+  schedule.short_rows(network, design.settings.daily_litres)
+}
+
+test "each turn is timed from where the last one left the water" {
+  expect times(draining(example())) == [30, 28, 26] and times(draining(two_steps())) == [33, 28]
+}
+
+test "a row that fails when low gets enough, if the water hardly falls" {
+  design = draining(climbing_to(10.6, 1))
+  expect times(design) == [43] and short(design).is_empty()
+}
+
+test "an outlet that's dry when low counts as getting nothing, however long it runs" {
+  var design = draining(climbing_to(10.9, 0.5))
+  expect times(design) == [49] and short(design) == [0]
+  design.settings.share = 10
+  expect short(design) == [0]
+}
+
+test "a turn that the tank can't last a minute of isn't suggested twice" {
+  var design = draining(example())
+  design.settings.tank_litres = 3
+  expect groups(design) == ["tap A", "tap B", "tap C"] and times(design) == [none, none, none]
+}
+
+test "the day goes as it does on paper" (doodle: Doodle, ridges: Ridges, drain: Drain) {
+  for design in [doodle.design(), ridges.design()].map(field => drain.fitted_to(field)) {
+    var barrel = Barrel { settings: design.settings }
+    for turn in planned(design).1.turns {
+      diary = barrel.take_turn(turn.estimates.full, turn.estimates.low)
+      expect turn.minutes() == diary?.minutes
+      expect turn.millilitres().ceil_div(1000) == (diary?.litres else 0)
+      if turn.timing is :draining(run) { expect run.refills() == diary?.refills.size }
+    }
+  }
+}
+
+test "with a fall, a valve gets an extra turn just if it needs one and passes by itself" {
+  var design = draining(each_slope())
+  design.settings.tank_litres = each(8, 40)
+  expect_none_needlessly_short(design)
+  expect_no_needless_turn(design)
+}

@@ -411,7 +411,7 @@ test "g shows each turn just as it was judged" (doodle: Doodle) {
     expect editor.app.estimates == turn.estimates
     expect screen.contains(if turn.estimates.passes() { "PASSES" } else { "FAILS" })
     expect not screen.contains(if turn.estimates.passes() { "FAILS" } else { "PASSES" })
-    expect screen.contains("{index + 1}. {wording.time(turn.minutes)}: ")
+    expect screen.contains("{index + 1}. {wording.time(turn.minutes())}: ")
     expect screen.contains("needs {doodle.share}%") and editor.app.turn == index
   }
 }
@@ -476,7 +476,7 @@ test "the list's text alone says whether each turn passes" (doodle: Doodle) {
   var editor = Editor.showing(doodle.design())
   screen = editor.press("g")
   for index, turn in editor.app.suggestion?.turns else [] {
-    line = "{index + 1}. {wording.time(turn.minutes)}: "
+    line = "{index + 1}. {wording.time(turn.minutes())}: "
     if index == 0 or screen.contains(line) {
       expect screen.contains("{if turn.estimates.passes() { "✓" } else { "✗" }} {line}")
     }
@@ -571,7 +571,7 @@ test "on 80 by 24, each turn is on screen with its verdict and its warnings" (
   for index, turn in copy editor.app.suggestion?.turns else [] {
     (screen, doubts) = (editor.press("g"), turn.estimates.full.doubts)
     expect screen.contains(wording.verdict(turn.estimates))
-    expect screen.contains("{index + 1}. {wording.time(turn.minutes)}: ")
+    expect screen.contains("{index + 1}. {wording.time(turn.minutes())}: ")
     expect screen.contains("siphon") == not doubts.siphons.is_empty()
     expect screen.contains("a guess.") == (doubts.caveat == :beyond_tables)
   }

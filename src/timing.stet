@@ -1,0 +1,90 @@
+// How long a group of valves stays open, and what its outlets give in that time.
+//
+// In a group that fails, waiting for the weakest outlet could take days and flood the rest. So the
+// time is for the outlets that do reach the share.
+import ./design { Dose }
+import ./estimate { Estimate, Estimates }
+import ./tank { Rate, Run, Tank }
+
+pub type Timing = no_flow | tank_too_small | topped_up(minutes: Size) | draining(Run)
+
+// `tank` is none if it's kept topped up.
+pub fn Timing.new(estimates: Estimates, tank: Tank?, daily: Dose) -> Timing {
+  (full, low) = (estimates.full, estimates.low)
+  start = tank else return :topped_up(watering_minutes(low, daily) else return :no_flow)
+  if full.strongest == 0 or low.strongest == 0 { return :no_flow }
+  outlets: List<Rate> = if estimates.passes() {
+    running_outlets(estimates)
+  } else {
+    [Rate { full: full.least_flow(:enough), low: low.least_flow(:enough) }]
+  }
+
+  outflow = Rate { full: full.total_flow(), low: low.total_flow() }
+  :draining(start.run(outflow, outlets, daily) else return :tank_too_small)
+}
+
+fn running_outlets(estimates: Estimates) -> List<Rate> {
+  var rates = List<Rate>()
+  for i, flow in estimates.low.flows {
+    if flow is some(low) {
+      rates.push(Rate { full: estimates.full.flows[i] else 0, low })
+    }
+  }
+
+  rates
+}
+
+// Returns the time for flows that never change.
+fn watering_minutes(estimate: Estimate, daily: Dose) -> Size? {
+  // In a group that passes, every outlet delivers its day's water.
+  claim if estimate.passes {
+    result is some(minutes) and every flow in estimate.flows {
+      if flow is some(ml_per_hour) { ml_per_hour * minutes >= daily.units * 10 * 60 }
+    }
+  }
+
+  // In a group that passes, a minute less would leave the weakest outlet short.
+  claim if estimate.passes and result is some(minutes) {
+    estimate.weakest * (minutes - 1) < daily.units * 10 * 60
+  }
+
+  // In any group, a minute less would leave an outlet at the share short.
+  claim if result is some(minutes) {
+    every flow in estimate.flows {
+      if flow is some(ml_per_hour) {
+        ml_per_hour * estimate.share * (minutes - 1) < daily.units * 10 * 60 * 100
+      }
+    }
+  }
+
+  if estimate.strongest == 0 { return none }
+  (daily.units * 10 * 60).ceil_div(max(estimate.weakest, estimate.least_flow(:enough)))
+}
+
+pub fn Timing.minutes(self) -> Size? {
+  match self {
+    :no_flow | :tank_too_small => none
+    :topped_up(minutes) => minutes
+    :draining(run) => run.minutes()
+  }
+}
+
+pub fn Timing.millilitres(self, estimates: Estimates) -> Int {
+  match self {
+    :no_flow | :tank_too_small => 0
+    :topped_up(minutes) => (estimates.low.total_flow() * minutes).ceil_div(60)
+    :draining(run) => run.millilitres()
+  }
+}
+
+// Returns the outlet's flow in each minute, added up. One that gives nothing when low counts for
+// nothing, since there's no telling when it stops.
+pub fn Timing.ml_minutes(self, estimates: Estimates, outlet: Size) -> Int {
+  low = estimates.low.flows[outlet] else 0
+  if low == 0 { return 0 }
+  match self {
+    :no_flow | :tank_too_small => 0
+    :topped_up(minutes) => low * minutes
+    :draining(run) => run.ml_minutes(Rate { full: estimates.full.flows[outlet] else 0, low })
+  }
+}
