@@ -29,6 +29,13 @@ pub fn Settings.has_fall(self) -> Bool { @fall > 0 }
 // How much water is in the tank. It's low once the water has dropped by the fall.
 pub type Level = full | low
 
+pub fn Settings.depth(self, level: Level) -> Metres {
+  match level {
+    :full => @water_depth
+    :low => @water_depth - @fall
+  }
+}
+
 pub data Design {
   plot: Plot = Plot {},
   survey: Survey = Map(),
@@ -61,12 +68,7 @@ pub fn Design.water_level_mm(self, level: Level) -> Int? {
   }
 
   base = Ground(@survey).height_mm((try @tank).place())
-  depth = match level {
-    :full => @settings.water_depth
-    :low => @settings.water_depth - @settings.fall
-  }
-
-  base + (@settings.stand.units + depth.units) * 10
+  base + (@settings.stand.units + @settings.depth(level).units) * 10
 }
 
 test "the water level is the ground at the tank, plus the stand and the water's depth" {

@@ -98,7 +98,13 @@ fn turns(app: App, rows: Size) {
   suggestion = app.suggestion else return ui.text("Press g to see which valves to open together.")
   listed = (rows - 1).clamp(1, listed_turns)
   first = (app.turn else 0) / listed * listed
-  ui.label("Suggested turns: {suggestion.turns.size}", style: Style { bold: true })
+  heading = if app.design.settings.has_fall() {
+    "Turns: {suggestion.turns.size}, refills: {suggestion.refills()}"
+  } else {
+    "Suggested turns: {suggestion.turns.size}"
+  }
+
+  ui.label(heading, style: Style { bold: true })
   for index in first..min(first + listed, suggestion.turns.size) {
     turn = suggestion.turns[index]
     line = "{index + 1}. {wording.time(turn.minutes())}: {wording.valves(app.network, turn.valves)}"

@@ -1,7 +1,7 @@
 // The page for the farmer: a kit list, watering times, warnings, and where everything goes.
 import unicode
 import ./catalog { Catalog, Tube }
-import ./design { Design, Level }
+import ./design { Design, Level, Settings }
 import ./estimate { Caveat }
 import ./grid { Point }
 import ./ground { Ground }
@@ -80,8 +80,15 @@ fn warnings(design: Design, catalog: Catalog, network: Network, schedule: Schedu
     if not rows.is_empty() { found.push("{problem}: {wording.rows(rows)}.") }
   }
 
-  if total_millilitres(schedule) > design.settings.tank_litres * 1000 {
+  if not design.settings.has_fall()
+      and total_millilitres(schedule) > design.settings.tank_litres * 1000 {
     found.push("A day's watering takes more than the tank holds, so it needs refilling.")
+  }
+
+  for index, turn in schedule.turns {
+    if turn.timing is :tank_too_small {
+      found.push("The tank can't last a minute of turn {index + 1}.")
+    }
   }
 
   if total_minutes(schedule) > minutes_in_a_day { found.push("The turns take more than a day.") }
@@ -144,25 +151,70 @@ fn describe(fitting: kit.Fitting, catalog: Catalog) -> Text {
 
 fn watering_times(design: Design, network: Network, schedule: Schedule) -> Text {
   if schedule.turns.is_empty() { return "" }
+  settings = design.settings
+  dose = "They're timed for {settings.daily_litres} L per outlet per day"
+  basis = if settings.has_fall() {
+    "{dose}, not counting pauses to refill.\n"
+      + "\"Each outlet\" gives the flows when the tank is low, {settings.depth(:low)} m deep.\n"
+      + "\"Depth\" is what a dipstick shows at the turn's end.\n"
+  } else {
+    "{dose}, with {settings.water_depth} m of water in the tank.\n"
+  }
+
+  turn_table(settings, network, schedule)
+    + refill_list(settings, schedule)
+    + "Run the turns one after another, with every other valve closed.\n"
+    + basis
+    + "A turn passes if its weakest outlet gives {settings.share}% of its strongest.\n"
+}
+
+fn turn_table(settings: Settings, network: Network, schedule: Schedule) -> Text {
+  depth_column = 3
   var lines: List<List<Text>> = [["Turn", "Time", "Water", "Each outlet", "Evenness", "Open"]]
+  if settings.has_fall() { lines[0].insert(depth_column, "Depth") }
   for index, turn in schedule.turns {
-    lines.push([
+    var cells: List<Text> = [
       "{index + 1}",
       wording.time(turn.minutes()),
       units.litres(turn.millilitres()),
       units.flow_range(turn.estimates.low.weakest, turn.estimates.low.strongest),
       wording.verdict(turn.estimates),
       wording.valves(network, turn.valves),
-    ])
+    ]
+    if turn.tank is some(tank) {
+      cells.insert(depth_column, units.metres(tank.depth_mm(settings)))
+    }
+
+    lines.push(cells)
   }
 
   water = units.litres(total_millilitres(schedule))
   lines.push(["Day", wording.time(total_minutes(schedule)), water])
-  settings = design.settings
   unicode.format_table(lines, [:right, :right, :right])
-    + "Run the turns one after another, with every other valve closed.\n"
-    + "They're timed for {settings.daily_litres} L per outlet per day, with {settings.water_depth} m of water in the tank.\n"
-    + "A turn passes if its weakest outlet gives {settings.share}% of its strongest.\n"
+}
+
+fn refill_list(settings: Settings, schedule: Schedule) -> Text {
+  if not settings.has_fall() { return "" }
+  var text = "Start the day with a full tank, {settings.water_depth} m deep.\n"
+  for index, turn in schedule.turns {
+    :draining(run) = turn.timing else continue
+    if run.starts_with_refill() {
+      text.add(
+        "Before turn {index + 1}, refill {units.litres(run.before.millilitres_to_fill())}.\n"
+      )
+    }
+
+    if run.pauses > 0 {
+      interval = wording.time(run.cycle.minutes)
+      water = units.litres(run.cycle.end.millilitres_to_fill())
+      count = wording.repeats(run.pauses)
+      text.add(
+        "In turn {index + 1}, close the tap every {interval} and refill {water} ({count}).\n"
+      )
+    }
+  }
+
+  text
 }
 
 fn total_millilitres(schedule: Schedule) -> Int { schedule.turns.sum(turn => turn.millilitres()) }

@@ -1,10 +1,12 @@
 import ./estimate { Estimate }
 import ./grid { Direction }
 import ./paper
+import ./paper_tank { Barrel, Dripper }
 import ./plot { Plot }
 import ./samples {
-  Doodle, Drain, Ridges, Supplier, at, climbing_to, draining, example, two_steps, drip, elbow,
-  facing, heights, high_tables, lay, one_row, over_a_crest, pipe, terraces, wide_pipe, widest_pipe,
+  Doodle, Drain, Ridges, Supplier, at, climbing_to, draining, thirsty_example, example, two_steps,
+  drip, elbow, facing, heights, high_tables, lay, one_row, over_a_crest, pipe, terraces, wide_pipe,
+  widest_pipe,
 }
 import ./schedule
 
@@ -473,4 +475,140 @@ test "with a fall, the page names each guess at either level" (
   supplier: Supplier,
 ) {
   expect_guesses_are_named(drain.fitted_to(ridges.design()), supplier.tables())
+}
+
+fn refill_lines(page: Str) -> List<Text> {
+  page.lines().filter(line => line.contains(" refill ")).map(line => copy line)
+}
+
+test "a tank that lasts the day starts full, and has a depth after each turn" {
+  page = printed(draining(example()))
+  expect column(page, "Time") == ["30 min", "28 min", "26 min"]
+  expect column(page, "Depth") == ["1.07 m", "0.94 m", "0.82 m"]
+  expect column(page, "Each outlet")[0] == "0.82-0.96 L/h"
+  expect page.contains("\nStart the day with a full tank, 1.20 m deep.\n")
+  expect page.contains("the flows when the tank is low") and not page.contains("water in the tank")
+  expect refill_lines(page).is_empty()
+}
+
+test "a turn that would take the water below low has a refill before it" {
+  page = printed(thirsty_example(1.6, 1000))
+  expect column(page, "Time") == ["1 h 39 min", "1 h 35 min", "1 h 22 min"]
+  expect column(page, "Water") == ["342 L", "343 L", "342 L"]
+  expect column(page, "Depth") == ["0.79 m", "0.38 m", "0.79 m"]
+  expect refill_lines(page) == ["Before turn 3, refill 685 L."]
+  expect not page.contains("more than the tank holds")
+}
+
+test "a turn that outlasts a full tank pauses for refills" {
+  page = printed(thirsty_example(2, 200))
+  expect column(page, "Time") == ["2 h 10 min", "1 h 55 min", "1 h 45 min"]
+  expect column(page, "Depth") == ["0.59 m", "0.63 m", "0.63 m"]
+  expect refill_lines(page) == [
+    "In turn 1, close the tap every 50 min and refill 164 L (2 times).",
+    "Before turn 2, refill 102 L.",
+    "In turn 2, close the tap every 45 min and refill 166 L (2 times).",
+    "Before turn 3, refill 95 L.",
+    "In turn 3, close the tap every 41 min and refill 165 L (2 times).",
+  ]
+  expect refill_lines(printed(thirsty_example(1, 200)))[0]
+    == "In turn 1, close the tap every 50 min and refill 164 L (once)."
+}
+
+test "a turn that the tank can't last a minute of has no water, though it passes" {
+  page = printed(thirsty_example(2, 3))
+  expect column(page, "Time") == ["no water", "no water", "no water"]
+  expect column(page, "Evenness").all(cell => cell.starts_with("PASSES"))
+  expect warned(page, "minute") == [1, 2, 3].map(n => "- The tank can't last a minute of turn {n}.")
+  expect refill_lines(page).is_empty() and page.contains("Too little water: rows 1-12.")
+}
+
+test "a turn that gives nothing when low has no water, and the tank's size isn't blamed" {
+  var design = draining(climbing_to(10, 0), 1.2)
+  design.settings.tank_litres = each(1000, 1)
+  lay(edit design.pipework, at(0, 0), :west, 30, drip)
+  page = printed(each(design, draining(climbing_to(10, 0), 1.2)))
+  expect section(page, "WATERING TIMES")[1]
+    is ["1", "no water", "0 L", "1.20 m", _, "FAILS at 0%", _]
+  expect not page.contains("can't last")
+}
+
+// Returns the rest of the line that starts with these words.
+fn line_after(page: Str, words: Str) -> Text? {
+  copy (try page.cut_text("\n{words}").1).cut('\n').0
+}
+
+// She's told the litres that it takes to fill the tank.
+fn refill(edit barrel: Barrel, told: Str) {
+  expect number(told.cut_text(" L").0) == paper_tank.whole_litres(barrel.gone)
+  barrel.gone = 0.0
+}
+
+// Returns the flows with these valves open, from a tank that's held at each level.
+fn drippers(design: Design, open: Str) -> List<Dripper> {
+  estimates = Level.all.map(level => {
+    network = Network(paper.held_at(design, level), Catalog.sample())
+    is_open =
+      network.valves.map(valve => valve.name == "tap" or open.split_text(" + ").has(valve.name))
+    Estimate(network, Catalog.sample(), is_open, design.settings.share, :full)
+  })
+
+  paper_tank.drippers(estimates[0], estimates[1])
+}
+
+// Does as the farmer would, who has only the page: waters and refills as it says, and watches the
+// dipstick and each outlet, minute by minute.
+fn expect_tank_lasts_as_printed(design: Design) {
+  (page, network) = (printed(design), Network(design, Catalog.sample()))
+  var barrel = Barrel { settings: design.settings }, got = List.filled(network.outlets.size, 0.0)
+  for cells in section(page, "WATERING TIMES") {
+    [turn, time, _, depth, _, _, open] = cells else continue
+    if turn == "Turn" { continue }
+    outlets = drippers(design, open)
+    if line_after(page, "Before turn {turn}, refill ") is some(told) { refill(edit barrel, told) }
+    pause = line_after(page, "In turn {turn}, close the tap every ") else ""
+    (interval, litres) = pause.cut_text(" and refill ")
+    var pauses = 0
+    for minute in 0..minutes(time) {
+      if litres is some(told) and minute > 0 and minute % minutes(interval) == 0 {
+        refill(edit barrel, told)
+        pauses += 1
+      }
+
+      for i, outlet in outlets {
+        if outlet.low > 0.0 { got[i] += barrel.gives(outlet) }
+      }
+
+      barrel = barrel.a_minute_later(outlets)
+      expect not barrel.is_below_low()
+    }
+
+    expect pause.is_empty()
+      or pause.ends_with(if pauses == 1 { "(once)." } else { "({pauses} times)." })
+    expect depth.trim_suffix(" m").to_float() is some(metres)
+      and (metres - barrel.depth()).abs() < 0.00501
+  }
+
+  named = rows_warned_of(page, "Too little water")
+  for index, row in network.rows {
+    expect named.has(index + 1) == got[row.first..row.end].any(litres => barrel.is_short(litres))
+  }
+}
+
+test "refilling as printed keeps the water above low, and waters every row that isn't named" (
+  doodle: Doodle,
+  ridges: Ridges,
+  drain: Drain,
+) {
+  expect_tank_lasts_as_printed(drain.fitted_to(doodle.design()))
+  expect_tank_lasts_as_printed(drain.fitted_to(ridges.design()))
+}
+
+test "so it does with failing turns, one with no water between two others, and long pauses" {
+  var design = draining(terraces(4, 10, 1.5))
+  design.survey[at(1, 4)] = each(-3, 2)
+  lay(edit design.pipework, at(11, 6), :east, 150, drip)
+  design.settings.daily_litres = 3
+  design.settings.tank_litres = each(2, 70, 300)
+  expect_tank_lasts_as_printed(design)
 }

@@ -204,6 +204,13 @@ const example_file: [u8] = embed "../examples/shamba.json"
 // The design that README.md shows.
 pub fn example() -> Design { saved.decode(example_file, Catalog.sample()) }
 
+// The example, with a fall of 1 m.
+pub fn thirsty_example(daily_litres: Litres, tank_litres: Int) -> Design {
+  var design = draining(example())
+  design.settings = Settings { ..design.settings, daily_litres, tank_litres }
+  design
+}
+
 // Valves A and B each feed a row, and B's is a metre lower. The stand is 1 m.
 pub fn two_steps() -> Design {
   var design = Design {

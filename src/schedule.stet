@@ -234,6 +234,10 @@ pub fn Turn.millilitres(self) -> Int { @timing.millilitres(@estimates) }
 
 fn Turn.ml_minutes(self, outlet: Size) -> Int { @timing.ml_minutes(@estimates, outlet) }
 
+pub fn Schedule.refills(self) -> Int {
+  @turns.sum(turn => if turn.timing is :draining(run) { run.refills() } else { 0 })
+}
+
 // Whether the turns together give the outlet at this position its day's water.
 pub spec fn is_watered(outlet: Int, turns: [Turn], daily: Dose) -> Bool {
   turns.sum(turn => turn.ml_minutes(outlet)) >= daily.units * 10 * 60

@@ -26,7 +26,7 @@ pub fn Tank.millilitres_to_fill(self) -> Int { (@usable - @spare).ceil_div(drops
 
 pub fn Tank.depth_mm(self, settings: Settings) -> Int {
   above_low = Int(i128(@spare) * settings.fall.units * 10 / @usable)
-  (settings.water_depth - settings.fall).units * 10 + above_low
+  settings.depth(:low).units * 10 + above_low
 }
 
 // Some minutes with the tap open and no refill. `outflow` is what the open outlets give together.

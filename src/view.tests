@@ -6,8 +6,8 @@ import ./grid { Direction, Point }
 import ./ground { Metres, Survey }
 import ./paper
 import ./samples {
-  Doodle, Drain, Near, Ridges, Supplier, at, climbing_to, draining, two_steps, drip, elbow, facing,
-  high_tables, lay, low_tables, over_a_crest, terraces, thin_pipe,
+  Doodle, Drain, Near, Ridges, Supplier, at, climbing_to, draining, thirsty_example, two_steps,
+  drip, elbow, facing, high_tables, lay, low_tables, over_a_crest, terraces, thin_pipe,
 }
 import ./saved
 import ./wording
@@ -736,4 +736,12 @@ test "the map marks every outlet that water can't reach at the level on show" (
 ) {
   design = drain.fitted_to(doodle.design())
   expect_true_map(design, chosen_valves(design, closed), zoom, if is_full { "w" } else { "" })
+}
+
+test "with a fall, the panel counts the refills, whichever level is on show" {
+  var editor = Editor.showing(thirsty_example(2, 200))
+  screen = editor.press(each("g", "wg"))
+  for part in ["Turns: 3, refills: 8\n", "✓ 1. 2 h 10 min: A\n", "✓ 3. 1 h 45 min: C\n"] {
+    expect screen.contains(part)
+  }
 }

@@ -17,6 +17,10 @@ pub fn time(minutes: Int?) -> Text {
   if total < 60 { "{total} min" } else { "{total / 60} h {(total % 60).zero_pad(2)} min" }
 }
 
+pub fn repeats(count: Size) -> Text {
+  if count == 1 { "once" } else { "{count} times" }
+}
+
 // Takes the rows' positions in rising order.
 pub fn rows(indexes: [Size]) -> Text {
   var parts = List<Text>(), first = 0
