@@ -230,7 +230,9 @@ pub fn Estimate.percent(self) -> Int {
 pub fn Estimate.total_flow(self) -> Int { @flows.sum(flow => Int(flow else 0)) }
 
 // One group of valves, with the tank full and with it low.
-pub data Estimates { full: Frozen<Estimate>, low: Frozen<Estimate> }
+pub type Estimates { pub readonly full: Frozen<Estimate>, pub readonly low: Frozen<Estimate> }
+  claim @full.flows.size == @low.flows.size
+    and every i, flow in @low.flows { (flow is none) == (@full.flows[i] is none) }
 
 pub fn Estimates.new(
   network: Network,
@@ -238,6 +240,13 @@ pub fn Estimates.new(
   is_open: [Bool],
   share: Percent,
 ) -> Estimates {
+  // No group passes with an outlet that's above the water at either level.
+  claim every outlet in network.outlets {
+    if result.passes() and is_fed(outlet, network, is_open) {
+      not is_above_water(outlet, network, :full) and not is_above_water(outlet, network, :low)
+    }
+  }
+
   full = Frozen.of(Estimate(network, catalog, is_open, share, :full))
   if network.low_level_mm == network.full_level_mm { return Estimates { full, low: full } }
   Estimates { full, low: Frozen.of(Estimate(network, catalog, is_open, share, :low)) }

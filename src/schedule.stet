@@ -41,19 +41,27 @@ spec fn is_fair(
     }
 }
 
-// Whether the turn, if it passes and the tank can last a minute of it, gives each of its outlets
-// the day's water.
-spec fn is_long_enough(turn: Turn, daily: Dose) -> Bool {
-  if turn.estimates.passes() and turn.timing is not :tank_too_small {
-    every i, flow in turn.estimates.low.flows {
-      if flow is not none { turn.ml_minutes(i) >= daily.units * 10 * 60 }
-    }
+// Whether the turn draws on the tank as it finds it, and leaves it as its last minute does.
+spec fn follows(turn: Turn, found: Tank?) -> Bool {
+  turn.timing.draws_on(found, turn.estimates)
+    and if turn.timing is :draining(run) { turn.tank == run.last.end } else { turn.tank == found }
+}
+
+// Whether the day starts full, and each turn starts where the last left off. Within a turn, the
+// claims of `Run` and `Stretch` keep the water from falling below low.
+spec fn is_one_day(turns: [Turn], dawn: Tank?) -> Bool {
+  every i, turn in turns {
+    follows(turn, if i == 0 { dawn } else { turns[i - 1].tank })
   }
 }
 
 pub fn suggest(network: Network, catalog: Catalog, settings: Settings) -> Schedule {
   claim every turn in result.turns { is_judged_fairly(turn.group(), network, settings) }
-  claim every turn in result.turns { is_long_enough(turn, settings.daily_litres) }
+  claim every turn in result.turns {
+    turn.timing.is_long_enough(turn.estimates, settings.daily_litres)
+  }
+
+  claim is_one_day(result.turns, at_dawn(settings))
 
   // No outlet that's joined to the tank is left out of the day.
   claim every outlet in network.outlets {
@@ -68,6 +76,13 @@ pub fn suggest(network: Network, catalog: Catalog, settings: Settings) -> Schedu
 // Tries everything at once. If that fails, each valve joins the first group that still passes with
 // it, or else gets a group of its own, which may fail. That gives few turns, if not the fewest.
 fn choose_groups(network: Network, catalog: Catalog, settings: Settings) -> List<Group> {
+  claim every group in result { is_judged_fairly(group, network, settings) }
+  claim every outlet in network.outlets {
+    if outlet.valve is not none {
+      any group in result { is_fed_by(group.valves, outlet, network) }
+    }
+  }
+
   routes = routes_to_outlets(network)
   if routes.is_empty() { return [] }
   everything = Group(network, catalog, settings, routes.flat_map(route => route))
@@ -93,6 +108,10 @@ fn choose_groups(network: Network, catalog: Catalog, settings: Settings) -> List
   // Giving it a turn changes the depth in the later ones, so the other routes get another look.
   var turns = timed(groups, settings), tried = Set<ValveId>(), has_changed = true
   while has_changed {
+    invariant every group in groups { has_whole_routes(group.valves, network.valves) }
+    invariant every other in routes { opens(groups, other[0]) }
+    invariant every group in groups { is_judged_fairly(group, network, settings) }
+
     has_changed = false
     for route in routes {
       invariant every group in groups { has_whole_routes(group.valves, network.valves) }
@@ -120,8 +139,27 @@ fn choose_groups(network: Network, catalog: Catalog, settings: Settings) -> List
 
 // Puts the groups in order. The day starts full, and each turn starts where the last left off.
 fn timed(groups: [Group], settings: Settings) -> List<Turn> {
+  claim every turn in result {
+    any group in groups { identical(turn.group(), group) }
+  }
+
+  claim every group in groups {
+    any turn in result { identical(turn.group(), group) }
+  }
+
+  claim every turn in result {
+    turn.timing.is_long_enough(turn.estimates, settings.daily_litres)
+  }
+
+  claim is_one_day(result, at_dawn(settings))
+
+  ordered = groups.sorted_by(group => group.valves[..])
   var turns = List<Turn>(), tank = at_dawn(settings)
-  for group in groups.sorted_by(group => group.valves[..]) {
+  for done, group in ordered {
+    invariant turns.size == done and every i, turn in turns { identical(turn.group(), ordered[i]) }
+    invariant is_one_day(turns, at_dawn(settings))
+    invariant tank == if done == 0 { at_dawn(settings) } else { turns[done - 1].tank }
+
     timing = Timing(group.estimates, tank, settings.daily_litres)
     if timing is :draining(run) { tank = run.last.end }
     turns.push(Turn { valves: group.valves, estimates: group.estimates, timing, tank })
@@ -240,7 +278,7 @@ pub fn Schedule.refills(self) -> Int {
 
 // Whether the turns together give the outlet at this position its day's water.
 pub spec fn is_watered(outlet: Int, turns: [Turn], daily: Dose) -> Bool {
-  turns.sum(turn => turn.ml_minutes(outlet)) >= daily.units * 10 * 60
+  turns.sum(turn => turn.timing.given(turn.estimates, outlet)) >= daily.units * 10 * 60
 }
 
 // Returns the rows with an outlet that doesn't get its day's water from all the turns together.

@@ -14,6 +14,15 @@ pub data Tank { usable: Int, spare: Int } where usable > 0 and 0 <= spare <= usa
 
 // Returns a full tank, or none if it's kept topped up.
 pub fn at_dawn(settings: Settings) -> Tank? {
+  claim (result is none) == (settings.fall == 0)
+
+  // With straight sides, the fall holds its share of the tank's size, to within a drop.
+  claim if result is some(tank) {
+    held = settings.tank_litres * 1000 * drops_per_ml * settings.fall.units
+    depth = settings.water_depth.units
+    tank.spare == tank.usable and tank.usable * depth <= held < (tank.usable + 1) * depth
+  }
+
   if not settings.has_fall() { return none }
   capacity = i128(settings.tank_litres) * 1000 * drops_per_ml
   usable = Int(capacity * settings.fall.units / settings.water_depth.units)
@@ -29,6 +38,27 @@ pub fn Tank.depth_mm(self, settings: Settings) -> Int {
   settings.depth(:low).units * 10 + above_low
 }
 
+// A flow, read by a straight line between low and full. It's multiplied by `usable`, to stay exact.
+spec fn scaled_flow(rate: Rate, usable: Int, spare: Int) -> Int {
+  rate.full * spare + rate.low * (usable - spare)
+}
+
+// Each minute runs at the flow for the depth at its start, and the tank loses what that gives.
+spec fn spare_after(start: Tank, outflow: Rate, minutes: Int) -> Int {
+  if minutes <= 0 { return start.spare }
+  spare = spare_after(start, outflow, minutes - 1)
+  spare - (scaled_flow(outflow, start.usable, spare) * drops_per_ml_minute).ceil_div(start.usable)
+}
+
+spec fn given_after(outlet: Rate, start: Tank, outflow: Rate, minutes: Int) -> Int {
+  if minutes <= 0 { return 0 }
+  given_after(outlet, start, outflow, minutes - 1)
+    + scaled_flow(outlet, start.usable, spare_after(start, outflow, minutes - 1))
+}
+
+// Whether a minute at this many millilitres per hour leaves a full tank at low or above.
+pub spec fn Tank.lasts_a_minute(self, flow: Int) -> Bool { flow * drops_per_ml_minute <= @usable }
+
 // Some minutes with the tap open and no refill. `outflow` is what the open outlets give together.
 pub type Stretch {
   pub readonly outflow: Rate,
@@ -39,11 +69,29 @@ pub type Stretch {
   // this is all that it takes to say what any outlet has given.
   total_spare: i128 = 0,
 }
+  // The water never falls below low.
+  claim every minute in 0..=@minutes { spare_after(@start, @outflow, minute) >= 0 }
+  claim @end.usable == @start.usable and @end.spare == spare_after(@start, @outflow, @minutes)
+  claim every outlet: Rate {
+    given_after(outlet, @start, @outflow, @minutes)
+      == scaled_flow(outlet, @start.usable * @minutes, @total_spare)
+  }
+  claim 0 <= @total_spare <= @start.usable * @minutes
+
+spec fn Stretch.given(self, outlet: Rate) -> Int { given_after(outlet, @start, @outflow, @minutes) }
+
+// Whether one more minute would take the water below low.
+spec fn Stretch.is_spent(self) -> Bool { spare_after(@start, @outflow, @minutes + 1) < 0 }
 
 fn Stretch.new(start: Tank, outflow: Rate) -> Stretch { Stretch { outflow, start, end: start } }
 
 // Adds a minute, or returns false if that would take the water below low.
 fn Stretch.extend(edit self) -> Bool {
+  claim result == not (old self).is_spent()
+  claim @start == old @start and @outflow == old @outflow
+  claim @minutes == old @minutes + if result { 1 } else { 0 }
+  claim every outlet: Rate { @given(outlet) >= (old self).given(outlet) }
+
   Tank { usable, spare } = @end
   flow = i128(@outflow.low) * usable + i128(@outflow.full - @outflow.low) * spare
   loss = (flow * drops_per_ml_minute + usable - 1) / usable
@@ -56,17 +104,46 @@ fn Stretch.extend(edit self) -> Bool {
 
 // Returns an outlet's flow in each minute, added up. It's multiplied by `usable`, to stay exact.
 fn Stretch.gives(self, outlet: Rate) -> i128 {
+  claim result == @given(outlet) and result >= 0
+
   i128(outlet.low) * @start.usable * @minutes + i128(outlet.full - outlet.low) * @total_spare
 }
 
 // A turn's watering, which finds the tank as it is in `before`. It runs for a `cycle` and is
 // refilled, once for each of its `pauses`, and then runs for the `last` stretch.
-pub data Run { before: Tank, pauses: Size, cycle: Stretch, last: Stretch }
+pub type Run {
+  pub readonly before: Tank,
+  pub readonly pauses: Size,
+  pub readonly cycle: Stretch,
+  pub readonly last: Stretch,
+}
+  // Each stretch starts from a refill, unless the turn fits in what's there.
+  claim @cycle.start == @before.refilled() and @cycle.outflow == @last.outflow
+  claim @last.start == @before.refilled() or (@pauses == 0 and @last.start == @before)
+
+spec fn Run.scaled_given(self, outlet: Rate) -> Int {
+  @cycle.given(outlet) * @pauses + @last.given(outlet)
+}
+
+// An outlet's flow in each minute of the turn, added up and rounded down.
+pub spec fn Run.given(self, outlet: Rate) -> Int {
+  claim result >= 0
+
+  @scaled_given(outlet) / @before.usable
+}
 
 // Runs until each of these outlets has given the day's water. Returns none if a full tank can't
 // last a minute.
 pub fn Tank.run(self, outflow: Rate, outlets: [Rate], daily: Dose) -> Run? {
   require every outlet in outlets { outlet.full > 0 and outlet.low > 0 }
+  claim (result is not none) == @lasts_a_minute(outflow.full)
+  claim if result is some(run) { run.before == self and run.last.outflow == outflow }
+  claim if result is some(run) {
+    every outlet in outlets { run.given(outlet) >= daily.units * 10 * 60 }
+  }
+
+  // No pause comes sooner than it has to.
+  claim if result is some(run) and run.pauses > 0 { run.cycle.is_spent() }
 
   if outflow.full > @usable / drops_per_ml_minute { return none }
   needed = i128(daily.units * 10 * 60) * @usable
@@ -86,8 +163,19 @@ pub fn Tank.run(self, outflow: Rate, outlets: [Rate], daily: Dose) -> Run? {
 
 // Extends the last stretch until every outlet has had enough. Returns false if the water runs low.
 fn Run.finish(edit self, outlets: [Rate], needed: i128) -> Bool {
-  for outlet in outlets {
+  claim @before == old @before and @pauses == old @pauses and identical(@cycle, old @cycle)
+  claim if result {
+    every outlet in outlets { @scaled_given(outlet) >= needed }
+  } else {
+    @last.is_spent()
+  }
+
+  for done, outlet in outlets {
+    invariant every earlier in outlets[..done] { @scaled_given(earlier) >= needed }
+
     while @gives(outlet) < needed {
+      invariant every earlier in outlets[..done] { @scaled_given(earlier) >= needed }
+
       if not @last.extend() { return false }
     }
   }
@@ -98,7 +186,11 @@ fn Run.finish(edit self, outlets: [Rate], needed: i128) -> Bool {
 fn Run.gives(self, outlet: Rate) -> i128 { @cycle.gives(outlet) * @pauses + @last.gives(outlet) }
 
 // Returns an outlet's flow in each minute, added up and rounded down.
-pub fn Run.ml_minutes(self, outlet: Rate) -> Int { Int(@gives(outlet) / @before.usable) }
+pub fn Run.ml_minutes(self, outlet: Rate) -> Int {
+  claim result == @given(outlet)
+
+  Int(@gives(outlet) / @before.usable)
+}
 
 pub fn Run.minutes(self) -> Size { @pauses * @cycle.minutes + @last.minutes }
 

@@ -8,8 +8,49 @@ import ./tank { Rate, Run, Tank }
 
 pub type Timing = no_flow | tank_too_small | topped_up(minutes: Size) | draining(Run)
 
+// The outlet's flow in each minute, added up. One that gives nothing when low counts for nothing,
+// since there's no telling when it stops.
+pub spec fn Timing.given(self, estimates: Estimates, outlet: Int) -> Int {
+  claim result >= 0
+
+  some(some(low)) = estimates.low.flows.get(outlet) else return 0
+  full = if estimates.full.flows.get(outlet) is some(some(flow)) { flow } else { 0 }
+  match self {
+    :topped_up(minutes) => low * minutes
+    :draining(run) if low > 0 => run.given(Rate { full, low })
+    else => 0
+  }
+}
+
+spec fn all_flows(estimate: Estimate) -> Int { estimate.flows.sum(flow => Int(flow else 0)) }
+
+// Whether the time was worked out for this tank, as it loses what all the group's outlets give.
+pub spec fn Timing.draws_on(self, tank: Tank?, estimates: Estimates) -> Bool {
+  match self {
+    :no_flow => estimates.full.strongest == 0 or estimates.low.strongest == 0
+    :tank_too_small => tank is some(small) and not small.lasts_a_minute(all_flows(estimates.full))
+    :topped_up(_) => tank is none
+    :draining(run) => tank == run.before
+      and run.last.outflow.full == all_flows(estimates.full)
+      and run.last.outflow.low == all_flows(estimates.low)
+  }
+}
+
+// Whether a group that passes gives each of its outlets the day's water, if the tank lasts a
+// minute.
+pub spec fn Timing.is_long_enough(self, estimates: Estimates, daily: Dose) -> Bool {
+  if estimates.passes() and self is not :tank_too_small {
+    every i, flow in estimates.low.flows {
+      if flow is not none { @given(estimates, i) >= daily.units * 10 * 60 }
+    }
+  }
+}
+
 // `tank` is none if it's kept topped up.
 pub fn Timing.new(estimates: Estimates, tank: Tank?, daily: Dose) -> Timing {
+  claim result.draws_on(tank, estimates)
+  claim result.is_long_enough(estimates, daily)
+
   (full, low) = (estimates.full, estimates.low)
   start = tank else return :topped_up(watering_minutes(low, daily) else return :no_flow)
   if full.strongest == 0 or low.strongest == 0 { return :no_flow }
@@ -24,6 +65,12 @@ pub fn Timing.new(estimates: Estimates, tank: Tank?, daily: Dose) -> Timing {
 }
 
 fn running_outlets(estimates: Estimates) -> List<Rate> {
+  claim every i, flow in estimates.low.flows {
+    if flow is some(low) {
+      result.has(Rate { full: estimates.full.flows[i] else 0, low })
+    }
+  }
+
   var rates = List<Rate>()
   for i, flow in estimates.low.flows {
     if flow is some(low) {
@@ -77,9 +124,9 @@ pub fn Timing.millilitres(self, estimates: Estimates) -> Int {
   }
 }
 
-// Returns the outlet's flow in each minute, added up. One that gives nothing when low counts for
-// nothing, since there's no telling when it stops.
 pub fn Timing.ml_minutes(self, estimates: Estimates, outlet: Size) -> Int {
+  claim result == @given(estimates, outlet)
+
   low = estimates.low.flows[outlet] else 0
   if low == 0 { return 0 }
   match self {
