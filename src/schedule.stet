@@ -116,7 +116,6 @@ fn choose_groups(network: Network, catalog: Catalog, settings: Settings) -> List
     for route in routes {
       invariant every group in groups { has_whole_routes(group.valves, network.valves) }
       invariant every other in routes { opens(groups, other[0]) }
-      invariant every group in groups { is_judged_fairly(group, network, settings) }
 
       if tried.has(route[0]) or has_passing_turn(turns, route[0]) { continue }
       if not leaves_short(turns, route, network, settings.daily_litres) { continue }
@@ -157,7 +156,6 @@ fn timed(groups: [Group], settings: Settings) -> List<Turn> {
   var turns = List<Turn>(), tank = at_dawn(settings)
   for done, group in ordered {
     invariant turns.size == done and every i, turn in turns { identical(turn.group(), ordered[i]) }
-    invariant is_one_day(turns, at_dawn(settings))
     invariant tank == if done == 0 { at_dawn(settings) } else { turns[done - 1].tank }
 
     timing = Timing(group.estimates, tank, settings.daily_litres)

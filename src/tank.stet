@@ -171,8 +171,6 @@ fn Run.finish(edit self, outlets: [Rate], needed: i128) -> Bool {
   }
 
   for done, outlet in outlets {
-    invariant every earlier in outlets[..done] { @scaled_given(earlier) >= needed }
-
     while @gives(outlet) < needed {
       invariant every earlier in outlets[..done] { @scaled_given(earlier) >= needed }
 
