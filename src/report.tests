@@ -1,4 +1,4 @@
-import ./estimate { Estimate }
+import ./estimate { Estimate, Estimates }
 import ./grid { Direction }
 import ./paper
 import ./paper_tank { Barrel, Dripper }
@@ -525,9 +525,14 @@ test "a turn that the tank can't last a minute of has no water, though it passes
 
 test "a turn that gives nothing when low has no water, and the tank's size isn't blamed" {
   var design = draining(climbing_to(10, 0), 1.2)
-  design.settings.tank_litres = each(1000, 1)
-  lay(edit design.pipework, at(0, 0), :west, 30, drip)
-  page = printed(each(design, draining(climbing_to(10, 0), 1.2)))
+
+  // A larger tank wouldn't help, even if this one can't last a minute.
+  if each(false, true) {
+    design.settings.tank_litres = 1
+    lay(edit design.pipework, at(0, 0), :west, 30, drip)
+  }
+
+  page = printed(design)
   expect section(page, "WATERING TIMES")[1]
     is ["1", "no water", "0 L", "1.20 m", _, "FAILS at 0%", _]
   expect not page.contains("can't last")
@@ -611,4 +616,17 @@ test "so it does with failing turns, one with no water between two others, and l
   design.settings.daily_litres = 3
   design.settings.tank_litres = each(2, 70, 300)
   expect_tank_lasts_as_printed(design)
+}
+
+test "flows that only settle when the tank is low give a warning, and no water" {
+  // A crest cuts off the cliff when the tank is low, which leaves a short row to the north.
+  var (design, catalog) = samples.absurd()
+  design.settings.fall = 0.5
+  design.survey[at(0, 1)] = 1.8
+  design.survey[at(0, -1)] = 0
+  lay(edit design.pipework, at(0, 0), :north, 1, 1)
+  estimates = Estimates(Network(design, catalog), catalog, [true], design.settings.share)
+  expect estimates.full.doubts.caveat == :unsolved and estimates.low.strongest > 0
+  page = printed(design, catalog)
+  expect page.contains("can't be worked out") and column(page, "Time") == ["no water"]
 }

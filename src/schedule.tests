@@ -227,3 +227,29 @@ test "with a fall, a valve gets an extra turn just if it needs one and passes by
   expect_none_needlessly_short(design)
   expect_no_needless_turn(design)
 }
+
+test "a row that goes short because an earlier valve got an extra turn gets one too" {
+  // Each branch has a valve and a row, and then another valve and a lower row. The valve on the
+  // main makes the second branch's route the longer, so that's looked at first.
+  var design = draining(Design { tank: at(0, 0), survey: heights([(0, 0, 0), (0, 2, -1)]) })
+  design.settings = Settings { ..design.settings, share: 93, tank_litres: 50 }
+  lay(edit design.pipework, at(0, 0), :south, 8, pipe)
+  design.add_valve(at(0, 5))
+  for y in [2, 6] {
+    lay(edit design.pipework, at(0, y), :east, 2, pipe)
+    lay(edit design.pipework, at(2, y), :south, 2, pipe)
+    for row in [y, y + 2] { lay(edit design.pipework, at(2, row), :east, 3, drip) }
+    for valve in [at(1, y), at(2, y + 1)] { design.add_valve(valve) }
+  }
+
+  expect groups(design) == ["tap A", "tap A B", "tap C D", "tap C D E"] and short(design).is_empty()
+}
+
+test "a row with no valve is named as running in every turn, though it's dry when low" {
+  var design = draining(terraces(3, 10, 2))
+  design.survey = heights([(0, 0, 0), (0, 2, -2), (0, -1, 2), (10, -1, 2)])
+  lay(edit design.pipework, at(0, 0), :north, 1, pipe)
+  lay(edit design.pipework, at(0, -1), :east, 1, drip)
+  (network, schedule) = planned(design)
+  expect schedule.repeated_rows(network) == [0] and short(design).has(0)
+}
