@@ -7,7 +7,6 @@ import ./grid { Direction }
 const stride_metres = 5
 
 const help = """
-  MOVING
   arrows  Move a metre, or 5 m with Shift
   + -     Zoom. Close in, each outlet has its own mark. Far out, the worst shows
 

@@ -722,6 +722,10 @@ test "with no fall, w only says how to set one" {
   expect editor.press(escape) == before and editor.press(set_fall("0.3")).contains("· tank low")
 }
 
+test "the help fits on 80 by 24" {
+  expect screen_after("?").contains("k       Show the kit list")
+}
+
 test "the help and the footer list w" {
   expect screen_after("").contains("x erase  w level\n")
   expect screen_after("?").contains("w       Show the tank low or full")
