@@ -1,7 +1,11 @@
 # Notes
 
 ## Open questions
-None.
+- Should the refills leave a margin? Rule 8 holds for flows on the straight line, but the tables bend,
+  so between the levels outlets give a little more. With the example on no stand, 1.2 m of water, a
+  fall of 1 m and a 200 L tank, working out the flows at each depth ends a stretch 5 mm below low.
+- Should a group be split if the tank can't last a minute of it? Today the tank's size plays no part
+  in which valves may open together, so the turn has "no water" even if its valves could run singly.
 
 ## Rules that must always hold
 1. An outlet above the tank's water level is always shown dry. That's the level on show, low or full.
@@ -83,9 +87,14 @@ A tank with a fall
 - In naming short rows, an outlet that gives nothing when low gets nothing from that turn.
 - A turn that gives nothing when low has the time "no water", and uses none. So does one whose first
   minute would take a full tank below low, even if it passes, and the report warns of that one.
+  If both hold there's no such warning, since a larger tank wouldn't help. A turn has "no water" too
+  if its flows don't settle at one of the levels.
+- A row is said to be watered in several turns if it has a flow in them at the same level, even if
+  their time is "no water".
 - A refill makes the tank full. If a turn would take the water below low, there's a refill before it,
   unless the tank is full. If it still would, it pauses for one before each minute that would.
-  Times leave out the pauses.
+  Times leave out the pauses, and there's no refill after the last turn. An interval of an hour or
+  more is written like any other time, as in "every 1 h 18 min".
 - The report gives the depth at each turn's end, the flows when low, and the refills in litres,
   rounded up. The panel counts the refills. With no fall there's none of that, and the report only
   warns if the day takes more than the tank holds.

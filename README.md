@@ -35,13 +35,37 @@ The design is saved as you draw. The panel says what to do next, and `?` explain
 
 1. Move with the arrows (5 m with Shift), and press `b` at each corner of the plot.
 2. Press `h` to enter a few ground heights that aren't in a line, `t` to place the tank, and `s` for
-   its stand and size.
+   its stand, its size and how far its water falls before a refill.
 3. Press `p` for a main pipe or `d` for a drip line, trace it with the arrows, and press Enter.
    `r` lays the last one again, `v` adds a valve, `x` erases and `u` undoes.
 4. Press `g` to step through the suggested groups of valves, and `k` for the kit list and times.
 
 A turn can pass on a guess, so read the warnings before you sell the kit. They say if rows are fed
 through a siphon, if a head or a flow is beyond the tables, and if the heights are in a line.
+
+## A tank that drains
+A new design has a tank that's kept topped up. If the farmer's drains as she waters, press `s` and
+set "Fall before a refill". The tank is *full* at the depth that you entered, and *low* once the
+water has dropped by the fall. A group has to pass at both. The map shows it low, and `w` switches.
+
+The report then says when to refill. This is the design above with a 200 L tank, 1.2 m of water, a
+fall of 1 m and 2 L per outlet:
+
+```
+Turn        Time    Water  Depth   Each outlet    Evenness       Open
+   1  2 h 10 min    430 L  0.59 m  0.82-0.96 L/h  PASSES at 85%  A
+   2  1 h 55 min    425 L  0.63 m  0.95-1.09 L/h  PASSES at 87%  B
+   3  1 h 45 min    425 L  0.63 m  1.07-1.20 L/h  PASSES at 88%  C
+ Day  5 h 50 min  1,280 L
+Start the day with a full tank, 1.20 m deep.
+In turn 1, close the tap every 50 min and refill 164 L (2 times).
+Before turn 2, refill 102 L.
+In turn 2, close the tap every 45 min and refill 166 L (2 times).
+Before turn 3, refill 95 L.
+In turn 3, close the tap every 41 min and refill 165 L (2 times).
+```
+
+"Depth" is for her dipstick at each turn's end, and "Each outlet" gives the flows when it's low.
 
 ## Tables
 The built-in tables are samples that describe no real product. For a real kit, give your supplier's,
@@ -59,14 +83,16 @@ The numbers are those of the rules in NOTES.md. Each proof is about the program'
 a real field, and says nothing of a call that panics or never ends.
 
 1. **Dry outlets.** The water level is the estimated ground at the tank, plus the stand and the
-   depth that were entered. Each outlet that's found lies on a drawn drip line, and has the height of
+   depth that were entered, less the fall when the map shows the tank low.
+   Each outlet that's found lies on a drawn drip line, and has the height of
    the estimated ground there. One that's above the water is rated dry, with its valve open or
    closed, and if it's in view, the finished map has a × for it, whatever else is drawn there.
    *Only tested:* estimating the ground, finding every outlet at its spacing, which character a place
    falls in, the ×'s color, and copying the map to the screen. A form or a page can cover the map.
 2. **Passing.** A group is the outlets that are joined to the tank with every valve on their way
    open. It passes exactly when it has outlets, all of them give water, and the weakest reaches the
-   chosen share of the strongest. No group passes with an outlet above the water.
+   chosen share of the strongest, both full and low. No group passes with an outlet above the water
+   at either level.
    *Only tested:* finding which valves are on an outlet's way, which valves the keys open, the
    flows, and the words and colors of a verdict, including the valves that it names.
 3. **Fittings.** The kit has one fitting for each joint in the pipework and no others. Each is of
@@ -75,24 +101,32 @@ a real field, and says nothing of a call that panics or never ends.
    read back and compared with the drawing.
 4. **Watering times.** Every outlet that's joined to the tank is in a suggested turn. Each turn is
    judged by the chosen share, on just the outlets that its valves feed, and one that passes lasts
-   long enough to give each of them its day's water. Every outlet is in a row, and a row is counted
-   as short exactly when the turns together leave one of its outlets short.
-   *Only tested:* that the turns are few, that no outlet goes short if opening just the valves on
-   its way would pass, that a valve gets an extra turn only if its own route would go short, and
-   printing the times, the valves and the short rows. A test follows the printed page as a farmer would.
+   long enough to give each of them its day's water, unless a full tank can't last a minute of it.
+   For a turn with pauses, its length is checked on every call. Every outlet is in a row, and a row
+   is counted as short exactly when the turns together leave one of its outlets short. An outlet
+   that gives nothing when low counts as getting nothing from that turn.
+   *Only tested:* that the turns are few, that with a fall they're no longer than they need be, that
+   no outlet goes short if opening just the valves on its way would pass and the tank is large
+   enough, that a valve gets an extra turn only if its own route would go short, and printing the
+   times, the valves and the short rows. A test follows the printed page as a farmer would.
 5. **The file.** Every change to the design in the editor, including an undo or a redo, makes a
    save due, and it stays due until a save of that design has succeeded. Nothing else writes a file,
    and there's no save unless the file was read as a design or was missing.
    *Only tested:* that a save that's due is made, soon and on leaving, that it opens as it was left,
    and that it copes with power cuts, a failing disk, a closed terminal and a second editor.
 6. **Siphons.** A row is counted as fed through a siphon exactly when one was found on the way to
-   one of its outlets, in any turn.
+   one of its outlets, in any turn, full or low.
    *Only tested:* finding the siphons and the worst place, and printing the warning.
 7. **Beyond the tables.** If any turn was found to be beyond the tables, the report's list of warnings
    says so, whatever else is in it. It also says where the table starts, for each tube that was
-   found to be below it in any turn.
+   found to be below it in any turn. Both hold for the tank full and low.
    *Only tested:* finding those heads and flows, the first row's head, that there's no warning
    without cause, and printing the list.
+8. **Refills.** The planned day starts full, and each turn starts where the last left off or with a
+   refill. The tank loses what all the open outlets give, by the straight line between their flows
+   when low and when full, and at no minute is the water below low. No pause comes a minute early.
+   *Only tested:* that a refill before a turn is needed, and printing the times, depths and refills.
+   A test waters and refills from the printed page, minute by minute.
 
 It's also proved that the outlets, the flows and the suggested turns that the editor holds are never
 out of date: they're always worked out from the present design and the valves that are closed now.
@@ -105,6 +139,8 @@ Besides what's named above:
   generated fields that face every way. It shares the program's estimate of the ground.
 - So are the warnings of siphons and of the tables, in the report and the panel, with generated
   tables too. It works out the heads from the program's flows.
+- The times, litres and refills of a tank that drains are compared with a slow version in
+  src/paper_tank.tests. It shares the program's flows at the two levels.
 - The warning that the heights are in a line is given just when they'd miss an even slope.
 - Reading the tables, the forms, the panel and the report's other warnings.
 
