@@ -1,11 +1,12 @@
 # Notes
 
 ## Open questions
-- Should the refills leave a margin? Rule 8 holds for flows on the straight line, but the tables bend,
-  so between the levels outlets give a little more. With the example on no stand, 1.2 m of water, a
-  fall of 1 m and a 200 L tank, working out the flows at each depth ends a stretch 5 mm below low.
-- Should a group be split if the tank can't last a minute of it? Today the tank's size plays no part
-  in which valves may open together, so the turn has "no water" even if its valves could run singly.
+- May the interval between refills always go down to a step? The timer's ticket asks for the nearest
+  step, but the interval is already the longest that the tank lasts, so going up would break rule 8.
+  Today "every 44 min" with a step of 5 becomes 40 min, and not 45.
+- What should a turn do if a full tank can't last one step of it? No interval that the timer can be
+  set to keeps rule 8, so today it has "no water", with a warning, and its rows are named. It could
+  instead have pauses that she times by a clock.
 
 ## Rules that must always hold
 1. An outlet above the tank's water level is always shown dry. That's the level on show, low or full.
@@ -75,26 +76,32 @@ The kit and the times
 - Every valve with outlets is in a suggested turn. One that fails by itself gets a turn of its own.
   If that leaves the rows of a valve on its way short, and that valve passes by itself, it gets a
   passing turn too, so its rows run in both. The turns are few, but may not be the fewest.
-- A turn lasts the fewest whole minutes that give each of its outlets the day's water. One that fails
-  is timed for an outlet that gives, at each level, the chosen share of the strongest. The report
-  names the rows that end the day short.
+- A turn lasts the fewest whole steps of the timer that give each of its outlets the day's water. One
+  that fails is timed for an outlet that gives, at each level, the chosen share of the strongest. The
+  report names the rows that end the day short.
+- The litres, depths, totals, short rows and warnings follow the times as printed. So does whether a
+  valve needs an extra turn. The step changes no group's flows, verdict or colors, and not the kit.
+- With a step above 1, the report gives it, in minutes, just before "Run the turns one after another".
 - A row with no valve of its own runs in every turn that passes through it, and the report says so.
 
 A tank with a fall
 - The day starts full, and each turn starts where the last left off.
 - Between low and full, each outlet's flow is read by a straight line in depth. Each minute runs at
-  the flows for the depth at its start, and the tank loses what they give.
+  the flows for the depth at its start, and the tank loses what they give. There's no margin for the
+  bend in the tables.
 - In naming short rows, an outlet that gives nothing when low gets nothing from that turn.
 - A turn that gives nothing when low has the time "no water", and uses none. So does one whose first
   minute would take a full tank below low, even if it passes, and the report warns of that one.
   If both hold there's no such warning, since a larger tank wouldn't help. A turn has "no water" too
   if its flows don't settle at one of the levels.
+- If a full tank lasts a minute of a turn but not a step, the turn has "no water", and the warning
+  gives the step. A group is never split because the tank is small.
 - A row is said to be watered in several turns if it has a flow in them at the same level, even if
   their time is "no water".
 - A refill makes the tank full. If a turn would take the water below low, there's a refill before it,
-  unless the tank is full. If it still would, it pauses for one before each minute that would.
-  Times leave out the pauses, and there's no refill after the last turn. An interval of an hour or
-  more is written like any other time, as in "every 1 h 18 min".
+  unless the tank is full. If it still would, it pauses for one before each step that would, so never
+  at its very end. Times leave out the pauses, and there's no refill after the last turn. An interval
+  of an hour or more is written like any other time, as in "every 1 h 18 min".
 - The report gives the depth at each turn's end, the flows when low, and the refills in litres,
   rounded up. The panel counts the refills. With no fall there's none of that, and the report only
   warns if the day takes more than the tank holds.
@@ -103,6 +110,8 @@ The file
 - A new design has a 1,000 L tank on a 1.5 m stand with 0.5 m of water, no fall, a share of 80%, and
   0.5 L per outlet per day. Its file is made at the first change.
 - A fall below zero or above the depth is refused, in the form or a file. A file without one has 0.
+- The timer's step is a whole number of minutes from 1 to 60. Anything else is refused, in the form
+  or a file. A new design, or a file without one, has 1.
 - Which valves are closed isn't saved, and nor is the level on show, the undo history or the choice
   of tables.
 - A design that names a tube that isn't in the tables isn't opened.
