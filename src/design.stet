@@ -9,6 +9,7 @@ pub type Capacity = Int where 1 <= it <= 1_000_000
 pub type Percent = Int where 1 <= it <= 100
 pub type Litres = Decimal(2)
 pub type Dose = Litres where 0 < it <= 1000
+pub type TimerStep = Int where 1 <= it <= 60
 
 pub data Settings {
   // From the ground to the bottom of the tank.
@@ -22,6 +23,8 @@ pub data Settings {
   daily_litres: Dose = 0.5,
   // How far the water drops before a refill. It's 0 for a tank that's kept topped up.
   fall: Rise = 0,
+  // The minutes between the marks on the farmer's timer.
+  timer_step: TimerStep = 1,
 } where fall <= water_depth, "the fall can't be more than the depth of water"
 
 pub fn Settings.has_fall(self) -> Bool { @fall > 0 }

@@ -1,5 +1,5 @@
 // The forms in which the agent types numbers.
-import ./design { Capacity, Design, Dose, Litres, Percent, Rise, Settings }
+import ./design { Capacity, Design, Dose, Litres, Percent, Rise, Settings, TimerStep }
 import ./grid { Point }
 import ./ground { Height, Metres }
 
@@ -28,6 +28,7 @@ pub fn Form.new(topic: Topic, design: Design, at: Point) -> Form {
       Field { label: "Weakest outlet's share (%)", current: "{settings.share}" },
       Field { label: "Water per outlet per day (L)", current: "{settings.daily_litres}" },
       Field { label: "Fall before a refill (m)", current: "{settings.fall}" },
+      Field { label: "Timer step (min)", current: "{settings.timer_step}" },
     ]
   }
 
@@ -39,7 +40,7 @@ pub fn Form.apply(self, take design: Design, at: Point) -> Design {
   match (@topic, @fields[..]) {
     (:height, [height]) =>
       design.survey[at] = Height.of(height.decimal<Metres>()) else height.refuse("-9999 to 9999")
-    (:settings, [stand, depth, size, share, daily, fall]) => {
+    (:settings, [stand, depth, size, share, daily, fall, step]) => {
       stand_height = Rise.of(stand.decimal<Metres>()) else stand.refuse("0 to 100")
       water_depth = Rise.of(depth.decimal<Metres>()) else depth.refuse("0 to 100")
       design.settings = Settings {
@@ -49,6 +50,7 @@ pub fn Form.apply(self, take design: Design, at: Point) -> Design {
         share: Percent.of(share.whole()) else share.refuse("1 to 100"),
         daily_litres: Dose.of(daily.decimal<Litres>()) else daily.refuse("0.01 to 1000"),
         fall: fall.within_depth(water_depth),
+        timer_step: TimerStep.of(step.whole()) else step.refuse("1 to 60"),
       }
     }
     else => panic("a form keeps the fields that it was made with")

@@ -104,3 +104,18 @@ test "the work is saved if the terminal can't be put back" {
 
   expect saved_design().tank is not none
 }
+
+test "the timer's step is still there when the file is opened again" {
+  run_as_written()
+  Stdin.after(1s, "s\t\t\t\t\t\t15\r")
+  Stdin.after(2s, "q")
+  expect main() == 0 and saved_design().settings.timer_step == 15
+}
+
+test "a file with a step of 0 is refused and left alone" {
+  run_as_written()
+  edited = saved.encode(Design {}, Catalog.sample()).replace(`"timer_step":1`, `"timer_step":0`)
+  Fs.files["plot.json"] = copy edited.bytes
+  Stdin.after(1s, "tq")
+  expect main() == 1 and Fs.files["plot.json"] == edited
+}

@@ -2,7 +2,7 @@ import ./samples { Doodle, one_row }
 
 const small = `{"corners":[],"heights":[{"at":{"x":0,"y":0},"height":0.00},{"at":{"x":5,"y":0},"height":-0.25}],`
   + `"tank":{"x":0,"y":0},`
-  + `"settings":{"stand":1.50,"water_depth":0.50,"tank_litres":1000,"share":80,"daily_litres":0.50,"fall":0.00},`
+  + `"settings":{"stand":1.50,"water_depth":0.50,"tank_litres":1000,"share":80,"daily_litres":0.50,"fall":0.00,"timer_step":1},`
   + `"runs":[{"tube":"16mm drip/30","from":{"x":0,"y":0},"toward":"east","metres":5}],"valves":[]}`
 
 fn reason(contents: Str) -> Text {
@@ -43,10 +43,21 @@ test "a file with a loop is refused" {
 }
 
 test "a file from before there was a fall has none" {
-  expect decode(small.replace(`,"fall":0.00`, ""), Catalog.sample()) == one_row(5, -0.25)
+  expect decode(small.replace(`,"fall":0.00,"timer_step":1`, ""), Catalog.sample())
+    == one_row(5, -0.25)
 }
 
 test "a file's fall is from zero to the depth" {
   expect reason(small.replace(`"fall":0.00`, `"fall":0.50`)) == ""
   expect reason(small.replace(`"fall":0.00`, `"fall":` + each("0.51", "-0.01"))).contains("fall")
+}
+
+test "a file from before there was a timer has a step of 1" {
+  expect decode(small.replace(`,"timer_step":1`, ""), Catalog.sample()).settings.timer_step == 1
+}
+
+test "a file's step is a whole number from 1 to 60" {
+  expect reason(small.replace(`"timer_step":1`, `"timer_step":60`)) == ""
+  step = each("0", "61", "2.5", "-5", "null", `"5"`)
+  expect reason(small.replace(`"timer_step":1`, `"timer_step":` + step)).contains("timer_step")
 }

@@ -236,6 +236,7 @@ test "every key that changes the design makes a save due, and the save reads bac
     "h1.5\r",
     "s2\t1\r",
     set_fall("0.4"),
+    set_step("5"),
     "p{south(1)}\r",
     "d{west(2)}\r",
     "x{north(1)}\r",
@@ -748,4 +749,25 @@ test "with a fall, the panel counts the refills, whichever level is on show" {
   for part in ["Turns: 3, refills: 8\n", "✓ 1. 2 h 10 min: A\n", "✓ 3. 1 h 45 min: C\n"] {
     expect screen.contains(part)
   }
+}
+
+// Opens the settings, and answers just the last field.
+fn set_step(step: Str) -> Text { "s\t\t\t\t\t\t{step}\r" }
+
+test "the form refuses a step that isn't a whole number from 1 to 60, and fits on 80 by 24" {
+  (step, wanted) = each(("0", "1 to 60"), ("61", "1 to 60"), ("2.5", "a whole number"))
+  var editor = Editor()
+  screen = editor.press(set_step(step))
+  expect screen.contains("Timer step (min) must be {wanted}.")
+  for part in ["Tank and watering", "Tank stand (m)", "Enter accept"] {
+    expect screen.contains(part)
+  }
+
+  expect editor.app.design.settings == Settings {}
+}
+
+test "the form takes a step of 60, and keeps it if the field is left empty" {
+  var editor = Editor()
+  _ = editor.press("{set_step("60")}s2\r")
+  expect editor.app.design.settings == Settings { stand: 2, timer_step: 60 }
 }
