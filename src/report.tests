@@ -1,3 +1,4 @@
+import ./design { TimerStep }
 import ./estimate { Estimate, Estimates }
 import ./grid { Direction }
 import ./paper
@@ -6,7 +7,7 @@ import ./plot { Plot }
 import ./samples {
   Doodle, Drain, Ridges, Supplier, at, climbing_to, draining, thirsty_example, example, two_steps,
   drip, elbow, facing, heights, high_tables, lay, one_row, over_a_crest, pipe, terraces, wide_pipe,
-  widest_pipe,
+  widest_pipe, with_timer,
 }
 import ./schedule
 
@@ -629,4 +630,43 @@ test "flows that only settle when the tank is low give a warning, and no water" 
   expect estimates.full.doubts.caveat == :unsolved and estimates.low.strongest > 0
   page = printed(design, catalog)
   expect page.contains("can't be worked out") and column(page, "Time") == ["no water"]
+}
+
+test "each time goes up to a step, and the litres follow" {
+  expect column(printed(example()), "Time") == ["34 min", "30 min", "28 min"]
+  page = printed(with_timer(example(), 5))
+  expect column(page, "Time") == ["35 min", "30 min", "30 min"]
+  expect column(page, "Water") == ["111 L", "108 L", "118 L"]
+  expect section(page, "WATERING TIMES")[4] == ["Day", "1 h 35 min", "336 L"]
+  expect column(page, "Evenness") == ["PASSES at 86%", "PASSES at 88%", "PASSES at 89%"]
+  expect column(printed(with_timer(example(), 60)), "Time") == List.filled(3, "1 h 00 min")
+}
+
+test "a longer step can make the day take more than the tank holds" {
+  var design = example()
+  design.settings.tank_litres = 340
+  expect not printed(with_timer(design, 5)).contains("more than the tank holds")
+  page = printed(with_timer(design, 15))
+  expect column(page, "Time") == ["45 min", "30 min", "30 min"]
+  expect section(page, "WATERING TIMES")[4][2] == "368 L"
+  expect page.contains("more than the tank holds")
+}
+
+test "a turn that fails goes up to a step too, which may give its row enough" {
+  (step, time, is_short) = each((1, "52 min", true), (5, "55 min", true), (15, "1 h 00 min", false))
+  page = printed(with_timer(climbing_to(10.7, 1), step))
+  expect column(page, "Time") == [time] and column(page, "Evenness") == ["FAILS at 72%"]
+  expect page.contains("Too little water: row 1.") == is_short
+  expect page.contains("TOO LITTLE") == is_short
+}
+
+test "no water stays no water, whatever the step" {
+  expect column(printed(with_timer(terraces(1, 10, -3), 15)), "Time") == ["no water"]
+}
+
+test "with any step, following the page waters every row that it doesn't name" (
+  doodle: Doodle,
+  step: TimerStep,
+) {
+  expect_page_waters_or_names(with_timer(doodle.design(), step))
 }

@@ -1,6 +1,6 @@
 // Drawings for the other tests to use.
 import ./catalog { Catalog, TubeId }
-import ./design { Design, Litres, Percent, Settings }
+import ./design { Design, Litres, Percent, Settings, TimerStep }
 import ./grid { Direction, Link, Point }
 import ./ground { Height, Metres, Survey }
 import ./paper { Tables }
@@ -196,6 +196,11 @@ pub fn Doodle.design(self) -> Design {
 // Gives the tank 1.2 m of water, and a fall.
 pub fn draining(take design: Design, fall: Metres = 1) -> Design {
   design.settings = Settings { ..design.settings, water_depth: 1.2, fall }
+  design
+}
+
+pub fn with_timer(take design: Design, step: TimerStep) -> Design {
+  design.settings.timer_step = step
   design
 }
 

@@ -158,7 +158,7 @@ fn timed(groups: [Group], settings: Settings) -> List<Turn> {
     invariant turns.size == done and every i, turn in turns { identical(turn.group(), ordered[i]) }
     invariant tank == if done == 0 { at_dawn(settings) } else { turns[done - 1].tank }
 
-    timing = Timing(group.estimates, tank, settings.daily_litres)
+    timing = Timing(group.estimates, tank, settings.daily_litres, settings.timer_step)
     if timing is :draining(run) { tank = run.last.end }
     turns.push(Turn { valves: group.valves, estimates: group.estimates, timing, tank })
   }

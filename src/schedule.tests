@@ -1,8 +1,8 @@
-import ./design { Design }
+import ./design { Design, TimerStep }
 import ./paper_tank { Barrel }
 import ./samples {
   Doodle, Drain, Ridges, at, climbing_to, draining, example, two_steps, drip, heights, lay, one_row,
-  pipe, terraces,
+  pipe, terraces, with_timer,
 }
 
 fn planned(design: Design) -> (Network, Schedule) {
@@ -252,4 +252,24 @@ test "a row with no valve is named as running in every turn, though it's dry whe
   lay(edit design.pipework, at(0, -1), :east, 1, drip)
   (network, schedule) = planned(design)
   expect schedule.repeated_rows(network) == [0] and short(design).has(0)
+}
+
+test "a step takes each time up to the next mark, and leaves its group's estimates alone" (
+  doodle: Doodle,
+  step: TimerStep,
+) {
+  plain = planned(doodle.design()).1.turns
+  for turn in planned(with_timer(doodle.design(), step)).1.turns {
+    same = plain.first_where(other => other.valves == turn.valves) else continue
+    expect turn.estimates == same.estimates
+    expect turn.minutes() == same.minutes().map(minutes => (minutes + step - 1) / step * step)
+  }
+}
+
+test "a valve needs no extra turn if the step makes a failing one long enough for its row" {
+  var design = terraces(2, 10, 4)
+  design.pipework.remove_valve(at(1, 2))
+  design.add_valve(at(0, 1))
+  expect groups(with_timer(design, 2)) == ["tap A", "tap A B"]
+  expect groups(with_timer(design, 30)) == ["tap A B"] and short(with_timer(design, 30)).is_empty()
 }

@@ -2,7 +2,7 @@
 //
 // In a group that fails, waiting for the weakest outlet could take days and flood the rest. So the
 // time is for the outlets that do reach the share.
-import ./design { Dose }
+import ./design { Dose, TimerStep }
 import ./estimate { Estimate, Estimates }
 import ./tank { Rate, Run, Tank }
 
@@ -47,12 +47,12 @@ pub spec fn Timing.is_long_enough(self, estimates: Estimates, daily: Dose) -> Bo
 }
 
 // `tank` is none if it's kept topped up.
-pub fn Timing.new(estimates: Estimates, tank: Tank?, daily: Dose) -> Timing {
+pub fn Timing.new(estimates: Estimates, tank: Tank?, daily: Dose, step: TimerStep) -> Timing {
   claim result.draws_on(tank, estimates)
   claim result.is_long_enough(estimates, daily)
 
   (full, low) = (estimates.full, estimates.low)
-  start = tank else return :topped_up(watering_minutes(low, daily) else return :no_flow)
+  start = tank else return :topped_up(watering_minutes(low, daily, step) else return :no_flow)
   if full.strongest == 0 or low.strongest == 0 { return :no_flow }
   outlets: List<Rate> = if estimates.passes() {
     running_outlets(estimates)
@@ -82,7 +82,7 @@ fn running_outlets(estimates: Estimates) -> List<Rate> {
 }
 
 // Returns the time for flows that never change.
-fn watering_minutes(estimate: Estimate, daily: Dose) -> Size? {
+fn watering_minutes(estimate: Estimate, daily: Dose, step: TimerStep) -> Size? {
   // In a group that passes, every outlet delivers its day's water.
   claim if estimate.passes {
     result is some(minutes) and every flow in estimate.flows {
@@ -90,22 +90,23 @@ fn watering_minutes(estimate: Estimate, daily: Dose) -> Size? {
     }
   }
 
-  // In a group that passes, a minute less would leave the weakest outlet short.
+  // In a group that passes, a step less would leave the weakest outlet short.
   claim if estimate.passes and result is some(minutes) {
-    estimate.weakest * (minutes - 1) < daily.units * 10 * 60
+    estimate.weakest * (minutes - step) < daily.units * 10 * 60
   }
 
-  // In any group, a minute less would leave an outlet at the share short.
+  // In any group, a step less would leave an outlet at the share short.
   claim if result is some(minutes) {
     every flow in estimate.flows {
       if flow is some(ml_per_hour) {
-        ml_per_hour * estimate.share * (minutes - 1) < daily.units * 10 * 60 * 100
+        ml_per_hour * estimate.share * (minutes - step) < daily.units * 10 * 60 * 100
       }
     }
   }
 
   if estimate.strongest == 0 { return none }
-  (daily.units * 10 * 60).ceil_div(max(estimate.weakest, estimate.least_flow(:enough)))
+  slowest = max(estimate.weakest, estimate.least_flow(:enough))
+  (daily.units * 10 * 60).ceil_div(slowest).round_up(step)
 }
 
 pub fn Timing.minutes(self) -> Size? {

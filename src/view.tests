@@ -7,7 +7,7 @@ import ./ground { Metres, Survey }
 import ./paper
 import ./samples {
   Doodle, Drain, Near, Ridges, Supplier, at, climbing_to, draining, thirsty_example, two_steps,
-  drip, elbow, facing, high_tables, lay, low_tables, over_a_crest, terraces, thin_pipe,
+  drip, elbow, facing, high_tables, lay, low_tables, over_a_crest, terraces, thin_pipe, example,
 }
 import ./saved
 import ./wording
@@ -770,4 +770,13 @@ test "the form takes a step of 60, and keeps it if the field is left empty" {
   var editor = Editor()
   _ = editor.press("{set_step("60")}s2\r")
   expect editor.app.design.settings == Settings { stand: 2, timer_step: 60 }
+}
+
+test "the panel's times follow the step, and undo brings back the old ones" {
+  var editor = Editor.showing(example())
+  before = editor.press("g")
+  expect before.contains("1. 34 min: A\n")
+  expect editor.press("{set_step("5")}g")
+    == before.replace("34 min", "35 min").replace("28 min", "30 min")
+  expect editor.press("ug") == before and editor.app.design.settings.timer_step == 1
 }
