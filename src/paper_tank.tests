@@ -39,6 +39,17 @@ pub fn Barrel.a_minute_later(self, open: [Dripper]) -> Barrel {
   Barrel { ..self, gone: @gone + open.sum(outlet => @gives(outlet)) }
 }
 
+// Returns how many of the next minutes, up to `most`, leave the water at low or above.
+fn Barrel.minutes_left(self, open: [Dripper], most: Int) -> Int {
+  var later = self
+  for minute in 0..most {
+    later = later.a_minute_later(open)
+    if later.is_below_low() { return minute }
+  }
+
+  most
+}
+
 pub fn whole_litres(litres: F64) -> Int {
   (litres - hair).ceil().to_int() else panic("litres are bounded")
 }
@@ -46,11 +57,11 @@ pub fn whole_litres(litres: F64) -> Int {
 // A turn. Each refill has the minutes that have run before it, and its litres.
 pub data Diary { minutes: Int = 0, litres: Int = 0, refills: List<(Int, Int)> = [] }
 
-// Runs the open outlets until those that it's timed for have had enough. Returns none if a full
-// tank can't last a minute.
+// Runs the open outlets until those that it's timed for have had enough, and on to the timer's next
+// mark. Returns none if a full tank can't last a step.
 pub fn Barrel.water(edit self, open: [Dripper], timed_for: [Dripper]) -> Diary? {
   full = Barrel { settings: @settings }
-  if full.a_minute_later(open).is_below_low() { return none }
+  if full.minutes_left(open, @settings.timer_step) < @settings.timer_step { return none }
   gone_before = @gone
   tried = @water_with_pauses(open, timed_for)
   if tried.refills.is_empty() or gone_before == 0.0 { return tried }
@@ -62,8 +73,9 @@ pub fn Barrel.water(edit self, open: [Dripper], timed_for: [Dripper]) -> Diary? 
 
 fn Barrel.water_with_pauses(edit self, open: [Dripper], timed_for: [Dripper]) -> Diary {
   var diary = Diary {}, got = List.filled(timed_for.size, 0.0), used = -@gone
-  while got.any(litres => @is_short(litres)) {
-    if @a_minute_later(open).is_below_low() {
+  step = @settings.timer_step
+  while got.any(litres => @is_short(litres)) or diary.minutes % step != 0 {
+    if diary.minutes % step == 0 and @minutes_left(open, step) < step {
       diary.refills.push((diary.minutes, whole_litres(@gone)))
       used += @gone
       @gone = 0.0

@@ -574,6 +574,8 @@ fn expect_tank_lasts_as_printed(design: Design) {
     if line_after(page, "Before turn {turn}, refill ") is some(told) { refill(edit barrel, told) }
     pause = line_after(page, "In turn {turn}, close the tap every ") else ""
     (interval, litres) = pause.cut_text(" and refill ")
+    step = design.settings.timer_step
+    expect minutes(time) % step == 0 and (litres is none or minutes(interval) % step == 0)
     var pauses = 0
     for minute in 0..minutes(time) {
       if litres is some(told) and minute > 0 and minute % minutes(interval) == 0 {
@@ -669,4 +671,74 @@ test "with any step, following the page waters every row that it doesn't name" (
   step: TimerStep,
 ) {
   expect_page_waters_or_names(with_timer(doodle.design(), step))
+}
+
+test "with a fall, each turn starts where the last one's whole steps left the water" {
+  page = printed(with_timer(draining(example()), 5))
+  expect column(page, "Time") == ["30 min", "30 min", "30 min"]
+  expect column(page, "Water") == ["107 L", "115 L", "124 L"]
+
+  // The second is 0.93498 m. The ticket has 0.94, and allows 0.01 for rounding.
+  expect column(page, "Depth") == ["1.07 m", "0.93 m", "0.79 m"]
+}
+
+test "a refill before a turn puts back what the whole steps took" {
+  page = printed(with_timer(thirsty_example(1.6, 1000), 15))
+  expect column(page, "Time") == ["1 h 45 min", "1 h 45 min", "1 h 30 min"]
+  expect column(page, "Depth") == ["0.77 m", "0.31 m", "0.75 m"]
+  expect refill_lines(page) == ["Before turn 3, refill 739 L."]
+}
+
+test "an interval that's on a step stays, and another goes to one" {
+  (plain, page) =
+    (printed(thirsty_example(2, 200)), printed(with_timer(thirsty_example(2, 200), 5)))
+  expect section(page, "WATERING TIMES")[..3] == section(plain, "WATERING TIMES")[..3]
+  expect column(page, "Time")[2] == "1 h 45 min" and column(page, "Depth")[2] == "0.58 m"
+  expect refill_lines(page)
+    == refill_lines(plain)[..4]
+      + ["In turn 3, close the tap every 40 min and refill 162 L (2 times)."]
+}
+
+test "half a step goes down, and the turn is timed with its pauses at that interval" {
+  page = printed(with_timer(thirsty_example(2, 200), 10))
+  expect column(page, "Time") == ["2 h 10 min", "2 h 00 min", "1 h 50 min"]
+  expect column(page, "Depth") == ["0.59 m", "0.31 m", "0.46 m"]
+  expect refill_lines(page) == [
+    "In turn 1, close the tap every 50 min and refill 164 L (2 times).",
+    "Before turn 2, refill 102 L.",
+    "In turn 2, close the tap every 40 min and refill 148 L (2 times).",
+    "Before turn 3, refill 148 L.",
+    "In turn 3, close the tap every 40 min and refill 162 L (2 times).",
+  ]
+}
+
+test "an interval doesn't go up to a nearer step, which would take the water below low" {
+  // The tank lasts 41 min of turn 3, and the nearest step is 45.
+  design = with_timer(thirsty_example(2, 200), 15)
+  expect printed(design).contains("In turn 3, close the tap every 30 min")
+  expect_tank_lasts_as_printed(design)
+}
+
+test "a turn that the tank can't last a step of has no water, and its rows are named" {
+  // The tank lasts 50, 45 and 41 min of the turns.
+  page = printed(with_timer(thirsty_example(2, 200), 45))
+  expect column(page, "Time") == ["2 h 15 min", "2 h 15 min", "no water"]
+  expect column(page, "Evenness")[2] == "PASSES at 88%"
+  expect warned(page, "can't last") == ["- The tank can't last one timer step (45 min) of turn 3."]
+  expect page.contains("Too little water: rows 9-12.")
+}
+
+test "the step isn't blamed if the tank can't last a minute" {
+  expect warned(printed(with_timer(thirsty_example(2, 3), 5)), "can't last")
+    == [1, 2, 3].map(n => "- The tank can't last a minute of turn {n}.")
+}
+
+test "with any step, the timer can be set as printed, and the water stays above low" (
+  doodle: Doodle,
+  ridges: Ridges,
+  drain: Drain,
+  step: TimerStep,
+) {
+  expect_tank_lasts_as_printed(with_timer(drain.fitted_to(doodle.design()), step))
+  expect_tank_lasts_as_printed(with_timer(drain.fitted_to(ridges.design()), step))
 }

@@ -42,16 +42,16 @@ spec fn is_fair(
 }
 
 // Whether the turn draws on the tank as it finds it, and leaves it as its last minute does.
-spec fn follows(turn: Turn, found: Tank?) -> Bool {
-  turn.timing.draws_on(found, turn.estimates)
+spec fn follows(turn: Turn, found: Tank?, step: Int) -> Bool {
+  turn.timing.draws_on(found, turn.estimates, step)
     and if turn.timing is :draining(run) { turn.tank == run.last.end } else { turn.tank == found }
 }
 
 // Whether the day starts full, and each turn starts where the last left off. Within a turn, the
 // claims of `Run` and `Stretch` keep the water from falling below low.
-spec fn is_one_day(turns: [Turn], dawn: Tank?) -> Bool {
+spec fn is_one_day(turns: [Turn], dawn: Tank?, step: Int) -> Bool {
   every i, turn in turns {
-    follows(turn, if i == 0 { dawn } else { turns[i - 1].tank })
+    follows(turn, if i == 0 { dawn } else { turns[i - 1].tank }, step)
   }
 }
 
@@ -61,7 +61,7 @@ pub fn suggest(network: Network, catalog: Catalog, settings: Settings) -> Schedu
     turn.timing.is_long_enough(turn.estimates, settings.daily_litres)
   }
 
-  claim is_one_day(result.turns, at_dawn(settings))
+  claim is_one_day(result.turns, at_dawn(settings), settings.timer_step)
 
   // No outlet that's joined to the tank is left out of the day.
   claim every outlet in network.outlets {
@@ -150,7 +150,7 @@ fn timed(groups: [Group], settings: Settings) -> List<Turn> {
     turn.timing.is_long_enough(turn.estimates, settings.daily_litres)
   }
 
-  claim is_one_day(result, at_dawn(settings))
+  claim is_one_day(result, at_dawn(settings), settings.timer_step)
 
   ordered = groups.sorted_by(group => group.valves[..])
   var turns = List<Turn>(), tank = at_dawn(settings)
@@ -341,7 +341,7 @@ pub fn Schedule.worst_suction(self) -> Suction? {
   suctions.min_by(suction => suction.rank())
 }
 
-// If every turn passes, and the tank can last a minute of each, no outlet that's joined to the tank
+// If every turn passes, and the tank can last a step of each, no outlet that's joined to the tank
 // goes short.
 pub proof fn passing_turns_water_all(
   network: Network,
@@ -351,7 +351,7 @@ pub proof fn passing_turns_water_all(
 ) {
   require network.outlets.get(outlet)?.valve is not none
   claim if suggest(network, catalog, settings) returns plan and every turn in plan.turns {
-    turn.estimates.passes() and turn.timing is not :tank_too_small
+    turn.estimates.passes() and turn.timing is not :tank_too_small | :step_too_long
   } {
     is_watered(outlet, plan.turns, settings.daily_litres)
   }

@@ -210,14 +210,20 @@ test "a turn that the tank can't last a minute of isn't suggested twice" {
 }
 
 test "the day goes as it does on paper" (doodle: Doodle, ridges: Ridges, drain: Drain) {
-  for design in [doodle.design(), ridges.design()].map(field => drain.fitted_to(field)) {
-    var barrel = Barrel { settings: design.settings }
-    for turn in planned(design).1.turns {
-      diary = barrel.take_turn(turn.estimates.full, turn.estimates.low)
-      expect turn.minutes() == diary?.minutes
-      expect turn.millilitres().ceil_div(1000) == (diary?.litres else 0)
-      if turn.timing is :draining(run) { expect run.refills() == diary?.refills.size }
-    }
+  for field in [doodle.design(), ridges.design()] { expect_day_as_on_paper(drain.fitted_to(field)) }
+}
+
+test "so it does with any step" (ridges: Ridges, drain: Drain, step: TimerStep) {
+  expect_day_as_on_paper(with_timer(drain.fitted_to(ridges.design()), step))
+}
+
+fn expect_day_as_on_paper(design: Design) {
+  var barrel = Barrel { settings: design.settings }
+  for turn in planned(design).1.turns {
+    diary = barrel.take_turn(turn.estimates.full, turn.estimates.low)
+    expect turn.minutes() == diary?.minutes
+    expect turn.millilitres().ceil_div(1000) == (diary?.litres else 0)
+    if turn.timing is :draining(run) { expect run.refills() == diary?.refills.size }
   }
 }
 
@@ -272,4 +278,15 @@ test "a valve needs no extra turn if the step makes a failing one long enough fo
   design.add_valve(at(0, 1))
   expect groups(with_timer(design, 2)) == ["tap A", "tap A B"]
   expect groups(with_timer(design, 30)) == ["tap A B"] and short(with_timer(design, 30)).is_empty()
+}
+
+test "with a step, a valve gets an extra turn just if the times as printed leave it short" {
+  var design = with_timer(each_slope(), 15)
+  if each(false, true) {
+    design = draining(design)
+    design.settings.tank_litres = 40
+  }
+
+  expect_none_needlessly_short(design)
+  expect_no_needless_turn(design)
 }

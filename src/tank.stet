@@ -1,5 +1,5 @@
 // How a tank with a fall drains during a turn, minute by minute, and when it's refilled.
-import ./design { Dose, Settings }
+import ./design { Dose, Settings, TimerStep }
 
 // Water is counted in drops, of which a millilitre per hour gives a million in a minute. They're so
 // small that it does no harm to round each minute's loss up.
@@ -59,6 +59,21 @@ spec fn given_after(outlet: Rate, start: Tank, outflow: Rate, minutes: Int) -> I
 // Whether a minute at this many millilitres per hour leaves a full tank at low or above.
 pub spec fn Tank.lasts_a_minute(self, flow: Int) -> Bool { flow * drops_per_ml_minute <= @usable }
 
+// Whether the water stays at low or above for all of these minutes, with no refill.
+pub spec fn Tank.lasts(self, outflow: Rate, minutes: Int) -> Bool {
+  every minute in 0..=minutes { spare_after(self, outflow, minute) >= 0 }
+}
+
+pub fn Tank.lasts_from_full(self, outflow: Rate, minutes: TimerStep) -> Bool {
+  claim result == @refilled().lasts(outflow, minutes)
+  claim if minutes == 1 { result == @lasts_a_minute(outflow.full) }
+
+  // This comes first, since a vast flow would overflow the sums for a minute.
+  if outflow.full > @usable / drops_per_ml_minute { return false }
+  var from_full = Stretch(@refilled(), outflow)
+  from_full.add_step(minutes)
+}
+
 // Some minutes with the tap open and no refill. `outflow` is what the open outlets give together.
 pub type Stretch {
   pub readonly outflow: Rate,
@@ -80,14 +95,14 @@ pub type Stretch {
 
 spec fn Stretch.given(self, outlet: Rate) -> Int { given_after(outlet, @start, @outflow, @minutes) }
 
-// Whether one more minute would take the water below low.
-spec fn Stretch.is_spent(self) -> Bool { spare_after(@start, @outflow, @minutes + 1) < 0 }
+// Whether one more step would take the water below low.
+spec fn Stretch.is_spent(self, step: Int) -> Bool { not @start.lasts(@outflow, @minutes + step) }
 
 fn Stretch.new(start: Tank, outflow: Rate) -> Stretch { Stretch { outflow, start, end: start } }
 
 // Adds a minute, or returns false if that would take the water below low.
-fn Stretch.extend(edit self) -> Bool {
-  claim result == not (old self).is_spent()
+fn Stretch.add_minute(edit self) -> Bool {
+  claim result == not (old self).is_spent(1)
   claim @start == old @start and @outflow == old @outflow
   claim @minutes == old @minutes + if result { 1 } else { 0 }
   claim every outlet: Rate { @given(outlet) >= (old self).given(outlet) }
@@ -99,6 +114,23 @@ fn Stretch.extend(edit self) -> Bool {
   @end = Tank { usable, spare: spare - Int(loss) }
   @minutes += 1
   @total_spare += spare
+  true
+}
+
+// Adds a whole step, or nothing if any of it would take the water below low. So the interval
+// between refills is never rounded up, even where that step is the nearer.
+fn Stretch.add_step(edit self, step: TimerStep) -> Bool {
+  claim result == not (old self).is_spent(step)
+  claim @start == old @start and @outflow == old @outflow
+  claim @minutes == old @minutes + if result { step } else { 0 }
+  claim every outlet: Rate { @given(outlet) >= (old self).given(outlet) }
+
+  var longer = self
+  for _ in 0..step {
+    if not longer.add_minute() { return false }
+  }
+
+  self = longer
   true
 }
 
@@ -132,49 +164,49 @@ pub spec fn Run.given(self, outlet: Rate) -> Int {
   @scaled_given(outlet) / @before.usable
 }
 
-// Runs until each of these outlets has given the day's water. Returns none if a full tank can't
-// last a minute.
-pub fn Tank.run(self, outflow: Rate, outlets: [Rate], daily: Dose) -> Run? {
+// Runs a step at a time, until each of these outlets has given the day's water. Returns none if a
+// full tank can't last a step.
+pub fn Tank.run(self, outflow: Rate, outlets: [Rate], daily: Dose, step: TimerStep) -> Run? {
   require every outlet in outlets { outlet.full > 0 and outlet.low > 0 }
-  claim (result is not none) == @lasts_a_minute(outflow.full)
+  claim (result is not none) == @refilled().lasts(outflow, step)
   claim if result is some(run) { run.before == self and run.last.outflow == outflow }
   claim if result is some(run) {
     every outlet in outlets { run.given(outlet) >= daily.units * 10 * 60 }
   }
 
   // No pause comes sooner than it has to.
-  claim if result is some(run) and run.pauses > 0 { run.cycle.is_spent() }
+  claim if result is some(run) and run.pauses > 0 { run.cycle.is_spent(step) }
 
-  if outflow.full > @usable / drops_per_ml_minute { return none }
+  if not @lasts_from_full(outflow, step) { return none }
   needed = i128(daily.units * 10 * 60) * @usable
   from_full = Stretch(@refilled(), outflow)
   var run = Run { before: self, pauses: 0, cycle: from_full, last: Stretch(self, outflow) }
-  if run.finish(outlets, needed) { return run }
+  if run.finish(outlets, needed, step) { return run }
   run.last = from_full
-  if run.finish(outlets, needed) { return run }
+  if run.finish(outlets, needed, step) { return run }
 
   // Every stretch from a full tank is the same, so the whole ones can be counted.
   cycle = run.last
   pauses = outlets.map(outlet => Size((needed - 1) / cycle.gives(outlet))).max() else 0
   run = Run { before: self, pauses, cycle, last: from_full }
-  if not run.finish(outlets, needed) { panic("one more cycle is enough for every outlet") }
+  if not run.finish(outlets, needed, step) { panic("one more cycle is enough for every outlet") }
   run
 }
 
 // Extends the last stretch until every outlet has had enough. Returns false if the water runs low.
-fn Run.finish(edit self, outlets: [Rate], needed: i128) -> Bool {
+fn Run.finish(edit self, outlets: [Rate], needed: i128, step: TimerStep) -> Bool {
   claim @before == old @before and @pauses == old @pauses and identical(@cycle, old @cycle)
   claim if result {
     every outlet in outlets { @scaled_given(outlet) >= needed }
   } else {
-    @last.is_spent()
+    @last.is_spent(step)
   }
 
   for done, outlet in outlets {
     while @gives(outlet) < needed {
       invariant every earlier in outlets[..done] { @scaled_given(earlier) >= needed }
 
-      if not @last.extend() { return false }
+      if not @last.add_step(step) { return false }
     }
   }
 

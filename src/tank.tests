@@ -23,8 +23,8 @@ fn Run.diary(self) -> Diary {
 
 const litre_a_minute = Rate { full: 60_000, low: 60_000 }
 
-fn Tank.pour(self, litres: Dose, outlet: Rate = litre_a_minute) -> Run {
-  @run(outlet, [outlet], litres) else panic("it lasts a minute")
+fn Tank.pour(self, litres: Dose, outlet: Rate = litre_a_minute, step: TimerStep = 1) -> Run {
+  @run(outlet, [outlet], litres, step) else panic("it lasts a step")
 }
 
 test "each minute runs at the flow for the depth at its start" {
@@ -49,7 +49,7 @@ test "a refill comes first only if the turn wouldn't fit, and the tank isn't ful
 test "a full tank has to last a minute" {
   expect holding(1).pour(3).pauses == 2
   faster = Rate { full: 60_001, low: 1 }
-  expect holding(1).run(faster, [faster], 3) is none
+  expect holding(1).run(faster, [faster], 3, 1) is none
 }
 
 test "the largest tank and the smallest can be counted" {
@@ -65,12 +65,14 @@ test "turns take the time and the refills that they do on paper" (
   size: Near,
   fall: Near,
   daily: u8,
+  any_step: TimerStep,
 ) {
   settings = Settings {
     water_depth: 1.2,
     fall: Metres.units(120 - fall * 23),
     tank_litres: 1 + size * size,
     daily_litres: Litres.units(1 + Int(daily)),
+    timer_step: each(1, 5, any_step),
   }
 
   var tank = at_dawn(settings) else panic("it has a fall")
@@ -81,9 +83,26 @@ test "turns take the time and the refills that they do on paper" (
       flows.map(((full, low)) => Rate { full: 307 + Int(full) * 31, low: 211 + Int(low) * 29 })
     outflow = Rate { full: outlets.sum(rate => rate.full), low: outlets.sum(rate => rate.low) }
     drippers = outlets.map(rate => Dripper(rate.full, rate.low))
-    run = tank.run(outflow, outlets, settings.daily_litres)
+    run = tank.run(outflow, outlets, settings.daily_litres, settings.timer_step)
     expect run.map(done => done.diary()) == barrel.water(drippers, drippers)
     tank = run?.last.end else tank
     expect (F64(tank.depth_mm(settings)) + 0.5 - barrel.depth() * 1000.0).abs() < 0.501
   }
+}
+
+test "the interval goes down to a step, even if the one above is nearer" {
+  expect holding(each(10, 12, 13, 14)).pour(21, step: 5).diary()
+    == Diary { minutes: 25, litres: 25, refills: [(10, 10), (20, 10)] }
+}
+
+test "a turn that only fits until it goes up to a step gets a refill, but none at its end" {
+  expect holding(14).pour(11, step: 5).diary().refills == [(10, 10)]
+  expect holding(14).pour(16, step: 5).diary().refills == [(10, 10)]
+  used = holding(14).pour(5, step: 5).last.end
+  expect used.pour(5, step: 5).refills() == 0 and used.pour(6, step: 5).diary().refills == [(0, 5)]
+}
+
+test "a full tank has to last a step, even for a turn that needs less" {
+  expect holding(5).pour(11, step: 5).pauses == 2
+  expect holding(4).run(litre_a_minute, [litre_a_minute], each(1, 11), 5) is none
 }

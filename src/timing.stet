@@ -6,7 +6,12 @@ import ./design { Dose, TimerStep }
 import ./estimate { Estimate, Estimates }
 import ./tank { Rate, Run, Tank }
 
-pub type Timing = no_flow | tank_too_small | topped_up(minutes: Size) | draining(Run)
+pub type Timing =
+  | no_flow
+  | tank_too_small  // A full tank can't last a minute.
+  | step_too_long   // It lasts a minute, but not until the timer's first mark.
+  | topped_up(minutes: Size)
+  | draining(Run)
 
 // The outlet's flow in each minute, added up. One that gives nothing when low counts for nothing,
 // since there's no telling when it stops.
@@ -24,22 +29,28 @@ pub spec fn Timing.given(self, estimates: Estimates, outlet: Int) -> Int {
 
 spec fn all_flows(estimate: Estimate) -> Int { estimate.flows.sum(flow => Int(flow else 0)) }
 
+spec fn is_outflow(outflow: Rate, estimates: Estimates) -> Bool {
+  outflow.full == all_flows(estimates.full) and outflow.low == all_flows(estimates.low)
+}
+
 // Whether the time was worked out for this tank, as it loses what all the group's outlets give.
-pub spec fn Timing.draws_on(self, tank: Tank?, estimates: Estimates) -> Bool {
+pub spec fn Timing.draws_on(self, tank: Tank?, estimates: Estimates, step: Int) -> Bool {
   match self {
     :no_flow => estimates.full.strongest == 0 or estimates.low.strongest == 0
     :tank_too_small => tank is some(small) and not small.lasts_a_minute(all_flows(estimates.full))
+    :step_too_long => tank is some(small)
+      and small.lasts_a_minute(all_flows(estimates.full))
+      and every outflow: Rate {
+        if is_outflow(outflow, estimates) { not small.refilled().lasts(outflow, step) }
+      }
     :topped_up(_) => tank is none
-    :draining(run) => tank == run.before
-      and run.last.outflow.full == all_flows(estimates.full)
-      and run.last.outflow.low == all_flows(estimates.low)
+    :draining(run) => tank == run.before and is_outflow(run.last.outflow, estimates)
   }
 }
 
-// Whether a group that passes gives each of its outlets the day's water, if the tank lasts a
-// minute.
+// Whether a group that passes gives each of its outlets the day's water, if the tank lasts a step.
 pub spec fn Timing.is_long_enough(self, estimates: Estimates, daily: Dose) -> Bool {
-  if estimates.passes() and self is not :tank_too_small {
+  if estimates.passes() and self is not :tank_too_small | :step_too_long {
     every i, flow in estimates.low.flows {
       if flow is not none { @given(estimates, i) >= daily.units * 10 * 60 }
     }
@@ -48,7 +59,7 @@ pub spec fn Timing.is_long_enough(self, estimates: Estimates, daily: Dose) -> Bo
 
 // `tank` is none if it's kept topped up.
 pub fn Timing.new(estimates: Estimates, tank: Tank?, daily: Dose, step: TimerStep) -> Timing {
-  claim result.draws_on(tank, estimates)
+  claim result.draws_on(tank, estimates, step)
   claim result.is_long_enough(estimates, daily)
 
   (full, low) = (estimates.full, estimates.low)
@@ -61,7 +72,8 @@ pub fn Timing.new(estimates: Estimates, tank: Tank?, daily: Dose, step: TimerSte
   }
 
   outflow = Rate { full: full.total_flow(), low: low.total_flow() }
-  :draining(start.run(outflow, outlets, daily) else return :tank_too_small)
+  if not start.lasts_from_full(outflow, 1) { return :tank_too_small }
+  :draining(start.run(outflow, outlets, daily, step) else return :step_too_long)
 }
 
 fn running_outlets(estimates: Estimates) -> List<Rate> {
@@ -111,7 +123,7 @@ fn watering_minutes(estimate: Estimate, daily: Dose, step: TimerStep) -> Size? {
 
 pub fn Timing.minutes(self) -> Size? {
   match self {
-    :no_flow | :tank_too_small => none
+    :no_flow | :tank_too_small | :step_too_long => none
     :topped_up(minutes) => minutes
     :draining(run) => run.minutes()
   }
@@ -119,7 +131,7 @@ pub fn Timing.minutes(self) -> Size? {
 
 pub fn Timing.millilitres(self, estimates: Estimates) -> Int {
   match self {
-    :no_flow | :tank_too_small => 0
+    :no_flow | :tank_too_small | :step_too_long => 0
     :topped_up(minutes) => (estimates.low.total_flow() * minutes).ceil_div(60)
     :draining(run) => run.millilitres()
   }
@@ -131,7 +143,7 @@ pub fn Timing.ml_minutes(self, estimates: Estimates, outlet: Size) -> Int {
   low = estimates.low.flows[outlet] else 0
   if low == 0 { return 0 }
   match self {
-    :no_flow | :tank_too_small => 0
+    :no_flow | :tank_too_small | :step_too_long => 0
     :topped_up(minutes) => low * minutes
     :draining(run) => run.ml_minutes(Rate { full: estimates.full.flows[outlet] else 0, low })
   }
