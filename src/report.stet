@@ -166,6 +166,7 @@ fn watering_times(design: Design, network: Network, schedule: Schedule) -> Text 
 
   turn_table(settings, network, schedule)
     + refill_list(settings, schedule)
+    + timer_line(settings)
     + "Run the turns one after another, with every other valve closed.\n"
     + basis
     + "A turn passes if its weakest outlet gives {settings.share}% of its strongest.\n"
@@ -218,6 +219,11 @@ fn refill_list(settings: Settings, schedule: Schedule) -> Text {
   }
 
   text
+}
+
+fn timer_line(settings: Settings) -> Text {
+  if settings.timer_step == 1 { return "" }
+  "Times are set for a timer with steps of {settings.timer_step} min.\n"
 }
 
 fn total_millilitres(schedule: Schedule) -> Int { schedule.turns.sum(turn => turn.millilitres()) }

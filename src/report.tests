@@ -742,3 +742,10 @@ test "with any step, the timer can be set as printed, and the water stays above 
   expect_tank_lasts_as_printed(with_timer(drain.fitted_to(doodle.design()), step))
   expect_tank_lasts_as_printed(with_timer(drain.fitted_to(ridges.design()), step))
 }
+
+test "a step above 1 is given just before the turns are said to run in order" {
+  (design, step) = (each(example(), thirsty_example(2, 200)), each(2, 5, 60))
+  expect not printed(design).contains("timer")
+  expect printed(with_timer(design, step))
+    .contains("\nTimes are set for a timer with steps of {step} min.\nRun the turns one after")
+}
