@@ -53,8 +53,9 @@ def checked_report(**settings):
 
 
 checked_report()
-for daily_litres in [0.5, 1000]:
-    report = checked_report(water_depth=1.2, fall=1, daily_litres=daily_litres)
+for daily_litres, timer_step in [(0.5, 1), (1000, 1), (1000, 60)]:
+    report = checked_report(water_depth=1.2, fall=1, daily_litres=daily_litres, timer_step=timer_step)
+    assert all(int(minutes) % timer_step == 0 for minutes in re.findall(r"(\d+) min", report)), report
 
     # The refills put back all that the day takes, but for what's gone at its end. There are
     # 8,334 L above low, and each refill is rounded up by less than a litre.
