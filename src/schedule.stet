@@ -61,6 +61,7 @@ pub fn suggest(network: Network, catalog: Catalog, settings: Settings) -> Schedu
     turn.timing.is_long_enough(turn.estimates, settings.daily_litres)
   }
 
+  claim every turn in result.turns { turn.timing.suits_timer(settings.timer_step) }
   claim is_one_day(result.turns, at_dawn(settings), settings.timer_step)
 
   // No outlet that's joined to the tank is left out of the day.
@@ -150,6 +151,7 @@ fn timed(groups: [Group], settings: Settings) -> List<Turn> {
     turn.timing.is_long_enough(turn.estimates, settings.daily_litres)
   }
 
+  claim every turn in result { turn.timing.suits_timer(settings.timer_step) }
   claim is_one_day(result, at_dawn(settings), settings.timer_step)
 
   ordered = groups.sorted_by(group => group.valves[..])

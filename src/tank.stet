@@ -68,6 +68,8 @@ pub fn Tank.lasts_from_full(self, outflow: Rate, minutes: TimerStep) -> Bool {
   claim result == @refilled().lasts(outflow, minutes)
   claim if minutes == 1 { result == @lasts_a_minute(outflow.full) }
 
+  prove (spare_after(@refilled(), outflow, 1) >= 0) == @lasts_a_minute(outflow.full)
+
   // This comes first, since a vast flow would overflow the sums for a minute.
   if outflow.full > @usable / drops_per_ml_minute { return false }
   var from_full = Stretch(@refilled(), outflow)
@@ -164,6 +166,13 @@ pub spec fn Run.given(self, outlet: Rate) -> Int {
   @scaled_given(outlet) / @before.usable
 }
 
+// Whether a timer with these steps can be set to the turn's time, and to each stretch of it.
+pub spec fn Run.suits_timer(self, step: TimerStep) -> Bool {
+  @cycle.minutes % step == 0
+    and @last.minutes % step == 0
+    and (@pauses * @cycle.minutes + @last.minutes) % step == 0
+}
+
 // Runs a step at a time, until each of these outlets has given the day's water. Returns none if a
 // full tank can't last a step.
 pub fn Tank.run(self, outflow: Rate, outlets: [Rate], daily: Dose, step: TimerStep) -> Run? {
@@ -174,8 +183,12 @@ pub fn Tank.run(self, outflow: Rate, outlets: [Rate], daily: Dose, step: TimerSt
     every outlet in outlets { run.given(outlet) >= daily.units * 10 * 60 }
   }
 
-  // No pause comes sooner than it has to.
-  claim if result is some(run) and run.pauses > 0 { run.cycle.is_spent(step) }
+  claim if result is some(run) { run.suits_timer(step) }
+
+  // No pause comes sooner than it has to, or at the turn's very end.
+  claim if result is some(run) and run.pauses > 0 {
+    run.cycle.is_spent(step) and run.last.minutes > 0
+  }
 
   if not @lasts_from_full(outflow, step) { return none }
   needed = i128(daily.units * 10 * 60) * @usable
@@ -196,6 +209,7 @@ pub fn Tank.run(self, outflow: Rate, outlets: [Rate], daily: Dose, step: TimerSt
 // Extends the last stretch until every outlet has had enough. Returns false if the water runs low.
 fn Run.finish(edit self, outlets: [Rate], needed: i128, step: TimerStep) -> Bool {
   claim @before == old @before and @pauses == old @pauses and identical(@cycle, old @cycle)
+  claim if (old @last.minutes) % step == 0 { @last.minutes % step == 0 }
   claim if result {
     every outlet in outlets { @scaled_given(outlet) >= needed }
   } else {

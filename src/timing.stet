@@ -57,10 +57,20 @@ pub spec fn Timing.is_long_enough(self, estimates: Estimates, daily: Dose) -> Bo
   }
 }
 
+// Whether the turn's time, and any interval between its refills, is a whole number of steps.
+pub spec fn Timing.suits_timer(self, step: TimerStep) -> Bool {
+  match self {
+    :no_flow | :tank_too_small | :step_too_long => true
+    :topped_up(minutes) => minutes % step == 0
+    :draining(run) => run.suits_timer(step)
+  }
+}
+
 // `tank` is none if it's kept topped up.
 pub fn Timing.new(estimates: Estimates, tank: Tank?, daily: Dose, step: TimerStep) -> Timing {
   claim result.draws_on(tank, estimates, step)
   claim result.is_long_enough(estimates, daily)
+  claim result.suits_timer(step)
 
   (full, low) = (estimates.full, estimates.low)
   start = tank else return :topped_up(watering_minutes(low, daily, step) else return :no_flow)
@@ -118,10 +128,17 @@ fn watering_minutes(estimate: Estimate, daily: Dose, step: TimerStep) -> Size? {
 
   if estimate.strongest == 0 { return none }
   slowest = max(estimate.weakest, estimate.least_flow(:enough))
-  (daily.units * 10 * 60).ceil_div(slowest).round_up(step)
+  minutes = (daily.units * 10 * 60).ceil_div(slowest).round_up(step)
+  prove minutes >= step and slowest * (minutes - step) < daily.units * 10 * 60
+  prove estimate.strongest * estimate.share <= slowest * 100
+  minutes
 }
 
 pub fn Timing.minutes(self) -> Size? {
+  claim every step: TimerStep {
+    if @suits_timer(step) and result is some(minutes) { minutes % step == 0 }
+  }
+
   match self {
     :no_flow | :tank_too_small | :step_too_long => none
     :topped_up(minutes) => minutes
