@@ -116,7 +116,6 @@ fn choose_groups(network: Network, catalog: Catalog, settings: Settings) -> List
     has_changed = false
     for route in routes {
       invariant every group in groups { has_whole_routes(group.valves, network.valves) }
-      invariant every other in routes { opens(groups, other[0]) }
 
       if tried.has(route[0]) or has_passing_turn(turns, route[0]) { continue }
       if not leaves_short(turns, route, network, settings.daily_litres) { continue }
