@@ -35,7 +35,7 @@ The design is saved as you draw. The panel says what to do next, and `?` explain
 
 1. Move with the arrows (5 m with Shift), and press `b` at each corner of the plot.
 2. Press `h` to enter a few ground heights that aren't in a line, `t` to place the tank, and `s` for
-   its stand, its size and how far its water falls before a refill.
+   its stand, its size, how far its water falls before a refill, and the step of the farmer's timer.
 3. Press `p` for a main pipe or `d` for a drip line, trace it with the arrows, and press Enter.
    `r` lays the last one again, `v` adds a valve, `x` erases and `u` undoes.
 4. Press `g` to step through the suggested groups of valves, and `k` for the kit list and times.
@@ -66,6 +66,18 @@ In turn 3, close the tap every 41 min and refill 165 L (2 times).
 ```
 
 "Depth" is for her dipstick at each turn's end, and "Each outlet" gives the flows when it's low.
+The plan reads the flows between full and low by a straight line, and leaves no margin for the bend
+in the tables, so a real tank may drain slightly faster.
+
+## A wind-up timer
+If the farmer's timer is marked every 5 or 15 minutes, press `s` and set "Timer step". Each turn's
+time goes up to a whole number of steps, so with 5 the turns at the top of this page take 35, 30 and
+30 min. The litres, depths and warnings follow the times as printed.
+
+The interval between refills goes down to a step, so "every 41 min" above becomes "every 40 min".
+It never goes up, even to a nearer step, since the water would fall below low. If a full tank can't
+last one step of a turn, that turn has "no water", and the report says why. It needs a larger tank
+or a finer timer.
 
 ## Tables
 The built-in tables are samples that describe no real product. For a real kit, give your supplier's,
@@ -101,8 +113,9 @@ a real field, and says nothing of a call that panics or never ends.
    read back and compared with the drawing.
 4. **Watering times.** Every outlet that's joined to the tank is in a suggested turn. Each turn is
    judged by the chosen share, on just the outlets that its valves feed, and one that passes lasts
-   long enough to give each of them its day's water, unless a full tank can't last a minute of it.
-   For a turn with pauses, its length is checked on every call. Every outlet is in a row, and a row
+   long enough to give each of them its day's water, unless a full tank can't last a step of it.
+   For a turn with pauses, its length is checked on every call. Every turn's time, and every interval
+   between its refills, is a whole number of the timer's steps. Every outlet is in a row, and a row
    is counted as short exactly when the turns together leave one of its outlets short. An outlet
    that gives nothing when low counts as getting nothing from that turn.
    *Only tested:* that the turns are few, that with a fall they're no longer than they need be, that
@@ -124,7 +137,8 @@ a real field, and says nothing of a call that panics or never ends.
    without cause, and printing the list.
 8. **Refills.** The planned day starts full, and each turn starts where the last left off or with a
    refill. The tank loses what all the open outlets give, by the straight line between their flows
-   when low and when full, and at no minute is the water below low. No pause comes a minute early.
+   when low and when full, and at no minute is the water below low. No pause comes a step early, or
+   at a turn's very end.
    *Only tested:* that a refill before a turn is needed, and printing the times, depths and refills.
    A test waters and refills from the printed page, minute by minute.
 
