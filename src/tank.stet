@@ -173,6 +173,11 @@ pub spec fn Run.suits_timer(self, step: TimerStep) -> Bool {
     and (@pauses * @cycle.minutes + @last.minutes) % step == 0
 }
 
+// Whether no pause comes sooner than it has to, or at the turn's very end.
+pub spec fn Run.needs_its_pauses(self, step: Int) -> Bool {
+  if @pauses > 0 { @cycle.is_spent(step) and @last.minutes > 0 }
+}
+
 // Runs a step at a time, until each of these outlets has given the day's water. Returns none if a
 // full tank can't last a step.
 pub fn Tank.run(self, outflow: Rate, outlets: [Rate], daily: Dose, step: TimerStep) -> Run? {
@@ -183,12 +188,7 @@ pub fn Tank.run(self, outflow: Rate, outlets: [Rate], daily: Dose, step: TimerSt
     every outlet in outlets { run.given(outlet) >= daily.units * 10 * 60 }
   }
 
-  claim if result is some(run) { run.suits_timer(step) }
-
-  // No pause comes sooner than it has to, or at the turn's very end.
-  claim if result is some(run) and run.pauses > 0 {
-    run.cycle.is_spent(step) and run.last.minutes > 0
-  }
+  claim if result is some(run) { run.suits_timer(step) and run.needs_its_pauses(step) }
 
   if not @lasts_from_full(outflow, step) { return none }
   needed = i128(daily.units * 10 * 60) * @usable

@@ -44,7 +44,8 @@ pub spec fn Timing.draws_on(self, tank: Tank?, estimates: Estimates, step: Int) 
         if is_outflow(outflow, estimates) { not small.refilled().lasts(outflow, step) }
       }
     :topped_up(_) => tank is none
-    :draining(run) => tank == run.before and is_outflow(run.last.outflow, estimates)
+    :draining(run) =>
+      tank == run.before and is_outflow(run.last.outflow, estimates) and run.needs_its_pauses(step)
   }
 }
 
