@@ -92,7 +92,9 @@ An outlet table should start below the tank's head, or the flows are a guess.
 
 ## What's proved
 The numbers are those of the rules in NOTES.md. Each proof is about the program's estimate, and not
-a real field, and says nothing of a call that panics or never ends.
+a real field, and says nothing of a call that panics or never ends. With a fall, the proofs of 4
+and 8 read the flows by a straight line between full and low, and take each refill to fill the tank
+to the top. A real tank can drain faster, and end up below low.
 
 1. **Dry outlets.** The water level is the estimated ground at the tank, plus the stand and the
    depth that were entered, less the fall when the map shows the tank low.
@@ -111,17 +113,22 @@ a real field, and says nothing of a call that panics or never ends.
    the kind that suits its joint, and has an opening for every tube that meets there.
    *Only tested:* turning keys into pipework, the lengths of tube, and printing the list, which is
    read back and compared with the drawing.
-4. **Watering times.** Every outlet that's joined to the tank is in a suggested turn. Each turn is
-   judged by the chosen share, on just the outlets that its valves feed, and one that passes lasts
-   long enough to give each of them its day's water, unless a full tank can't last a step of it.
-   For a turn with pauses, its length is checked on every call. Every turn's time, and every interval
-   between its refills, is a whole number of the timer's steps. Every outlet is in a row, and a row
-   is counted as short exactly when the turns together leave one of its outlets short. An outlet
-   that gives nothing when low counts as getting nothing from that turn.
-   *Only tested:* that the turns are few, that with a fall they're no longer than they need be, that
-   no outlet goes short if opening just the valves on its way would pass and the tank is large
-   enough, that a valve gets an extra turn only if its own route would go short, and printing the
-   times, the valves and the short rows. A test follows the printed page as a farmer would.
+4. **Watering times.**
+   - Every outlet that's joined to the tank is in a suggested turn. Each turn is judged by the chosen
+     share, on just the outlets that its valves feed.
+   - A turn that passes gives each of its outlets the day's water, unless a full tank can't last one
+     timer step of it. Then it gives none. If the turn has pauses, this is checked on every call:
+     the program would stop rather than plan too short a turn.
+   - Every turn's time, and every interval between its refills, is a whole number of timer steps.
+   - Every outlet is in a row, and a row is counted as short exactly when the turns together leave
+     one of its outlets short. An outlet that gives nothing when low gets nothing from that turn.
+
+   *Only tested:* adding up a turn's time from the stretches between its pauses, how long a failing
+   turn lasts, that with a fall no turn is longer than it need be, and printing the times, the valves
+   and the short rows. A test follows the printed page as a farmer would.
+   The choice of turns is only tested too: that they're few, that a valve gets an extra turn only if
+   the rows on its way would go short, and that an outlet gets enough if opening just the valves on
+   its way would pass. That last one holds only if a full tank lasts a timer step of every turn.
 5. **The file.** Every change to the design in the editor, including an undo or a redo, makes a
    save due, and it stays due until a save of that design has succeeded. Nothing else writes a file,
    and there's no save unless the file was read as a design or was missing.
@@ -136,11 +143,12 @@ a real field, and says nothing of a call that panics or never ends.
    *Only tested:* finding those heads and flows, the first row's head, that there's no warning
    without cause, and printing the list.
 8. **Refills.** The planned day starts full, and each turn starts where the last left off or with a
-   refill. The tank loses what all the open outlets give, by the straight line between their flows
-   when low and when full, and at no minute is the water below low. No pause comes a step early, or
-   at a turn's very end.
-   *Only tested:* that a refill before a turn is needed, and printing the times, depths and refills.
-   A test waters and refills from the printed page, minute by minute.
+   refill. The tank loses what all the open outlets give, and at no minute of the plan is the water
+   below low. A turn pauses only when one more timer step would take the water below low, and never
+   at its very end.
+   *Only tested:* that a refill before a turn is needed, working out the litres and the dipstick's
+   depths, and printing them and the times. A test waters and refills from the printed page, minute
+   by minute.
 
 It's also proved that the outlets, the flows and the suggested turns that the editor holds are never
 out of date: they're always worked out from the present design and the valves that are closed now.
