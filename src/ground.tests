@@ -40,3 +40,17 @@ test "heights are in a line if they're within a metre of it, and a fifth of thei
   expect surveyed([(0, 0, 0), (6, 0, 0), (0, 1, 0), (6, 1, 0)]).is_from_line()
   expect not surveyed([(0, 0, 0), (4, 0, 0), (0, 1, 0), (4, 1, 0)]).is_from_line()
 }
+
+fn is_bed_in_line(width: Int, length: Int) -> Bool {
+  (x, y) = each((width, length), (length, width))
+  surveyed([(0, 0, 0), (x, 0, 0), (0, y, 0), (x, y, 0)]).is_from_line()
+}
+
+test "heights exactly 1 m from their line aren't in it, whichever way it runs" {
+  expect not is_bed_in_line(2, each(3..=100))
+}
+
+test "nor are heights at exactly a fifth" {
+  length = each(5, 6)
+  expect is_bed_in_line(1, length) == (length == 6)
+}

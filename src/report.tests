@@ -1,6 +1,7 @@
 import ./design { TimerStep }
 import ./estimate { Estimate, Estimates }
 import ./grid { Direction }
+import ./ground { Height }
 import ./paper
 import ./paper_tank { Barrel, Dripper }
 import ./plot { Plot }
@@ -748,4 +749,34 @@ test "a step above 1 is given just before the turns are said to run in order" {
   expect not printed(design).contains("timer")
   expect printed(with_timer(design, step))
     .contains("\nTimes are set for a timer with steps of {step} min.\nRun the turns one after")
+}
+
+// A bed that's 2 m wide, with a height at each corner. Its west edge is at 10.
+fn bed(metres: Size, east_edge: Height, tank: Point) -> Design {
+  Design {
+    tank,
+    survey: heights([(0, 0, 10), (0, metres, 10), (2, 0, east_edge), (2, metres, east_edge)]),
+    settings: Settings { stand: 0.5 },
+  }
+}
+
+test "a narrow bed keeps its slope across, whichever way it faces" {
+  var design = bed(10, 9.5, at(1, 1))
+  lay(edit design.pipework, at(0, 1), :east, 2, pipe)
+  for x in [0, 2] { lay(edit design.pipework, at(x, 1), :south, 8, drip) }
+  page = printed(facing(design, each(Direction.all)))
+  expect column(page, "Evenness") == ["FAILS at 76%"] and column(page, "Time") == ["57 min"]
+  expect warned(page, "heights").is_empty()
+  expect warned(printed(design), "Too little") == ["- Too little water: row 1."]
+  expect Ground(design.survey).height_mm(at(0, 5).place()) == 10_000
+}
+
+test "a narrow bed that's above the water is dry, whichever way it faces" {
+  var design = bed(25, 10.6, at(-3, 12))
+  lay(edit design.pipework, at(1, 0), :south, 25, drip)
+  lay(edit design.pipework, at(-3, 12), :east, 4, pipe)
+  design = facing(design, each(Direction.all))
+  expect printed(design).contains("On or beyond ground as high as the water: rows 1-2.")
+  estimate = Estimate(Network(design, Catalog.sample()), Catalog.sample(), [true], 80, :full)
+  expect estimate.shades.all(shade => shade == :dry)
 }
