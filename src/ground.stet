@@ -44,6 +44,14 @@ pub fn Ground.height_mm(self, place: Place) -> Int {
 // Whether there are two or more heights, but they give no slope across their line.
 pub fn Ground.is_from_line(self) -> Bool { @plane.is_line }
 
+// Turning or mirroring a plot never changes whether its heights are in a line. A quarter turn and
+// one mirror, repeated, give every way that it can face.
+pub proof fn facing_is_ignored(survey: Survey, faced: Survey) {
+  require faced.keys() == survey.keys().map(point => Point { x: -point.y, y: point.x })
+    or faced.keys() == survey.keys().map(point => Point { x: -point.x, y: point.y })
+  claim Ground(faced).is_from_line() == Ground(survey).is_from_line()
+}
+
 // Weights each surveyed point by the inverse square of its distance.
 fn Ground.residual(self, x: F64, y: F64) -> F64 {
   if @residuals.is_empty() { return 0.0 }

@@ -54,3 +54,30 @@ test "nor are heights at exactly a fifth" {
   length = each(5, 6)
   expect is_bed_in_line(1, length) == (length == 6)
 }
+
+// Measures the points' distances from their best line, and along it. The points are few and small,
+// so anything within a hair of a limit is exactly at it.
+fn is_line_on_paper(points: [(Int, Int)]) -> Bool {
+  if points.size < 2 { return false }
+  (hair, count) = (1e-9, F64(points.size))
+  (east, south) = (F64(points.sum(p => p.0)) / count, F64(points.sum(p => p.1)) / count)
+  offsets = points.map(((x, y)) => (F64(x) - east, F64(y) - south))
+  angle = offsets.sum(((x, y)) => 2.0 * x * y).atan2(offsets.sum(((x, y)) => x * x - y * y)) / 2.0
+  along = (offsets.sum(((x, y)) => (x * angle.cos() + y * angle.sin()).powi(2)) / count).sqrt()
+  across = (offsets.sum(((x, y)) => (y * angle.cos() - x * angle.sin()).powi(2)) / count).sqrt()
+  across < 1.0 - hair and across < along / 5.0 - hair
+}
+
+test "any heights on a strip are in a line just as they are on paper, turned, mirrored or moved" {
+  (gap, skew) = (each(1, 2, 5, 9, 17), each(0, 1, 3))
+  for chosen in 0..512 {
+    spots = List.filled_by(9, i => i).filter(i => ((chosen >> i) & 1) == 1)
+    points = spots.map(i => (i / 3 * gap, i % 3 + i / 3 * skew))
+    is_line = is_line_on_paper(points)
+    for (east, south) in [(1, 1), (1, -1), (-1, 1), (-1, -1)] {
+      expect surveyed(points.map(((x, y)) => (x * east, y * south, 0))).is_from_line() == is_line
+      expect surveyed(points.map(((x, y)) => (9000 + y * east, x * south, 0))).is_from_line()
+        == is_line
+    }
+  }
+}
