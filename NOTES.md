@@ -19,6 +19,7 @@
 7. If any turn reads an outlet's flow from outside its table, full or low, the report says so,
    whatever else it warns of.
 8. If I water and refill as printed, the water never falls below low.
+9. Turning or mirroring my plot never changes whether its heights are in a line.
 
 ## Other rules
 Drawing
@@ -34,7 +35,7 @@ The estimate
   a line give no slope across it, and with one or none the ground is level.
 - Two or more heights are in a line if their distance from the best line through them is under 1 m,
   and under a fifth of their distance along it from their middle, both as a root mean square. So two
-  always are. The report and the title bar then say so.
+  always are, and those exactly at either limit aren't. The report and the title bar say if they are.
 - The water level is the ground at the tank, plus the stand, plus the depth of water.
 - The tank has straight sides. It's full at the entered depth, where it holds its size, and low once
   the water has dropped by the fall. With a fall of 0 it's kept topped up, so the two are the same.

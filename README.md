@@ -149,6 +149,9 @@ to the top. A real tank can drain faster, and end up below low.
    *Only tested:* that a refill before a turn is needed, working out the litres and the dipstick's
    depths, and printing them and the times. A test waters and refills from the printed page, minute
    by minute.
+9. **Heights in a line.** Giving the plot a quarter turn about (0, 0), or mirroring it, never changes
+   whether its heights are in a line.
+   *Only tested:* that the limits are 1 m and a fifth, and that moving the plot changes nothing.
 
 It's also proved that the outlets, the flows and the suggested turns that the editor holds are never
 out of date: they're always worked out from the present design and the valves that are closed now.

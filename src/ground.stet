@@ -3,6 +3,7 @@
 // A plane is fitted to the survey, so that an even slope carries on past the last height entered.
 // What the plane misses at each surveyed point is then spread around that point, so that the ground
 // passes through every height exactly.
+import big { Integer }
 import ./grid { Place, Point }
 
 pub type Metres = Decimal(2)
@@ -14,9 +15,9 @@ pub type Survey = Map<Point, Height>
 
 // All in metres.
 data Sample { x: F64, y: F64, height: F64 }
-data Plane { center: Sample, slope_x: F64, slope_y: F64, is_line: Bool = false }
+data Plane { center: Sample, slope_x: F64, slope_y: F64 }
 
-pub type Ground { plane: Plane, residuals: List<Sample> }
+pub type Ground { plane: Plane, residuals: List<Sample>, is_line: Bool }
 
 // With no heights, the ground is level at 0.
 pub fn Ground.new(survey: Survey) -> Ground {
@@ -26,13 +27,14 @@ pub fn Ground.new(survey: Survey) -> Ground {
     height: F64(height.units) / 100.0,
   })
 
-  plane = fit_plane(samples)
+  is_line = Spread(survey.keys()).is_line()
+  plane = fit_plane(samples, is_line)
   residuals = samples.map(sample => Sample {
     ..sample,
     height: sample.height - plane.height(sample.x, sample.y),
   })
 
-  Ground { plane, residuals }
+  Ground { plane, residuals, is_line }
 }
 
 pub fn Ground.height_mm(self, place: Place) -> Int {
@@ -42,7 +44,7 @@ pub fn Ground.height_mm(self, place: Place) -> Int {
 }
 
 // Whether there are two or more heights, but they give no slope across their line.
-pub fn Ground.is_from_line(self) -> Bool { @plane.is_line }
+pub fn Ground.is_from_line(self) -> Bool { @is_line }
 
 // Turning or mirroring a plot never changes whether its heights are in a line. A quarter turn and
 // one mirror, repeated, give every way that it can face.
@@ -50,6 +52,33 @@ pub proof fn facing_is_ignored(survey: Survey, faced: Survey) {
   require faced.keys() == survey.keys().map(point => Point { x: -point.y, y: point.x })
     or faced.keys() == survey.keys().map(point => Point { x: -point.x, y: point.y })
   claim Ground(faced).is_from_line() == Ground(survey).is_from_line()
+
+  (before, after) = (survey.keys(), faced.keys())
+  if after == before.map(point => Point { x: -point.y, y: point.x }) {
+    turning_swaps_the_sums(before, after)
+  } else {
+    mirroring_keeps_the_sums(before, after)
+  }
+}
+
+proof fn turning_swaps_the_sums(before: [Point], after: [Point]) {
+  require after == before.map(point => Point { x: -point.y, y: point.x })
+  claim after.sum(p => p.x) == -before.sum(p => p.y) and after.sum(p => p.y) == before.sum(p => p.x)
+  claim after.sum(p => p.x * p.x) == before.sum(p => p.y * p.y)
+  claim after.sum(p => p.y * p.y) == before.sum(p => p.x * p.x)
+  claim after.sum(p => p.x * p.y) == -before.sum(p => p.x * p.y)
+
+  if before.size > 0 { turning_swaps_the_sums(before[1..], after[1..]) }
+}
+
+proof fn mirroring_keeps_the_sums(before: [Point], after: [Point]) {
+  require after == before.map(point => Point { x: -point.x, y: point.y })
+  claim after.sum(p => p.x) == -before.sum(p => p.x) and after.sum(p => p.y) == before.sum(p => p.y)
+  claim after.sum(p => p.x * p.x) == before.sum(p => p.x * p.x)
+  claim after.sum(p => p.y * p.y) == before.sum(p => p.y * p.y)
+  claim after.sum(p => p.x * p.y) == -before.sum(p => p.x * p.y)
+
+  if before.size > 0 { mirroring_keeps_the_sums(before[1..], after[1..]) }
 }
 
 // Weights each surveyed point by the inverse square of its distance.
@@ -71,7 +100,7 @@ fn Plane.height(self, x: F64, y: F64) -> F64 {
 }
 
 // A least-squares fit, made along the survey's long axis and then across it.
-fn fit_plane(samples: [Sample]) -> Plane {
+fn fit_plane(samples: [Sample], is_line: Bool) -> Plane {
   if samples.size < 2 {
     center = samples.first() else Sample { x: 0.0, y: 0.0, height: 0.0 }
     return Plane { center, slope_x: 0.0, slope_y: 0.0 }
@@ -99,14 +128,8 @@ fn fit_plane(samples: [Sample]) -> Plane {
 
   // Heights that lie nearly in a line say nothing about the slope across it, and fitting one would
   // turn a small bump into a cliff.
-  is_line = spread_across < 1.0 and spread_across * 25.0 < spread_along
   across = if is_line { 0.0 } else { mean(turned, s => s.y * s.height) / spread_across }
-  Plane {
-    center,
-    slope_x: along * cos - across * sin,
-    slope_y: along * sin + across * cos,
-    is_line,
-  }
+  Plane { center, slope_x: along * cos - across * sin, slope_y: along * sin + across * cos }
 }
 
 fn mean(samples: [Sample], value: fn(Sample) -> F64) -> F64 {
@@ -114,3 +137,34 @@ fn mean(samples: [Sample], value: fn(Sample) -> F64) -> F64 {
   for sample in samples { total += value(sample) }
   total / F64(samples.size)
 }
+
+// The means of x², y² and xy, measured from the points' middle. They're in whole numbers, with
+// `unit` for a square metre, since points on a grid are often exactly at a limit of `is_line`.
+data Spread { unit: i128, xx: i128, yy: i128, xy: i128 }
+
+fn Spread.new(points: [Point]) -> Spread {
+  count = i128(points.size)
+  (x, y) = (i128(points.sum(p => p.x)), i128(points.sum(p => p.y)))
+  Spread {
+    unit: count * count,
+    xx: count * points.sum(p => p.x * p.x) - x * x,
+    yy: count * points.sum(p => p.y * p.y) - y * y,
+    xy: count * points.sum(p => p.x * p.y) - x * y,
+  }
+}
+
+// Whether `across < unit` and `25 * across < along`, where those are the mean squares of the
+// distances from the best line and along it. It takes a square root to find either, but not to find
+// their sum and their product.
+fn Spread.is_line(self) -> Bool {
+  sum = @xx + @yy
+  product = times(@xx, @yy).sub(times(@xy, @xy))
+
+  // These ask if (unit - across)(unit - along) and (25 across - along)(25 along - across) are
+  // negative. The first misses points that are within a metre both ways, but their sum is small.
+  is_near = sum < 2 * @unit or product.compare(times(sum - @unit, @unit)) < 0
+  is_narrow = product.mul_int(26 * 26).compare(times(25 * sum, sum)) < 0
+  is_near and is_narrow
+}
+
+fn times(a: i128, b: i128) -> Integer { Integer.from_i128(a).mul(Integer.from_i128(b)) }
