@@ -720,17 +720,24 @@ test "an interval doesn't go up to a nearer step, which would take the water bel
   expect_tank_lasts_as_printed(design)
 }
 
-test "a turn that the tank can't last a step of has no water, and its rows are named" {
+test "only the turn that the tank can't last a step of is timed by a clock" {
   // The tank lasts 50, 45 and 41 min of the turns.
   page = printed(with_timer(thirsty_example(2, 200), 45))
-  expect column(page, "Time") == ["2 h 15 min", "2 h 15 min", "no water"]
+  expect column(page, "Time") == List.filled(3, "2 h 15 min")
   expect column(page, "Evenness")[2] == "PASSES at 88%"
-  expect warned(page, "can't last") == ["- The tank can't last one timer step (45 min) of turn 3."]
-  expect page.contains("Too little water: rows 9-12.")
+  expect warned(page, "can't last") == [clock_warning(45, 3)]
+  expect refill_lines(page).filter(line => line.starts_with("In turn")) == [
+    "In turn 1, close the tap every 45 min and refill 149 L (2 times).",
+    "In turn 2, close the tap every 45 min and refill 166 L (2 times).",
+    "In turn 3, close the tap every 41 min and refill 165 L (3 times).",
+  ]
+  expect column(page, "Depth")[2] == "0.90 m" and warned(page, "Too little").is_empty()
 }
 
 test "the step isn't blamed if the tank can't last a minute" {
-  expect warned(printed(with_timer(thirsty_example(2, 3), 5)), "can't last")
+  page = printed(with_timer(thirsty_example(2, 3), each(5, 45, 60)))
+  expect column(page, "Time") == List.filled(3, "no water")
+  expect warned(page, "can't last")
     == [1, 2, 3].map(n => "- The tank can't last a minute of turn {n}.")
 }
 
@@ -779,4 +786,43 @@ test "a narrow bed that's above the water is dry, whichever way it faces" {
   expect printed(design).contains("On or beyond ground as high as the water: rows 1-2.")
   estimate = Estimate(Network(design, Catalog.sample()), Catalog.sample(), [true], 80, :full)
   expect estimate.shades.all(shade => shade == :dry)
+}
+
+fn clock_warning(step: Int, turn: Int) -> Text {
+  "- The tank can't last one timer step ({step} min) of turn {turn}, so time its pauses by a clock."
+}
+
+test "a turn that the tank can't last a step of still runs, with pauses that are timed by a clock" {
+  page = printed(with_timer(thirsty_example(0.5, 200), 60))
+  expect column(page, "Time") == List.filled(3, "1 h 00 min")
+  expect column(page, "Depth") == ["0.99 m", "0.85 m", "0.73 m"]
+  expect warned(page, "can't last") == [1, 2, 3].map(turn => clock_warning(60, turn))
+  expect refill_lines(page) == [
+    "In turn 1, close the tap every 50 min and refill 164 L (once).",
+    "Before turn 2, refill 36 L.",
+    "In turn 2, close the tap every 45 min and refill 166 L (once).",
+    "Before turn 3, refill 58 L.",
+    "In turn 3, close the tap every 41 min and refill 165 L (once).",
+  ]
+  expect warned(page, "Too little").is_empty()
+}
+
+test "a failing turn that the tank can't last a step of runs too, and spoils no other" {
+  var design = with_timer(draining(Design { tank: at(0, 0) }, 0.3), 15)
+  design.settings.tank_litres = 200
+  lay(edit design.pipework, at(0, 0), :south, 5, pipe)
+  lay(edit design.pipework, at(0, 1), :east, 1, pipe)
+  lay(edit design.pipework, at(1, 1), :east, 30, drip)
+  lay(edit design.pipework, at(0, 3), :east, 50, drip)
+  lay(edit design.pipework, at(0, 5), :east, 40, samples.thin_drip)
+  for valve in [at(1, 1), at(0, 2), at(0, 4)] { design.add_valve(valve) }
+  page = printed(design)
+  expect column(page, "Open") == ["A", "B + C"] and column(page, "Time") == ["45 min", "45 min"]
+  expect column(page, "Evenness") == ["PASSES at 98%", "FAILS at 39%"]
+  expect line_after(page, "In turn 1, close the tap every 30 min") is some(first)
+    and first.ends_with("(once).")
+  expect line_after(page, "In turn 2, close the tap every 14 min") is some(second)
+    and second.ends_with("(3 times).")
+  expect warned(page, "can't last") == [clock_warning(15, 2)]
+  expect warned(page, "Too little") == ["- Too little water: row 3."]
 }

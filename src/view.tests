@@ -780,3 +780,8 @@ test "the panel's times follow the step, and undo brings back the old ones" {
     == before.replace("34 min", "35 min").replace("28 min", "30 min")
   expect editor.press("ug") == before and editor.app.design.settings.timer_step == 1
 }
+
+test "the panel gives the time of a turn that the tank can't last a step of" {
+  var editor = Editor.showing(samples.with_timer(thirsty_example(2, 200), 45))
+  expect editor.press("g").contains("✓ 3. 2 h 15 min: C\n")
+}
