@@ -50,6 +50,10 @@ fn Barrel.minutes_left(self, open: [Dripper], most: Int) -> Int {
   most
 }
 
+pub fn Barrel.lasts_from_full(self, open: [Dripper], minutes: Int) -> Bool {
+  Barrel { settings: @settings }.minutes_left(open, minutes) == minutes
+}
+
 pub fn whole_litres(litres: F64) -> Int {
   (litres - hair).ceil().to_int() else panic("litres are bounded")
 }
@@ -58,10 +62,9 @@ pub fn whole_litres(litres: F64) -> Int {
 pub data Diary { minutes: Int = 0, litres: Int = 0, refills: List<(Int, Int)> = [] }
 
 // Runs the open outlets until those that it's timed for have had enough, and on to the timer's next
-// mark. Returns none if a full tank can't last a step.
+// mark. Returns none if a full tank can't last a minute.
 pub fn Barrel.water(edit self, open: [Dripper], timed_for: [Dripper]) -> Diary? {
-  full = Barrel { settings: @settings }
-  if full.minutes_left(open, @settings.timer_step) < @settings.timer_step { return none }
+  if not @lasts_from_full(open, 1) { return none }
   gone_before = @gone
   tried = @water_with_pauses(open, timed_for)
   if tried.refills.is_empty() or gone_before == 0.0 { return tried }
@@ -74,8 +77,11 @@ pub fn Barrel.water(edit self, open: [Dripper], timed_for: [Dripper]) -> Diary? 
 fn Barrel.water_with_pauses(edit self, open: [Dripper], timed_for: [Dripper]) -> Diary {
   var diary = Diary {}, got = List.filled(timed_for.size, 0.0), used = -@gone
   step = @settings.timer_step
+
+  // She pauses at one of the timer's marks if she can, and otherwise at a minute on a clock.
+  mark = if @lasts_from_full(open, step) { step } else { 1 }
   while got.any(litres => @is_short(litres)) or diary.minutes % step != 0 {
-    if diary.minutes % step == 0 and @minutes_left(open, step) < step {
+    if diary.minutes % mark == 0 and @minutes_left(open, mark) < mark {
       diary.refills.push((diary.minutes, whole_litres(@gone)))
       used += @gone
       @gone = 0.0

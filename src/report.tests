@@ -569,15 +569,19 @@ fn expect_tank_lasts_as_printed(design: Design) {
   (page, network) = (printed(design), Network(design, Catalog.sample()))
   var barrel = Barrel { settings: design.settings }, got = List.filled(network.outlets.size, 0.0)
   for cells in section(page, "WATERING TIMES") {
-    [turn, time, _, depth, _, _, open] = cells else continue
+    [turn, time, _, depth, _, verdict, open] = cells else continue
     if turn == "Turn" { continue }
     outlets = drippers(design, open)
     if line_after(page, "Before turn {turn}, refill ") is some(told) { refill(edit barrel, told) }
     pause = line_after(page, "In turn {turn}, close the tap every ") else ""
     (interval, litres) = pause.cut_text(" and refill ")
     step = design.settings.timer_step
-    expect minutes(time) % step == 0 and (litres is none or minutes(interval) % step == 0)
-    var pauses = 0
+    runs = outlets.any(outlet => outlet.low > 0.0) and barrel.lasts_from_full(outlets, 1)
+    needs_clock = runs and not barrel.lasts_from_full(outlets, step)
+    expect (time != "no water") == runs and minutes(time) % step == 0
+    expect page.contains(clock_warning(step, number(turn))) == needs_clock
+    expect litres is none or needs_clock or minutes(interval) % step == 0
+    var pauses = 0, given = List.filled(outlets.size, 0.0)
     for minute in 0..minutes(time) {
       if litres is some(told) and minute > 0 and minute % minutes(interval) == 0 {
         refill(edit barrel, told)
@@ -585,11 +589,19 @@ fn expect_tank_lasts_as_printed(design: Design) {
       }
 
       for i, outlet in outlets {
-        if outlet.low > 0.0 { got[i] += barrel.gives(outlet) }
+        if outlet.low > 0.0 { given[i] += barrel.gives(outlet) }
       }
 
       barrel = barrel.a_minute_later(outlets)
       expect not barrel.is_below_low()
+    }
+
+    for i, outlet in outlets {
+      if runs and verdict.starts_with("PASSES") and outlet.low > 0.0 {
+        expect not barrel.is_short(given[i])
+      }
+
+      got[i] += given[i]
     }
 
     expect pause.is_empty()

@@ -342,7 +342,7 @@ pub fn Schedule.worst_suction(self) -> Suction? {
   suctions.min_by(suction => suction.rank())
 }
 
-// If every turn passes, and the tank can last a step of each, no outlet that's joined to the tank
+// If every turn passes, and the tank can last a minute of each, no outlet that's joined to the tank
 // goes short.
 pub proof fn passing_turns_water_all(
   network: Network,
@@ -352,7 +352,7 @@ pub proof fn passing_turns_water_all(
 ) {
   require network.outlets.get(outlet)?.valve is not none
   claim if suggest(network, catalog, settings) returns plan and every turn in plan.turns {
-    turn.estimates.passes() and turn.timing is not :tank_too_small | :step_too_long
+    turn.estimates.passes() and turn.timing is not :tank_too_small
   } {
     is_watered(outlet, plan.turns, settings.daily_litres)
   }

@@ -49,9 +49,10 @@ pub spec fn Timing.draws_on(self, tank: Tank?, estimates: Estimates, step: Int) 
   }
 }
 
-// Whether a group that passes gives each of its outlets the day's water, if the tank lasts a step.
+// Whether a group that passes gives each of its outlets the day's water, if the tank lasts a
+// minute.
 pub spec fn Timing.is_long_enough(self, estimates: Estimates, daily: Dose) -> Bool {
-  if estimates.passes() and self is not :tank_too_small | :step_too_long {
+  if estimates.passes() and self is not :tank_too_small {
     every i, flow in estimates.low.flows {
       if flow is not none { @given(estimates, i) >= daily.units * 10 * 60 }
     }
