@@ -1,12 +1,7 @@
 # Notes
 
 ## Open questions
-- May the interval between refills always go down to a step? The timer's ticket asks for the nearest
-  step, but the interval is already the longest that the tank lasts, so going up would break rule 8.
-  Today "every 44 min" with a step of 5 becomes 40 min, and not 45.
-- What should a turn do if a full tank can't last one step of it? No interval that the timer can be
-  set to keeps rule 8, so today it has "no water", with a warning, and its rows are named. It could
-  instead have pauses that she times by a clock.
+None.
 
 ## Rules that must always hold
 1. An outlet above the tank's water level is always shown dry. That's the level on show, low or full.
@@ -20,6 +15,8 @@
    whatever else it warns of.
 8. If I water and refill as printed, the water never falls below low.
 9. Turning or mirroring my plot never changes whether its heights are in a line.
+10. A turn that passes gives each of its outlets the day's water if a full tank lasts a minute of it,
+    whatever the timer's step.
 
 ## Other rules
 Drawing
@@ -95,8 +92,9 @@ A tank with a fall
   minute would take a full tank below low, even if it passes, and the report warns of that one.
   If both hold there's no such warning, since a larger tank wouldn't help. A turn has "no water" too
   if its flows don't settle at one of the levels.
-- If a full tank lasts a minute of a turn but not a step, the turn has "no water", and the warning
-  gives the step. A group is never split because the tank is small.
+- If a full tank lasts a minute of a turn but not a step, the turn still runs for whole steps, passing
+  or failing. It pauses before each minute that would take the water below low, and the report says
+  to time that by a clock. A group is never split because the tank is small.
 - A row is said to be watered in several turns if it has a flow in them at the same level, even if
   their time is "no water".
 - A refill makes the tank full. If a turn would take the water below low, there's a refill before it,

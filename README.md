@@ -76,8 +76,8 @@ time goes up to a whole number of steps, so with 5 the turns at the top of this 
 
 The interval between refills goes down to a step, so "every 41 min" above becomes "every 40 min".
 It never goes up, even to a nearer step, since the water would fall below low. If a full tank can't
-last one step of a turn, that turn has "no water", and the report says why. It needs a larger tank
-or a finer timer.
+last one step of a turn, the interval is the most whole minutes that it does last, and the report
+says to time that turn's pauses by a clock. The turn's own time is still a whole number of steps.
 
 ## Tables
 The built-in tables are samples that describe no real product. For a real kit, give your supplier's,
@@ -92,8 +92,8 @@ An outlet table should start below the tank's head, or the flows are a guess.
 
 ## What's proved
 The numbers are those of the rules in NOTES.md. Each proof is about the program's estimate, and not
-a real field, and says nothing of a call that panics or never ends. With a fall, the proofs of 4
-and 8 read the flows by a straight line between full and low, and take each refill to fill the tank
+a real field, and says nothing of a call that panics or never ends. With a fall, the proofs of 4,
+8 and 10 read the flows by a straight line between full and low, and take each refill to fill the tank
 to the top. A real tank can drain faster, and end up below low.
 
 1. **Dry outlets.** The water level is the estimated ground at the tank, plus the stand and the
@@ -116,10 +116,8 @@ to the top. A real tank can drain faster, and end up below low.
 4. **Watering times.**
    - Every outlet that's joined to the tank is in a suggested turn. Each turn is judged by the chosen
      share, on just the outlets that its valves feed.
-   - A turn that passes gives each of its outlets the day's water, unless a full tank can't last one
-     timer step of it. Then it gives none. If the turn has pauses, this is checked on every call:
-     the program would stop rather than plan too short a turn.
-   - Every turn's time, and every interval between its refills, is a whole number of timer steps.
+   - Every turn's time is a whole number of timer steps. So is every interval between its refills,
+     if a full tank lasts a step of it.
    - Every outlet is in a row, and a row is counted as short exactly when the turns together leave
      one of its outlets short. An outlet that gives nothing when low gets nothing from that turn.
 
@@ -128,7 +126,7 @@ to the top. A real tank can drain faster, and end up below low.
    and the short rows. A test follows the printed page as a farmer would.
    The choice of turns is only tested too: that they're few, that a valve gets an extra turn only if
    the rows on its way would go short, and that an outlet gets enough if opening just the valves on
-   its way would pass. That last one holds only if a full tank lasts a timer step of every turn.
+   its way would pass. That last one holds only if a full tank lasts a minute of every turn.
 5. **The file.** Every change to the design in the editor, including an undo or a redo, makes a
    save due, and it stays due until a save of that design has succeeded. Nothing else writes a file,
    and there's no save unless the file was read as a design or was missing.
@@ -144,14 +142,17 @@ to the top. A real tank can drain faster, and end up below low.
    without cause, and printing the list.
 8. **Refills.** The planned day starts full, and each turn starts where the last left off or with a
    refill. The tank loses what all the open outlets give, and at no minute of the plan is the water
-   below low. A turn pauses only when one more timer step would take the water below low, and never
-   at its very end.
+   below low. A turn pauses only when one more timer step would take the water below low, or one more
+   minute if a full tank can't last a step. It never pauses at its very end.
    *Only tested:* that a refill before a turn is needed, working out the litres and the dipstick's
-   depths, and printing them and the times. A test waters and refills from the printed page, minute
-   by minute.
+   depths, and printing them, the times and the warning about a clock. A test waters and refills
+   from the printed page, minute by minute.
 9. **Heights in a line.** Giving the plot a quarter turn about (0, 0), or mirroring it, never changes
    whether its heights are in a line.
    *Only tested:* that the limits are 1 m and a fifth, and that moving the plot changes nothing.
+10. **A turn that passes** gives each of its outlets the day's water, whatever the timer's step, unless
+    a full tank can't last a minute of it. Then it gives none. If the turn has pauses, this is checked
+    on every call: the program would stop rather than plan too short a turn.
 
 It's also proved that the outlets, the flows and the suggested turns that the editor holds are never
 out of date: they're always worked out from the present design and the valves that are closed now.

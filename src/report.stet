@@ -85,12 +85,14 @@ fn warnings(design: Design, catalog: Catalog, network: Network, schedule: Schedu
     found.push("A day's watering takes more than the tank holds, so it needs refilling.")
   }
 
+  step = design.settings.timer_step
   for index, turn in schedule.turns {
     if turn.timing is :tank_too_small {
       found.push("The tank can't last a minute of turn {index + 1}.")
-    } else if turn.timing is :step_too_long {
-      step = design.settings.timer_step
-      found.push("The tank can't last one timer step ({step} min) of turn {index + 1}.")
+    } else if turn.timing is :draining(run) and run.needs_clock(step) {
+      found.push(
+        "The tank can't last one timer step ({step} min) of turn {index + 1}, so time its pauses by a clock."
+      )
     }
   }
 

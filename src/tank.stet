@@ -64,7 +64,7 @@ pub spec fn Tank.lasts(self, outflow: Rate, minutes: Int) -> Bool {
   every minute in 0..=minutes { spare_after(self, outflow, minute) >= 0 }
 }
 
-pub fn Tank.lasts_from_full(self, outflow: Rate, minutes: TimerStep) -> Bool {
+fn Tank.lasts_from_full(self, outflow: Rate, minutes: TimerStep) -> Bool {
   claim result == @refilled().lasts(outflow, minutes)
   claim if minutes == 1 { result == @lasts_a_minute(outflow.full) }
 
@@ -166,23 +166,37 @@ pub spec fn Run.given(self, outlet: Rate) -> Int {
   @scaled_given(outlet) / @before.usable
 }
 
-// Whether a timer with these steps can be set to the turn's time, and to each stretch of it.
+// Whether a full tank can't last a step, so that the pauses have to be timed by a clock.
+pub fn Run.needs_clock(self, step: TimerStep) -> Bool {
+  claim result == not @lasts_a_step(step)
+
+  not @before.lasts_from_full(@last.outflow, step)
+}
+
+pub spec fn Run.lasts_a_step(self, step: Int) -> Bool {
+  @before.refilled().lasts(@last.outflow, step)
+}
+
+// Whether a timer with these steps can be set to the turn's time, and to each stretch of it if a
+// full tank lasts a step.
 pub spec fn Run.suits_timer(self, step: TimerStep) -> Bool {
-  @cycle.minutes % step == 0
-    and @last.minutes % step == 0
-    and (@pauses * @cycle.minutes + @last.minutes) % step == 0
+  (@pauses * @cycle.minutes + @last.minutes) % step == 0
+    and if @lasts_a_step(step) { @cycle.minutes % step == 0 and @last.minutes % step == 0 }
 }
 
 // Whether no pause comes sooner than it has to, or at the turn's very end.
 pub spec fn Run.needs_its_pauses(self, step: Int) -> Bool {
-  if @pauses > 0 { @cycle.is_spent(step) and @last.minutes > 0 }
+  if @pauses > 0 {
+    @last.minutes > 0
+      and if @lasts_a_step(step) { @cycle.is_spent(step) } else { @cycle.is_spent(1) }
+  }
 }
 
-// Runs a step at a time, until each of these outlets has given the day's water. Returns none if a
-// full tank can't last a step.
+// Runs for whole steps, until each of these outlets has given the day's water. Returns none if a
+// full tank can't last a minute.
 pub fn Tank.run(self, outflow: Rate, outlets: [Rate], daily: Dose, step: TimerStep) -> Run? {
   require every outlet in outlets { outlet.full > 0 and outlet.low > 0 }
-  claim (result is not none) == @refilled().lasts(outflow, step)
+  claim (result is not none) == @lasts_a_minute(outflow.full)
   claim if result is some(run) { run.before == self and run.last.outflow == outflow }
   claim if result is some(run) {
     every outlet in outlets { run.given(outlet) >= daily.units * 10 * 60 }
@@ -190,18 +204,55 @@ pub fn Tank.run(self, outflow: Rate, outlets: [Rate], daily: Dose, step: TimerSt
 
   claim if result is some(run) { run.suits_timer(step) and run.needs_its_pauses(step) }
 
-  if not @lasts_from_full(outflow, step) { return none }
+  if not @lasts_from_full(outflow, 1) { return none }
   needed = i128(daily.units * 10 * 60) * @usable
+  if not @lasts_from_full(outflow, step) { return @run_by_clock(outflow, outlets, needed, step) }
   from_full = Stretch(@refilled(), outflow)
   var run = Run { before: self, pauses: 0, cycle: from_full, last: Stretch(self, outflow) }
   if run.finish(outlets, needed, step) { return run }
   run.last = from_full
   if run.finish(outlets, needed, step) { return run }
+  @run_in_cycles(run.last, outlets, needed, step)
+}
 
-  // Every stretch from a full tank is the same, so the whole ones can be counted.
-  cycle = run.last
+// Pauses after the most minutes that a full tank lasts, and goes on to the timer's next mark.
+fn Tank.run_by_clock(self, outflow: Rate, outlets: [Rate], needed: i128, step: TimerStep) -> Run {
+  proved require needed > 0
+  claim result.before == self and result.last.outflow == outflow
+  claim every outlet in outlets { result.scaled_given(outlet) >= needed }
+  claim (result.pauses * result.cycle.minutes + result.last.minutes) % step == 0
+  claim result.cycle.is_spent(1) and if result.pauses > 0 { result.last.minutes > 0 }
+
+  from_full = Stretch(@refilled(), outflow)
+  var cycle = copy from_full
+  while cycle.add_minute() {}
+  var run = @run_in_cycles(cycle, outlets, needed, 1)
+  while run.minutes() % step != 0 {
+    invariant run.before == self and identical(run.cycle, cycle) and run.last.start == cycle.start
+    invariant every outlet in outlets { run.scaled_given(outlet) >= needed }
+    invariant if run.pauses > 0 and run.last.minutes == 0 {
+      (run.pauses * cycle.minutes) % step != 0
+    }
+
+    if run.last.add_minute() { continue }
+    prove run.last.minutes == cycle.minutes
+    run = Run { ..run, pauses: run.pauses + 1, last: from_full }
+  }
+
+  run
+}
+
+// Every stretch from a full tank is the same, so the whole ones can be counted.
+fn Tank.run_in_cycles(self, cycle: Stretch, outlets: [Rate], needed: i128, step: TimerStep) -> Run {
+  proved require cycle.start == @refilled() and needed > 0
+  claim result.before == self
+    and identical(result.cycle, cycle)
+    and result.last.start == cycle.start
+  claim every outlet in outlets { result.scaled_given(outlet) >= needed }
+  claim result.last.minutes % step == 0 and if result.pauses > 0 { result.last.minutes > 0 }
+
   pauses = outlets.map(outlet => Size((needed - 1) / cycle.gives(outlet))).max() else 0
-  run = Run { before: self, pauses, cycle, last: from_full }
+  var run = Run { before: self, pauses, cycle, last: Stretch(cycle.start, cycle.outflow) }
   if not run.finish(outlets, needed, step) { panic("one more cycle is enough for every outlet") }
   run
 }

@@ -24,7 +24,7 @@ fn Run.diary(self) -> Diary {
 const litre_a_minute = Rate { full: 60_000, low: 60_000 }
 
 fn Tank.pour(self, litres: Dose, outlet: Rate = litre_a_minute, step: TimerStep = 1) -> Run {
-  @run(outlet, [outlet], litres, step) else panic("it lasts a step")
+  @run(outlet, [outlet], litres, step) else panic("it lasts a minute")
 }
 
 test "each minute runs at the flow for the depth at its start" {
@@ -58,6 +58,7 @@ test "the largest tank and the smallest can be counted" {
   thimble = at_dawn(Settings { water_depth: 100, fall: 0.01, tank_litres: 1 }) else panic("no fall")
   run = thimble.pour(1000, Rate { full: 1, low: 1 })
   expect run.minutes() == 60_000_000 and run.cycle.minutes == 6 and run.pauses == 9_999_999
+  expect thimble.pour(1000, Rate { full: 1, low: 1 }, 59).minutes() == 60_000_050
 }
 
 test "turns take the time and the refills that they do on paper" (
@@ -102,7 +103,18 @@ test "a turn that only fits until it goes up to a step gets a refill, but none a
   expect used.pour(5, step: 5).refills() == 0 and used.pour(6, step: 5).diary().refills == [(0, 5)]
 }
 
-test "a full tank has to last a step, even for a turn that needs less" {
+test "a tank that can't last a step pauses by the minute, even for a turn that needs less" {
   expect holding(5).pour(11, step: 5).pauses == 2
-  expect holding(4).run(litre_a_minute, [litre_a_minute], each(1, 11), 5) is none
+    and not holding(5).pour(11, step: 5).needs_clock(5)
+  short = holding(4).pour(1, step: 5)
+  expect short.needs_clock(5)
+    and short.diary() == Diary { minutes: 5, litres: 5, refills: [(4, 4)] }
+  expect holding(4).pour(11, step: 5).diary()
+    == Diary { minutes: 15, litres: 15, refills: [(4, 4), (8, 4), (12, 4)] }
+}
+
+test "a turn that's timed by a clock starts full, and has no pause at its end" {
+  expect holding(5).pour(2).last.end.pour(1, step: 15).diary()
+    == Diary { minutes: 15, litres: 15, refills: [(0, 2), (5, 5), (10, 5)] }
+  expect holding(1).pour(1, step: 60).pauses == 59
 }

@@ -9,7 +9,6 @@ import ./tank { Rate, Run, Tank }
 pub type Timing =
   | no_flow
   | tank_too_small  // A full tank can't last a minute.
-  | step_too_long   // It lasts a minute, but not until the timer's first mark.
   | topped_up(minutes: Size)
   | draining(Run)
 
@@ -38,11 +37,6 @@ pub spec fn Timing.draws_on(self, tank: Tank?, estimates: Estimates, step: Int) 
   match self {
     :no_flow => estimates.full.strongest == 0 or estimates.low.strongest == 0
     :tank_too_small => tank is some(small) and not small.lasts_a_minute(all_flows(estimates.full))
-    :step_too_long => tank is some(small)
-      and small.lasts_a_minute(all_flows(estimates.full))
-      and every outflow: Rate {
-        if is_outflow(outflow, estimates) { not small.refilled().lasts(outflow, step) }
-      }
     :topped_up(_) => tank is none
     :draining(run) =>
       tank == run.before and is_outflow(run.last.outflow, estimates) and run.needs_its_pauses(step)
@@ -59,10 +53,11 @@ pub spec fn Timing.is_long_enough(self, estimates: Estimates, daily: Dose) -> Bo
   }
 }
 
-// Whether the turn's time, and any interval between its refills, is a whole number of steps.
+// Whether the turn's time is a whole number of steps, and so is any interval between its refills
+// if a full tank lasts a step.
 pub spec fn Timing.suits_timer(self, step: TimerStep) -> Bool {
   match self {
-    :no_flow | :tank_too_small | :step_too_long => true
+    :no_flow | :tank_too_small => true
     :topped_up(minutes) => minutes % step == 0
     :draining(run) => run.suits_timer(step)
   }
@@ -84,8 +79,7 @@ pub fn Timing.new(estimates: Estimates, tank: Tank?, daily: Dose, step: TimerSte
   }
 
   outflow = Rate { full: full.total_flow(), low: low.total_flow() }
-  if not start.lasts_from_full(outflow, 1) { return :tank_too_small }
-  :draining(start.run(outflow, outlets, daily, step) else return :step_too_long)
+  :draining(start.run(outflow, outlets, daily, step) else return :tank_too_small)
 }
 
 fn running_outlets(estimates: Estimates) -> List<Rate> {
@@ -142,7 +136,7 @@ pub fn Timing.minutes(self) -> Size? {
   }
 
   match self {
-    :no_flow | :tank_too_small | :step_too_long => none
+    :no_flow | :tank_too_small => none
     :topped_up(minutes) => minutes
     :draining(run) => run.minutes()
   }
@@ -150,7 +144,7 @@ pub fn Timing.minutes(self) -> Size? {
 
 pub fn Timing.millilitres(self, estimates: Estimates) -> Int {
   match self {
-    :no_flow | :tank_too_small | :step_too_long => 0
+    :no_flow | :tank_too_small => 0
     :topped_up(minutes) => (estimates.low.total_flow() * minutes).ceil_div(60)
     :draining(run) => run.millilitres()
   }
@@ -162,7 +156,7 @@ pub fn Timing.ml_minutes(self, estimates: Estimates, outlet: Size) -> Int {
   low = estimates.low.flows[outlet] else 0
   if low == 0 { return 0 }
   match self {
-    :no_flow | :tank_too_small | :step_too_long => 0
+    :no_flow | :tank_too_small => 0
     :topped_up(minutes) => low * minutes
     :draining(run) => run.ml_minutes(Rate { full: estimates.full.flows[outlet] else 0, low })
   }
