@@ -3,6 +3,7 @@ import sockets { FakeSignals }
 import system { FakeDisk, FakeEnv, FakeLog, FakeStdin, FakeStdout }
 import tasks
 import unix { FakeTerminal }
+import ./samples
 
 with Env = FakeEnv { vars: Map(), arguments: ["plot.json"] },
   Fs, Disk, FileInfo, FileControl = FakeDisk.new(),
@@ -118,4 +119,56 @@ test "a file with a step of 0 is refused and left alone" {
   Fs.files["plot.json"] = copy edited.bytes
   Stdin.after(1s, "tq")
   expect main() == 1 and Fs.files["plot.json"] == edited
+}
+
+// Runs the program while something else happens on the machine, and returns its exit code.
+fn main_while(elsewhere: concurrent fn()) -> u8 {
+  codes = tasks.map([true, false], is_program => {
+    if is_program { return main() }
+    elsewhere()
+    0
+  })
+
+  codes[0]
+}
+
+// Opens the example and types the keys. Once they're saved, the file is replaced or deleted.
+fn quit_after_losing_the_file(keys: Str, replacement: Str?) -> u8 {
+  run_as_written()
+  Fs.files["plot.json"] = saved.encode(samples.example(), Catalog.sample()).into_bytes()
+  Stdin.after(1s, keys)
+  Stdin.after(3s, "q")
+  main_while(() => {
+    _ = tasks.sleep(2s)
+    put_file(replacement)
+  })
+}
+
+fn put_file(contents: Str?) {
+  text = contents else {
+    _ = Fs.files.swap_remove("plot.json")
+    return
+  }
+
+  Fs.files["plot.json"] = copy text.bytes
+}
+
+test "a file that's deleted after the last change is written again on leaving" {
+  expect quit_after_losing_the_file("b", none) == 0
+  expect Fs.files.has("plot.json") and saved_design().plot.corners.size == 5
+}
+
+test "a file that's replaced after the last change is left alone, and the design is printed" {
+  expect quit_after_losing_the_file("b", "shopping list") == 1
+  var drawn = samples.example()
+  drawn.plot.corners.push(samples.at(1, 0))
+  expect Fs.files["plot.json"] == "shopping list"
+  expect Stdout.out.ends_with(saved.encode(drawn, Catalog.sample()))
+}
+
+test "if nothing was changed, leaving doesn't look at the file" {
+  replacement: Str? = each(none, "shopping list")
+  expect quit_after_losing_the_file("g", replacement) == 0 and not Stdout.out.contains("corners")
+  expect Fs.files.get("plot.json").map(bytes => bytes.utf8_lossy())
+    == replacement.map(text => copy text)
 }
