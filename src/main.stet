@@ -116,7 +116,24 @@ fn print(text: Str) {
   io.write_stdout(text) catch e { fail Failure { message: "can't print: {e}" } }
 }
 
+// Whether this design's text was found in the file, written there or printed.
+spec fn is_kept(text: Str) -> Bool {
+  (any io.read(_, _) returned found { found == text })
+    or (any DesignFile.save(_, written) returned _ { written == text })
+    or print(text) called
+}
+
 fn run(options: Options) -> u8 {
+  // However the editor ends, a design that was changed is kept after that. An earlier save won't
+  // do.
+  claim after run_on_screen(left) returned _ {
+    left.app.revision == 0 or is_kept(saved.encode(left.app.design, left.app.catalog))
+  }
+
+  claim after run_on_screen(left) failed _ {
+    left.app.revision == 0 or is_kept(saved.encode(left.app.design, left.app.catalog))
+  }
+
   var state = load(options)
   if options.print {
     print(state.app.report())

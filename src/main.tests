@@ -172,3 +172,71 @@ test "if nothing was changed, leaving doesn't look at the file" {
   expect Fs.files.get("plot.json").map(bytes => bytes.utf8_lossy())
     == replacement.map(text => copy text)
 }
+
+// What the agent does in the editor, and what happens to her file meanwhile.
+type Event = mark_corner | undo | delete_file | replace_file | restore_backup | break_disk
+type Exit = quit | print_report | ctrl_c | signal
+
+test "if the drawing was changed, it's in the file or printed on leaving, whatever has happened" (
+  events: [Event; 4],
+  exit: Exit,
+  is_hurried: Bool,
+) {
+  run_as_written()
+  (story, gap) = ([Event.mark_corner] + events[..each(1, 4)], if is_hurried { 70ms } else { 1s })
+  backup = saved.encode(Design {}, Catalog.sample())
+  put_file(backup)
+  var drawn = Design {}, column = 0
+  for i, event in story {
+    if event == :mark_corner {
+      Stdin.after(gap * (i + 1), "\x1b[Cb")
+      column += 1
+      drawn.plot.corners.push(samples.at(column, 0))
+    } else if event == :undo {
+      Stdin.after(gap * (i + 1), "u")
+      _ = drawn.plot.corners.pop()
+    }
+  }
+
+  end = gap * (story.size + 1)
+  match exit {
+    :quit => Stdin.after(end, "q")
+    :print_report => Stdin.after(end, "kp")
+    :ctrl_c => Stdin.after(end, "\x03")
+    :signal => Signals.after(end, :term)
+  }
+
+  code = main_while(
+    () => for event in story {
+      _ = tasks.sleep(gap)
+      match event {
+        :delete_file => put_file(none)
+        :replace_file => put_file("shopping list")
+        :restore_backup => put_file(backup)
+        :break_disk => Fs.free_bytes = 0
+        :mark_corner | :undo => {}
+      }
+    }
+  )
+
+  text = saved.encode(drawn, Catalog.sample())
+  (file, is_printed) = (Fs.files.get("plot.json"), Stdout.out.ends_with(text))
+  is_in_file = file is some(bytes) and bytes == text
+  expect is_in_file or is_printed
+  expect (code == 1) == is_printed
+
+  // Another program's text is left alone, and a missing file is written again if it can be.
+  last = story.last_where(event => event is :delete_file | :replace_file | :restore_backup)
+  if last == :replace_file { expect Fs.files["plot.json"] == "shopping list" }
+  if last == :delete_file and not story.has(:break_disk) { expect is_in_file and not is_printed }
+}
+
+test "a design that's safe in its file is left there on quitting, though the disk has failed since" {
+  run_as_written()
+  Stdin.after(1s, "t")
+  Stdin.after(3s, "q")
+  expect main_while(() => {
+    _ = tasks.sleep(2s)
+    Fs.failing_syncs = 100
+  }) == 0
+}
