@@ -10,6 +10,7 @@ None.
 3. The kit list has exactly one fitting for every drawn joint.
 4. If I water and refill as printed, every outlet gets its day's water, or its row is named.
 5. My drawing is never lost: it opens as I left it, and a file that can't be read is left alone.
+   If I changed it, then when I leave it's in the file or it's printed.
 6. If a row's water depends on a siphon in any suggested turn, full or low, the report names the row.
 7. If any turn reads an outlet's flow from outside its table, full or low, the report says so,
    whatever else it warns of.
@@ -114,5 +115,7 @@ The file
 - Which valves are closed isn't saved, and nor is the level on show, the undo history or the choice
   of tables.
 - A design that names a tube that isn't in the tables isn't opened.
-- If a save fails, or another program has changed the file, the title says NOT SAVED. If that's
-  still so on leaving, the design is printed, and the exit code is 1.
+- If a save fails, or finds that another program has changed the file, the title says NOT SAVED.
+- If the design was changed since it was opened, even if that was undone, leaving looks at the file
+  again. A missing one is written again. If another program has changed it, or it can't be written,
+  it's left alone, the design is printed, and the exit code is 1.

@@ -129,9 +129,11 @@ to the top. A real tank can drain faster, and end up below low.
    its way would pass. That last one holds only if a full tank lasts a minute of every turn.
 5. **The file.** Every change to the design in the editor, including an undo or a redo, makes a
    save due, and it stays due until a save of that design has succeeded. Nothing else writes a file,
-   and there's no save unless the file was read as a design or was missing.
-   *Only tested:* that a save that's due is made, soon and on leaving, that it opens as it was left,
-   and that it copes with power cuts, a failing disk, a closed terminal and a second editor.
+   and there's no save unless the file was read as a design or was missing. If the design was
+   changed, then after the editor ends it's found in the file, saved there or sent to be printed.
+   *Only tested:* that a save that's due is made soon, that it opens as it was left, that another
+   program's changes are left alone, the exit code, and that it copes with power cuts, a failing
+   disk, a closed terminal and a second editor.
 6. **Siphons.** A row is counted as fed through a siphon exactly when one was found on the way to
    one of its outlets, in any turn, full or low.
    *Only tested:* finding the siphons and the worst place, and printing the warning.

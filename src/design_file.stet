@@ -23,6 +23,12 @@ pub fn open(path: Path) -> (DesignFile, List<u8>?) {
   (DesignFile { path, ours: [contents] }, contents)
 }
 
+// Whether the file can be read now, and has just these contents.
+pub fn DesignFile.holds(self, contents: [u8]) -> Bool {
+  found = io.read(@path, max_bytes: contents.size) catch _ { return false }
+  found == contents
+}
+
 // Replaces the file all at once, unless that would erase someone else's work.
 pub fn DesignFile.save(edit self, contents: [u8]) {
   @ours.push_unique(copy contents)

@@ -89,6 +89,13 @@ fn State.save(edit self) {
   @saved_revision = @app.revision
 }
 
+// The file may have been deleted or replaced since the last save, so this looks at it again.
+fn State.save_on_leaving(edit self) {
+  if @app.revision == 0 { return }
+  contents = saved.encode(@app.design, @app.catalog)
+  if not (@is_saved() and @file.holds(contents)) { @file.save(contents) }
+}
+
 // The agent can draw on after a failure, and the save is tried again.
 fn autosave(edit state: State) {
   if not state.is_saved() and ui.every("save", save_interval) {
@@ -145,7 +152,7 @@ fn run(options: Options) -> u8 {
   }
 
   // Save the work however it ended, but act on what the agent chose only after a quit.
-  state.save() catch e {
+  state.save_on_leaving() catch e {
     print(saved.encode(state.app.design, state.app.catalog))
     fail Failure { message: "can't save the design, so it's printed above: {e}" }
   }
