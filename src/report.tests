@@ -838,3 +838,43 @@ test "a failing turn that the tank can't last a step of runs too, and spoils no 
   expect warned(page, "can't last") == [clock_warning(15, 2)]
   expect warned(page, "Too little") == ["- Too little water: row 3."]
 }
+
+const no_valve = "Watered in several turns, for want of a valve"
+const own_valve = "Watered in several turns, before the row's own valve"
+
+// Twelve drip lines leave a main that runs downhill, and each has a valve 1 m along it.
+fn valves_on_the_lines() -> Design {
+  var design = Design {
+    tank: at(0, 0),
+    survey: heights([(0, 0, 10), (15, 0, 10), (0, 12, 8)]),
+    settings: Settings { stand: 1 },
+  }
+
+  lay(edit design.pipework, at(0, 0), :south, 12, pipe)
+  for y in 1..=12 {
+    lay(edit design.pipework, at(0, y), :east, 15, drip)
+    design.add_valve(at(1, y))
+  }
+
+  design
+}
+
+test "a row with outlets before its own valve isn't said to want one" {
+  page = printed(valves_on_the_lines())
+  expect column(page, "Time") == List.filled(12, "34 min") and not page.contains("PASSES")
+  expect warned(page, "several turns")
+    == ["- {own_valve}: rows 1-12. Use pipe as far as the valve."]
+}
+
+test "a row that does want a valve is named first" {
+  var design = valves_on_the_lines()
+  design.pipework.remove_valve(at(1, 12))
+  expect printed(design)
+    .contains("- {no_valve}: row 12.\n- {own_valve}: rows 1-11. Use pipe as far as the valve.\n")
+}
+
+test "outlets before a valve do no harm if there's only one turn" {
+  page = printed(Design { ..valves_on_the_lines(), survey: Map() })
+  expect column(page, "Evenness") is [only] and only.starts_with("PASSES")
+  expect warned(page, "several turns").is_empty()
+}
