@@ -878,3 +878,39 @@ test "outlets before a valve do no harm if there's only one turn" {
   expect column(page, "Evenness") is [only] and only.starts_with("PASSES")
   expect warned(page, "several turns").is_empty()
 }
+
+// A row that runs in several turns is named once, and is blamed on its own valve just if there's
+// one that's on the way to some of its outlets on paper, and not to others.
+fn expect_true_reason_for_repeats(design: Design) {
+  network = Network(design, Catalog.sample())
+  plan = schedule.suggest(network, Catalog.sample(), design.settings)
+  ways = Map.of(paper.emitters(design), emitter => (emitter.place, emitter.valves else []))
+  var wanting = List<Int>(), having = List<Int>()
+  for index in plan.repeated_rows(network) {
+    outlets = network.outlets[network.rows[index].first..network.rows[index].end]
+    has_valve = design.pipework.valves().any(valve => {
+      0 < outlets.count(outlet => ways[outlet.place].has(valve)) < outlets.size
+    })
+
+    if has_valve { having.push(index + 1) } else { wanting.push(index + 1) }
+  }
+
+  page = report(design, Catalog.sample(), network, plan)
+  expect rows_warned_of(page, no_valve) == wanting and rows_warned_of(page, own_valve) == having
+}
+
+test "a row that runs in several turns is given the true reason, on any field" (doodle: Doodle) {
+  expect_true_reason_for_repeats(doodle.design())
+}
+
+test "so it is wherever its valves are, from its start to its end" {
+  // The middle row runs 4 m from (1, 4), and its terrace is too far below the others to join them.
+  var design = terraces(3, 4, 3)
+  design.pipework.remove_valve(at(1, 4))
+  lay(edit design.pipework, at(1, 4), :east, each(0, 2, 4), samples.sparse_drip)
+  for x in 1..=5 {
+    if each(false, true) { design.add_valve(at(x, 4)) }
+  }
+
+  expect_true_reason_for_repeats(facing(design, each(Direction.east, Direction.west)))
+}
