@@ -82,6 +82,8 @@ The kit and the times
   valve needs an extra turn. The step changes no group's flows, verdict or colors, and not the kit.
 - With a step above 1, the report gives it, in minutes, just before "Run the turns one after another".
 - A row with no valve of its own runs in every turn that passes through it, and the report says so.
+  A row in several turns that has a valve with its own outlets on both sides is named instead in the
+  next warning, which says to use pipe as far as the valve. An outlet right at a valve is before it.
 
 A tank with a fall
 - The day starts full, and each turn starts where the last left off.

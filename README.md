@@ -169,6 +169,8 @@ Besides what's named above:
   tables too. It works out the heads from the program's flows.
 - The times, litres and refills of a tank that drains are compared with a slow version in
   src/paper_tank.tests. It shares the program's flows at the two levels.
+- Whether a row that's watered in several turns wants a valve, or has outlets before its own, is
+  compared with the valves on each outlet's way on paper.
 - The warning that the heights are in a line is given just when they'd miss an even slope.
 - Reading the tables, the forms, the panel and the report's other warnings.
 

@@ -173,6 +173,12 @@ pub fn Network.is_too_high(self, outlet: Outlet, level: Level) -> Bool {
   @water_level_mm(level) is some(surface) and max(outlet.crest_mm, outlet.ground_mm) >= surface
 }
 
+// Whether the row has a valve with its own outlets on both sides.
+pub fn Network.is_split_by_valve(self, row: Size) -> Bool {
+  outlets = @outlets[@rows[row].first..@rows[row].end]
+  outlets.any(outlet => outlet.valve != outlets[0].valve)
+}
+
 // Returns the positions of the rows that have such an outlet.
 pub fn Network.rows_where(self, is_wanted: fn(Size) -> Bool) -> List<Size> {
   claim every index, row in @rows {

@@ -62,22 +62,34 @@ fn warnings(design: Design, catalog: Catalog, network: Network, schedule: Schedu
   }
 
   (outlets, plot) = (network.outlets, design.plot)
-  for (problem, rows) in [
-    ("Too little water", schedule.short_rows(network, design.settings.daily_litres)),
-    ("Not joined to the tank", network.rows_where(i => outlets[i].valve is none)),
+  repeated = schedule.repeated_rows(network)
+  for (problem, rows, advice) in [
+    ("Too little water", schedule.short_rows(network, design.settings.daily_litres), ""),
+    ("Not joined to the tank", network.rows_where(i => outlets[i].valve is none), ""),
     (
       "On or beyond ground as high as the water",
       network.rows_where(
         i => outlets[i].valve is not none and network.is_too_high(outlets[i], :low)
       ),
+      "",
     ),
-    ("Watered in several turns, for want of a valve", schedule.repeated_rows(network)),
+    (
+      "Watered in several turns, for want of a valve",
+      repeated.filter(row => not network.is_split_by_valve(row)),
+      "",
+    ),
+    (
+      "Watered in several turns, before the row's own valve",
+      repeated.filter(row => network.is_split_by_valve(row)),
+      " Use pipe as far as the valve.",
+    ),
     (
       "Outside the plot",
       network.rows_where(i => plot.is_enclosed() and not plot.contains(outlets[i].place)),
+      "",
     ),
   ] {
-    if not rows.is_empty() { found.push("{problem}: {wording.rows(rows)}.") }
+    if not rows.is_empty() { found.push("{problem}: {wording.rows(rows)}.{advice}") }
   }
 
   if not design.settings.has_fall()
