@@ -785,3 +785,29 @@ test "the panel gives the time of a turn that the tank can't last a step of" {
   var editor = Editor.showing(samples.with_timer(thirsty_example(2, 200), 45))
   expect editor.press("g").contains("✓ 3. 2 h 15 min: C\n")
 }
+
+fn Editor.press_at(edit self, point: Point, typed: Str) -> Text {
+  @go_to(point)
+  @press(typed)
+}
+
+fn square() -> List<Point> { [at(0, 0), at(10, 0), at(10, 10), at(0, 10)] }
+
+// Marks these corners, on a field with a row from (3, 5) to (9, 5).
+fn Editor.marking(corners: [Point]) -> Editor {
+  var design = Design {}
+  lay(edit design.pipework, at(3, 5), :east, 6, drip)
+  var editor = Editor.showing(design)
+  for corner in corners { _ = editor.press_at(corner, "b") }
+  editor
+}
+
+test "a corner is moved by deleting it and marking it again" {
+  var editor = Editor.marking(square())
+  _ = editor.press_at(at(10, 0), delete)
+  expect editor.press("{east(1)}b").contains("· 105 m²")
+  expect editor.app.design.plot.corners == [at(0, 0), at(11, 0), at(10, 10), at(0, 10)]
+  expect not editor.app.report().contains("Outside the plot")
+  _ = editor.press("uu")
+  expect editor.app.design.plot.corners == square()
+}
