@@ -811,3 +811,47 @@ test "a corner is moved by deleting it and marking it again" {
   _ = editor.press("uu")
   expect editor.app.design.plot.corners == square()
 }
+
+test "a new corner takes the place of one that was deleted, unless there's been a change since" {
+  (corners, moved) = (square(), each(0..4))
+  (between, is_change) = each(
+    ("", false),
+    ("h7\r", true),
+    ("t", true),
+    ("s2\r", true),
+    ("p{east(1)}\r", true),
+    ("uU", true),
+    ("tu", true),
+    ("h7{escape}", false),
+    ("s\r", false),
+    ("p{east(1)}{escape}", false),
+    ("vU{delete}", false),  // These are all refused.
+    ("agw+-k{escape}", false),
+  )
+  var editor = Editor.marking(corners)
+  _ = editor.press_at(corners[moved], delete)
+  _ = editor.press(between)
+  _ = editor.press_at(corners[(moved + 1) % 4], "b")  // So is this.
+  for corner in [at(20, 20), at(30, 20)] { _ = editor.press_at(corner, "b") }
+  (before, after) = (corners[..moved], corners[moved + 1..])
+  first = if is_change { before + after + [at(20, 20)] } else { before + [at(20, 20)] + after }
+  expect editor.app.design.plot.corners == first + [at(30, 20)]
+}
+
+test "a new corner goes last after an undo, or after a height is deleted from a corner" {
+  var editor = Editor.marking(square())
+  _ = editor.press_at(at(10, 0), each("{delete}u", "h7\r{delete}"))
+  _ = editor.press_at(at(20, 20), "b")
+  expect editor.app.design.plot.corners == square() + [at(20, 20)]
+}
+
+test "deleting any corner of any outline and marking it again changes nothing" (
+  spots: [(Near, Near); 6],
+) {
+  corners = Set.of(spots.map(((x, y)) => at(x, y))).keys()
+  var editor = Editor.marking(corners)
+  for corner in corners {
+    _ = editor.press_at(corner, "{delete}b")
+    expect editor.app.design.plot.corners == corners
+  }
+}
