@@ -26,6 +26,8 @@ Drawing
 - Drawing over a tube replaces it. A valve can't be at a branch or under the tank, which has its own tap.
 - A row is a drip line up to a branch or a change of tube. Its first outlet is half a spacing along.
 - Valves are lettered and rows numbered in reading order, so adding one can rename others.
+- If the last change since opening was to delete a corner, a new one takes its place in the order.
+  Otherwise it goes last. An undo or a redo is a change of its own, even a redo of that deletion.
 - Pipes may leave the plot. Outlets outside it get a warning in the report.
 
 The estimate

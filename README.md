@@ -33,7 +33,8 @@ Build it with `stet build`. It wants a terminal of at least 80 by 24.
 
 The design is saved as you draw. The panel says what to do next, and `?` explains the keys.
 
-1. Move with the arrows (5 m with Shift), and press `b` at each corner of the plot.
+1. Move with the arrows (5 m with Shift), and press `b` at each corner of the plot. To move a
+   corner, press Delete on it, and then `b` at its new place, before you change anything else.
 2. Press `h` to enter a few ground heights that aren't in a line, `t` to place the tank, and `s` for
    its stand, its size, how far its water falls before a refill, and the step of the farmer's timer.
 3. Press `p` for a main pipe or `d` for a drip line, trace it with the arrows, and press Enter.

@@ -41,6 +41,8 @@ pub type App {
   // The tube that was last chosen for each role.
   chosen: Map<Role, TubeId> = Map(),
   last_laid: Pen? = none,
+  // Where a corner was in the order, if the last change was to delete it.
+  corner_gap: Size? = none,
   undo_stack: List<Frozen<Design>> = [],
   redo_stack: List<Frozen<Design>> = [],
 }
@@ -220,23 +222,25 @@ pub fn App.place_tank(edit self) {
 pub fn App.add_corner(edit self) {
   if @design.plot.corners.has(@cursor) { return @tell("There's a corner here already.") }
   var changed = copy @design.value
-  changed.plot.corners.push(@cursor)
+  changed.plot.corners.insert(@corner_gap else changed.plot.corners.size, @cursor)
   @commit(changed)
 }
 
 pub fn App.delete_mark(edit self) {
-  var changed = copy @design.value
+  var changed = copy @design.value, gap: Size? = none
   if changed.pipework.has_valve(@cursor) {
     changed.pipework.remove_valve(@cursor)
   } else if changed.survey.has(@cursor) {
     changed.survey.retain((point, _) => point != @cursor)
   } else if changed.plot.corners.find(@cursor) is some(at) {
     _ = changed.plot.corners.remove(at)
+    gap = at
   } else {
     return @tell("There's no valve, height or corner here. Use x to erase a tube.")
   }
 
   @commit(changed)
+  @corner_gap = gap
 }
 
 pub fn App.open_form(edit self, topic: Topic) { @form = Form(topic, @design.value, @cursor) }
@@ -278,6 +282,7 @@ fn App.commit(edit self, take changed: Design) {
 fn App.show(edit self, take design: Frozen<Design>) {
   @design = design
   @revision += 1
+  @corner_gap = none
   @suggestion = none
   @network = Frozen.of(Network(@design, @catalog))
   @closed.retain(point => @design.pipework.has_valve(point))
