@@ -855,3 +855,24 @@ test "deleting any corner of any outline and marking it again changes nothing" (
     expect editor.app.design.plot.corners == corners
   }
 }
+
+const crossing_warning = "- The plot's outline crosses itself.\n"
+
+test "an outline that crosses itself has no area and no outside, even when it's opened again" {
+  var editor = Editor.marking(square())
+  _ = editor.press_at(at(10, 0), "{delete}{east(1)}h7\rb")
+  expect editor.app.design.plot.corners == [at(0, 0), at(10, 10), at(0, 10), at(11, 0)]
+  if each(false, true) {
+    file = saved.encode(editor.app.design, Catalog.sample())
+    editor = Editor.showing(saved.decode(file, Catalog.sample()))
+  }
+
+  page = editor.app.report()
+  expect not editor.press("").contains("m²")
+  expect page.contains(crossing_warning) and not page.contains("Outside the plot")
+}
+
+test "an L doesn't cross itself" {
+  var editor = Editor.marking([at(0, 0), at(10, 0), at(10, 5), at(5, 5), at(5, 10), at(0, 10)])
+  expect editor.press("").contains("· 75 m²") and not editor.app.report().contains("crosses")
+}
