@@ -247,3 +247,38 @@ pub fn Feed.siphons(self) -> List<(Int, Int, Int)> {
 
   found
 }
+
+// Whether two sides that share no corner of the outline have a place in common.
+pub fn is_tangled(corners: [Point]) -> Bool {
+  count = corners.size
+  for i in 0..count {
+    for j in 0..count {
+      ends = [i, (i + 1) % count, j, (j + 1) % count]
+      if Set.of(ends).size < 4 { continue }
+      if share_a_place(corners[ends[0]], corners[ends[1]], corners[ends[2]], corners[ends[3]]) {
+        return true
+      }
+    }
+  }
+
+  false
+}
+
+// Finds how far along a to b, and c to d, their lines meet. Parallel sides can only overlap at a
+// point of the grid.
+fn share_a_place(a: Point, b: Point, c: Point, d: Point) -> Bool {
+  whole = (b.x - a.x) * (d.y - c.y) - (b.y - a.y) * (d.x - c.x)
+  if whole == 0 { return grid_points(a, b).any(point => grid_points(c, d).has(point)) }
+  first = (c.x - a.x) * (d.y - c.y) - (c.y - a.y) * (d.x - c.x)
+  second = (c.x - a.x) * (b.y - a.y) - (c.y - a.y) * (b.x - a.x)
+  [first, second].all(part => 0.0 <= F64(part) / F64(whole) <= 1.0)
+}
+
+fn grid_points(a: Point, b: Point) -> List<Point> {
+  if a == b { return [a] }
+  hops = Int(b.x - a.x).gcd(b.y - a.y)
+  List.filled_by(hops + 1, i => Point {
+    x: a.x + (b.x - a.x) / hops * i,
+    y: a.y + (b.y - a.y) / hops * i,
+  })
+}

@@ -876,3 +876,32 @@ test "an L doesn't cross itself" {
   var editor = Editor.marking([at(0, 0), at(10, 0), at(10, 5), at(5, 5), at(5, 10), at(0, 10)])
   expect editor.press("").contains("· 75 m²") and not editor.app.report().contains("crosses")
 }
+
+// The row is far from the corners, so it's outside any outline that has an outside.
+fn expect_true_outline(corners: [Point]) {
+  var design = Design {}
+  design.plot.corners = copy corners
+  lay(edit design.pipework, at(0, 20), :east, 1, drip)
+  var editor = Editor.showing(design)
+  (page, is_tangled) = (editor.app.report(), paper.is_tangled(corners))
+  has_inside = corners.size >= 3 and not is_tangled
+  expect page.contains(crossing_warning) == is_tangled
+  expect page.contains("Outside the plot") == has_inside
+  expect title(editor.app).contains("m²") == has_inside
+}
+
+test "an outline has an area and an outside just if no sides meet on paper but neighbors" (
+  spots: [(Near, Near); 7],
+) {
+  expect_true_outline(spots[..each(0..=7)].map(((x, y)) => at(x, y)))
+}
+
+test "so it does if they only touch, overlap, or lie in one line apart" {
+  // The notch's floor is at this depth, and its far wall at this place. The plot is 6 m deep.
+  (depth, wall) = (each(0, 3, 6, 7), each(1, 2, 4, 6))
+  notch: List<Point> = [at(2, 0), at(2, depth), at(wall, depth), at(wall, 0)]
+  corners = [at(0, 0)] + notch + [at(7, 0), at(6, 6), at(0, 6)]
+  first = each(0..8)
+  expect_true_outline(corners[first..] + corners[..first])
+  expect_true_outline(corners.map(corner => at(corner.y, corner.x)))
+}
