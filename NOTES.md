@@ -29,6 +29,8 @@ Drawing
 - If the last change since opening was to delete a corner, a new one takes its place in the order.
   Otherwise it goes last. An undo or a redo is a change of its own, even a redo of that deletion.
 - Pipes may leave the plot. Outlets outside it get a warning in the report.
+- The outline crosses itself if two sides that aren't neighbors meet, even if they only touch. The
+  title then gives no area, and the report says so and calls no row outside.
 
 The estimate
 - The ground is the best plane through the heights, bent to pass through each. Heights that are in

@@ -35,6 +35,7 @@ The design is saved as you draw. The panel says what to do next, and `?` explain
 
 1. Move with the arrows (5 m with Shift), and press `b` at each corner of the plot. To move a
    corner, press Delete on it, and then `b` at its new place, before you change anything else.
+   If the outline crosses itself, the title gives no area, and the report says why.
 2. Press `h` to enter a few ground heights that aren't in a line, `t` to place the tank, and `s` for
    its stand, its size, how far its water falls before a refill, and the step of the farmer's timer.
 3. Press `p` for a main pipe or `d` for a drip line, trace it with the arrows, and press Enter.
@@ -172,6 +173,8 @@ Besides what's named above:
   src/paper_tank.tests. It shares the program's flows at the two levels.
 - Whether a row that's watered in several turns wants a valve, or has outlets before its own, is
   compared with the valves on each outlet's way on paper.
+- Where a new corner goes in the order. Whether the outline crosses itself is compared with a slow
+  version in src/paper.tests.
 - The warning that the heights are in a line is given just when they'd miss an even slope.
 - Reading the tables, the forms, the panel and the report's other warnings.
 

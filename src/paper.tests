@@ -268,7 +268,10 @@ pub fn is_tangled(corners: [Point]) -> Bool {
 // point of the grid.
 fn share_a_place(a: Point, b: Point, c: Point, d: Point) -> Bool {
   whole = (b.x - a.x) * (d.y - c.y) - (b.y - a.y) * (d.x - c.x)
-  if whole == 0 { return grid_points(a, b).any(point => grid_points(c, d).has(point)) }
+  if whole == 0 {
+    return grid_points(a, b).any(point => grid_points(c, d).has(point))
+  }
+
   first = (c.x - a.x) * (d.y - c.y) - (c.y - a.y) * (d.x - c.x)
   second = (c.x - a.x) * (b.y - a.y) - (c.y - a.y) * (b.x - a.x)
   [first, second].all(part => 0.0 <= F64(part) / F64(whole) <= 1.0)

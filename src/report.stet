@@ -62,7 +62,8 @@ fn warnings(design: Design, catalog: Catalog, network: Network, schedule: Schedu
   }
 
   (outlets, plot) = (network.outlets, design.plot)
-  repeated = schedule.repeated_rows(network)
+  (repeated, has_outside) = (schedule.repeated_rows(network), plot.is_simple())
+  if plot.crosses_itself() { found.push("The plot's outline crosses itself.") }
   for (problem, rows, advice) in [
     ("Too little water", schedule.short_rows(network, design.settings.daily_litres), ""),
     ("Not joined to the tank", network.rows_where(i => outlets[i].valve is none), ""),
@@ -85,7 +86,7 @@ fn warnings(design: Design, catalog: Catalog, network: Network, schedule: Schedu
     ),
     (
       "Outside the plot",
-      network.rows_where(i => plot.is_enclosed() and not plot.contains(outlets[i].place)),
+      network.rows_where(i => has_outside and not plot.contains(outlets[i].place)),
       "",
     ),
   ] {

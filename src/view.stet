@@ -43,7 +43,7 @@ fn title_bar(app: App) {
 
 fn title(app: App) -> Text {
   var text = " Drip kit designer"
-  if app.design.plot.is_enclosed() { text.add(" · {app.design.plot.area().with_commas()} m²") }
+  if app.design.plot.is_simple() { text.add(" · {app.design.plot.area().with_commas()} m²") }
   if app.catalog.is_sample { text.add(" · sample tables") }
   if Ground(app.design.survey).is_from_line() { text.add(" · heights in a line") }
   if app.design.settings.has_fall() { text.add(" · tank {app.level.name}") }
