@@ -63,3 +63,9 @@ for daily_litres, timer_step in [(0.5, 1), (1000, 1), (1000, 60)]:
     refills = [int(litres.replace(",", "")) for litres, times in found for _ in range(int(times or 1))]
     day = int(re.search(r"Day .* ([\d,]+) L", report)[1].replace(",", ""))
     assert max(refills) <= 8334 and -len(refills) <= day - sum(refills) <= 8334, report
+
+# A tank that lasts some minutes of each turn, but not a step, still runs them all.
+report = checked_report(water_depth=1.2, fall=1, daily_litres=1000, timer_step=60, tank_litres=1000)
+times = re.findall(r"\d+ h (\d+) min +[\d,]+ L .*(?:PASSES|FAILS)", report)
+assert "no water" not in report and set(times) == {"00"}, report
+assert report.count("so time its pauses by a clock") == len(times), report
