@@ -25,6 +25,9 @@ pub fn open(path: Path) -> (DesignFile, List<u8>?) {
 
 // Whether the file can be read now, and has just these contents.
 pub fn DesignFile.holds(self, contents: [u8]) -> Bool {
+  // Reading would wait forever if a named pipe had taken the file's place.
+  details = io.stat(@path) catch _ { return false }
+  if details?.kind != :file { return false }
   found = io.read(@path, max_bytes: contents.size) catch _ { return false }
   found == contents
 }
