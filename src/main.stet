@@ -131,8 +131,7 @@ spec fn is_kept(text: Str) -> Bool {
 }
 
 fn run(options: Options) -> u8 {
-  // However the editor ends, a design that was changed is kept after that. An earlier save won't
-  // do.
+  // A changed design is kept after the editor ends, however it does. An earlier save won't do.
   claim after run_on_screen(left) returned _ {
     left.app.revision == 0 or is_kept(saved.encode(left.app.design, left.app.catalog))
   }

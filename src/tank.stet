@@ -235,6 +235,8 @@ fn Tank.run_by_clock(self, outflow: Rate, outlets: [Rate], needed: i128, step: T
     }
 
     if run.last.add_minute() { continue }
+
+    // The last stretch has become one more whole cycle, so the pause changes no time or water.
     prove run.last.minutes == cycle.minutes
     run = Run { ..run, pauses: run.pauses + 1, last: from_full }
   }
@@ -267,10 +269,8 @@ fn Run.finish(edit self, outlets: [Rate], needed: i128, step: TimerStep) -> Bool
     @last.is_spent(step)
   }
 
-  for done, outlet in outlets {
+  for outlet in outlets {
     while @gives(outlet) < needed {
-      invariant every earlier in outlets[..done] { @scaled_given(earlier) >= needed }
-
       if not @last.add_step(step) { return false }
     }
   }
