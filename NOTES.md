@@ -1,10 +1,5 @@
 # Notes
 
-## Open questions
-- Should a valve be kept out of a turn if a full tank then couldn't last a minute of it? Today the
-  tank's size doesn't stop valves from being grouped. So with 3 L above low, A + B can have "no water",
-  with a warning and its rows named, though the tank would last a minute of A alone.
-
 ## Rules that must always hold
 1. An outlet above the tank's water level is always shown dry. That's the level on show, low or full.
 2. A group of valves passes only if its weakest outlet reaches the chosen share of its strongest,

@@ -183,4 +183,6 @@ Besides what's named above:
 - Each save first checks that no other program has changed the file.
 - The solver checks that its flows balance. If they don't, outlets are shown dry, with a warning.
 
-NOTES.md has the open questions, and what the estimate leaves out.
+## Limits
+- Valves are grouped whatever the tank's size. So a very small tank can leave a turn of two valves
+  with "no water", though it would last a minute of one alone. The report warns of that turn.
