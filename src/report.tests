@@ -819,16 +819,21 @@ test "a turn that the tank can't last a step of still runs, with pauses that are
   expect warned(page, "Too little").is_empty()
 }
 
-test "a failing turn that the tank can't last a step of runs too, and spoils no other" {
-  var design = with_timer(draining(Design { tank: at(0, 0) }, 0.3), 15)
-  design.settings.tank_litres = 200
+// On level ground, A and B each feed a row, and C, beyond B, feeds one that's too thin to pass.
+fn thin_row_beyond(tank_litres: Int) -> Design {
+  var design = draining(Design { tank: at(0, 0) }, 0.3)
+  design.settings.tank_litres = tank_litres
   lay(edit design.pipework, at(0, 0), :south, 5, pipe)
   lay(edit design.pipework, at(0, 1), :east, 1, pipe)
   lay(edit design.pipework, at(1, 1), :east, 30, drip)
   lay(edit design.pipework, at(0, 3), :east, 50, drip)
   lay(edit design.pipework, at(0, 5), :east, 40, samples.thin_drip)
   for valve in [at(1, 1), at(0, 2), at(0, 4)] { design.add_valve(valve) }
-  page = printed(design)
+  design
+}
+
+test "a failing turn that the tank can't last a step of runs too, and spoils no other" {
+  page = printed(with_timer(thin_row_beyond(200), 15))
   expect column(page, "Open") == ["A", "B + C"] and column(page, "Time") == ["45 min", "45 min"]
   expect column(page, "Evenness") == ["PASSES at 98%", "FAILS at 39%"]
   expect line_after(page, "In turn 1, close the tap every 30 min") is some(first)
@@ -913,4 +918,95 @@ test "so it is wherever its valves are, from its start to its end" {
   }
 
   expect_true_reason_for_repeats(facing(design, each(Direction.east, Direction.west)))
+}
+
+// A plot with every kind of problem that a row can have.
+fn troubled_plot() -> Design {
+  var design = Design {
+    plot: Plot { corners: [at(0, 0), at(10, 0), at(10, 20), at(0, 20)] },
+    survey: heights([(0, 0, 10), (0, 12, 8)]),
+    tank: at(0, 0),
+    settings: Settings { daily_litres: 20 },
+  }
+
+  lay(edit design.pipework, at(0, 0), :south, 12, pipe)
+  lay(edit design.pipework, at(0, 0), :north, 20, drip)
+  for y in [2, 6, 12] { lay(edit design.pipework, at(0, y), :east, 15, drip) }
+  lay(edit design.pipework, at(0, 15), :east, 5, drip)
+  for y in [2, 12] { design.add_valve(at(1, y)) }
+  design
+}
+
+// The troubled plot's warnings, with these about its tank.
+fn troubles(about_tank: [Text]) -> List<Text> {
+  before: List<Text> = [
+    "- These figures come from the sample tables, and not a supplier's.",
+    line_warning,
+    "- Too little water: rows 1-2, 5.",
+    "- Not joined to the tank: row 5.",
+    "- On or beyond ground as high as the water: row 1.",
+    "- Watered in several turns, for want of a valve: rows 1, 3.",
+    "- Watered in several turns, before the row's own valve: rows 2, 4. Use pipe as far as the valve.",
+    "- Outside the plot: rows 1-4.",
+  ]
+  after: List<Text> = [
+    "- The turns take more than a day.",
+    beyond_warning,
+    "- The outlet table for 16mm drip/30 starts at 0.25 m of head.",
+  ]
+  before + about_tank + after
+}
+
+test "the warnings come in order: the survey, the rows, the tank, the day and the tables" {
+  expect warned(printed(troubled_plot()), "")
+    == troubles(["- A day's watering takes more than the tank holds, so it needs refilling."])
+}
+
+test "with a fall, the warnings about a clock take the place of the one about refilling" {
+  var design = with_timer(draining(troubled_plot()), 60)
+  design.settings.tank_litres = 100
+  page = printed(design)
+  expect warned(page, "") == troubles([clock_warning(60, 1), clock_warning(60, 2)])
+  expect column(page, "Time") == ["21 h 00 min", "21 h 00 min"]
+  expect refill_lines(page) == [
+    "In turn 1, close the tap every 38 min and refill 83 L (33 times).",
+    "Before turn 2, refill 15 L.",
+    "In turn 2, close the tap every 35 min and refill 84 L (35 times).",
+  ]
+}
+
+test "the whole of the watering times, for a small tank and a timer" {
+  expect printed(with_timer(thirsty_example(2, 200), 5)).contains("""
+
+    WATERING TIMES
+    Turn        Time    Water  Depth   Each outlet    Evenness       Open
+       1  2 h 10 min    430 L  0.59 m  0.82-0.96 L/h  PASSES at 85%  A
+       2  1 h 55 min    425 L  0.63 m  0.95-1.09 L/h  PASSES at 87%  B
+       3  1 h 45 min    426 L  0.58 m  1.07-1.20 L/h  PASSES at 88%  C
+     Day  5 h 50 min  1,280 L
+    Start the day with a full tank, 1.20 m deep.
+    In turn 1, close the tap every 50 min and refill 164 L (2 times).
+    Before turn 2, refill 102 L.
+    In turn 2, close the tap every 45 min and refill 166 L (2 times).
+    Before turn 3, refill 95 L.
+    In turn 3, close the tap every 40 min and refill 162 L (2 times).
+    Times are set for a timer with steps of 5 min.
+    Run the turns one after another, with every other valve closed.
+    They're timed for 2.00 L per outlet per day, not counting pauses to refill.
+    "Each outlet" gives the flows when the tank is low, 0.20 m deep.
+    "Depth" is what a dipstick shows at the turn's end.
+    A turn passes if its weakest outlet gives 85% of its strongest.
+
+    VALVES
+    """)
+}
+
+test "valves are grouped whatever the tank's size, even if it can't last a minute of them" {
+  page = printed(thin_row_beyond(12))
+  expect column(page, "Open") == ["A + B", "B + C"]
+  expect column(page, "Evenness") == ["PASSES at 94%", "FAILS at 39%"]
+  expect column(page, "Time") == ["no water", "no water"]
+  expect warned(page, "can't last")
+    == [1, 2].map(n => "- The tank can't last a minute of turn {n}.")
+  expect warned(page, "Too little") == ["- Too little water: rows 1-3."]
 }
