@@ -25,6 +25,14 @@ test "q quits, and the terminal is put back" {
   expect saved_design().plot.corners.size == 1 and saved_design().tank is not none
 }
 
+test "no file is made if nothing was changed" {
+  run_as_written()
+  for i, typed in ["ro\x1b[3~u", "pq", "\x1b", "q"] { Stdin.after(1s * (i + 1), typed) }
+  started = Clock.monotonic()
+  expect main() == 0 and Fs.files.is_empty()
+  expect Clock.monotonic() - started >= 4s  // The first q came while a pipe was being traced.
+}
+
 test "Ctrl-C isn't a success, but the work is saved" {
   run_as_written()
   Stdin.after(1s, "t\x03")
@@ -133,11 +141,11 @@ fn main_while(elsewhere: concurrent fn()) -> u8 {
 }
 
 // Opens the example and types the keys. Once they're saved, the file is replaced or deleted.
-fn quit_after_losing_the_file(keys: Str, replacement: Str?) -> u8 {
+fn quit_after_losing_the_file(keys: Str, replacement: Str?, quit: Str = "q") -> u8 {
   run_as_written()
   Fs.files["plot.json"] = saved.encode(samples.example(), Catalog.sample()).into_bytes()
   Stdin.after(1s, keys)
-  Stdin.after(3s, "q")
+  Stdin.after(3s, quit)
   main_while(() => {
     _ = tasks.sleep(2s)
     put_file(replacement)
@@ -164,6 +172,18 @@ test "a file that's replaced after the last change is left alone, and the design
   drawn.plot.corners.push(samples.at(1, 0))
   expect Fs.files["plot.json"] == "shopping list"
   expect Stdout.out.ends_with(saved.encode(drawn, Catalog.sample()))
+}
+
+test "if the design can't be saved on leaving, it's printed in place of the report, with the reason" {
+  expect quit_after_losing_the_file("b", "shopping list", quit: "kp") == 1
+  var drawn = samples.example()
+  drawn.plot.corners.push(samples.at(1, 0))
+  expect Fs.files["plot.json"] == "shopping list"
+  expect Stdout.out.ends_with(saved.encode(drawn, Catalog.sample()))
+  expect not Stdout.out.contains("KIT LIST\n")
+  expect Log.lines == [
+    "dripkit: can't save the design, so it's printed above: another program has changed the file",
+  ]
 }
 
 test "if nothing was changed, leaving doesn't look at the file" {

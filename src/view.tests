@@ -905,3 +905,50 @@ test "so it does if they only touch, overlap, or lie in one line apart" {
   expect_true_outline(corners[first..] + corners[..first])
   expect_true_outline(corners.map(corner => at(corner.y, corner.x)))
 }
+
+test "a key that has nothing to act on says so" {
+  (key, notice) = each(
+    ("r", "Draw a pipe or a drip line first."),
+    ("o", "Move to a valve to open or close it."),
+    (delete, "There's no valve, height or corner here. Use x to erase a tube."),
+    ("u", "There's nothing to undo."),
+  )
+  expect screen_after(key).contains(notice)
+}
+
+test "q doesn't quit while a tube is being traced" {
+  var editor = Editor()
+  expect editor.press("pq").contains("Finish with Enter, or cancel with Esc.")
+  expect not editor.session.has_quit()
+  _ = editor.press(escape)
+  _ = editor.press("q")
+  expect editor.session.has_quit()
+}
+
+test "r lays nothing that would leave the sheet" {
+  var editor = Editor.showing(Design { tank: at(9995, 0) })
+  _ = editor.press("d{east(3)}\r")
+  before = copy editor.app.design.value
+  expect editor.press("{south(1)}r").contains("That would leave the sheet.")
+  expect editor.app.design.value == before and before.pipework.nodes.size == 4
+}
+
+test "Backspace removes a height, as Delete does" {
+  var editor = Editor.showing(Design { tank: at(9995, 0) })
+  _ = editor.press("{east(3)}{south(1)}h7\r")
+  expect editor.app.design.survey.keys() == [at(9998, 1)]
+  _ = editor.press(each("\x7f", delete))
+  expect editor.app.design.survey.is_empty()
+}
+
+test "the form refuses a stand, a size or a day's water that's out of range, and stays open" {
+  (typed, problem) = each(
+    ("100.01", "Tank stand (m) must be 0 to 100."),
+    ("\t\t0", "Tank size (L) must be 1 to 1000000."),
+    ("\t\t\t\t0", "Water per outlet per day (L) must be 0.01 to 1000."),
+  )
+  var editor = Editor()
+  screen = editor.press("s{typed}\r")
+  expect screen.contains(problem) and screen.contains("Enter accept")
+  expect editor.app.design.value == Design {} and editor.app.revision == 0
+}
