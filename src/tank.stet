@@ -1,4 +1,8 @@
 // How a tank with a fall drains during a turn, minute by minute, and when it's refilled.
+//
+// What an outlet gives is its flow in each minute, added up. The code calls that `ml_minutes`, and
+// the claims call it `given`. An amount that's `scaled` is multiplied by the tank's `usable`, which
+// keeps it exact.
 import ./design { Dose, Settings, TimerStep }
 
 // Water is counted in drops, of which a millilitre per hour gives a million in a minute. They're so
@@ -38,7 +42,7 @@ pub fn Tank.depth_mm(self, settings: Settings) -> Int {
   settings.depth(:low).units * 10 + above_low
 }
 
-// A flow, read by a straight line between low and full. It's multiplied by `usable`, to stay exact.
+// A flow, read by a straight line between low and full.
 spec fn scaled_flow(rate: Rate, usable: Int, spare: Int) -> Int {
   rate.full * spare + rate.low * (usable - spare)
 }
@@ -50,9 +54,9 @@ spec fn spare_after(start: Tank, outflow: Rate, minutes: Int) -> Int {
   spare - (scaled_flow(outflow, start.usable, spare) * drops_per_ml_minute).ceil_div(start.usable)
 }
 
-spec fn given_after(outlet: Rate, start: Tank, outflow: Rate, minutes: Int) -> Int {
+spec fn scaled_given_after(outlet: Rate, start: Tank, outflow: Rate, minutes: Int) -> Int {
   if minutes <= 0 { return 0 }
-  given_after(outlet, start, outflow, minutes - 1)
+  scaled_given_after(outlet, start, outflow, minutes - 1)
     + scaled_flow(outlet, start.usable, spare_after(start, outflow, minutes - 1))
 }
 
@@ -90,12 +94,14 @@ pub type Stretch {
   claim every minute in 0..=@minutes { spare_after(@start, @outflow, minute) >= 0 }
   claim @end.usable == @start.usable and @end.spare == spare_after(@start, @outflow, @minutes)
   claim every outlet: Rate {
-    given_after(outlet, @start, @outflow, @minutes)
+    scaled_given_after(outlet, @start, @outflow, @minutes)
       == scaled_flow(outlet, @start.usable * @minutes, @total_spare)
   }
   claim 0 <= @total_spare <= @start.usable * @minutes
 
-spec fn Stretch.given(self, outlet: Rate) -> Int { given_after(outlet, @start, @outflow, @minutes) }
+spec fn Stretch.scaled_given(self, outlet: Rate) -> Int {
+  scaled_given_after(outlet, @start, @outflow, @minutes)
+}
 
 // Whether one more step would take the water below low.
 spec fn Stretch.is_spent(self, step: Int) -> Bool { not @start.lasts(@outflow, @minutes + step) }
@@ -107,7 +113,7 @@ fn Stretch.add_minute(edit self) -> Bool {
   claim result == not (old self).is_spent(1)
   claim @start == old @start and @outflow == old @outflow
   claim @minutes == old @minutes + if result { 1 } else { 0 }
-  claim every outlet: Rate { @given(outlet) >= (old self).given(outlet) }
+  claim every outlet: Rate { @scaled_given(outlet) >= (old self).scaled_given(outlet) }
 
   Tank { usable, spare } = @end
   flow = i128(@outflow.low) * usable + i128(@outflow.full - @outflow.low) * spare
@@ -125,7 +131,7 @@ fn Stretch.add_step(edit self, step: TimerStep) -> Bool {
   claim result == not (old self).is_spent(step)
   claim @start == old @start and @outflow == old @outflow
   claim @minutes == old @minutes + if result { step } else { 0 }
-  claim every outlet: Rate { @given(outlet) >= (old self).given(outlet) }
+  claim every outlet: Rate { @scaled_given(outlet) >= (old self).scaled_given(outlet) }
 
   var longer = self
   for _ in 0..step {
@@ -136,9 +142,8 @@ fn Stretch.add_step(edit self, step: TimerStep) -> Bool {
   true
 }
 
-// Returns an outlet's flow in each minute, added up. It's multiplied by `usable`, to stay exact.
-fn Stretch.gives(self, outlet: Rate) -> i128 {
-  claim result == @given(outlet) and result >= 0
+fn Stretch.scaled_ml_minutes(self, outlet: Rate) -> i128 {
+  claim result == @scaled_given(outlet) and result >= 0
 
   i128(outlet.low) * @start.usable * @minutes + i128(outlet.full - outlet.low) * @total_spare
 }
@@ -156,10 +161,10 @@ pub type Run {
   claim @last.start == @before.refilled() or (@pauses == 0 and @last.start == @before)
 
 spec fn Run.scaled_given(self, outlet: Rate) -> Int {
-  @cycle.given(outlet) * @pauses + @last.given(outlet)
+  @cycle.scaled_given(outlet) * @pauses + @last.scaled_given(outlet)
 }
 
-// An outlet's flow in each minute of the turn, added up and rounded down.
+// What the outlet gives in the whole turn, rounded down.
 pub spec fn Run.given(self, outlet: Rate) -> Int {
   claim result >= 0
 
@@ -253,7 +258,7 @@ fn Tank.run_in_cycles(self, cycle: Stretch, outlets: [Rate], needed: i128, step:
   claim every outlet in outlets { result.scaled_given(outlet) >= needed }
   claim result.last.minutes % step == 0 and if result.pauses > 0 { result.last.minutes > 0 }
 
-  pauses = outlets.map(outlet => Size((needed - 1) / cycle.gives(outlet))).max() else 0
+  pauses = outlets.map(outlet => Size((needed - 1) / cycle.scaled_ml_minutes(outlet))).max() else 0
   var run = Run { before: self, pauses, cycle, last: Stretch(cycle.start, cycle.outflow) }
   if not run.finish(outlets, needed, step) { panic("one more cycle is enough for every outlet") }
   run
@@ -270,7 +275,7 @@ fn Run.finish(edit self, outlets: [Rate], needed: i128, step: TimerStep) -> Bool
   }
 
   for outlet in outlets {
-    while @gives(outlet) < needed {
+    while @scaled_ml_minutes(outlet) < needed {
       if not @last.add_step(step) { return false }
     }
   }
@@ -278,13 +283,14 @@ fn Run.finish(edit self, outlets: [Rate], needed: i128, step: TimerStep) -> Bool
   true
 }
 
-fn Run.gives(self, outlet: Rate) -> i128 { @cycle.gives(outlet) * @pauses + @last.gives(outlet) }
+fn Run.scaled_ml_minutes(self, outlet: Rate) -> i128 {
+  @cycle.scaled_ml_minutes(outlet) * @pauses + @last.scaled_ml_minutes(outlet)
+}
 
-// Returns an outlet's flow in each minute, added up and rounded down.
 pub fn Run.ml_minutes(self, outlet: Rate) -> Int {
   claim result == @given(outlet)
 
-  Int(@gives(outlet) / @before.usable)
+  Int(@scaled_ml_minutes(outlet) / @before.usable)
 }
 
 pub fn Run.minutes(self) -> Size { @pauses * @cycle.minutes + @last.minutes }
