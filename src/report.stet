@@ -102,7 +102,7 @@ fn warnings(design: Design, catalog: Catalog, network: Network, schedule: Schedu
   for index, turn in schedule.turns {
     if turn.timing is :tank_too_small {
       found.push("The tank can't last a minute of turn {index + 1}.")
-    } else if turn.timing is :draining(run) and run.needs_clock(step) {
+    } else if turn.timing is :draining(run) and run.needs_clock {
       found.push(
         "The tank can't last one timer step ({step} min) of turn {index + 1}, so time its pauses by a clock."
       )

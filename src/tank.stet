@@ -152,6 +152,8 @@ fn Stretch.scaled_ml_minutes(self, outlet: Rate) -> i128 {
 // refilled, once for each of its `pauses`, and then runs for the `last` stretch.
 pub type Run {
   pub readonly before: Tank,
+  // A full tank can't last a step, so the pauses fall on any minute, and not on the timer's marks.
+  pub readonly needs_clock: Bool,
   pub readonly pauses: Size,
   pub readonly cycle: Stretch,
   pub readonly last: Stretch,
@@ -171,21 +173,15 @@ pub spec fn Run.given(self, outlet: Rate) -> Int {
   @scaled_given(outlet) / @before.usable
 }
 
-// Whether a full tank can't last a step, so that the pauses have to be timed by a clock.
-pub fn Run.needs_clock(self, step: TimerStep) -> Bool {
-  claim result == not @lasts_a_step(step)
-
-  not @before.lasts_from_full(@last.outflow, step)
-}
-
 pub spec fn Run.lasts_a_step(self, step: Int) -> Bool {
   @before.refilled().lasts(@last.outflow, step)
 }
 
 // Whether a timer with these steps can be set to the turn's time, and to each stretch of it if a
-// full tank lasts a step.
+// full tank lasts a step. A clock is called for just if it doesn't.
 pub spec fn Run.suits_timer(self, step: TimerStep) -> Bool {
   (@pauses * @cycle.minutes + @last.minutes) % step == 0
+    and @needs_clock == not @lasts_a_step(step)
     and if @lasts_a_step(step) { @cycle.minutes % step == 0 and @last.minutes % step == 0 }
 }
 
@@ -210,73 +206,83 @@ pub fn Tank.run(self, outflow: Rate, outlets: [Rate], daily: Dose, step: TimerSt
   claim if result is some(run) { run.suits_timer(step) and run.needs_its_pauses(step) }
 
   if not @lasts_from_full(outflow, 1) { return none }
-  needed = i128(daily.units * 10 * 60) * @usable
-  if not @lasts_from_full(outflow, step) { return @run_by_clock(outflow, outlets, needed, step) }
+  needs_clock = not @lasts_from_full(outflow, step)
+  scaled_need = i128(daily.units * 10 * 60) * @usable
   from_full = Stretch(@refilled(), outflow)
-  var run = Run { before: self, pauses: 0, cycle: from_full, last: Stretch(self, outflow) }
-  if run.finish(outlets, needed, step) { return run }
+
+  // Each refill is work for the farmer, so this takes the first of three plans that will do. The
+  // first has no refill, and uses the water that's there. It never does for a turn that needs a
+  // clock, since that runs for at least a step, which is more than even a full tank lasts.
+  var run = Run {
+    before: self,
+    needs_clock,
+    pauses: 0,
+    cycle: from_full,
+    last: Stretch(self, outflow),
+  }
+
+  if run.finish(outlets, scaled_need, step) { return run }
+
+  // The second refills before the turn, which may save a pause in the middle of it.
   run.last = from_full
-  if run.finish(outlets, needed, step) { return run }
-  @run_in_cycles(run.last, outlets, needed, step)
+  if run.finish(outlets, scaled_need, step) { return run }
+
+  // The third pauses each time that the tank runs low, and the second has found when that is.
+  run.finish_with_pauses(outlets, scaled_need, step)
+  run
 }
 
-// Pauses after the most minutes that a full tank lasts, and goes on to the timer's next mark.
-fn Tank.run_by_clock(self, outflow: Rate, outlets: [Rate], needed: i128, step: TimerStep) -> Run {
-  proved require needed > 0
-  claim result.before == self and result.last.outflow == outflow
-  claim every outlet in outlets { result.scaled_given(outlet) >= needed }
-  claim (result.pauses * result.cycle.minutes + result.last.minutes) % step == 0
-  claim result.cycle.is_spent(1) and if result.pauses > 0 { result.last.minutes > 0 }
+// The minutes from one time at which the turn may pause to the next.
+spec fn Run.stride(self, step: TimerStep) -> Int {
+  if @needs_clock { 1 } else { step }
+}
 
-  from_full = Stretch(@refilled(), outflow)
-  var cycle = copy from_full
-  while cycle.add_minute() {}
-  var run = @run_in_cycles(cycle, outlets, needed, 1)
-  while run.minutes() % step != 0 {
-    invariant run.before == self and identical(run.cycle, cycle) and run.last.start == cycle.start
-    invariant every outlet in outlets { run.scaled_given(outlet) >= needed }
-    invariant if run.pauses > 0 and run.last.minutes == 0 {
-      (run.pauses * cycle.minutes) % step != 0
-    }
+// Whether any of these outlets has to stay open, for its water or until the timer's next mark.
+spec fn Run.must_go_on(self, outlets: [Rate], scaled_need: Int, step: TimerStep) -> Bool {
+  any outlet in outlets {
+    (@pauses * @cycle.minutes + @last.minutes) % step != 0 or @scaled_given(outlet) < scaled_need
+  }
+}
 
-    if run.last.add_minute() { continue }
+// Takes a run whose only stretch has spent a full tank, and repeats that stretch as its cycle.
+fn Run.finish_with_pauses(edit self, outlets: [Rate], scaled_need: i128, step: TimerStep) {
+  proved require @last.start == @before.refilled() and scaled_need > 0
+  proved require @last.is_spent(@stride(step)) and @last.minutes % @stride(step) == 0
+  claim @before == old @before and @needs_clock == old @needs_clock and identical(@cycle, old @last)
+  claim not @must_go_on(outlets, scaled_need, step) and @last.minutes % @stride(step) == 0
+  claim if @pauses > 0 { @last.minutes > 0 }
+
+  // Every stretch from a full tank is the same, so the whole ones are counted and not run.
+  cycle = @last
+  from_full = Stretch(cycle.start, cycle.outflow)
+  cycles = outlets.map(outlet => Size((scaled_need - 1) / cycle.scaled_ml_minutes(outlet)))
+  self = Run { ..self, pauses: cycles.max() else 0, cycle, last: from_full }
+
+  // One more cycle gives every outlet enough, but by a clock the timer's next mark can be later.
+  while not @finish(outlets, scaled_need, step) {
+    invariant @before == old @before and @needs_clock == old @needs_clock
+    invariant identical(@cycle, cycle) and identical(@last, from_full)
+    invariant if @pauses > 0 { @must_go_on(outlets, scaled_need, step) }
 
     // The last stretch has become one more whole cycle, so the pause changes no time or water.
-    prove run.last.minutes == cycle.minutes
-    run = Run { ..run, pauses: run.pauses + 1, last: from_full }
+    prove @last.minutes == cycle.minutes
+    self = Run { ..self, pauses: @pauses + 1, last: from_full }
   }
-
-  run
 }
 
-// Every stretch from a full tank is the same, so the whole ones can be counted.
-fn Tank.run_in_cycles(self, cycle: Stretch, outlets: [Rate], needed: i128, step: TimerStep) -> Run {
-  proved require cycle.start == @refilled() and needed > 0
-  claim result.before == self
-    and identical(result.cycle, cycle)
-    and result.last.start == cycle.start
-  claim every outlet in outlets { result.scaled_given(outlet) >= needed }
-  claim result.last.minutes % step == 0 and if result.pauses > 0 { result.last.minutes > 0 }
-
-  pauses = outlets.map(outlet => Size((needed - 1) / cycle.scaled_ml_minutes(outlet))).max() else 0
-  var run = Run { before: self, pauses, cycle, last: Stretch(cycle.start, cycle.outflow) }
-  if not run.finish(outlets, needed, step) { panic("one more cycle is enough for every outlet") }
-  run
-}
-
-// Extends the last stretch until every outlet has had enough. Returns false if the water runs low.
-fn Run.finish(edit self, outlets: [Rate], needed: i128, step: TimerStep) -> Bool {
+// Extends the last stretch until every outlet has had enough and the timer is at a mark. Returns
+// false if the water runs low first.
+fn Run.finish(edit self, outlets: [Rate], scaled_need: i128, step: TimerStep) -> Bool {
   claim @before == old @before and @pauses == old @pauses and identical(@cycle, old @cycle)
-  claim if (old @last.minutes) % step == 0 { @last.minutes % step == 0 }
-  claim if result {
-    every outlet in outlets { @scaled_given(outlet) >= needed }
-  } else {
-    @last.is_spent(step)
-  }
+  claim @needs_clock == old @needs_clock and @last.start == old @last.start
+  claim if (old @last.minutes) % @stride(step) == 0 { @last.minutes % @stride(step) == 0 }
+  claim result == not @must_go_on(outlets, scaled_need, step)
+  claim result or @last.is_spent(@stride(step))
 
+  stride = if @needs_clock { 1 } else { step }
   for outlet in outlets {
-    while @scaled_ml_minutes(outlet) < needed {
-      if not @last.add_step(step) { return false }
+    while @minutes() % step != 0 or @scaled_ml_minutes(outlet) < scaled_need {
+      if not @last.add_step(stride) { return false }
     }
   }
 

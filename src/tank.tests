@@ -104,11 +104,9 @@ test "a turn that only fits until it goes up to a step gets a refill, but none a
 }
 
 test "a tank that can't last a step pauses by the minute, even for a turn that needs less" {
-  expect holding(5).pour(11, step: 5).pauses == 2
-    and not holding(5).pour(11, step: 5).needs_clock(5)
+  expect holding(5).pour(11, step: 5).pauses == 2 and not holding(5).pour(11, step: 5).needs_clock
   short = holding(4).pour(1, step: 5)
-  expect short.needs_clock(5)
-    and short.diary() == Diary { minutes: 5, litres: 5, refills: [(4, 4)] }
+  expect short.needs_clock and short.diary() == Diary { minutes: 5, litres: 5, refills: [(4, 4)] }
   expect holding(4).pour(11, step: 5).diary()
     == Diary { minutes: 15, litres: 15, refills: [(4, 4), (8, 4), (12, 4)] }
 }
