@@ -11,6 +11,18 @@ pub type Litres = Decimal(2)
 pub type Dose = Litres where 0 < it <= 1000
 pub type TimerStep = Int where 1 <= it <= 60
 
+const ml_per_hundredth_litre = 10
+const minutes_per_hour = 60
+
+// Returns the day's water in the unit that a turn is timed by: a flow in millilitres per hour,
+// times the minutes that it runs.
+pub fn ml_minutes_needed(daily: Dose) -> Int {
+  daily.units * ml_per_hundredth_litre * minutes_per_hour
+}
+
+// The claims' own account of that amount. It's kept apart, so that one slip can't change both.
+pub spec fn days_water(daily: Dose) -> Int { daily.units * 10 * 60 }
+
 pub data Settings {
   // From the ground to the bottom of the tank.
   stand: Rise = 1.5,

@@ -1,6 +1,6 @@
 // Suggests which valves to open together, and for how long.
 import ./catalog { Catalog }
-import ./design { Dose, Level, Settings }
+import ./design { Dose, Level, Settings, days_water, ml_minutes_needed }
 import ./estimate { Estimate, Estimates }
 import ./flow { Suction }
 import ./network { Network, Outlet, Valve, ValveId, has_rows_for_all, is_route }
@@ -277,7 +277,7 @@ pub fn Schedule.refills(self) -> Int {
 
 // Whether the turns together give the outlet at this position its day's water.
 pub spec fn is_watered(outlet: Int, turns: [Turn], daily: Dose) -> Bool {
-  turns.sum(turn => turn.timing.given(turn.estimates, outlet)) >= daily.units * 10 * 60
+  turns.sum(turn => turn.timing.given(turn.estimates, outlet)) >= days_water(daily)
 }
 
 // Returns the rows with an outlet that doesn't get its day's water from all the turns together.
@@ -303,7 +303,7 @@ fn waters(turns: [Turn], outlet: Size, daily: Dose) -> Bool {
   var ml_minutes = 0
   for turn in turns { ml_minutes += turn.ml_minutes(outlet) }
 
-  ml_minutes >= daily.units * 10 * 60
+  ml_minutes >= ml_minutes_needed(daily)
 }
 
 // Returns the rows that run in several turns, as one does that has no valve of its own.

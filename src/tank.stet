@@ -3,7 +3,7 @@
 // What an outlet gives is its flow in each minute, added up. The code calls that `ml_minutes`, and
 // the claims call it `given`. An amount that's `scaled` is multiplied by the tank's `usable`, which
 // keeps it exact.
-import ./design { Dose, Settings, TimerStep }
+import ./design { Dose, Settings, TimerStep, days_water, ml_minutes_needed }
 
 // Water is counted in drops, of which a millilitre per hour gives a million in a minute. They're so
 // small that it does no harm to round each minute's loss up.
@@ -200,14 +200,14 @@ pub fn Tank.run(self, outflow: Rate, outlets: [Rate], daily: Dose, step: TimerSt
   claim (result is not none) == @lasts_a_minute(outflow.full)
   claim if result is some(run) { run.before == self and run.last.outflow == outflow }
   claim if result is some(run) {
-    every outlet in outlets { run.given(outlet) >= daily.units * 10 * 60 }
+    every outlet in outlets { run.given(outlet) >= days_water(daily) }
   }
 
   claim if result is some(run) { run.suits_timer(step) and run.needs_its_pauses(step) }
 
   if not @lasts_from_full(outflow, 1) { return none }
   needs_clock = not @lasts_from_full(outflow, step)
-  scaled_need = i128(daily.units * 10 * 60) * @usable
+  scaled_need = i128(ml_minutes_needed(daily)) * @usable
   from_full = Stretch(@refilled(), outflow)
 
   // Each refill is work for the farmer, so this takes the first of three plans that will do. The

@@ -2,7 +2,7 @@
 //
 // In a group that fails, waiting for the weakest outlet could take days and flood the rest. So the
 // time is for the outlets that do reach the share.
-import ./design { Dose, TimerStep }
+import ./design { Dose, TimerStep, days_water, ml_minutes_needed }
 import ./estimate { Estimate, Estimates }
 import ./tank { Rate, Run, Tank }
 
@@ -48,7 +48,7 @@ pub spec fn Timing.draws_on(self, tank: Tank?, estimates: Estimates, step: Int) 
 pub spec fn Timing.is_long_enough(self, estimates: Estimates, daily: Dose) -> Bool {
   if estimates.passes() and self is not :tank_too_small {
     every i, flow in estimates.low.flows {
-      if flow is not none { @given(estimates, i) >= daily.units * 10 * 60 }
+      if flow is not none { @given(estimates, i) >= days_water(daily) }
     }
   }
 }
@@ -104,28 +104,28 @@ fn watering_minutes(estimate: Estimate, daily: Dose, step: TimerStep) -> Size? {
   // In a group that passes, every outlet delivers its day's water.
   claim if estimate.passes {
     result is some(minutes) and every flow in estimate.flows {
-      if flow is some(ml_per_hour) { ml_per_hour * minutes >= daily.units * 10 * 60 }
+      if flow is some(ml_per_hour) { ml_per_hour * minutes >= days_water(daily) }
     }
   }
 
   // In a group that passes, a step less would leave the weakest outlet short.
   claim if estimate.passes and result is some(minutes) {
-    estimate.weakest * (minutes - step) < daily.units * 10 * 60
+    estimate.weakest * (minutes - step) < days_water(daily)
   }
 
   // In any group, a step less would leave an outlet at the share short.
   claim if result is some(minutes) {
     every flow in estimate.flows {
       if flow is some(ml_per_hour) {
-        ml_per_hour * estimate.share * (minutes - step) < daily.units * 10 * 60 * 100
+        ml_per_hour * estimate.share * (minutes - step) < days_water(daily) * 100
       }
     }
   }
 
   if estimate.strongest == 0 { return none }
   slowest = max(estimate.weakest, estimate.least_flow(:enough))
-  minutes = (daily.units * 10 * 60).ceil_div(slowest).round_up(step)
-  prove minutes >= step and slowest * (minutes - step) < daily.units * 10 * 60
+  minutes = ml_minutes_needed(daily).ceil_div(slowest).round_up(step)
+  prove minutes >= step and slowest * (minutes - step) < days_water(daily)
   prove estimate.strongest * estimate.share <= slowest * 100
   minutes
 }
