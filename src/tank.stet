@@ -281,7 +281,7 @@ fn Run.finish(edit self, outlets: [Rate], scaled_need: i128, step: TimerStep) ->
 
   stride = if @needs_clock { 1 } else { step }
   for outlet in outlets {
-    while @minutes() % step != 0 or @scaled_ml_minutes(outlet) < scaled_need {
+    while @scaled_ml_minutes(outlet) < scaled_need or @minutes() % step != 0 {
       if not @last.add_step(stride) { return false }
     }
   }
