@@ -74,8 +74,7 @@ pub fn suggest(network: Network, catalog: Catalog, settings: Settings) -> Schedu
   Schedule { turns: timed(choose_groups(network, catalog, settings), settings) }
 }
 
-// Tries everything at once. If that fails, each valve joins the first group that still passes with
-// it, or else gets a group of its own, which may fail. That gives few turns, if not the fewest.
+// Opens everything at once if that passes, and otherwise shares the valves out.
 fn choose_groups(network: Network, catalog: Catalog, settings: Settings) -> List<Group> {
   claim every group in result { is_judged_fairly(group, network, settings) }
   claim every outlet in network.outlets {
@@ -93,40 +92,8 @@ fn choose_groups(network: Network, catalog: Catalog, settings: Settings) -> List
 
   if everything.estimates.passes() { return [everything] }
 
-  var groups = List<Group>()
-  for done, route in routes {
-    invariant every group in groups { has_whole_routes(group.valves, network.valves) }
-    invariant every earlier in routes[..done] { opens(groups, earlier[0]) }
-    invariant every group in groups { is_judged_fairly(group, network, settings) }
-
-    if groups.any(group => group.valves.has(route[0])) { continue }
-    if not join(edit groups, route, network, catalog, settings) {
-      groups.push(Group(network, catalog, settings, route))
-    }
-  }
-
-  // A valve on the way to one that fails may only be in turns that are too short for its rows.
-  // Giving it a turn changes the depth in the later ones, so the other routes get another look.
-  var turns = timed(groups, settings), tried = Set<ValveId>(), has_changed = true
-  while has_changed {
-    invariant every group in groups { has_whole_routes(group.valves, network.valves) }
-    invariant every other in routes { opens(groups, other[0]) }
-    invariant every group in groups { is_judged_fairly(group, network, settings) }
-
-    has_changed = false
-    for route in routes {
-      invariant every group in groups { has_whole_routes(group.valves, network.valves) }
-
-      if tried.has(route[0]) or has_passing_turn(turns, route[0]) { continue }
-      if not leaves_short(turns, route, network, settings.daily_litres) { continue }
-      tried.add(route[0])
-      alone = Group(network, catalog, settings, route)
-      prove has_whole_routes(alone.valves, network.valves)
-      if not alone.estimates.passes() { continue }
-      if not join(edit groups, route, network, catalog, settings) { groups.push(alone) }
-      (turns, has_changed) = (timed(groups, settings), true)
-    }
-  }
+  var groups = group_valves(routes, network, catalog, settings)
+  add_extra_turns(edit groups, routes, network, catalog, settings)
 
   // Each outlet's own valve is in a group, and with it the rest of its route.
   prove every outlet in network.outlets {
@@ -134,6 +101,82 @@ fn choose_groups(network: Network, catalog: Catalog, settings: Settings) -> List
   }
 
   groups
+}
+
+// Whether each group opens whole routes, and was judged fairly.
+spec fn are_sound(groups: [Group], network: Network, settings: Settings) -> Bool {
+  every group in groups {
+    has_whole_routes(group.valves, network.valves) and is_judged_fairly(group, network, settings)
+  }
+}
+
+// Each valve joins the first group that still passes with it, or else gets a group of its own,
+// which may fail. That gives few turns, if not the fewest.
+fn group_valves(
+  routes: [List<ValveId>],
+  network: Network,
+  catalog: Catalog,
+  settings: Settings,
+) -> List<Group> {
+  proved require every route in routes {
+    route.size > 0 and has_whole_routes(route, network.valves)
+  }
+
+  claim are_sound(result, network, settings)
+  claim every route in routes { opens(result, route[0]) }
+
+  var groups = List<Group>()
+  for done, route in routes {
+    invariant are_sound(groups, network, settings)
+    invariant every earlier in routes[..done] { opens(groups, earlier[0]) }
+
+    if groups.any(group => group.valves.has(route[0])) { continue }
+    if not join(edit groups, route, network, catalog, settings) {
+      groups.push(Group(network, catalog, settings, route))
+    }
+  }
+
+  groups
+}
+
+// A valve on the way to one that fails may only be in turns that are too short for its rows. This
+// gives it a turn that passes too, if it passes by itself.
+fn add_extra_turns(
+  edit groups: List<Group>,
+  routes: [List<ValveId>],
+  network: Network,
+  catalog: Catalog,
+  settings: Settings,
+) {
+  proved require every route in routes {
+    route.size > 0 and has_whole_routes(route, network.valves)
+  }
+
+  proved require are_sound(groups, network, settings)
+  claim are_sound(groups, network, settings)
+  claim every id: ValveId {
+    if opens(old groups, id) { opens(groups, id) }
+  }
+
+  var turns = timed(groups, settings), untried = copy routes
+  while untried.find_where(route => needs_extra_turn(route, turns, network, settings.daily_litres))
+      is some(at) {
+    invariant every other in untried { has_whole_routes(other, network.valves) }
+    invariant are_sound(groups, network, settings)
+    invariant every id: ValveId {
+      if opens(old groups, id) { opens(groups, id) }
+    }
+
+    // An extra turn changes the depth in later ones, so the routes that were passed over go to the
+    // back, for another look.
+    untried.rotate_left(at)
+    route = untried.remove(0)
+    alone = Group(network, catalog, settings, route)
+    prove has_whole_routes(alone.valves, network.valves)
+    if not alone.estimates.passes() { continue }
+    if not join(edit groups, route, network, catalog, settings) { groups.push(alone) }
+    turns = timed(groups, settings)
+  }
 }
 
 // Puts the groups in order. The day starts full, and each turn starts where the last left off.
@@ -167,8 +210,9 @@ fn timed(groups: [Group], settings: Settings) -> List<Turn> {
   turns
 }
 
-fn has_passing_turn(turns: [Turn], valve: ValveId) -> Bool {
-  turns.any(turn => turn.estimates.passes() and turn.valves.has(valve))
+fn needs_extra_turn(route: [ValveId], turns: [Turn], network: Network, daily: Dose) -> Bool {
+  has_passing_turn = turns.any(turn => turn.estimates.passes() and turn.valves.has(route[0]))
+  not has_passing_turn and leaves_short(turns, route, network, daily)
 }
 
 // Whether an outlet that the route feeds gets less than its day's water from these turns.
