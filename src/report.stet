@@ -1,17 +1,13 @@
 // The page for the farmer: a kit list, watering times, warnings, and where everything goes.
 import unicode
-import ./catalog { Catalog, Tube }
-import ./design { Design, Level, Settings }
-import ./estimate { Caveat }
-import ./grid { Point }
-import ./ground { Ground }
+import ./catalog { Catalog }
+import ./design { Design, Settings }
 import ./kit
 import ./network { Network }
 import ./schedule { Schedule }
 import ./units
+import ./warnings { warnings }
 import ./wording
-
-const minutes_in_a_day = 24 * 60
 
 pub fn report(design: Design, catalog: Catalog, network: Network, schedule: Schedule) -> Text {
   sections = [
@@ -26,112 +22,6 @@ pub fn report(design: Design, catalog: Catalog, network: Network, schedule: Sche
   ]
   filled = sections.filter(((_, body)) => not body.is_empty())
   filled.map(((title, body)) => "{title}\n{body}").join("\n")
-}
-
-fn warnings(design: Design, catalog: Catalog, network: Network, schedule: Schedule) -> List<Text> {
-  // What holds of any turn's tables, at either level, is said, whatever else is.
-  claim every turn in schedule.turns {
-    every level: Level {
-      if turn.estimates.at(level).doubts.caveat is some(caveat) { result.has(caveat.message) }
-    }
-  }
-
-  claim every id, tube in catalog.tubes {
-    if any turn in schedule.turns {
-      any level: Level { turn.estimates.at(level).doubts.below_table.has(id) }
-    } {
-      result.has(table_start(tube))
-    }
-  }
-
-  var found = List<Text>()
-  if catalog.is_sample {
-    found.push("These figures come from the sample tables, and not a supplier's.")
-  }
-
-  if design.tank is none { found.push("There's no tank yet.") }
-  if network.outlets.is_empty() { found.push("There are no outlets yet.") }
-  if design.survey.size < 2 {
-    found.push("With fewer than two heights, the ground is taken to be level.")
-  }
-
-  if Ground(design.survey).is_from_line() {
-    found.push(
-      "The heights are nearly in a line, so the ground is taken to be level across it. Enter one to the side."
-    )
-  }
-
-  (outlets, plot) = (network.outlets, design.plot)
-  (repeated, has_outside) = (schedule.repeated_rows(network), plot.is_simple())
-  if plot.crosses_itself() { found.push("The plot's outline crosses itself.") }
-  for (problem, rows, advice) in [
-    ("Too little water", schedule.short_rows(network, design.settings.daily_litres), ""),
-    ("Not joined to the tank", network.rows_where(i => outlets[i].valve is none), ""),
-    (
-      "On or beyond ground as high as the water",
-      network.rows_where(
-        i => outlets[i].valve is not none and network.is_too_high(outlets[i], :low)
-      ),
-      "",
-    ),
-    (
-      "Watered in several turns, for want of a valve",
-      repeated.filter(row => not network.is_split_by_valve(row)),
-      "",
-    ),
-    (
-      "Watered in several turns, before the row's own valve",
-      repeated.filter(row => network.is_split_by_valve(row)),
-      " Use pipe as far as the valve.",
-    ),
-    (
-      "Outside the plot",
-      network.rows_where(i => has_outside and not plot.contains(outlets[i].place)),
-      "",
-    ),
-  ] {
-    if not rows.is_empty() { found.push("{problem}: {wording.rows(rows)}.{advice}") }
-  }
-
-  if not design.settings.has_fall()
-      and total_millilitres(schedule) > design.settings.tank_litres * 1000 {
-    found.push("A day's watering takes more than the tank holds, so it needs refilling.")
-  }
-
-  step = design.settings.timer_step
-  for index, turn in schedule.turns {
-    if turn.timing is :tank_too_small {
-      found.push("The tank can't last a minute of turn {index + 1}.")
-    } else if turn.timing is :draining(run) and run.needs_clock {
-      found.push(
-        "The tank can't last one timer step ({step} min) of turn {index + 1}, so time its pauses by a clock."
-      )
-    }
-  }
-
-  if total_minutes(schedule) > minutes_in_a_day { found.push("The turns take more than a day.") }
-  if schedule.worst_suction() is some(worst) {
-    (rows, place) =
-      (wording.rows(schedule.siphoned_rows(network)), position(worst.place.nearest_point()))
-    found.push("Fed through a siphon, which air would break: {rows}. The worst place is {place}.")
-  }
-
-  for caveat in Caveat.all {
-    if schedule.turns.any(turn => turn.estimates.has_caveat(caveat)) { found.push(caveat.message) }
-  }
-
-  for id, tube in catalog.tubes {
-    if schedule.turns.any(turn => turn.estimates.is_below_table(id)) {
-      found.push(table_start(tube))
-    }
-  }
-
-  found
-}
-
-fn table_start(tube: Tube) -> Text {
-  outlets = tube.outlets else panic("only a drip line has heads below its table")
-  "The outlet table for {tube.name} starts at {outlets.flow.first_x()} m of head."
 }
 
 fn kit_list(design: Design, catalog: Catalog) -> Text {
@@ -207,8 +97,8 @@ fn turn_table(settings: Settings, network: Network, schedule: Schedule) -> Text 
     lines.push(cells)
   }
 
-  water = units.litres(total_millilitres(schedule))
-  lines.push(["Day", wording.time(total_minutes(schedule)), water])
+  water = units.litres(schedule.millilitres())
+  lines.push(["Day", wording.time(schedule.minutes()), water])
   unicode.format_table(lines, [:right, :right, :right])
 }
 
@@ -241,13 +131,9 @@ fn timer_line(settings: Settings) -> Text {
   "Times are set for a timer with steps of {settings.timer_step} min.\n"
 }
 
-fn total_millilitres(schedule: Schedule) -> Int { schedule.turns.sum(turn => turn.millilitres()) }
-
-fn total_minutes(schedule: Schedule) -> Int { schedule.turns.sum(turn => turn.minutes() else 0) }
-
 fn valve_list(network: Network) -> Text {
   lines = network.valves.filter_map(valve => {
-    cells: List<Text> = [valve.name, position(try valve.at)]
+    cells: List<Text> = [valve.name, wording.position(try valve.at)]
     cells
   })
 
@@ -265,8 +151,8 @@ fn row_list(design: Design, catalog: Catalog, network: Network, schedule: Schedu
       "{index + 1}",
       "{row.metres} m",
       "{row.end - row.first}",
-      position(row.start.from),
-      position(row.last.to()),
+      wording.position(row.start.from),
+      wording.position(row.last.to()),
       catalog.tubes[row.tube].name,
       if row.first == row.end {
         "no outlets"
@@ -280,5 +166,3 @@ fn row_list(design: Design, catalog: Catalog, network: Network, schedule: Schedu
 
   unicode.format_table(lines, [:right, :right, :right])
 }
-
-fn position(point: Point) -> Text { "({point.x}, {point.y})" }

@@ -1,7 +1,7 @@
-import ./design { TimerStep }
+import ./design { Level, TimerStep }
 import ./estimate { Estimate, Estimates }
-import ./grid { Direction }
-import ./ground { Height }
+import ./grid { Direction, Point }
+import ./ground { Ground, Height }
 import ./paper
 import ./paper_tank { Barrel, Dripper }
 import ./plot { Plot }

@@ -315,6 +315,10 @@ pub fn Turn.millilitres(self) -> Int { @timing.millilitres(@estimates) }
 
 fn Turn.ml_minutes(self, outlet: Size) -> Int { @timing.ml_minutes(@estimates, outlet) }
 
+pub fn Schedule.minutes(self) -> Int { @turns.sum(turn => turn.minutes() else 0) }
+
+pub fn Schedule.millilitres(self) -> Int { @turns.sum(turn => turn.millilitres()) }
+
 pub fn Schedule.refills(self) -> Int {
   @turns.sum(turn => if turn.timing is :draining(run) { run.refills() } else { 0 })
 }

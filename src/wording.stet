@@ -1,5 +1,6 @@
 // Phrases that the screen and the printed report share.
 import ./estimate { Estimates }
+import ./grid { Point }
 import ./network { Network, ValveId, tap }
 
 pub fn verdict(estimates: Estimates) -> Text {
@@ -20,6 +21,8 @@ pub fn time(minutes: Int?) -> Text {
 pub fn repeats(count: Size) -> Text {
   if count == 1 { "once" } else { "{count} times" }
 }
+
+pub fn position(point: Point) -> Text { "({point.x}, {point.y})" }
 
 // Takes the rows' positions in rising order.
 pub fn rows(indexes: [Size]) -> Text {
