@@ -4,7 +4,7 @@ import ./catalog { Catalog }
 import ./design { Design, Settings }
 import ./kit
 import ./network { Network }
-import ./schedule { Schedule }
+import ./schedule { Schedule, Turn }
 import ./units
 import ./warnings { warnings }
 import ./wording
@@ -77,29 +77,46 @@ fn watering_times(design: Design, network: Network, schedule: Schedule) -> Text 
     + "A turn passes if its weakest outlet gives {settings.share}% of its strongest.\n"
 }
 
-fn turn_table(settings: Settings, network: Network, schedule: Schedule) -> Text {
-  depth_column = 3
-  var lines: List<List<Text>> = [["Turn", "Time", "Water", "Each outlet", "Evenness", "Open"]]
-  if settings.has_fall() { lines[0].insert(depth_column, "Depth") }
-  for index, turn in schedule.turns {
-    var cells: List<Text> = [
-      "{index + 1}",
-      wording.time(turn.minutes()),
-      units.litres(turn.millilitres()),
-      units.flow_range(turn.estimates.low.weakest, turn.estimates.low.strongest),
-      wording.verdict(turn.estimates),
-      wording.valves(network, turn.valves),
-    ]
-    if turn.tank is some(tank) {
-      cells.insert(depth_column, units.metres(tank.depth_mm(settings)))
-    }
+table Column  | heading: Str {
+  turn        | "Turn"
+  time        | "Time"
+  water       | "Water"
+  depth       | "Depth"
+  each_outlet | "Each outlet"
+  evenness    | "Evenness"
+  open        | "Open"
+}
 
-    lines.push(cells)
+fn turn_table(settings: Settings, network: Network, schedule: Schedule) -> Text {
+  columns = Column.all.filter(column => column != :depth or settings.has_fall())
+  var lines: List<List<Text>> = [columns.map(column => copy column.heading)]
+  for index, turn in schedule.turns {
+    lines.push(columns.map(column => turn_cell(column, index, turn, settings, network)))
   }
 
-  water = units.litres(schedule.millilitres())
-  lines.push(["Day", wording.time(schedule.minutes()), water])
+  lines.push(["Day", wording.time(schedule.minutes()), units.litres(schedule.millilitres())])
   unicode.format_table(lines, [:right, :right, :right])
+}
+
+fn turn_cell(
+  column: Column,
+  index: Size,
+  turn: Turn,
+  settings: Settings,
+  network: Network,
+) -> Text {
+  match column {
+    :turn => "{index + 1}"
+    :time => wording.time(turn.minutes())
+    :water => units.litres(turn.millilitres())
+    :depth => {
+      tank = turn.tank else panic("with a fall, every turn has a tank")
+      units.metres(tank.depth_mm(settings))
+    }
+    :each_outlet => units.flow_range(turn.estimates.low.weakest, turn.estimates.low.strongest)
+    :evenness => wording.verdict(turn.estimates)
+    :open => wording.valves(network, turn.valves)
+  }
 }
 
 fn refill_list(settings: Settings, schedule: Schedule) -> Text {
