@@ -7,13 +7,14 @@ import ./network { Network, Outlet, ValveId }
 // Millilitres per hour. The limit is a thousand times the most that a table can list.
 pub type Flow = Int where 0 <= it <= 1_000_000_000_000
 
-// How an outlet is shown, from worst to best. `off` is behind a closed valve.
+// How an outlet is shown, from worst to best. `off` is behind a closed valve. The legend calls
+// an ample outlet "full" and a weak one "low", but in the code those words are the tank's levels.
 pub table Shade | is_short: Bool {
   dry           | true
-  very_low      | true
-  low           | true
+  very_weak     | true
+  weak          | true
   enough        | false
-  full          | false
+  ample         | false
   off           | false
 }
 
@@ -201,13 +202,13 @@ fn range(flows: [Flow?]) -> (Flow, Flow) {
   (running.min() else 0, running.max() else 0)
 }
 
-// `full` is the upper half of what's enough, and `low` is down to three quarters of enough.
+// `ample` is the upper half of what's enough, and `weak` is down to three quarters of enough.
 fn least_flow(shade: Shade, strongest: Flow, share: Percent) -> Int {
   match shade {
-    :full => (strongest * (100 + share)).ceil_div(200)
+    :ample => (strongest * (100 + share)).ceil_div(200)
     :enough => (strongest * share).ceil_div(100)
-    :low => (strongest * share * 3).ceil_div(400)
-    :very_low => 1
+    :weak => (strongest * share * 3).ceil_div(400)
+    :very_weak => 1
     :dry | :off => 0
   }
 }
@@ -215,9 +216,9 @@ fn least_flow(shade: Shade, strongest: Flow, share: Percent) -> Int {
 fn shade(flow: Flow?, strongest: Flow, share: Percent) -> Shade {
   running = flow else return :off
   if running == 0 { return :dry }
-  if running >= least_flow(:full, strongest, share) { return :full }
+  if running >= least_flow(:ample, strongest, share) { return :ample }
   if running >= least_flow(:enough, strongest, share) { return :enough }
-  if running >= least_flow(:low, strongest, share) { :low } else { :very_low }
+  if running >= least_flow(:weak, strongest, share) { :weak } else { :very_weak }
 }
 
 pub fn Estimate.least_flow(self, shade: Shade) -> Int { least_flow(shade, @strongest, @share) }

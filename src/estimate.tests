@@ -31,7 +31,7 @@ test "a group with no water doesn't pass, though its outlets are all alike" {
 
 test "the shades divide the flows at 60, 80 and 90 percent" {
   shades = [0, 1, 599, 600, 799, 800, 899, 900].map(flow => shade(flow, 1000, 80))
-  expect shades == [:dry, :very_low, :very_low, :low, :low, :enough, :enough, :full]
+  expect shades == [:dry, :very_weak, :very_weak, :weak, :weak, :enough, :enough, :ample]
 }
 
 test "a row that climbs above the water is dry from there, even with its tap closed" {

@@ -133,10 +133,10 @@ fn meaning(shade: Shade, least: Int) -> Text {
   from = if least > 0 { "≥ {units.flow(least)}" } else { "" }
   match shade {
     :off => "valve closed"
-    :full => "full   {from}"
+    :ample => "full   {from}"
     :enough => "enough {from}"
-    :low => "low    {from}"
-    :very_low => "very low"
+    :weak => "low    {from}"
+    :very_weak => "very low"
     :dry => "dry"
   }
 }

@@ -42,12 +42,12 @@ data Tile {
 
 // The glyphs differ too, for a screen with no color or in bright sun.
 pub table look(shade: Shade) -> (Char, Color) {
-  :dry      => ('×', :numbered(196))
-  :very_low => ('○', :numbered(208))
-  :low      => ('◐', :numbered(220))
-  :enough   => ('◉', :numbered(112))
-  :full     => ('●', :numbered(42))
-  :off      => ('∘', faint)
+  :dry       => ('×', :numbered(196))
+  :very_weak => ('○', :numbered(208))
+  :weak      => ('◐', :numbered(220))
+  :enough    => ('◉', :numbered(112))
+  :ample     => ('●', :numbered(42))
+  :off       => ('∘', faint)
 }
 
 pub type Picture {
