@@ -2,7 +2,7 @@
 import ./camera { Camera }
 import ./catalog { Catalog, Role, TubeId }
 import ./design { Design, Level, Percent }
-import ./estimate { Estimate, Estimates, is_above_water }
+import ./estimate { Assessment, Estimate, is_above_water }
 import ./form { Form, Topic }
 import ./grid { Direction, Link, Point }
 import ./network { Network, ValveId, tap }
@@ -21,7 +21,7 @@ pub type App {
   pub save_problem: Text? = none,
   // These two follow from the design and the closed valves.
   pub readonly network: Frozen<Network>,
-  pub readonly estimates: Estimates,
+  pub readonly assessment: Assessment,
   pub readonly closed: Set<Point> = Set(),
   // The level that the map shows.
   pub readonly level: Level = :low,
@@ -48,14 +48,14 @@ pub type App {
 }
   // What's shown and printed is never out of date.
   claim identical(@network.value, Network(@design, @catalog))
-  claim identical(@estimates, estimates_for(@network, @catalog, @closed, @design.settings.share))
+  claim identical(@assessment, assessment_for(@network, @catalog, @closed, @design.settings.share))
   claim if @suggestion is some(plan) {
     identical(plan.value, schedule.suggest(@network, @catalog, @design.settings))
   }
   // An outlet above the water is always rated dry.
   claim every i, outlet in @network.outlets {
     every level: Level {
-      if is_above_water(outlet, @network, level) { @estimates.at(level).shades.get(i) == :dry }
+      if is_above_water(outlet, @network, level) { @assessment.at(level).shades.get(i) == :dry }
     }
   }
   // A save is due when the revision has moved on, so no change to the design may leave it behind.
@@ -66,27 +66,27 @@ pub type App {
 pub fn App.new(take design: Design, take catalog: Catalog) -> App {
   cursor = design.tank else design.plot.corners.first() else Point { x: 0, y: 0 }
   network = Network(design, catalog)
-  estimates = estimates_for(network, catalog, Set(), design.settings.share)
+  assessment = assessment_for(network, catalog, Set(), design.settings.share)
   App {
     catalog: Frozen.of(catalog),
     design: Frozen.of(design),
     network: Frozen.of(network),
-    estimates,
+    assessment,
     cursor,
     camera: Camera.starting_at(cursor),
   }
 }
 
-fn estimates_for(
+fn assessment_for(
   network: Network,
   catalog: Catalog,
   closed: Set<Point>,
   share: Percent,
-) -> Estimates {
-  Estimates(network, catalog, open_valves(network, closed), share)
+) -> Assessment {
+  Assessment(network, catalog, open_valves(network, closed), share)
 }
 
-pub fn App.shown_estimate(self) -> read Estimate { @estimates.at(@level) }
+pub fn App.shown_estimate(self) -> read Estimate { @assessment.at(@level) }
 
 fn open_valves(network: Network, closed: Set<Point>) -> List<Bool> {
   network.valves.map(valve => not (valve.at is some(at) and closed.has(at)))
@@ -287,11 +287,11 @@ fn App.show(edit self, take design: Frozen<Design>) {
   @network = Frozen.of(Network(@design, @catalog))
   @closed.retain(point => @design.pipework.has_valve(point))
   @turn = none
-  @estimates = estimates_for(@network, @catalog, @closed, @design.settings.share)
+  @assessment = assessment_for(@network, @catalog, @closed, @design.settings.share)
 }
 
 fn App.close_only(edit self, take closed: Set<Point>) {
   @closed = closed
   @turn = none
-  @estimates = estimates_for(@network, @catalog, @closed, @design.settings.share)
+  @assessment = assessment_for(@network, @catalog, @closed, @design.settings.share)
 }

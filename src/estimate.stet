@@ -31,8 +31,8 @@ pub data Doubts {
   siphons: List<Siphon> = [],
 }
 
-// The lists have an entry for each of the network's outlets. A flow is none if the outlet isn't in
-// the group.
+// One group of valves, with the tank at one level. The lists have an entry for each of the
+// network's outlets. A flow is none if the outlet isn't in the group.
 pub type Estimate {
   pub readonly flows: List<Flow?>,
   pub readonly shades: List<Shade>,
@@ -230,17 +230,17 @@ pub fn Estimate.percent(self) -> Int {
 
 pub fn Estimate.total_flow(self) -> Int { @flows.sum(flow => Int(flow else 0)) }
 
-// One group of valves, with the tank full and with it low.
-pub type Estimates { pub readonly full: Frozen<Estimate>, pub readonly low: Frozen<Estimate> }
+// A group's two estimates, with the tank full and with it low. Its verdict takes both.
+pub type Assessment { pub readonly full: Frozen<Estimate>, pub readonly low: Frozen<Estimate> }
   claim @full.flows.size == @low.flows.size
     and every i, flow in @low.flows { (flow is none) == (@full.flows[i] is none) }
 
-pub fn Estimates.new(
+pub fn Assessment.new(
   network: Network,
   catalog: Catalog,
   is_open: [Bool],
   share: Percent,
-) -> Estimates {
+) -> Assessment {
   // No group passes with an outlet that's above the water at either level.
   claim every outlet in network.outlets {
     if result.passes() and is_fed(outlet, network, is_open) {
@@ -249,36 +249,36 @@ pub fn Estimates.new(
   }
 
   full = Frozen.of(Estimate(network, catalog, is_open, share, :full))
-  if network.low_level_mm == network.full_level_mm { return Estimates { full, low: full } }
-  Estimates { full, low: Frozen.of(Estimate(network, catalog, is_open, share, :low)) }
+  if network.low_level_mm == network.full_level_mm { return Assessment { full, low: full } }
+  Assessment { full, low: Frozen.of(Estimate(network, catalog, is_open, share, :low)) }
 }
 
-pub fn Estimates.at(self, level: Level) -> read Estimate {
+pub fn Assessment.at(self, level: Level) -> read Estimate {
   match level {
     :full => @full.value
     :low => @low.value
   }
 }
 
-pub fn Estimates.passes(self) -> Bool {
+pub fn Assessment.passes(self) -> Bool {
   claim result == (is_even(@full.flows, @full.share) and is_even(@low.flows, @low.share))
 
   @full.passes and @low.passes
 }
 
-pub fn Estimates.percent(self) -> Int { min(@full.percent(), @low.percent()) }
+pub fn Assessment.percent(self) -> Int { min(@full.percent(), @low.percent()) }
 
-pub fn Estimates.has_caveat(self, caveat: Caveat) -> Bool {
+pub fn Assessment.has_caveat(self, caveat: Caveat) -> Bool {
   @full.doubts.caveat == caveat or @low.doubts.caveat == caveat
 }
 
-pub fn Estimates.is_below_table(self, tube: TubeId) -> Bool {
+pub fn Assessment.is_below_table(self, tube: TubeId) -> Bool {
   @full.doubts.below_table.has(tube) or @low.doubts.below_table.has(tube)
 }
 
 // An outlet that's fed through a siphon at both levels is listed twice.
-pub fn Estimates.siphons(self) -> List<Siphon> { @full.doubts.siphons + @low.doubts.siphons }
+pub fn Assessment.siphons(self) -> List<Siphon> { @full.doubts.siphons + @low.doubts.siphons }
 
-pub fn Estimates.has_siphon(self) -> Bool {
+pub fn Assessment.has_siphon(self) -> Bool {
   not (@full.doubts.siphons.is_empty() and @low.doubts.siphons.is_empty())
 }

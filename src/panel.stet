@@ -2,7 +2,7 @@
 import extra/term_ui as ui
 import extra/tui { Color, Run, Style }
 import ./app { App }
-import ./estimate { Caveat, Estimates, Shade }
+import ./estimate { Assessment, Caveat, Shade }
 import ./picture
 import ./units
 import ./wording
@@ -13,13 +13,13 @@ const warning = Style { color: :yellow }
 
 // What the rest of the panel needs, with its gaps: the verdict, the legend, a caveat and one turn.
 // A siphon as well takes one more. On 80 by 24 that still leaves one for the short rows.
-fn reserved_rows(estimates: Estimates) -> Int {
-  count = caveats(estimates).size
-  4 + 7 + (1 + 3 * max(count, 1)) + 3 + if estimates.has_siphon() and count > 0 { 1 } else { 0 }
+fn reserved_rows(assessment: Assessment) -> Int {
+  count = caveats(assessment).size
+  4 + 7 + (1 + 3 * max(count, 1)) + 3 + if assessment.has_siphon() and count > 0 { 1 } else { 0 }
 }
 
-fn caveats(estimates: Estimates) -> List<Caveat> {
-  Caveat.all.filter(caveat => estimates.has_caveat(caveat))
+fn caveats(assessment: Assessment) -> List<Caveat> {
+  Caveat.all.filter(caveat => assessment.has_caveat(caveat))
 }
 
 pub fn show(app: App) {
@@ -28,13 +28,13 @@ pub fn show(app: App) {
     ui.column(() => {
       verdict(app)
       ui.column(
-        height: :at_most(max(height - reserved_rows(app.estimates), 1)),
+        height: :at_most(max(height - reserved_rows(app.assessment), 1)),
         () => short_rows(app),
       )
     })
 
     ui.column(() => legend(app))
-    warnings(app.estimates)
+    warnings(app.assessment)
     ui.with_size((_, rows) => turns(app, rows))
   }))
 }
@@ -69,8 +69,8 @@ fn verdict(app: App) {
     ui.label("No outlet is running", style: warning)
   } else {
     ui.label(
-      "{wording.verdict(app.estimates)}, needs {share}%",
-      style: if app.estimates.passes() { good } else { bad },
+      "{wording.verdict(app.assessment)}, needs {share}%",
+      style: if app.assessment.passes() { good } else { bad },
     )
     ui.label("{units.flow_range(estimate.weakest, estimate.strongest)} each")
     ui.label("{units.litres(estimate.total_flow())}/h in all")
@@ -83,11 +83,11 @@ fn short_rows(app: App) {
 }
 
 // The siphon comes first, since a short panel is cut from the bottom.
-fn warnings(estimates: Estimates) {
-  if not estimates.has_siphon() and caveats(estimates).is_empty() { return }
+fn warnings(assessment: Assessment) {
+  if not assessment.has_siphon() and caveats(assessment).is_empty() { return }
   ui.column(() => {
-    if estimates.has_siphon() { ui.label("Fed through a siphon.", style: warning) }
-    for caveat in caveats(estimates) { ui.text(caveat.message, style: warning) }
+    if assessment.has_siphon() { ui.label("Fed through a siphon.", style: warning) }
+    for caveat in caveats(assessment) { ui.text(caveat.message, style: warning) }
   })
 }
 
@@ -108,7 +108,7 @@ fn turns(app: App, rows: Size) {
   for index in first..min(first + listed, suggestion.turns.size) {
     turn = suggestion.turns[index]
     line = "{index + 1}. {wording.time(turn.minutes())}: {wording.valves(app.network, turn.valves)}"
-    (mark, color) = if turn.estimates.passes() { ('✓', Color.usual) } else { ('✗', Color.red) }
+    (mark, color) = if turn.assessment.passes() { ('✓', Color.usual) } else { ('✗', Color.red) }
     ui.label("{mark} {line}", style: Style { color, reverse: app.turn == index })
   }
 }

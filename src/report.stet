@@ -113,8 +113,8 @@ fn turn_cell(
       tank = turn.tank else panic("with a fall, every turn has a tank")
       units.metres(tank.depth_mm(settings))
     }
-    :each_outlet => units.flow_range(turn.estimates.low.weakest, turn.estimates.low.strongest)
-    :evenness => wording.verdict(turn.estimates)
+    :each_outlet => units.flow_range(turn.assessment.low.weakest, turn.assessment.low.strongest)
+    :evenness => wording.verdict(turn.assessment)
     :open => wording.valves(network, turn.valves)
   }
 }

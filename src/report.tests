@@ -1,5 +1,5 @@
 import ./design { Level, TimerStep }
-import ./estimate { Estimate, Estimates }
+import ./estimate { Assessment, Estimate }
 import ./grid { Direction, Point }
 import ./ground { Ground, Height }
 import ./paper
@@ -641,8 +641,8 @@ test "flows that only settle when the tank is low give a warning, and no water" 
   design.survey[at(0, 1)] = 1.8
   design.survey[at(0, -1)] = 0
   lay(edit design.pipework, at(0, 0), :north, 1, 1)
-  estimates = Estimates(Network(design, catalog), catalog, [true], design.settings.share)
-  expect estimates.full.doubts.caveat == :unsolved and estimates.low.strongest > 0
+  assessment = Assessment(Network(design, catalog), catalog, [true], design.settings.share)
+  expect assessment.full.doubts.caveat == :unsolved and assessment.low.strongest > 0
   page = printed(design, catalog)
   expect page.contains("can't be worked out") and column(page, "Time") == ["no water"]
 }

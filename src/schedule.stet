@@ -1,17 +1,17 @@
 // Suggests which valves to open together, and for how long.
 import ./catalog { Catalog }
 import ./design { Dose, Level, Settings, days_water, ml_minutes_needed }
-import ./estimate { Estimate, Estimates }
+import ./estimate { Assessment, Estimate }
 import ./flow { Suction }
 import ./network { Network, Outlet, Valve, ValveId, has_rows_for_all, is_route }
 import ./tank { Tank, at_dawn }
 import ./timing { Timing }
 
 // `valves` has every valve to open, in order, including the tap and those on the way.
-data Group { valves: List<ValveId>, estimates: Estimates }
+data Group { valves: List<ValveId>, assessment: Assessment }
 
 // A group in its place in the day. `tank` is as the turn leaves it, or none if it's kept topped up.
-pub data Turn { valves: List<ValveId>, estimates: Estimates, timing: Timing, tank: Tank? }
+pub data Turn { valves: List<ValveId>, assessment: Assessment, timing: Timing, tank: Tank? }
 
 pub data Schedule { turns: List<Turn> }
 
@@ -20,12 +20,12 @@ spec fn is_fed_by(valves: [ValveId], outlet: Outlet, network: Network) -> Bool {
   outlet.valve is some(valve) and every id in network.route(valve) { valves.has(id) }
 }
 
-spec fn Turn.group(self) -> Group { Group { valves: @valves, estimates: @estimates } }
+spec fn Turn.group(self) -> Group { Group { valves: @valves, assessment: @assessment } }
 
 // Whether the group was judged by the chosen share, on just the outlets that its valves feed.
 spec fn is_judged_fairly(group: Group, network: Network, settings: Settings) -> Bool {
-  is_fair(group.estimates.full, group.valves, network, settings)
-    and is_fair(group.estimates.low, group.valves, network, settings)
+  is_fair(group.assessment.full, group.valves, network, settings)
+    and is_fair(group.assessment.low, group.valves, network, settings)
 }
 
 spec fn is_fair(
@@ -43,7 +43,7 @@ spec fn is_fair(
 
 // Whether the turn draws on the tank as it finds it, and leaves it as its last minute does.
 spec fn follows(turn: Turn, found: Tank?, step: Int) -> Bool {
-  turn.timing.draws_on(found, turn.estimates, step)
+  turn.timing.draws_on(found, turn.assessment, step)
     and if turn.timing is :draining(run) { turn.tank == run.last.end } else { turn.tank == found }
 }
 
@@ -58,7 +58,7 @@ spec fn is_one_day(turns: [Turn], dawn: Tank?, step: Int) -> Bool {
 pub fn suggest(network: Network, catalog: Catalog, settings: Settings) -> Schedule {
   claim every turn in result.turns { is_judged_fairly(turn.group(), network, settings) }
   claim every turn in result.turns {
-    turn.timing.is_long_enough(turn.estimates, settings.daily_litres)
+    turn.timing.is_long_enough(turn.assessment, settings.daily_litres)
   }
 
   claim every turn in result.turns { turn.timing.suits_timer(settings.timer_step) }
@@ -90,7 +90,7 @@ fn choose_groups(network: Network, catalog: Catalog, settings: Settings) -> List
     every id in route { everything.valves.has(id) }
   }
 
-  if everything.estimates.passes() { return [everything] }
+  if everything.assessment.passes() { return [everything] }
 
   var groups = group_valves(routes, network, catalog, settings)
   add_extra_turns(edit groups, routes, network, catalog, settings)
@@ -173,7 +173,7 @@ fn add_extra_turns(
     route = untried.remove(0)
     alone = Group(network, catalog, settings, route)
     prove has_whole_routes(alone.valves, network.valves)
-    if not alone.estimates.passes() { continue }
+    if not alone.assessment.passes() { continue }
     if not join(edit groups, route, network, catalog, settings) { groups.push(alone) }
     turns = timed(groups, settings)
   }
@@ -190,7 +190,7 @@ fn timed(groups: [Group], settings: Settings) -> List<Turn> {
   }
 
   claim every turn in result {
-    turn.timing.is_long_enough(turn.estimates, settings.daily_litres)
+    turn.timing.is_long_enough(turn.assessment, settings.daily_litres)
   }
 
   claim every turn in result { turn.timing.suits_timer(settings.timer_step) }
@@ -202,16 +202,16 @@ fn timed(groups: [Group], settings: Settings) -> List<Turn> {
     invariant turns.size == done and every i, turn in turns { identical(turn.group(), ordered[i]) }
     invariant tank == if done == 0 { at_dawn(settings) } else { turns[done - 1].tank }
 
-    timing = Timing(group.estimates, tank, settings.daily_litres, settings.timer_step)
+    timing = Timing(group.assessment, tank, settings.daily_litres, settings.timer_step)
     if timing is :draining(run) { tank = run.last.end }
-    turns.push(Turn { valves: group.valves, estimates: group.estimates, timing, tank })
+    turns.push(Turn { valves: group.valves, assessment: group.assessment, timing, tank })
   }
 
   turns
 }
 
 fn needs_extra_turn(route: [ValveId], turns: [Turn], network: Network, daily: Dose) -> Bool {
-  has_passing_turn = turns.any(turn => turn.estimates.passes() and turn.valves.has(route[0]))
+  has_passing_turn = turns.any(turn => turn.assessment.passes() and turn.valves.has(route[0]))
   not has_passing_turn and leaves_short(turns, route, network, daily)
 }
 
@@ -289,9 +289,9 @@ fn join(
   }
 
   for edit group in groups {
-    if not group.estimates.passes() { continue }
+    if not group.assessment.passes() { continue }
     joined = Group(network, catalog, settings, group.valves + route)
-    if joined.estimates.passes() {
+    if joined.assessment.passes() {
       group = joined
       return true
     }
@@ -305,15 +305,15 @@ fn Group.new(network: Network, catalog: Catalog, settings: Settings, valves: [Va
   claim every id: ValveId { result.valves.has(id) == valves.has(id) }
 
   is_open = List.filled_by(network.valves.size, valve => valves.has(valve))
-  estimates = Estimates(network, catalog, is_open, settings.share)
-  Group { valves: Set.of(valves).keys().sorted(), estimates }
+  assessment = Assessment(network, catalog, is_open, settings.share)
+  Group { valves: Set.of(valves).keys().sorted(), assessment }
 }
 
 pub fn Turn.minutes(self) -> Size? { @timing.minutes() }
 
-pub fn Turn.millilitres(self) -> Int { @timing.millilitres(@estimates) }
+pub fn Turn.millilitres(self) -> Int { @timing.millilitres(@assessment) }
 
-fn Turn.ml_minutes(self, outlet: Size) -> Int { @timing.ml_minutes(@estimates, outlet) }
+fn Turn.ml_minutes(self, outlet: Size) -> Int { @timing.ml_minutes(@assessment, outlet) }
 
 pub fn Schedule.minutes(self) -> Int { @turns.sum(turn => turn.minutes() else 0) }
 
@@ -325,7 +325,7 @@ pub fn Schedule.refills(self) -> Int {
 
 // Whether the turns together give the outlet at this position its day's water.
 pub spec fn is_watered(outlet: Int, turns: [Turn], daily: Dose) -> Bool {
-  turns.sum(turn => turn.timing.given(turn.estimates, outlet)) >= days_water(daily)
+  turns.sum(turn => turn.timing.given(turn.assessment, outlet)) >= days_water(daily)
 }
 
 // Returns the rows with an outlet that doesn't get its day's water from all the turns together.
@@ -357,14 +357,14 @@ fn waters(turns: [Turn], outlet: Size, daily: Dose) -> Bool {
 // Returns the rows that run in several turns, as one does that has no valve of its own.
 pub fn Schedule.repeated_rows(self, network: Network) -> List<Size> {
   network.rows_where(outlet => Level.all.any(level => {
-    @turns.count(turn => (turn.estimates.at(level).flows[outlet] else 0) > 0) > 1
+    @turns.count(turn => (turn.assessment.at(level).flows[outlet] else 0) > 0) > 1
   }))
 }
 
 spec fn is_siphoned(outlet: Int, turns: [Turn]) -> Bool {
   any turn in turns {
-    (any siphon in turn.estimates.full.doubts.siphons { siphon.outlet == outlet })
-      or any siphon in turn.estimates.low.doubts.siphons { siphon.outlet == outlet }
+    (any siphon in turn.assessment.full.doubts.siphons { siphon.outlet == outlet })
+      or any siphon in turn.assessment.low.doubts.siphons { siphon.outlet == outlet }
   }
 }
 
@@ -381,12 +381,12 @@ pub fn Schedule.siphoned_rows(self, network: Network) -> List<Size> {
 fn siphoned_outlets(turns: [Turn]) -> Set<Size> {
   claim every outlet: Size { result.has(outlet) == is_siphoned(outlet, turns) }
 
-  Set.of(turns.flat_map(turn => turn.estimates.siphons().map(siphon => siphon.outlet)))
+  Set.of(turns.flat_map(turn => turn.assessment.siphons().map(siphon => siphon.outlet)))
 }
 
 // Returns the worst place in any turn's siphons.
 pub fn Schedule.worst_suction(self) -> Suction? {
-  suctions = @turns.flat_map(turn => turn.estimates.siphons().map(siphon => siphon.worst))
+  suctions = @turns.flat_map(turn => turn.assessment.siphons().map(siphon => siphon.worst))
   suctions.min_by(suction => suction.rank())
 }
 
@@ -400,7 +400,7 @@ pub proof fn passing_turns_water_all(
 ) {
   require network.outlets.get(outlet)?.valve is not none
   claim if suggest(network, catalog, settings) returns plan and every turn in plan.turns {
-    turn.estimates.passes() and turn.timing is not :tank_too_small
+    turn.assessment.passes() and turn.timing is not :tank_too_small
   } {
     is_watered(outlet, plan.turns, settings.daily_litres)
   }

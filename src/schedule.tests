@@ -27,7 +27,7 @@ test "on a slope, valves at like heights are grouped" {
 
 test "on level ground, friction limits how many can open" {
   (_, schedule) = planned(terraces(16, 40, 0))
-  expect schedule.turns.size == 2 and schedule.turns.all(turn => turn.estimates.passes())
+  expect schedule.turns.size == 2 and schedule.turns.all(turn => turn.assessment.passes())
 }
 
 test "the time is what the weakest outlet needs, rounded up" {
@@ -41,7 +41,7 @@ test "a valve that fails by itself spoils no other turn, and its row is named" {
   lay(edit design.pipework, at(11, 4), :east, 200, drip)
   (network, schedule) = planned(design)
   expect groups(design) == ["tap A C", "tap B"]
-  expect schedule.turns.map(turn => turn.estimates.passes()) == [true, false]
+  expect schedule.turns.map(turn => turn.assessment.passes()) == [true, false]
   expect schedule.short_rows(network, 0.5) == [1]
 }
 
@@ -66,7 +66,7 @@ test "following the schedule waters every row that it doesn't warn of" (doodle: 
     // Open just the valves that the turn lists, and measure again.
     is_open = List.filled_by(network.valves.size, valve => turn.valves.has(valve))
     measured = Estimate(network, Catalog.sample(), is_open, doodle.share, :full)
-    expect measured.passes == turn.estimates.passes()
+    expect measured.passes == turn.assessment.passes()
     for i, flow in measured.flows {
       if flow is not none { was_open.add(i) }
       litres[i] += F64(flow else 0) / 1000.0 * F64(turn.minutes() else 0) / 60.0
@@ -89,21 +89,21 @@ test "a valve that passes by itself isn't left short by a failing one beyond it"
   design.add_valve(at(0, 1))
   (network, schedule) = planned(design)
   expect groups(design) == ["tap A", "tap A B"]
-  expect schedule.turns.map(turn => turn.estimates.passes()) == [true, false]
+  expect schedule.turns.map(turn => turn.assessment.passes()) == [true, false]
   expect not schedule.short_rows(network, 0.5).has(0)
 }
 
 // What a draining tank gives is checked by following the page, in report.tests.
 fn Turn.given(self, outlet: Size) -> Int {
   if @tank is not none { return @ml_minutes(outlet) }
-  (@estimates.full.flows[outlet] else 0) * (@minutes() else 0)
+  (@assessment.full.flows[outlet] else 0) * (@minutes() else 0)
 }
 
 fn expect_none_needlessly_short(design: Design) {
   (network, schedule) = planned(design)
   for valve in 0..network.valves.size {
     is_open = List.filled_by(network.valves.size, id => network.route(valve).has(id))
-    alone = Estimates(network, Catalog.sample(), is_open, design.settings.share)
+    alone = Assessment(network, Catalog.sample(), is_open, design.settings.share)
     if not alone.passes() { continue }
     for i, flow in alone.low.flows {
       ml_minutes = schedule.turns.sum(turn => turn.given(i))
@@ -144,7 +144,7 @@ test "a valve gets no extra turn for a short row that's beyond it" {
   (network, schedule) = planned(design)
   expect groups(design) == ["tap A B"] and schedule.short_rows(network, 0.5) == [1]
   turn = schedule.turns[0]
-  expect not turn.estimates.passes() and turn.estimates.percent() == 53 and turn.minutes() == 49
+  expect not turn.assessment.passes() and turn.assessment.percent() == 53 and turn.minutes() == 49
 }
 
 // A turn is opened for a valve if that has outlets, and none beyond it is open. A valve that's on
@@ -152,7 +152,7 @@ test "a valve gets no extra turn for a short row that's beyond it" {
 fn expect_no_needless_turn(design: Design) {
   (network, schedule) = planned(design)
   feeding = Set.of(network.outlets.filter_map(outlet => outlet.valve)).keys()
-  failing = schedule.turns.filter(turn => not turn.estimates.passes())
+  failing = schedule.turns.filter(turn => not turn.assessment.passes())
   for valve in feeding {
     beyond = feeding.filter(other => network.route(other)[1..].has(valve))
     opening = schedule.turns.filter(turn => turn.valves.has(valve))
@@ -160,7 +160,7 @@ fn expect_no_needless_turn(design: Design) {
     if beyond.is_empty() or opening.all(turn => beyond.any(id => turn.valves.has(id))) { continue }
 
     // Its extra turn passes, and is the only one of its turns that does.
-    passing = opening.filter(turn => turn.estimates.passes())
+    passing = opening.filter(turn => turn.assessment.passes())
     expect passing is [extra] and not beyond.any(id => extra.valves.has(id))
     expect opening.count(turn => not beyond.any(id => turn.valves.has(id))) == 1
     var is_needed = false
@@ -220,7 +220,7 @@ test "so it does with any step" (ridges: Ridges, drain: Drain, step: TimerStep) 
 fn expect_day_as_on_paper(design: Design) {
   var barrel = Barrel { settings: design.settings }
   for turn in planned(design).1.turns {
-    diary = barrel.take_turn(turn.estimates.full, turn.estimates.low)
+    diary = barrel.take_turn(turn.assessment.full, turn.assessment.low)
     expect turn.minutes() == diary?.minutes
     expect turn.millilitres().ceil_div(1000) == (diary?.litres else 0)
     if turn.timing is :draining(run) { expect run.refills() == diary?.refills.size }
@@ -267,7 +267,7 @@ test "a step takes each time up to the next mark, and leaves its group's estimat
   plain = planned(doodle.design()).1.turns
   for turn in planned(with_timer(doodle.design(), step)).1.turns {
     same = plain.first_where(other => other.valves == turn.valves) else continue
-    expect turn.estimates == same.estimates
+    expect turn.assessment == same.assessment
     expect turn.minutes() == same.minutes().map(minutes => (minutes + step - 1) / step * step)
   }
 }

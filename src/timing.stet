@@ -3,7 +3,7 @@
 // In a group that fails, waiting for the weakest outlet could take days and flood the rest. So the
 // time is for the outlets that do reach the share.
 import ./design { Dose, TimerStep, days_water, ml_minutes_needed }
-import ./estimate { Estimate, Estimates }
+import ./estimate { Assessment, Estimate }
 import ./tank { Rate, Run, Tank }
 
 pub type Timing =
@@ -14,11 +14,11 @@ pub type Timing =
 
 // The outlet's flow in each minute, added up. One that gives nothing when low counts for nothing,
 // since there's no telling when it stops.
-pub spec fn Timing.given(self, estimates: Estimates, outlet: Int) -> Int {
+pub spec fn Timing.given(self, assessment: Assessment, outlet: Int) -> Int {
   claim result >= 0
 
-  some(some(low)) = estimates.low.flows.get(outlet) else return 0
-  full = if estimates.full.flows.get(outlet) is some(some(flow)) { flow } else { 0 }
+  some(some(low)) = assessment.low.flows.get(outlet) else return 0
+  full = if assessment.full.flows.get(outlet) is some(some(flow)) { flow } else { 0 }
   match self {
     :topped_up(minutes) => low * minutes
     :draining(run) if low > 0 => run.given(Rate { full, low })
@@ -28,27 +28,27 @@ pub spec fn Timing.given(self, estimates: Estimates, outlet: Int) -> Int {
 
 spec fn all_flows(estimate: Estimate) -> Int { estimate.flows.sum(flow => Int(flow else 0)) }
 
-spec fn is_outflow(outflow: Rate, estimates: Estimates) -> Bool {
-  outflow.full == all_flows(estimates.full) and outflow.low == all_flows(estimates.low)
+spec fn is_outflow(outflow: Rate, assessment: Assessment) -> Bool {
+  outflow.full == all_flows(assessment.full) and outflow.low == all_flows(assessment.low)
 }
 
 // Whether the time was worked out for this tank, as it loses what all the group's outlets give.
-pub spec fn Timing.draws_on(self, tank: Tank?, estimates: Estimates, step: Int) -> Bool {
+pub spec fn Timing.draws_on(self, tank: Tank?, assessment: Assessment, step: Int) -> Bool {
   match self {
-    :no_flow => estimates.full.strongest == 0 or estimates.low.strongest == 0
-    :tank_too_small => tank is some(small) and not small.lasts_a_minute(all_flows(estimates.full))
+    :no_flow => assessment.full.strongest == 0 or assessment.low.strongest == 0
+    :tank_too_small => tank is some(small) and not small.lasts_a_minute(all_flows(assessment.full))
     :topped_up(_) => tank is none
     :draining(run) =>
-      tank == run.before and is_outflow(run.last.outflow, estimates) and run.needs_its_pauses(step)
+      tank == run.before and is_outflow(run.last.outflow, assessment) and run.needs_its_pauses(step)
   }
 }
 
 // Whether a group that passes gives each of its outlets the day's water, if the tank lasts a
 // minute.
-pub spec fn Timing.is_long_enough(self, estimates: Estimates, daily: Dose) -> Bool {
-  if estimates.passes() and self is not :tank_too_small {
-    every i, flow in estimates.low.flows {
-      if flow is not none { @given(estimates, i) >= days_water(daily) }
+pub spec fn Timing.is_long_enough(self, assessment: Assessment, daily: Dose) -> Bool {
+  if assessment.passes() and self is not :tank_too_small {
+    every i, flow in assessment.low.flows {
+      if flow is not none { @given(assessment, i) >= days_water(daily) }
     }
   }
 }
@@ -64,16 +64,16 @@ pub spec fn Timing.suits_timer(self, step: TimerStep) -> Bool {
 }
 
 // `tank` is none if it's kept topped up.
-pub fn Timing.new(estimates: Estimates, tank: Tank?, daily: Dose, step: TimerStep) -> Timing {
-  claim result.draws_on(tank, estimates, step)
-  claim result.is_long_enough(estimates, daily)
+pub fn Timing.new(assessment: Assessment, tank: Tank?, daily: Dose, step: TimerStep) -> Timing {
+  claim result.draws_on(tank, assessment, step)
+  claim result.is_long_enough(assessment, daily)
   claim result.suits_timer(step)
 
-  (full, low) = (estimates.full, estimates.low)
+  (full, low) = (assessment.full, assessment.low)
   start = tank else return :topped_up(watering_minutes(low, daily, step) else return :no_flow)
   if full.strongest == 0 or low.strongest == 0 { return :no_flow }
-  outlets: List<Rate> = if estimates.passes() {
-    running_outlets(estimates)
+  outlets: List<Rate> = if assessment.passes() {
+    running_outlets(assessment)
   } else {
     [Rate { full: full.least_flow(:enough), low: low.least_flow(:enough) }]
   }
@@ -82,17 +82,17 @@ pub fn Timing.new(estimates: Estimates, tank: Tank?, daily: Dose, step: TimerSte
   :draining(start.run(outflow, outlets, daily, step) else return :tank_too_small)
 }
 
-fn running_outlets(estimates: Estimates) -> List<Rate> {
-  claim every i, flow in estimates.low.flows {
+fn running_outlets(assessment: Assessment) -> List<Rate> {
+  claim every i, flow in assessment.low.flows {
     if flow is some(low) {
-      result.has(Rate { full: estimates.full.flows[i] else 0, low })
+      result.has(Rate { full: assessment.full.flows[i] else 0, low })
     }
   }
 
   var rates = List<Rate>()
-  for i, flow in estimates.low.flows {
+  for i, flow in assessment.low.flows {
     if flow is some(low) {
-      rates.push(Rate { full: estimates.full.flows[i] else 0, low })
+      rates.push(Rate { full: assessment.full.flows[i] else 0, low })
     }
   }
 
@@ -142,22 +142,22 @@ pub fn Timing.minutes(self) -> Size? {
   }
 }
 
-pub fn Timing.millilitres(self, estimates: Estimates) -> Int {
+pub fn Timing.millilitres(self, assessment: Assessment) -> Int {
   match self {
     :no_flow | :tank_too_small => 0
-    :topped_up(minutes) => (estimates.low.total_flow() * minutes).ceil_div(60)
+    :topped_up(minutes) => (assessment.low.total_flow() * minutes).ceil_div(60)
     :draining(run) => run.millilitres()
   }
 }
 
-pub fn Timing.ml_minutes(self, estimates: Estimates, outlet: Size) -> Int {
-  claim result == @given(estimates, outlet)
+pub fn Timing.ml_minutes(self, assessment: Assessment, outlet: Size) -> Int {
+  claim result == @given(assessment, outlet)
 
-  low = estimates.low.flows[outlet] else 0
+  low = assessment.low.flows[outlet] else 0
   if low == 0 { return 0 }
   match self {
     :no_flow | :tank_too_small => 0
     :topped_up(minutes) => low * minutes
-    :draining(run) => run.ml_minutes(Rate { full: estimates.full.flows[outlet] else 0, low })
+    :draining(run) => run.ml_minutes(Rate { full: assessment.full.flows[outlet] else 0, low })
   }
 }

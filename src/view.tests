@@ -409,9 +409,9 @@ test "g shows each turn just as it was judged" (doodle: Doodle) {
   _ = editor.app.report()
   for index, turn in copy editor.app.suggestion?.turns else [] {
     screen = editor.press("g")
-    expect editor.app.estimates == turn.estimates
-    expect screen.contains(if turn.estimates.passes() { "PASSES" } else { "FAILS" })
-    expect not screen.contains(if turn.estimates.passes() { "FAILS" } else { "PASSES" })
+    expect editor.app.assessment == turn.assessment
+    expect screen.contains(if turn.assessment.passes() { "PASSES" } else { "FAILS" })
+    expect not screen.contains(if turn.assessment.passes() { "FAILS" } else { "PASSES" })
     expect screen.contains("{index + 1}. {wording.time(turn.minutes())}: ")
     expect screen.contains("needs {doodle.share}%") and editor.app.turn == index
   }
@@ -479,7 +479,7 @@ test "the list's text alone says whether each turn passes" (doodle: Doodle) {
   for index, turn in editor.app.suggestion?.turns else [] {
     line = "{index + 1}. {wording.time(turn.minutes())}: "
     if index == 0 or screen.contains(line) {
-      expect screen.contains("{if turn.estimates.passes() { "✓" } else { "✗" }} {line}")
+      expect screen.contains("{if turn.assessment.passes() { "✓" } else { "✗" }} {line}")
     }
   }
 }
@@ -570,8 +570,8 @@ test "on 80 by 24, each turn is on screen with its verdict and its warnings" (
   var editor = Editor.showing(ridges.design(), supplier.tables().catalog())
   _ = editor.app.report()
   for index, turn in copy editor.app.suggestion?.turns else [] {
-    (screen, doubts) = (editor.press("g"), turn.estimates.full.doubts)
-    expect screen.contains(wording.verdict(turn.estimates))
+    (screen, doubts) = (editor.press("g"), turn.assessment.full.doubts)
+    expect screen.contains(wording.verdict(turn.assessment))
     expect screen.contains("{index + 1}. {wording.time(turn.minutes())}: ")
     expect screen.contains("siphon") == not doubts.siphons.is_empty()
     expect screen.contains("a guess.") == (doubts.caveat == :beyond_tables)

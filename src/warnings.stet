@@ -20,13 +20,13 @@ pub fn warnings(
   // What holds of any turn's tables, at either level, is said, whatever else is.
   claim every turn in schedule.turns {
     every level: Level {
-      if turn.estimates.at(level).doubts.caveat is some(caveat) { result.has(caveat.message) }
+      if turn.assessment.at(level).doubts.caveat is some(caveat) { result.has(caveat.message) }
     }
   }
 
   claim every id, tube in catalog.tubes {
     if any turn in schedule.turns {
-      any level: Level { turn.estimates.at(level).doubts.below_table.has(id) }
+      any level: Level { turn.assessment.at(level).doubts.below_table.has(id) }
     } {
       result.has(table_start(tube))
     }
@@ -136,7 +136,7 @@ fn about_siphons(network: Network, schedule: Schedule) -> List<Text> {
 fn about_tables(catalog: Catalog, schedule: Schedule) -> List<Text> {
   claim every id, tube in catalog.tubes {
     if any turn in schedule.turns {
-      any level: Level { turn.estimates.at(level).doubts.below_table.has(id) }
+      any level: Level { turn.assessment.at(level).doubts.below_table.has(id) }
     } {
       result.has(table_start(tube))
     }
@@ -144,11 +144,11 @@ fn about_tables(catalog: Catalog, schedule: Schedule) -> List<Text> {
 
   var found = List<Text>()
   for caveat in Caveat.all {
-    if schedule.turns.any(turn => turn.estimates.has_caveat(caveat)) { found.push(caveat.message) }
+    if schedule.turns.any(turn => turn.assessment.has_caveat(caveat)) { found.push(caveat.message) }
   }
 
   for id, tube in catalog.tubes {
-    if schedule.turns.any(turn => turn.estimates.is_below_table(id)) {
+    if schedule.turns.any(turn => turn.assessment.is_below_table(id)) {
       found.push(table_start(tube))
     }
   }

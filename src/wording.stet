@@ -1,10 +1,10 @@
 // Phrases that the screen and the printed report share.
-import ./estimate { Estimates }
+import ./estimate { Assessment }
 import ./grid { Point }
 import ./network { Network, ValveId, tap }
 
-pub fn verdict(estimates: Estimates) -> Text {
-  "{if estimates.passes() { "PASSES" } else { "FAILS" }} at {estimates.percent()}%"
+pub fn verdict(assessment: Assessment) -> Text {
+  "{if assessment.passes() { "PASSES" } else { "FAILS" }} at {assessment.percent()}%"
 }
 
 // The tap is open whenever a valve is, so it's only named if it's alone.
