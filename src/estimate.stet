@@ -1,7 +1,7 @@
 // What each outlet gives while a group of valves is open, and whether that's even enough.
 import ./catalog { Catalog, TubeId }
 import ./design { Level, Percent }
-import ./flow { Siphon }
+import ./flow { Caveat, Doubts, Siphon }
 import ./network { Network, Outlet, ValveId }
 
 // Millilitres per hour. The limit is a thousand times the most that a table can list.
@@ -16,19 +16,6 @@ pub table Shade | is_short: Bool {
   enough        | false
   ample         | false
   off           | false
-}
-
-pub table Caveat | message: Str {
-  beyond_tables  | "Some heads or flows are beyond the tables, so they're a guess."
-  unsolved       | "The flows can't be worked out from these tables, so outlets are shown dry."
-}
-
-// Why a verdict may not hold in the field. None of these changes it. `below_table` has each tube
-// with an outlet that gives water at a head below its table's first row.
-pub data Doubts {
-  caveat: Caveat? = none,
-  below_table: List<TubeId> = [],
-  siphons: List<Siphon> = [],
 }
 
 // One group of valves, with the tank at one level. The lists have an entry for each of the
@@ -112,13 +99,7 @@ fn solve(
 ) -> (List<Flow>, Doubts) {
   if flow.solve(network, catalog, is_supplied, level) is some(solution) {
     rounded = solution.flows.filter_map(litres => Flow.of(try (litres * 1000.0).round().to_int()))
-    if rounded.size == solution.flows.size {
-      caveat: Caveat? = if solution.is_beyond_tables { :beyond_tables } else { none }
-      return (
-        rounded,
-        Doubts { caveat, below_table: solution.below_table, siphons: solution.siphons },
-      )
-    }
+    if rounded.size == solution.flows.size { return (rounded, solution.doubts) }
   }
 
   (List.filled(network.outlets.size, 0), Doubts { caveat: :unsolved })

@@ -24,14 +24,21 @@ pub fn Suction.rank(self) -> (F64, Int, Int) { (@head, @place.y, @place.x) }
 // An outlet that gives water, and the worst of the suctions on its way.
 pub data Siphon { outlet: Size, worst: Suction }
 
-// `flows` has an entry for each of the network's outlets. `below_table` has each tube with an
-// outlet that gives water at a head below its table's first row.
-pub data Solution {
-  flows: List<F64>,
-  is_beyond_tables: Bool,
-  below_table: List<TubeId> = [],
-  siphons: List<Siphon>,
+pub table Caveat | message: Str {
+  beyond_tables  | "Some heads or flows are beyond the tables, so they're a guess."
+  unsolved       | "The flows can't be worked out from these tables, so outlets are shown dry."
 }
+
+// Why a verdict may not hold in the field. None of these changes it. `below_table` has each tube
+// with an outlet that gives water at a head below its table's first row.
+pub data Doubts {
+  caveat: Caveat? = none,
+  below_table: List<TubeId> = [],
+  siphons: List<Siphon> = [],
+}
+
+// `flows` has an entry for each of the network's outlets.
+pub data Solution { flows: List<F64>, doubts: Doubts }
 
 // A span that has water in it. The first piece stands for the tank. `head` is the head at the
 // piece's end, which is at `place`, when nothing flows.
@@ -54,26 +61,22 @@ pub fn solve(network: Network, catalog: Catalog, is_supplied: [Bool], level: Lev
     corrections += 1
   }
 
-  var solution = Solution {
-    flows: List.filled(network.outlets.size, 0.0),
-    is_beyond_tables: false,
-    siphons: siphons(pieces, states),
-  }
-
+  var flows = List.filled(network.outlets.size, 0.0)
+  var doubts = Doubts { siphons: siphons(pieces, states) }
   for i in 1..pieces.size {
     (piece, state) = (pieces[i], states[i])
     tube = catalog.tubes[piece.tube]
-    if state.carried.value > tube.capacity.last_y() { solution.is_beyond_tables = true }
+    if state.carried.value > tube.capacity.last_y() { doubts.caveat = :beyond_tables }
     if piece.outlet is some(outlet) and tube.outlets is some(outlets) {
-      solution.flows[outlet] = state.emitted.value
+      flows[outlet] = state.emitted.value
       head = piece.head - state.total_loss
       is_below = state.emitted.value > 0.0 and head < outlets.flow.first_x()
-      if is_below { solution.below_table.push_unique(piece.tube) }
-      if is_below or head > outlets.flow.last_x() { solution.is_beyond_tables = true }
+      if is_below { doubts.below_table.push_unique(piece.tube) }
+      if is_below or head > outlets.flow.last_x() { doubts.caveat = :beyond_tables }
     }
   }
 
-  solution
+  Solution { flows, doubts }
 }
 
 fn siphons(pieces: [Piece], states: [State]) -> List<Siphon> {

@@ -50,7 +50,7 @@ test "one outlet matches the sum done on paper" {
   catalog = tables("pipe,1,1\ndrip,100,100", ten_per_metre)
   solution = solved(one_row(10, 0, 1), catalog)
   expect solution.flows.size == 1 and (solution.flows[0] - 10.0).abs() < 0.000_01
-  expect not solution.is_beyond_tables
+  expect solution.doubts.caveat is none
 }
 
 test "flow falls along a level row, and grows down a slope" {
@@ -71,9 +71,10 @@ test "closing a valve stops its row, and gives the others more" {
 }
 
 test "a head or a flow past the end of its table is reported" {
-  expect solved(one_row(10, -9)).is_beyond_tables
-  expect not solved(one_row(10, -7)).is_beyond_tables
-  expect solved(one_row(10, 0, 1), tables("pipe,1,1\ndrip,5,5", ten_per_metre)).is_beyond_tables
+  expect solved(one_row(10, -9)).doubts.caveat == :beyond_tables
+  expect solved(one_row(10, -7)).doubts.caveat is none
+  expect solved(one_row(10, 0, 1), tables("pipe,1,1\ndrip,5,5", ten_per_metre)).doubts.caveat
+    == :beyond_tables
 }
 
 test "a row that's far too long settles, uphill or down" {

@@ -2,7 +2,8 @@
 import extra/term_ui as ui
 import extra/tui { Color, Run, Style }
 import ./app { App }
-import ./estimate { Assessment, Caveat, Shade }
+import ./estimate { Assessment, Shade }
+import ./flow { Caveat }
 import ./picture
 import ./units
 import ./wording

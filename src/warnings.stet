@@ -1,7 +1,7 @@
 // What the agent should know before she sells the kit.
 import ./catalog { Catalog, Tube }
 import ./design { Design, Level, Settings }
-import ./estimate { Caveat }
+import ./flow { Caveat }
 import ./ground { Ground, Survey }
 import ./network { Network }
 import ./plot { Plot }
