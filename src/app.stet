@@ -16,7 +16,7 @@ pub type App {
   // The state is copied for every key, so anything large is Frozen.
   pub readonly catalog: Frozen<Catalog>,
   pub readonly design: Frozen<Design>,
-  // Counts the changes to the design, including undos.
+  // Counts the changes to the design since it was opened, including undos.
   pub readonly revision: Int = 0,
   pub save_problem: Text? = none,
   // These two follow from the design and the closed valves.
@@ -85,6 +85,9 @@ fn assessment_for(
 ) -> Assessment {
   Assessment(network, catalog, open_valves(network, closed), share)
 }
+
+// Whether the design has been changed since it was opened, even if that was undone.
+pub fn App.was_changed(self) -> Bool { @revision != 0 }
 
 pub fn App.shown_estimate(self) -> read Estimate { @assessment.at(@level) }
 

@@ -39,6 +39,9 @@ const save_interval = 250ms
 
 type Failure { message: LogLine }
 
+// A save has failed. `contents` is what the file should have held.
+type Unsaved { contents: Text, reason: LogLine }
+
 type State { app: App, file: DesignFile, saved_revision: Int = 0 }
 
 fn load_tables(options: Options) -> Catalog {
@@ -75,6 +78,7 @@ fn load(options: Options) -> State {
 
 fn State.is_saved(self) -> Bool { @saved_revision == @app.revision }
 
+// Makes sure that the file holds the design.
 fn State.save(edit self) {
   // It only counts as saved once this very design has been written.
   claim identical(@app, old @app)
@@ -84,23 +88,19 @@ fn State.save(edit self) {
     contents == saved.encode((old @app).design, (old @app).catalog)
   }
 
-  if @is_saved() { return }
-  @file.save(saved.encode(@app.design, @app.catalog))
-  @saved_revision = @app.revision
-}
-
-// The file may have been deleted or replaced since the last save, so this looks at it again.
-fn State.save_on_leaving(edit self) {
-  if @app.revision == 0 { return }
   contents = saved.encode(@app.design, @app.catalog)
-  if not (@is_saved() and @file.holds(contents)) { @file.save(contents) }
+
+  // An earlier save isn't trusted, since the file may have been deleted or replaced since.
+  if @is_saved() and @file.holds(contents) { return }
+  @file.save(contents) catch e { fail Unsaved { contents, reason: "{e}" } }
+  @saved_revision = @app.revision
 }
 
 // The agent can draw on after a failure, and the save is tried again.
 fn autosave(edit state: State) {
   if not state.is_saved() and ui.every("save", save_interval) {
     state.app.save_problem = none
-    state.save() catch e { state.app.save_problem = "{e}" }
+    state.save() catch unsaved { state.app.save_problem = "{unsaved.reason}" }
   }
 }
 
@@ -131,7 +131,8 @@ spec fn is_kept(text: Str) -> Bool {
 }
 
 fn run(options: Options) -> u8 {
-  // A changed design is kept after the editor ends, however it does. An earlier save won't do.
+  // A changed design is kept after the editor ends, however it does. An earlier save won't do. The
+  // revision is 0 only if the design is unchanged since it was opened.
   claim after run_on_screen(left) returned _ {
     left.app.revision == 0 or is_kept(saved.encode(left.app.design, left.app.catalog))
   }
@@ -151,9 +152,11 @@ fn run(options: Options) -> u8 {
   }
 
   // Save the work however it ended, but act on what the agent chose only after a quit.
-  state.save_on_leaving() catch e {
-    print(saved.encode(state.app.design, state.app.catalog))
-    fail Failure { message: "can't save the design, so it's printed above: {e}" }
+  if state.app.was_changed() {
+    state.save() catch unsaved {
+      print(unsaved.contents)
+      fail Failure { message: "can't save the design, so it's printed above: {unsaved.reason}" }
+    }
   }
 
   if ending is :interrupted { return 130 }  // as a shell reports Ctrl-C
