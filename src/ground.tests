@@ -50,7 +50,7 @@ test "heights exactly 1 m from their line aren't in it, whichever way it runs" {
   expect not is_bed_in_line(2, each(3..=100))
 }
 
-test "nor are heights at exactly a fifth" {
+test "heights that are off their line by exactly a fifth of their spread aren't in it" {
   length = each(5, 6)
   expect is_bed_in_line(1, length) == (length == 6)
 }

@@ -79,7 +79,7 @@ test "a row that's loose, or outside the plot, is named" {
   expect page.contains("Outside the plot: row 1.")
 }
 
-test "it warns of a turn that outlasts the tank, the day or the tables" {
+test "the report warns of a turn that outlasts the tank, the day or the tables" {
   var design = one_row(10, 0)
   design.settings.daily_litres = 40
   expect printed(design).contains("more than the tank holds")
@@ -100,7 +100,7 @@ test "the printed kit list has every fitting that was counted" (doodle: Doodle) 
   expect listed == kit.fittings(design.pipework, design.tank).values().sum()
 }
 
-test "it warns if the turns together empty the tank, though each one fits" {
+test "the report warns if the turns together empty the tank, though each one fits" {
   var design = terraces(3, 10, 1)
   design.settings.tank_litres = 52
   expect printed(design).contains("more than the tank holds")
@@ -249,10 +249,7 @@ test "a row that's too short for an outlet isn't said to get enough" {
     "tube,flow_lph,loss_m_per_100m\npipe,1,1\ndrip,100,1",
     "tube,spacing_cm,head_m,flow_lph\ndrip,500,5,2",
   )
-  design = one_row(2, 0, 1)
-  network = Network(design, catalog)
-  page = report(design, catalog, network, schedule.suggest(network, catalog, design.settings))
-  expect section(page, "ROWS")[1].last() == "no outlets"
+  expect section(printed(one_row(2, 0, 1), catalog), "ROWS")[1].last() == "no outlets"
 }
 
 const crest_warning =
@@ -325,7 +322,10 @@ test "the page names each guess that a turn rests on, on any field" (
   expect_guesses_are_named(doodle.design(), supplier.tables())
 }
 
-test "so it does beyond ridges, whichever turn it's in" (ridges: Ridges, supplier: Supplier) {
+test "the page names each guess that a turn rests on beyond ridges, whichever turn it's in" (
+  ridges: Ridges,
+  supplier: Supplier,
+) {
   expect_guesses_are_named(ridges.design(), supplier.tables())
 }
 
@@ -625,7 +625,7 @@ test "refilling as printed keeps the water above low, and waters every row that 
   expect_tank_lasts_as_printed(drain.fitted_to(ridges.design()))
 }
 
-test "so it does with failing turns, one with no water between two others, and long pauses" {
+test "refilling as printed works with failing turns, a dry one between others, and long pauses" {
   var design = draining(terraces(4, 10, 1.5))
   design.survey[at(1, 4)] = each(-3, 2)
   lay(edit design.pipework, at(11, 6), :east, 150, drip)
@@ -691,7 +691,7 @@ test "with a fall, each turn starts where the last one's whole steps left the wa
   expect column(page, "Time") == ["30 min", "30 min", "30 min"]
   expect column(page, "Water") == ["107 L", "115 L", "124 L"]
 
-  // The second is 0.93498 m. The ticket has 0.94, and allows 0.01 for rounding.
+  // The second is 0.93498 m, so it only just rounds down.
   expect column(page, "Depth") == ["1.07 m", "0.93 m", "0.79 m"]
 }
 
@@ -908,7 +908,7 @@ test "a row that runs in several turns is given the true reason, on any field" (
   expect_true_reason_for_repeats(doodle.design())
 }
 
-test "so it is wherever its valves are, from its start to its end" {
+test "a row that runs in several turns is given the true reason, wherever its valves are" {
   // The middle row runs 4 m from (1, 4), and its terrace is too far below the others to join them.
   var design = terraces(3, 4, 3)
   design.pipework.remove_valve(at(1, 4))

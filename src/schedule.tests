@@ -118,7 +118,7 @@ test "no outlet goes short if opening just the valves on its way would pass" (do
   expect_none_needlessly_short(doodle.design())
 }
 
-test "nor does one on a slope, wherever the valves are" {
+test "no outlet on a slope goes short if its own route would pass, wherever the valves are" {
   expect_none_needlessly_short(each_slope())
 }
 
@@ -178,7 +178,9 @@ test "a valve gets an extra turn only if its own route would go short" (doodle: 
   expect_no_needless_turn(doodle.design())
 }
 
-test "and so on a slope, wherever the valves are" { expect_no_needless_turn(each_slope()) }
+test "a valve on a slope gets an extra turn only if it needs one, wherever the valves are" {
+  expect_no_needless_turn(each_slope())
+}
 
 fn times(design: Design) -> List<Size?> { planned(design).1.turns.map(turn => turn.minutes()) }
 
@@ -213,7 +215,11 @@ test "the day goes as it does on paper" (doodle: Doodle, ridges: Ridges, drain: 
   for field in [doodle.design(), ridges.design()] { expect_day_as_on_paper(drain.fitted_to(field)) }
 }
 
-test "so it does with any step" (ridges: Ridges, drain: Drain, step: TimerStep) {
+test "the day goes as it does on paper, with any step" (
+  ridges: Ridges,
+  drain: Drain,
+  step: TimerStep,
+) {
   expect_day_as_on_paper(with_timer(drain.fitted_to(ridges.design()), step))
 }
 

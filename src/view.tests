@@ -536,7 +536,7 @@ test "the panel warns of what's found on paper, for the valves that are open now
   expect_true_warnings(ridges.design(), supplier.tables(), bits)
 }
 
-test "with a fall, it warns of what's found at either level" (
+test "with a fall, the panel warns of what's found at either level" (
   ridges: Ridges,
   drain: Drain,
   supplier: Supplier,
@@ -896,7 +896,7 @@ test "an outline has an area and an outside just if no sides meet on paper but n
   expect_true_outline(spots[..each(0..=7)].map(((x, y)) => at(x, y)))
 }
 
-test "so it does if they only touch, overlap, or lie in one line apart" {
+test "an outline is judged as on paper if its sides only touch, overlap, or lie in one line apart" {
   // The notch's floor is at this depth, and its far wall at this place. The plot is 6 m deep.
   (depth, wall) = (each(0, 3, 6, 7), each(1, 2, 4, 6))
   notch: List<Point> = [at(2, 0), at(2, depth), at(wall, depth), at(wall, 0)]
