@@ -1,6 +1,6 @@
 import ./design { Design }
 import ./ground
-import ./paper { loss_at }
+import ./paper { Tables, loss_at }
 import ./samples { Doodle, absurd, one_row, terraces, thin_drip }
 
 fn all_open(network: Network) -> List<Bool> { List.filled(network.valves.size, true) }
@@ -8,13 +8,6 @@ fn all_open(network: Network) -> List<Bool> { List.filled(network.valves.size, t
 fn solved(design: Design, catalog: Catalog = Catalog.sample()) -> Solution {
   network = Network(design, catalog)
   solve(network, catalog, all_open(network), :full) else panic("the flows didn't settle")
-}
-
-fn tables(friction: Str, outlets: Str) -> Catalog {
-  Catalog.parse(
-    "tube,flow_lph,loss_m_per_100m\n{friction}",
-    "tube,spacing_cm,head_m,flow_lph\n{outlets}",
-  )
 }
 
 // Checks an answer by hand: add up the flows, take off the friction, and look up each outlet again.
@@ -47,7 +40,7 @@ const ten_per_metre = "drip,2000,0.1,1\ndrip,2000,5,50"
 
 test "one outlet matches the sum done on paper" {
   // The outlet is 10 m along. With q = 10 h and a loss of 0.1 q, 2 m of head gives 10 L/h.
-  catalog = tables("pipe,1,1\ndrip,100,100", ten_per_metre)
+  catalog = Tables { friction: "pipe,1,1\ndrip,100,100", outlets: ten_per_metre }.catalog()
   solution = solved(one_row(10, 0, 1), catalog)
   expect solution.flows.size == 1 and (solution.flows[0] - 10.0).abs() < 0.000_01
   expect solution.doubts.caveat is none
@@ -73,8 +66,8 @@ test "closing a valve stops its row, and gives the others more" {
 test "a head or a flow past the end of its table is reported" {
   expect solved(one_row(10, -9)).doubts.caveat == :beyond_tables
   expect solved(one_row(10, -7)).doubts.caveat is none
-  expect solved(one_row(10, 0, 1), tables("pipe,1,1\ndrip,5,5", ten_per_metre)).doubts.caveat
-    == :beyond_tables
+  narrow = Tables { friction: "pipe,1,1\ndrip,5,5", outlets: ten_per_metre }
+  expect solved(one_row(10, 0, 1), narrow.catalog()).doubts.caveat == :beyond_tables
 }
 
 test "a row that's far too long settles, uphill or down" {
@@ -107,27 +100,31 @@ test "the flows agree with tables of any shape" (
 
   expect_consistent(
     one_row(30, ground.Metres.units(Int(rise) * 3), 1),
-    tables(friction_rows, outlet_rows),
+    Tables { friction: friction_rows, outlets: outlet_rows }.catalog(),
   )
 }
 
 test "a pressure-compensating outlet settles on a long row" {
-  catalog = tables(
-    "pipe,1,1\ndrip,50,0.17\ndrip,200,2.3\ndrip,1000,38",
-    "drip,30,0.5,0\ndrip,30,0.6,2\ndrip,30,10,2",
-  )
-  expect_consistent(one_row(200, each(-2, 0, 1), 1), catalog)
+  tables = Tables {
+    friction: "pipe,1,1\ndrip,50,0.17\ndrip,200,2.3\ndrip,1000,38",
+    outlets: "drip,30,0.5,0\ndrip,30,0.6,2\ndrip,30,10,2",
+  }
+
+  expect_consistent(one_row(200, each(-2, 0, 1), 1), tables.catalog())
 }
 
-test "it gives up on tables that no tube could have" {
+test "the solver gives up on tables that no tube could have" {
   (design, catalog) = absurd()
   expect solve(Network(design, catalog), catalog, [true], :full) is none
 }
 
 test "a very steep outlet table is still met closely" {
-  catalog =
-    tables("pipe,1,1\ndrip,1,1.1\ndrip,2,1.8\ndrip,3,3.9", "drip,50,0.01,3.64\ndrip,50,0.03,3.64")
-  expect_consistent(one_row(30, 0, 1), catalog)
+  tables = Tables {
+    friction: "pipe,1,1\ndrip,1,1.1\ndrip,2,1.8\ndrip,3,3.9",
+    outlets: "drip,50,0.01,3.64\ndrip,50,0.03,3.64",
+  }
+
+  expect_consistent(one_row(30, 0, 1), tables.catalog())
 }
 
 test "of two equal suctions, the northern is the worse, though it's further east" {

@@ -15,6 +15,17 @@ with Env = FakeEnv { vars: Map(), arguments: ["plot.json"] },
 
 fn saved_design() -> Design { saved.decode(Fs.files["plot.json"], Catalog.sample()) }
 
+// Runs the program while something else happens on the machine, and returns its exit code.
+fn main_while(elsewhere: concurrent fn()) -> u8 {
+  codes = tasks.map([true, false], is_program => {
+    if is_program { return main() }
+    elsewhere()
+    0
+  })
+
+  codes[0]
+}
+
 test "q quits, and the terminal is put back" {
   // If the q were lost, the program would rightly keep running.
   run_as_written()
@@ -48,7 +59,7 @@ test "the terminal is put back after SIGTERM, and the work is saved" {
   expect saved_design().tank is not none
 }
 
-test "it says so if there's no terminal" {
+test "the program says so if there's no terminal" {
   Terminal.attached = false
   expect main() == 1 and Log.lines.any(line => line.contains("can't use the terminal"))
 }
@@ -102,13 +113,9 @@ test "a file that's cut short or empty is left alone" {
 test "the work is saved if the terminal can't be put back" {
   run_as_written()
   Stdin.after(2s, "tq")
-  _ = tasks.map([true, false], is_program => {
-    if is_program {
-      _ = main()
-    } else {
-      _ = tasks.sleep(1s)
-      (Terminal.attached, Stdout.lost) = (false, each(true, false))
-    }
+  _ = main_while(() => {
+    _ = tasks.sleep(1s)
+    (Terminal.attached, Stdout.lost) = (false, each(true, false))
   })
 
   expect saved_design().tank is not none
@@ -129,17 +136,6 @@ test "a file with a step of 0 is refused and left alone" {
   expect main() == 1 and Fs.files["plot.json"] == edited
 }
 
-// Runs the program while something else happens on the machine, and returns its exit code.
-fn main_while(elsewhere: concurrent fn()) -> u8 {
-  codes = tasks.map([true, false], is_program => {
-    if is_program { return main() }
-    elsewhere()
-    0
-  })
-
-  codes[0]
-}
-
 // Opens the example and types the keys. Once they're saved, the file is replaced or deleted.
 fn quit_after_losing_the_file(keys: Str, replacement: Str?, quit: Str = "q") -> u8 {
   run_as_written()
@@ -150,6 +146,13 @@ fn quit_after_losing_the_file(keys: Str, replacement: Str?, quit: Str = "q") -> 
     _ = tasks.sleep(2s)
     put_file(replacement)
   })
+}
+
+// Returns the example's text after b is pressed at its tank.
+fn example_with_new_corner() -> Text {
+  var drawn = samples.example()
+  drawn.plot.corners.push(samples.at(1, 0))
+  saved.encode(drawn, Catalog.sample())
 }
 
 fn put_file(contents: Str?) {
@@ -168,18 +171,14 @@ test "a file that's deleted after the last change is written again on leaving" {
 
 test "a file that's replaced after the last change is left alone, and the design is printed" {
   expect quit_after_losing_the_file("b", "shopping list") == 1
-  var drawn = samples.example()
-  drawn.plot.corners.push(samples.at(1, 0))
   expect Fs.files["plot.json"] == "shopping list"
-  expect Stdout.out.ends_with(saved.encode(drawn, Catalog.sample()))
+  expect Stdout.out.ends_with(example_with_new_corner())
 }
 
 test "if the design can't be saved on leaving, it's printed in place of the report, with the reason" {
   expect quit_after_losing_the_file("b", "shopping list", quit: "kp") == 1
-  var drawn = samples.example()
-  drawn.plot.corners.push(samples.at(1, 0))
   expect Fs.files["plot.json"] == "shopping list"
-  expect Stdout.out.ends_with(saved.encode(drawn, Catalog.sample()))
+  expect Stdout.out.ends_with(example_with_new_corner())
   expect not Stdout.out.contains("KIT LIST\n")
   expect Log.lines == [
     "dripkit: can't save the design, so it's printed above: another program has changed the file",

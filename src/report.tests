@@ -245,11 +245,8 @@ test "the page can be followed with more valves than letters" {
 }
 
 test "a row that's too short for an outlet isn't said to get enough" {
-  catalog = Catalog.parse(
-    "tube,flow_lph,loss_m_per_100m\npipe,1,1\ndrip,100,1",
-    "tube,spacing_cm,head_m,flow_lph\ndrip,500,5,2",
-  )
-  expect section(printed(one_row(2, 0, 1), catalog), "ROWS")[1].last() == "no outlets"
+  tables = paper.Tables { friction: "pipe,1,1\ndrip,100,1", outlets: "drip,500,5,2" }
+  expect section(printed(one_row(2, 0, 1), tables.catalog()), "ROWS")[1].last() == "no outlets"
 }
 
 const crest_warning =
