@@ -5,16 +5,14 @@ import ./ground { Ground, Height }
 import ./paper
 import ./paper_tank { Barrel, Dripper }
 import ./plot { Plot }
-import ./samples {
-  Doodle, Drain, Ridges, Supplier, at, climbing_to, draining, thirsty_example, example, two_steps,
-  drip, elbow, facing, heights, high_tables, lay, one_row, over_a_crest, pipe, terraces, wide_pipe,
-  widest_pipe, with_timer,
+import ./printout {
+  beyond_warning, clock_warning, column, line_after, line_warning, minutes, number, printed,
+  refill_lines, rows_warned_of, section, warned,
 }
-import ./schedule
-
-fn printed(design: Design, catalog: Catalog = Catalog.sample()) -> Text {
-  network = Network(design, catalog)
-  report(design, catalog, network, schedule.suggest(network, catalog, design.settings))
+import ./samples {
+  Doodle, Drain, Ridges, Supplier, at, climbing_to, draining, drip, elbow, example, facing, heights,
+  high_tables, lay, one_row, over_a_crest, pipe, terraces, thirsty_example, two_steps, wide_pipe,
+  widest_pipe, with_timer,
 }
 
 test "the whole report for three terraces" {
@@ -108,18 +106,6 @@ test "the report warns if the turns together empty the tank, though each one fit
   expect not printed(design).contains("more than the tank holds")
 }
 
-// Returns the cells of each line in a section of the page.
-fn section(page: Str, title: Str) -> List<List<Text>> {
-  (_, some(rest)) = page.cut_text("{title}\n") else return []
-  rest.cut_text("\n\n").0.lines().map(line => {
-    line.split_text("  ").map(cell => copy cell.trim()).filter(cell => not cell.is_empty())
-  })
-}
-
-fn number(text: Str) -> Int {
-  text.replace(",", "").to_int() else panic("{text} isn't a number")
-}
-
 // Reads the kit list as a packer would, and compares what's packed with the drawing.
 fn expect_kit_fits(design: Design) {
   var packed = List<(Text, List<Text>)>(), metres = Map<Text, Int>()
@@ -168,27 +154,6 @@ test "a tee or a cross is printed with its straight run first" {
   lay(edit design.pipework, at(0, 0), :north, 1, drip)
   expect printed(design)
     .contains("1  Cross: 25mm pipe x 16mm drip/30, branch 32mm pipe x 16mm drip/30\n")
-}
-
-fn minutes(time: Str) -> Int {
-  match time.words().list() {
-    ["no", "water"] => 0
-    [count, "min"] => number(count)
-    [hours, "h", count, "min"] => number(hours) * 60 + number(count)
-    else => panic("{time} isn't a time")
-  }
-}
-
-// Returns the numbers in a warning such as "- Too little water: rows 1-3, 7."
-fn rows_warned_of(page: Str, problem: Str) -> List<Int> {
-  (_, some(rest)) = page.cut_text("- {problem}: row") else return []
-  var numbers = List<Int>()
-  for part in rest.cut('.').0.trim_prefix("s").split(',') {
-    (first, last) = part.trim().cut('-')
-    for row in number(first)..=number(last else first) { numbers.push(row) }
-  }
-
-  numbers
 }
 
 // Does as the farmer would, who has only the page: finds each turn's valves by their places, opens
@@ -263,11 +228,6 @@ test "a wider main or a taller stand needs no siphon" {
   var taller = over_a_crest()
   taller.settings.stand = 1
   expect not printed(taller).contains("siphon")
-}
-
-// Returns the lines under WARNINGS that have these words.
-fn warned(page: Str, words: Str) -> List<Text> {
-  section(page, "WARNINGS").map(cells => cells[0]).filter(line => line.contains(words))
 }
 
 // A half goes to the west or the north.
@@ -351,7 +311,6 @@ test "the worst place is to the nearest metre, and the first in reading order on
   expect_guesses_are_named(facing(design, each(Direction.all)), tables)
 }
 
-const beyond_warning = "- Some heads or flows are beyond the tables, so they're a guess."
 const start_warning = "- The outlet table for 16mm drip/30 starts at 10 m of head."
 
 test "a head below the outlet table's first row is beyond the tables" {
@@ -378,8 +337,6 @@ test "an outlet that's shut below its table's first row isn't a guess" {
   expect_guesses_are_named(one_row(10, 4, 1), tables)
   expect warned(printed(one_row(10, 4, 1), tables.catalog()), "table").is_empty()
 }
-
-const line_warning = "- The heights are nearly in a line, so the ground is taken to be level across it. Enter one to the side."
 
 test "heights that are only along the main are said to be in a line" {
   var design = elbow([(0, 0, 10), (0, 20, 9)])
@@ -426,14 +383,6 @@ test "the warnings are the same whichever turn comes first" (ridges: Ridges, sup
   }
 }
 
-// Returns each turn's cell under this heading of the watering table.
-fn column(page: Str, heading: Str) -> List<Text> {
-  lines = section(page, "WATERING TIMES")
-  headings = lines.first() else return []
-  index = headings.find_where(cell => cell == heading) else panic("there's no {heading} column")
-  lines.filter(cells => cells[0].to_int() is not none).map(cells => cells[index])
-}
-
 test "a turn's percentage is the lesser of full and low" {
   expect column(printed(draining(example())), "Evenness")
     == ["PASSES at 85%", "PASSES at 87%", "PASSES at 88%"]
@@ -474,10 +423,6 @@ test "with a fall, the page names each guess at either level" (
   supplier: Supplier,
 ) {
   expect_guesses_are_named(drain.fitted_to(ridges.design()), supplier.tables())
-}
-
-fn refill_lines(page: Str) -> List<Text> {
-  page.lines().filter(line => line.contains(" refill ")).map(line => copy line)
 }
 
 test "a tank that lasts the day starts full, and has a depth after each turn" {
@@ -535,11 +480,6 @@ test "a turn that gives nothing when low has no water, and the tank's size isn't
   expect section(page, "WATERING TIMES")[1]
     is ["1", "no water", "0 L", "1.20 m", _, "FAILS at 0%", _]
   expect not page.contains("can't last")
-}
-
-// Returns the rest of the line that starts with these words.
-fn line_after(page: Str, words: Str) -> Text? {
-  copy (try page.cut_text("\n{words}").1).cut('\n').0
 }
 
 // She's told the litres that it takes to fill the tank.
@@ -797,10 +737,6 @@ test "a narrow bed that's above the water is dry, whichever way it faces" {
   expect estimate.shades.all(shade => shade == :dry)
 }
 
-fn clock_warning(step: Int, turn: Int) -> Text {
-  "- The tank can't last one timer step ({step} min) of turn {turn}, so time its pauses by a clock."
-}
-
 test "a turn that the tank can't last a step of still runs, with pauses that are timed by a clock" {
   page = printed(with_timer(thirsty_example(0.5, 200), 60))
   expect column(page, "Time") == List.filled(3, "1 h 00 min")
@@ -842,6 +778,7 @@ test "a failing turn that the tank can't last a step of runs too, and spoils no 
 }
 
 const no_valve = "Watered in several turns, for want of a valve"
+
 const own_valve = "Watered in several turns, before the row's own valve"
 
 // Twelve drip lines leave a main that runs downhill, and each has a valve 1 m along it.
