@@ -1,45 +1,19 @@
-// A Session runs the view with no terminal.
 import ./camera { Camera, Zoom }
 import ./catalog { Catalog }
 import ./design { Design, Settings }
+import ./editor {
+  Editor, cells_after, chosen_valves, delete, east, escape, north, outline, screen_after, set_fall,
+  set_step, south, style_after, two_terraces, west,
+}
 import ./grid { Direction, Point }
 import ./ground { Metres, Survey }
 import ./paper
 import ./samples {
-  Doodle, Drain, Near, Ridges, Supplier, at, climbing_to, draining, thirsty_example, two_steps,
-  drip, elbow, facing, high_tables, lay, low_tables, over_a_crest, terraces, thin_pipe, example,
+  Doodle, Drain, Near, Ridges, Supplier, at, climbing_to, draining, drip, elbow, example, facing,
+  high_tables, lay, low_tables, over_a_crest, terraces, thin_pipe, thirsty_example, two_steps,
 }
 import ./saved
 import ./wording
-
-const escape = "\x1b"
-const delete = "\x1b[3~"
-
-fn north(metres: Size) -> Text { "\x1b[A".repeat(metres) }
-fn south(metres: Size) -> Text { "\x1b[B".repeat(metres) }
-fn east(metres: Size) -> Text { "\x1b[C".repeat(metres) }
-fn west(metres: Size) -> Text { "\x1b[D".repeat(metres) }
-
-type Editor { app: App, session: ui.Session }
-
-fn Editor.new(size: (Int, Int) = (80, 24)) -> Editor {
-  Editor { app: App(Design {}, Catalog.sample()), session: ui.Session.new(size) }
-}
-
-// Returns the text on the screen after these keys are typed.
-fn Editor.press(edit self, typed: Str) -> Text { @render(typed).text() }
-
-fn Editor.render(edit self, typed: Str) -> tui.Frame {
-  @session.send_keys(typed, uses_alt: false)
-  @session.render((edit provider) => with ui.View = edit provider { show(edit @app) })
-}
-
-fn screen_after(typed: Str) -> Text {
-  var editor = Editor()
-  editor.press(typed)
-}
-
-fn outline() -> Text { "b{east(10)}b{south(6)}b{west(10)}b{north(6)}" }
 
 test "arrows move a metre, and five with Shift" {
   expect screen_after("{east(2)}{north(1)}\x1b[1;2B").contains("(2, 4)")
@@ -140,12 +114,6 @@ test "the tank and a valve can't share a point" {
   expect screen_after("p{east(1)}\r{each("tv", "vt")}").contains("can't be under the tank")
 }
 
-// Two rows of 10 m, behind valves A and B. The second is 3 m lower, and the cursor ends on B.
-fn two_terraces() -> Text {
-  row = "p{east(1)}\rvd{east(10)}\r{west(11)}"
-  "h0\rtp{south(2)}\r{row}p{south(2)}\rh-6\r{row}{east(1)}"
-}
-
 test "the panel says what to do next, until there are outlets" {
   expect screen_after("").contains("press b") and screen_after(outline()).contains("Press h")
   expect screen_after("t").contains("press p")
@@ -207,13 +175,6 @@ test "no keys break the editor, and undo takes back all that they did" (choices:
   expect editor.app.design.value == Design {}
 }
 
-// Returns the style of the first place on the screen that has this glyph.
-fn style_after(typed: Str, glyph: Str) -> Style {
-  var editor = Editor()
-  runs = editor.render(typed).runs().flat_map(row => row)
-  runs.first_where(run => run.text.contains(glyph))?.style else panic("there's no {glyph}")
-}
-
 test "full outlets are green, and dry ones are red" {
   climb = "h0\rtd{east(10)}\rh4\r"
   expect style_after(climb, "●").color == :numbered(42)
@@ -256,25 +217,6 @@ test "every key that changes the design makes a save due, and the save reads bac
 // The last outlet, at 10.75 m, is the only one above the water. The cursor ends at (11, 0).
 fn dry_at_the_end() -> Text { "h0\rt{east(10)}h1.9\r{west(10)}d\t{east(11)}\r" }
 
-// Returns each character on the screen and its style, by column and row of the map.
-fn Editor.cells(edit self, typed: Str) -> Map<(Int, Int), (Char, Style)> {
-  var cells = Map<(Int, Int), (Char, Style)>()
-  for row, runs in @render(typed).runs() {
-    for column, cell in runs.flat_map(
-      run => run.text.char_list().map(glyph => (glyph, run.style))
-    ) {
-      cells[(column, row - 1)] = cell
-    }
-  }
-
-  cells
-}
-
-fn cells_after(typed: Str) -> Map<(Int, Int), (Char, Style)> {
-  var editor = Editor()
-  editor.cells(typed)
-}
-
 const red: tui.Color = :numbered(196)
 
 test "a valve's letter moves aside for a dry outlet" {
@@ -297,33 +239,6 @@ test "a dry outlet shows through the pen, which can still be seen" {
 test "a letter takes the color of an outlet under it that gets too little" {
   (glyph, style) = cells_after("{dry_at_the_end()}{west(2)}v{south(1)}")[(24, 3)]
   expect glyph == 'A' and style.color == :numbered(208)
-}
-
-fn Editor.showing(design: Design, catalog: Catalog = Catalog.sample()) -> Editor {
-  Editor { app: App(design, catalog), session: ui.Session.new((80, 24)) }
-}
-
-fn Editor.go_to(edit self, point: Point) {
-  (dx, dy) = (point.x - @app.cursor.x, point.y - @app.cursor.y)
-  @app.move(if dx < 0 { :west } else { :east }, dx.abs())
-  @app.move(if dy < 0 { :north } else { :south }, dy.abs())
-}
-
-fn Editor.close(edit self, valves: [Point]) {
-  for valve in valves {
-    @go_to(valve)
-    @app.turn_valve()
-  }
-}
-
-// Each bit chooses some of the design's valves.
-fn chosen_valves(design: Design, bits: u8) -> List<Point> {
-  var valves = List<Point>()
-  for i, valve in design.pipework.valves() {
-    if ((bits >> (i % 8)) & 1) == 1 { valves.push(valve) }
-  }
-
-  valves
 }
 
 // Closes these valves, types the keys, and compares the map with the outlets on paper.
@@ -386,12 +301,6 @@ test "behind a closed valve, the legend and the status line say dry too" {
   expect screen.contains("No outlet is running") and screen.contains("Too little: rows 1-2")
   expect editor.press(west(5)).contains("row 2: off")
   expect editor.cells("")[(20, 5)] is ('×', style) and not style.reverse
-}
-
-// Returns the color of the first place on the screen that has this text.
-fn Editor.color_of(edit self, text: Str) -> tui.Color {
-  runs = @render("").runs().flat_map(row => row)
-  runs.first_where(run => run.text.contains(text))?.style.color else panic("there's no {text}")
 }
 
 test "a turn that fails is red in the list, and in the verdict, whichever turn is on show" {
@@ -656,9 +565,6 @@ test "no key that the help explains quits from there, and a page offers just tho
   if is_help { expect not has_quit }
 }
 
-// Opens the settings, and answers just the depth and the fall.
-fn set_fall(fall: Str, depth: Str = "") -> Text { "s\t{depth}\t\t\t\t{fall}\r" }
-
 test "the form refuses a fall below zero or above the depth" {
   var editor = Editor()
   screen = editor.press(set_fall(each("1.21", "-0.01", "101"), "1.2"))
@@ -751,9 +657,6 @@ test "with a fall, the panel counts the refills, whichever level is on show" {
   }
 }
 
-// Opens the settings, and answers just the last field.
-fn set_step(step: Str) -> Text { "s\t\t\t\t\t\t{step}\r" }
-
 test "the form refuses a step that isn't a whole number from 1 to 60, and fits on 80 by 24" {
   (step, wanted) = each(("0", "1 to 60"), ("61", "1 to 60"), ("2.5", "a whole number"))
   var editor = Editor()
@@ -784,11 +687,6 @@ test "the panel's times follow the step, and undo brings back the old ones" {
 test "the panel gives the time of a turn that the tank can't last a step of" {
   var editor = Editor.showing(samples.with_timer(thirsty_example(2, 200), 45))
   expect editor.press("g").contains("✓ 3. 2 h 15 min: C\n")
-}
-
-fn Editor.press_at(edit self, point: Point, typed: Str) -> Text {
-  @go_to(point)
-  @press(typed)
 }
 
 fn square() -> List<Point> { [at(0, 0), at(10, 0), at(10, 10), at(0, 10)] }
