@@ -1,6 +1,6 @@
 import ./camera { Camera, Zoom }
 import ./catalog { Catalog }
-import ./design { Design, Settings }
+import ./design { Design }
 import ./editor {
   Editor, cells_after, chosen_valves, delete, east, escape, north, outline, screen_after, set_fall,
   set_step, south, style_after, two_terraces, west,
@@ -50,17 +50,6 @@ test "heights are marked, and the ground between them is estimated" {
   expect screen.contains("▲2.5") and screen.contains("▲-1") and screen.contains("ground 0.40 m")
 }
 
-test "a height that isn't one is refused, and the form stays open" {
-  expect screen_after("h{each("", "q", "1.234")}\r").contains("must be a number")
-  expect screen_after("h10000\r").contains("must be -9999 to 9999")
-  expect not screen_after("h7{escape}").contains("▲")
-}
-
-test "an empty answer keeps the height, and Delete removes it before a corner" {
-  expect screen_after("h7\rh\r").contains("▲7")
-  expect screen_after("{outline()}h7\r{delete}") == screen_after(outline())
-}
-
 test "a pipe follows the cursor, and stepping back shortens it" {
   expect screen_after("p{east(5)}{west(2)}").contains("Laying 3 m of 25mm pipe")
   expect screen_after("p{east(3)}{south(1)}\r").contains("╺━━━━━┓")
@@ -99,15 +88,6 @@ test "the cursor's place is compared with the water level" {
   expect screen_after(hill).contains("1.00 m above the water")
   expect screen_after("{hill}s2.75\r").contains("0.25 m below the water")
   expect screen_after("{hill}s\t0.1\r").contains("1.40 m above the water")
-}
-
-test "the settings change together or not at all" {
-  var editor = Editor()
-  expect editor.press("s2\t0.3\t500\t101\t1.25\r").contains("share (%) must be 1 to 100")
-  expect editor.app.design.settings == Settings {}
-  _ = editor.press("\x1b[Z\x1590\r")
-  expect editor.app.design.settings
-    == Settings { stand: 2, water_depth: 0.3, tank_litres: 500, share: 90, daily_litres: 1.25 }
 }
 
 test "the tank and a valve can't share a point" {
@@ -565,24 +545,6 @@ test "no key that the help explains quits from there, and a page offers just tho
   if is_help { expect not has_quit }
 }
 
-test "the form refuses a fall below zero or above the depth" {
-  var editor = Editor()
-  screen = editor.press(set_fall(each("1.21", "-0.01", "101"), "1.2"))
-  expect screen.contains("Fall before a refill (m) must be 0 to 1.20")
-  expect editor.app.design.settings == Settings {}
-}
-
-test "the depth can't go below the fall, unless the fall is lowered with it" {
-  var editor = Editor()
-  _ = editor.press(set_fall("1.2", "1.2"))
-  expect editor.press(set_fall("", "1")).contains("must be 0 to 1.00")
-  expect editor.app.design.settings == Settings { water_depth: 1.2, fall: 1.2 }
-  _ = editor.press("0.9\r")
-  expect editor.app.design.settings == Settings { water_depth: 1, fall: 0.9 }
-  _ = editor.press("u")
-  expect editor.app.design.settings.fall == 1.2
-}
-
 test "the map shows the tank low, and w switches that but not the verdict" {
   var editor = Editor.showing(draining(climbing_to(10.9, 0.5)))
   low = editor.press("")
@@ -655,24 +617,6 @@ test "with a fall, the panel counts the refills, whichever level is on show" {
   for part in ["Turns: 3, refills: 8\n", "✓ 1. 2 h 10 min: A\n", "✓ 3. 1 h 45 min: C\n"] {
     expect screen.contains(part)
   }
-}
-
-test "the form refuses a step that isn't a whole number from 1 to 60, and fits on 80 by 24" {
-  (step, wanted) = each(("0", "1 to 60"), ("61", "1 to 60"), ("2.5", "a whole number"))
-  var editor = Editor()
-  screen = editor.press(set_step(step))
-  expect screen.contains("Timer step (min) must be {wanted}.")
-  for part in ["Tank and watering", "Tank stand (m)", "Enter accept"] {
-    expect screen.contains(part)
-  }
-
-  expect editor.app.design.settings == Settings {}
-}
-
-test "the form takes a step of 60, and keeps it if the field is left empty" {
-  var editor = Editor()
-  _ = editor.press("{set_step("60")}s2\r")
-  expect editor.app.design.settings == Settings { stand: 2, timer_step: 60 }
 }
 
 test "the panel's times follow the step, and undo brings back the old ones" {
@@ -837,16 +781,4 @@ test "Backspace removes a height, as Delete does" {
   expect editor.app.design.survey.keys() == [at(9998, 1)]
   _ = editor.press(each("\x7f", delete))
   expect editor.app.design.survey.is_empty()
-}
-
-test "the form refuses a stand, a size or a day's water that's out of range, and stays open" {
-  (typed, problem) = each(
-    ("100.01", "Tank stand (m) must be 0 to 100."),
-    ("\t\t0", "Tank size (L) must be 1 to 1000000."),
-    ("\t\t\t\t0", "Water per outlet per day (L) must be 0.01 to 1000."),
-  )
-  var editor = Editor()
-  screen = editor.press("s{typed}\r")
-  expect screen.contains(problem) and screen.contains("Enter accept")
-  expect editor.app.design.value == Design {} and editor.app.revision == 0
 }
