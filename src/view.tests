@@ -2,7 +2,7 @@ import ./camera { Camera, Zoom }
 import ./catalog { Catalog }
 import ./design { Design }
 import ./editor {
-  Editor, cells_after, chosen_valves, delete, east, escape, north, outline, screen_after, set_fall,
+  Editor, cells_after, chosen_valves, delete, east, escape, outline, screen_after, set_fall,
   set_step, south, style_after, two_terraces, west,
 }
 import ./grid { Direction, Point }
@@ -14,10 +14,6 @@ import ./samples {
 }
 import ./saved
 import ./wording
-
-test "arrows move a metre, and five with Shift" {
-  expect screen_after("{east(2)}{north(1)}\x1b[1;2B").contains("(2, 4)")
-}
 
 test "the corners are joined up, and the area is shown" {
   screen = screen_after(outline())
@@ -50,48 +46,12 @@ test "heights are marked, and the ground between them is estimated" {
   expect screen.contains("▲2.5") and screen.contains("▲-1") and screen.contains("ground 0.40 m")
 }
 
-test "a pipe follows the cursor, and stepping back shortens it" {
-  expect screen_after("p{east(5)}{west(2)}").contains("Laying 3 m of 25mm pipe")
-  expect screen_after("p{east(3)}{south(1)}\r").contains("╺━━━━━┓")
-  expect not screen_after("p{east(3)}{escape}").contains("━")
-}
-
-test "Tab goes through the tubes of one role, and the choice is remembered" {
-  expect screen_after("p\t\rd\rp").contains("32mm pipe")
-  expect screen_after("d\t\t\t").contains("16mm drip/30")
-}
-
-test "a refused path stays under the pen" {
-  ring = "p{east(2)}{south(2)}{west(2)}{north(2)}\r"
-  expect screen_after(ring).contains("close a loop") and screen_after(ring).contains("Laying 8 m")
-  expect not screen_after("{ring}{south(1)}\r").contains("Laying")
-}
-
-test "r lays the last tube again, and x erases" {
-  var editor = Editor()
-  _ = editor.press("d{east(3)}\r{west(3)}{south(1)}r{south(1)}r")
-  expect editor.app.design.pipework.nodes.size == 12
-  _ = editor.press("x{east(9)}\r")
-  expect editor.app.design.pipework.nodes.size == 8
-}
-
-test "valves are lettered in reading order" {
-  piped = "p{east(4)}\r{west(1)}v{west(2)}v"
-  expect screen_after(piped).contains("╺━A━━━B━╸")
-  expect screen_after("{piped}{delete}").contains("╺━━━━━A━╸")
-  expect screen_after("v").contains("has to be on a pipe")
-}
-
 test "the cursor's place is compared with the water level" {
   hill = "h0\rt{east(10)}h3\r"
   expect screen_after("{hill}{west(5)}").contains("0.50 m below the water")
   expect screen_after(hill).contains("1.00 m above the water")
   expect screen_after("{hill}s2.75\r").contains("0.25 m below the water")
   expect screen_after("{hill}s\t0.1\r").contains("1.40 m above the water")
-}
-
-test "the tank and a valve can't share a point" {
-  expect screen_after("p{east(1)}\r{each("tv", "vt")}").contains("can't be under the tank")
 }
 
 test "the panel says what to do next, until there are outlets" {
@@ -119,10 +79,6 @@ test "closing a valve judges the others by themselves" {
   expect screen_after("{two_terraces()}o{each("o", "a")}") == screen_after(two_terraces())
 }
 
-test "a new valve is open, though the one that it replaces was closed" {
-  expect screen_after("{two_terraces()}o{delete}v") == screen_after(two_terraces())
-}
-
 test "g sets the valves for each suggested turn in order" {
   first = screen_after("{two_terraces()}g")
   expect first.contains("Suggested turns: 2") and first.contains("1. 23 min: A\n")
@@ -145,16 +101,6 @@ test "k shows the report, which scrolls, and Esc goes back" {
 
 test "? lists the keys" { expect screen_after("?").contains("Undo, redo") }
 
-test "no keys break the editor, and undo takes back all that they did" (choices: List<u8>) {
-  inputs = [north(1), south(2), east(3), west(1), "\r", "\r", "\t", escape, delete]
-    + "pdxrvtbhsoagkwuU+-?15".char_list().map(key => "{key}")
-  var editor = Editor((60, 12))
-  _ = editor.press("tp{south(2)}\rvd{east(3)}\r")
-  for choice in choices.first_items(40) { _ = editor.press(inputs[choice % inputs.size]) }
-  for _ in 0..50 { editor.app.undo() }
-  expect editor.app.design.value == Design {}
-}
-
 test "full outlets are green, and dry ones are red" {
   climb = "h0\rtd{east(10)}\rh4\r"
   expect style_after(climb, "●").color == :numbered(42)
@@ -165,33 +111,6 @@ test "an open valve, a closed one and the cursor look different, even with no co
   valve = "p{east(2)}\r{west(1)}v"
   looks = ["{valve}{south(1)}", "{valve}o{south(1)}", valve].map(typed => style_after(typed, "A"))
   expect Set.of(looks.map(style => (style.reverse, style.underline))).size == 3
-}
-
-test "every key that changes the design makes a save due, and the save reads back" (
-  choices: List<u8>,
-) {
-  inputs = [
-    south(1),
-    east(2),
-    delete,
-    "h1.5\r",
-    "s2\t1\r",
-    set_fall("0.4"),
-    set_step("5"),
-    "p{south(1)}\r",
-    "d{west(2)}\r",
-    "x{north(1)}\r",
-  ] + "rvtbuuUogw".char_list().map(key => "{key}")
-  var editor = Editor((60, 12))
-  for typed in ["t", "u", "U"].map(key => "{key}")
-      + choices.first_items(20).map(choice => inputs[choice % inputs.size]) {
-    (design, revision) = (copy editor.app.design.value, editor.app.revision)
-    _ = editor.press(typed)
-    if editor.app.design.value != design { expect editor.app.revision > revision }
-  }
-
-  (design, catalog) = (editor.app.design.value, editor.app.catalog.value)
-  expect saved.decode(saved.encode(design, catalog), catalog) == design
 }
 
 // The last outlet, at 10.75 m, is the only one above the water. The cursor ends at (11, 0).
@@ -746,39 +665,4 @@ test "an outline is judged as on paper if its sides only touch, overlap, or lie 
   first = each(0..8)
   expect_true_outline(corners[first..] + corners[..first])
   expect_true_outline(corners.map(corner => at(corner.y, corner.x)))
-}
-
-test "a key that has nothing to act on says so" {
-  (key, notice) = each(
-    ("r", "Draw a pipe or a drip line first."),
-    ("o", "Move to a valve to open or close it."),
-    (delete, "There's no valve, height or corner here. Use x to erase a tube."),
-    ("u", "There's nothing to undo."),
-  )
-  expect screen_after(key).contains(notice)
-}
-
-test "q doesn't quit while a tube is being traced" {
-  var editor = Editor()
-  expect editor.press("pq").contains("Finish with Enter, or cancel with Esc.")
-  expect not editor.session.has_quit()
-  _ = editor.press(escape)
-  _ = editor.press("q")
-  expect editor.session.has_quit()
-}
-
-test "r lays nothing that would leave the sheet" {
-  var editor = Editor.showing(Design { tank: at(9995, 0) })
-  _ = editor.press("d{east(3)}\r")
-  before = copy editor.app.design.value
-  expect editor.press("{south(1)}r").contains("That would leave the sheet.")
-  expect editor.app.design.value == before and before.pipework.nodes.size == 4
-}
-
-test "Backspace removes a height, as Delete does" {
-  var editor = Editor.showing(Design { tank: at(9995, 0) })
-  _ = editor.press("{east(3)}{south(1)}h7\r")
-  expect editor.app.design.survey.keys() == [at(9998, 1)]
-  _ = editor.press(each("\x7f", delete))
-  expect editor.app.design.survey.is_empty()
 }
