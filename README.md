@@ -1,7 +1,8 @@
 # Drip Kit Field Designer
-Lay pipes and drip lines from a raised tank across a sloping plot, and see which rows will get too
-little. It colors each outlet by its estimated flow, suggests which valves to open together, and
-prints a kit list and watering times.
+This is a terminal program for a field agent who sells drip irrigation kits to smallholders. She
+sketches a sloping plot, places a raised tank, and lays pipes, valves and drip lines from it. The
+program colors each outlet by its estimated flow, so that she can see which rows will get too little.
+It then suggests which valves to open together, and prints a kit list and watering times.
 
 ```
  Drip kit designer · 285 m² · sample tables
@@ -24,64 +25,101 @@ prints a kit list and watering times.
      ▲8..................................▲7.4·
 ```
 
-## Running it
-Build it with `stet build`. It wants a terminal of at least 80 by 24.
+A group of valves *passes* if its weakest outlet gives a chosen share of its strongest. A *turn* is
+the time for which the farmer opens one group, and the turns run one after another.
 
-    tmp/main examples/shamba.json            # look at a finished design, and press g
-    tmp/main my-plot.json                    # start a new one
-    tmp/main examples/shamba.json --print    # print the kit list and watering times
+## An example
+Build the program with `stet build`, which writes tmp/main. This prints the report for the design
+that's shown above:
 
-The design is saved as you draw. The panel says what to do next, and `?` explains the keys.
+```
+$ tmp/main examples/shamba.json --print
+WARNINGS
+- These figures come from the sample tables, and not a supplier's.
+
+KIT LIST
+    1  Tank of 1,000 L, on a 1.50 m stand
+ 29 m  25mm pipe
+180 m  16mm drip/30
+    1  Tank outlet with tap: 25mm pipe
+    3  Valve: 25mm pipe x 25mm pipe
+    3  Tee: 25mm pipe x 25mm pipe, branch 25mm pipe
+    6  Tee: 25mm pipe x 25mm pipe, branch 16mm drip/30
+    3  Tee: 25mm pipe x 16mm drip/30, branch 25mm pipe
+    3  Elbow: 25mm pipe x 16mm drip/30
+    1  End cap: 25mm pipe
+   12  End cap: 16mm drip/30
+
+WATERING TIMES
+Turn        Time  Water  Each outlet    Evenness       Open
+   1      34 min  108 L  0.88-1.02 L/h  PASSES at 86%  A
+   2      30 min  108 L  1.01-1.14 L/h  PASSES at 88%  B
+   3      28 min  110 L  1.11-1.24 L/h  PASSES at 89%  C
+ Day  1 h 32 min  325 L
+Run the turns one after another, with every other valve closed.
+They're timed for 0.50 L per outlet per day, with 0.50 m of water in the tank.
+A turn passes if its weakest outlet gives 85% of its strongest.
+
+VALVES
+tap  (1, 0)
+  A  (2, 1)
+  B  (2, 6)
+  C  (2, 11)
+Places are in metres east and south, as on the screen. The tap is on the tank.
+
+ROWS
+Row  Length  Outlets  From     To        Tube          Water
+  1    15 m       50  (3, 1)   (18, 1)   16mm drip/30  enough
+  2    15 m       50  (3, 2)   (18, 2)   16mm drip/30  enough
+  3    15 m       50  (3, 3)   (18, 3)   16mm drip/30  enough
+  4    15 m       50  (3, 4)   (18, 4)   16mm drip/30  enough
+  5    15 m       50  (3, 6)   (18, 6)   16mm drip/30  enough
+  6    15 m       50  (3, 7)   (18, 7)   16mm drip/30  enough
+  7    15 m       50  (3, 8)   (18, 8)   16mm drip/30  enough
+  8    15 m       50  (3, 9)   (18, 9)   16mm drip/30  enough
+  9    15 m       50  (3, 11)  (18, 11)  16mm drip/30  enough
+ 10    15 m       50  (3, 12)  (18, 12)  16mm drip/30  enough
+ 11    15 m       50  (3, 13)  (18, 13)  16mm drip/30  enough
+ 12    15 m       50  (3, 14)  (18, 14)  16mm drip/30  enough
+```
+
+A turn can pass on a guess, so read the warnings before you sell the kit.
+
+## Drawing a design
+Run `tmp/main my-plot.json` in a terminal of at least 80 by 24. The design is saved in that file as
+you draw. The panel says what to do next, and `?` explains the keys.
 
 1. Move with the arrows (5 m with Shift), and press `b` at each corner of the plot. To move a
    corner, press Delete on it, and then `b` at its new place, before you change anything else.
    If the outline crosses itself, the title gives no area, and the report says why.
 2. Press `h` to enter a few ground heights that aren't in a line, `t` to place the tank, and `s` for
-   its stand, its size, how far its water falls before a refill, and the step of the farmer's timer.
+   its stand and size, the share that passes, and the litres that each outlet needs in a day.
 3. Press `p` for a main pipe or `d` for a drip line, trace it with the arrows, and press Enter.
    `r` lays the last one again, `v` adds a valve, `x` erases and `u` undoes.
-4. Press `g` to step through the suggested groups of valves, and `k` for the kit list and times.
+4. Press `g` to step through the suggested turns, and `k` for the report. There, `p` quits and
+   prints it.
 
-A turn can pass on a guess, so read the warnings before you sell the kit. They say if rows are fed
-through a siphon, if a head or a flow is beyond the tables, and if the heights are in a line.
-
-## A tank that drains
+### A tank that drains
 A new design has a tank that's kept topped up. If the farmer's drains as she waters, press `s` and
 set "Fall before a refill". The tank is *full* at the depth that you entered, and *low* once the
 water has dropped by the fall. A group has to pass at both. The map shows it low, and `w` switches.
 
-The report then says when to refill. This is the design above with a 200 L tank, 1.2 m of water, a
-fall of 1 m and 2 L per outlet:
+The day starts with a full tank, and each turn starts where the last left off. The report says when
+to refill, as in "Before turn 2, refill 102 L" or "In turn 3, close the tap every 41 min and refill
+165 L (2 times)". It also gives the flows when the tank is low, and the depth on her dipstick at each
+turn's end.
 
-```
-Turn        Time    Water  Depth   Each outlet    Evenness       Open
-   1  2 h 10 min    430 L  0.59 m  0.82-0.96 L/h  PASSES at 85%  A
-   2  1 h 55 min    425 L  0.63 m  0.95-1.09 L/h  PASSES at 87%  B
-   3  1 h 45 min    425 L  0.63 m  1.07-1.20 L/h  PASSES at 88%  C
- Day  5 h 50 min  1,280 L
-Start the day with a full tank, 1.20 m deep.
-In turn 1, close the tap every 50 min and refill 164 L (2 times).
-Before turn 2, refill 102 L.
-In turn 2, close the tap every 45 min and refill 166 L (2 times).
-Before turn 3, refill 95 L.
-In turn 3, close the tap every 41 min and refill 165 L (2 times).
-```
-
-"Depth" is for her dipstick at each turn's end, and "Each outlet" gives the flows when it's low.
-The plan reads the flows between full and low by a straight line, and leaves no margin for the bend
-in the tables, so a real tank may drain slightly faster.
-
-## A wind-up timer
+### A wind-up timer
 If the farmer's timer is marked every 5 or 15 minutes, press `s` and set "Timer step". Each turn's
-time goes up to a whole number of steps, so with 5 the turns at the top of this page take 35, 30 and
-30 min. The litres, depths and warnings follow the times as printed.
+time goes up to a whole number of steps, so with 5 the example's turns take 35, 30 and 30 min. The
+litres, depths and warnings follow the times as printed.
 
-The interval between refills goes down to a step, so "every 41 min" above becomes "every 40 min".
-It never goes up, even to a nearer step, since the water would fall below low. If a full tank can't
-last one step of a turn, the interval is the most whole minutes that it does last, and the report
-says to time that turn's pauses by a clock. The turn's own time is still a whole number of steps.
+The interval between refills goes down to a step, so "every 41 min" becomes "every 40 min". It never
+goes up, since the water would fall below low. If a full tank can't last one step of a turn, the
+interval is the most whole minutes that it does last, and the report says to time that turn's pauses
+by a clock. The turn's own time is still a whole number of steps.
 
-## Tables
+### Tables
 The built-in tables are samples that describe no real product. For a real kit, give your supplier's,
 in the same form as those in tables/:
 

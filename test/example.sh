@@ -10,3 +10,7 @@ test "$(grep -c PASSES supplied.txt)" = 3
 
 # They differ only by the warning about sample tables.
 tail -n +4 sample.txt | cmp - supplied.txt
+
+# README.md shows just what's printed.
+sed -n '/^\$ tmp\/main examples\/shamba.json --print$/,/^```$/p' "$project/README.md" |
+  sed '1d;$d' | cmp - sample.txt
