@@ -130,96 +130,46 @@ The friction table has the columns `tube,flow_lph,loss_m_per_100m`, and the outl
 table. One that's in the outlet table too is a drip line, and the rest are main pipes.
 An outlet table should start below the tank's head, or the flows are a guess.
 
-## What's proved
-The numbers are those of the rules in NOTES.md. Each proof is about the program's estimate, and not
-a real field, and says nothing of a call that panics or never ends. With a fall, the proofs of 4,
-8 and 10 read the flows by a straight line between full and low, and take each refill to fill the tank
-to the top. A real tank can drain faster, and end up below low.
+## What's proved and what's tested
+`stet prove` checks the proofs, and `stet test --scripts` runs the tests. The proofs are about the
+program's estimate and not a real field, and they say nothing of a call that panics or never ends.
+With a fall, they read the flows by a straight line between full and low, and take each refill to
+fill the tank to the top.
 
-1. **Dry outlets.** The water level is the estimated ground at the tank, plus the stand and the
-   depth that were entered, less the fall when the map shows the tank low.
-   Each outlet that's found lies on a drawn drip line, and has the height of
-   the estimated ground there. One that's above the water is rated dry, with its valve open or
-   closed, and if it's in view, the finished map has a × for it, whatever else is drawn there.
-   *Only tested:* estimating the ground, finding every outlet at its spacing, which character a place
-   falls in, the ×'s color, and copying the map to the screen. A form or a page can cover the map.
-2. **Passing.** A group is the outlets that are joined to the tank with every valve on their way
-   open. It passes exactly when it has outlets, all of them give water, and the weakest reaches the
-   chosen share of the strongest, both full and low. No group passes with an outlet above the water
-   at either level.
-   *Only tested:* finding which valves are on an outlet's way, which valves the keys open, the
-   flows, and the words and colors of a verdict, including the valves that it names.
-3. **Fittings.** The kit has one fitting for each joint in the pipework and no others. Each is of
-   the kind that suits its joint, and has an opening for every tube that meets there.
-   *Only tested:* turning keys into pipework, the lengths of tube, and printing the list, which is
-   read back and compared with the drawing.
-4. **Watering times.**
-   - Every outlet that's joined to the tank is in a suggested turn. Each turn is judged by the chosen
-     share, on just the outlets that its valves feed.
-   - Every turn's time is a whole number of timer steps. So is every interval between its refills,
-     if a full tank lasts a step of it.
-   - Every outlet is in a row, and a row is counted as short exactly when the turns together leave
-     one of its outlets short. An outlet that gives nothing when low gets nothing from that turn.
+These rules are proved:
+- **Dry outlets.** An outlet above the water is rated dry, and has a × on the map if it's in view.
+  Estimating the ground, finding the outlets, and placing the map on the screen are only tested.
+- **Passing.** A group passes exactly when it has outlets, they all give water, and the weakest
+  reaches the chosen share of the strongest, both full and low. Working out the flows, finding which
+  valves feed an outlet, and showing the verdict are only tested.
+- **Fittings.** The kit has one fitting of the right kind for each joint, and no others. Turning keys
+  into pipework, the lengths of tube and printing the list are only tested.
+- **The day's water.** Every outlet that's joined to the tank is in a turn. A turn that passes gives
+  each of its outlets the day's water, unless a full tank can't last a minute of it. If the turn has
+  pauses, that's checked on every call. A row counts as short exactly when the turns together leave
+  one of its outlets short. The choice of turns and the length of a failing one are only tested.
+- **The timer.** Every turn lasts a whole number of steps. So does the interval between its refills,
+  if a full tank lasts a step. Adding up a turn's time from its parts is only tested.
+- **Refills.** The planned water never falls below low. A turn pauses only when it has to, and never
+  at its very end. The litres, the depths and the need for a refill before a turn are only tested.
+- **Warnings.** A row counts as fed through a siphon exactly when one was found on the way to it, in
+  any turn. If a head or a flow was found to be beyond the tables, the report's warnings say so.
+  Finding either is only tested, and so are the other warnings.
+- **Heights in a line.** A quarter turn or a mirror about (0, 0) never changes whether the heights
+  are in a line. Where the limit lies is only tested.
+- **The file.** Every change makes a save due, and a file that couldn't be read as a design is never
+  written. When the editor ends, a changed design is found in the file, saved there or sent to be
+  printed. It's only tested that saves come soon, open as they were left, spare another program's
+  changes, and survive power cuts and failing disks.
+- **Fresh figures.** The editor's outlets, flows and turns always come from the present design.
 
-   *Only tested:* adding up a turn's time from the stretches between its pauses, how long a failing
-   turn lasts, that with a fall no turn is longer than it need be, and printing the times, the valves
-   and the short rows. A test follows the printed page as a farmer would.
-   The choice of turns is only tested too: that they're few, that a valve gets an extra turn only if
-   the rows on its way would go short, and that an outlet gets enough if opening just the valves on
-   its way would pass. That last one holds only if a full tank lasts a minute of every turn.
-5. **The file.** Every change to the design in the editor, including an undo or a redo, makes a
-   save due, and it stays due until a save of that design has succeeded. Nothing else writes a file,
-   and there's no save unless the file was read as a design or was missing. If the design was
-   changed, then after the editor ends it's found in the file, saved there or sent to be printed.
-   *Only tested:* that a save that's due is made soon, that it opens as it was left, that another
-   program's changes are left alone, the exit code, and that it copes with power cuts, a failing
-   disk, a closed terminal and a second editor.
-6. **Siphons.** A row is counted as fed through a siphon exactly when one was found on the way to
-   one of its outlets, in any turn, full or low.
-   *Only tested:* finding the siphons and the worst place, and printing the warning.
-7. **Beyond the tables.** If any turn was found to be beyond the tables, the report's list of warnings
-   says so, whatever else is in it. It also says where the table starts, for each tube that was
-   found to be below it in any turn. Both hold for the tank full and low.
-   *Only tested:* finding those heads and flows, the first row's head, that there's no warning
-   without cause, and printing the list.
-8. **Refills.** The planned day starts full, and each turn starts where the last left off or with a
-   refill. The tank loses what all the open outlets give, and at no minute of the plan is the water
-   below low. A turn pauses only when one more timer step would take the water below low, or one more
-   minute if a full tank can't last a step. It never pauses at its very end.
-   *Only tested:* that a refill before a turn is needed, working out the litres and the dipstick's
-   depths, and printing them, the times and the warning about a clock. A test waters and refills
-   from the printed page, minute by minute.
-9. **Heights in a line.** Giving the plot a quarter turn about (0, 0), or mirroring it, never changes
-   whether its heights are in a line.
-   *Only tested:* that the limits are 1 m and a fifth, and that moving the plot changes nothing.
-10. **A turn that passes** gives each of its outlets the day's water, whatever the timer's step, unless
-    a full tank can't last a minute of it. Then it gives none. If the turn has pauses, this is checked
-    on every call: the program would stop rather than plan too short a turn.
+Everything else is only tested, including the keys, the forms, the panel, the tables and all printing.
+Some tests follow the printed page as a farmer would. Others compare generated fields with the slow
+versions in src/paper.tests and src/paper_tank.tests, which borrow the program's ground and flows.
+The flows are tested against the tables, but never against a real field.
 
-It's also proved that the outlets, the flows and the suggested turns that the editor holds are never
-out of date: they're always worked out from the present design and the valves that are closed now.
-Matching those valves to the ones that the estimate closes is only tested.
-
-## What's only tested
-Besides what's named above:
-- The flows are checked against the tables on generated layouts, but not against a real field.
-- The outlets, their valves and the joints are compared with a slow version in src/paper.tests, on
-  generated fields that face every way. It shares the program's estimate of the ground.
-- So are the warnings of siphons and of the tables, in the report and the panel, with generated
-  tables too. It works out the heads from the program's flows.
-- The times, litres and refills of a tank that drains are compared with a slow version in
-  src/paper_tank.tests. It shares the program's flows at the two levels.
-- Whether a row that's watered in several turns wants a valve, or has outlets before its own, is
-  compared with the valves on each outlet's way on paper.
-- Where a new corner goes in the order. Whether the outline crosses itself is compared with a slow
-  version in src/paper.tests.
-- The warning that the heights are in a line is given just when they'd miss an even slope.
-- Reading the tables, the forms, the panel and the report's other warnings.
-
-## What's checked as it runs
-- A design that's opened is held to the editor's rules, and a table or a typed number to its range.
-- Each save first checks that no other program has changed the file.
-- The solver checks that its flows balance. If they don't, outlets are shown dry, with a warning.
+As it runs, the program checks each design, table and typed number that it reads. It also checks that
+its flows balance, and that no other program has changed the file before a save.
 
 ## Limits
 - Valves are grouped whatever the tank's size. So a very small tank can leave a turn of two valves
