@@ -172,5 +172,13 @@ As it runs, the program checks each design, table and typed number that it reads
 its flows balance, and that no other program has changed the file before a save.
 
 ## Limits
+- Heights that are just off a line can give a steep slope across it, with no warning.
+- Heights at the foot of a bank tilt a level terrace, unless more are entered along its edge.
+- A height among the rows may not be drawn until you zoom in, and its ▲ can be a metre off. The
+  report lists no heights.
+- Each refill must fill the tank to the top. The plan leaves no margin for the bend in the tables,
+  so with no stand and a large fall, the water can still sink several centimetres below low.
 - Valves are grouped whatever the tank's size. So a very small tank can leave a turn of two valves
   with "no water", though it would last a minute of one alone. The report warns of that turn.
+
+NOTES.md has the rules that must always hold, and the finer ones that this page leaves out.
