@@ -83,7 +83,8 @@ Row  Length  Outlets  From     To        Tube          Water
  12    15 m       50  (3, 14)  (18, 14)  16mm drip/30  enough
 ```
 
-A turn can pass on a guess, so read the warnings before you sell the kit.
+A turn can pass though it depends on a siphon, or on a guess beyond the tables, so read the warnings
+before you sell the kit.
 
 ## Drawing a design
 Run `tmp/main my-plot.json` in a terminal of at least 80 by 24. The design is saved in that file as
@@ -138,7 +139,8 @@ fill the tank to the top.
 
 These rules are proved:
 - **Dry outlets.** An outlet above the water is rated dry, and has a × on the map if it's in view.
-  Estimating the ground, finding the outlets, and placing the map on the screen are only tested.
+  Estimating the ground, finding the outlets, and the ×'s place and color on the screen are only
+  tested. A form or a page can cover the map.
 - **Passing.** A group passes exactly when it has outlets, they all give water, and the weakest
   reaches the chosen share of the strongest, both full and low. Working out the flows, finding which
   valves feed an outlet, and showing the verdict are only tested.
@@ -147,7 +149,8 @@ These rules are proved:
 - **The day's water.** Every outlet that's joined to the tank is in a turn. A turn that passes gives
   each of its outlets the day's water, unless a full tank can't last a minute of it. If the turn has
   pauses, that's checked on every call. A row counts as short exactly when the turns together leave
-  one of its outlets short. The choice of turns and the length of a failing one are only tested.
+  one of its outlets short, counting nothing from a turn in which it's dry when low. The choice of
+  turns and the length of a failing one are only tested.
 - **The timer.** Every turn lasts a whole number of steps. So does the interval between its refills,
   if a full tank lasts a step. Adding up a turn's time from its parts is only tested.
 - **Refills.** The planned water never falls below low. A turn pauses only when it has to, and never
@@ -157,13 +160,13 @@ These rules are proved:
   Finding either is only tested, and so are the other warnings.
 - **Heights in a line.** A quarter turn or a mirror about (0, 0) never changes whether the heights
   are in a line. Where the limit lies is only tested.
-- **The file.** Every change makes a save due, and a file that couldn't be read as a design is never
-  written. When the editor ends, a changed design is found in the file, saved there or sent to be
-  printed. It's only tested that saves come soon, open as they were left, spare another program's
-  changes, and survive power cuts and failing disks.
+- **The file.** Every change makes a save due, and there's no save unless the file was opened as a
+  design or was missing. When the editor ends, a changed design is found in the file, saved there or
+  sent to be printed. It's only tested that saves come soon, open as they were left, spare another
+  program's changes, and survive power cuts and failing disks.
 - **Fresh figures.** The editor's outlets, flows and turns always come from the present design.
 
-Everything else is only tested, including the keys, the forms, the panel, the tables and all printing.
+The keys, the forms, the panel, the exit codes, reading the tables and all printing are only tested.
 Some tests follow the printed page as a farmer would. Others compare generated fields with the slow
 versions in src/paper.tests and src/paper_tank.tests, which borrow the program's ground and flows.
 The flows are tested against the tables, but never against a real field.

@@ -1,6 +1,6 @@
-// A field worked out slowly on paper, from the rules in NOTES.md, for other tests to compare with.
-// Of the program's own arithmetic, it borrows only the height of the ground, and each outlet's
-// flow.
+// A field worked out slowly on paper, from the rules in README.md and NOTES.md, for other tests to
+// compare with. Of the program's own arithmetic, it borrows only the height of the ground, and each
+// outlet's flow.
 import ./catalog { Catalog, Tube, TubeId }
 import ./design { Design, Level, Settings }
 import ./flow

@@ -1,5 +1,5 @@
-// A draining tank worked out slowly on paper, from the rules in NOTES.md, for other tests to
-// compare with. It follows every outlet through every minute, in litres and metres.
+// A draining tank worked out slowly on paper, from the rules in README.md and NOTES.md, for other
+// tests to compare with. It follows every outlet through every minute, in litres and metres.
 import ./design { Settings }
 import ./estimate { Estimate }
 
