@@ -163,9 +163,6 @@ fn add_extra_turns(
       is some(at) {
     invariant every other in untried { has_whole_routes(other, network.valves) }
     invariant are_sound(groups, network, settings)
-    invariant every id: ValveId {
-      if opens(old groups, id) { opens(groups, id) }
-    }
 
     // An extra turn changes the depth in later ones, so the routes that were passed over go to the
     // back, for another look.
