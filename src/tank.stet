@@ -169,6 +169,9 @@ spec fn Run.scaled_given(self, outlet: Rate) -> Int {
 // What the outlet gives in the whole turn, rounded down.
 pub spec fn Run.given(self, outlet: Rate) -> Int {
   claim result >= 0
+  claim every need: Int {
+    (result >= need) == (@scaled_given(outlet) >= need * @before.usable)
+  }
 
   @scaled_given(outlet) / @before.usable
 }
@@ -208,6 +211,7 @@ pub fn Tank.run(self, outflow: Rate, outlets: [Rate], daily: Dose, step: TimerSt
   if not @lasts_from_full(outflow, 1) { return none }
   needs_clock = not @lasts_from_full(outflow, step)
   scaled_need = i128(ml_minutes_needed(daily)) * @usable
+  prove scaled_need == days_water(daily) * @usable  // The code and the claims agree on the amount.
   from_full = Stretch(@refilled(), outflow)
 
   // Each refill is work for the farmer, so this takes the first of three plans that will do. The
