@@ -90,7 +90,8 @@ Refills
 - The tank has straight sides, and holds its size when it's full. Each minute runs at the flows for
   the depth at its start, and the tank loses what they give.
 - If a turn would take the water below low, there's a refill before it, unless the tank is full. If
-  it still would, it pauses too. Times leave out the pauses, and there's no refill after the last turn.
+  it still would, it pauses too. Times leave out the pauses, and there's no refill after the last
+  turn.
 - Refills are rounded up to whole litres. An interval of an hour or more is written like any other
   time, as in "every 1 h 18 min".
 - With no fall, the report gives no depths or refills, and only warns if the day takes more than the
